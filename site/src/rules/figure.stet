@@ -1,0 +1,113 @@
+// A number as it's printed. Its last digit says how precise it claims to be, so 2.9 isn't 2.90.
+import ./kinds { superscript }
+
+// Calculations keep about 16 digits, so this many can be judged with some to spare.
+pub const max_figures = 12
+
+// The number is `digits` × 10^`place`. A whole number such as 1200 ends in `loose_zeros`, which may
+// be significant or may only hold their places.
+pub data Figure { digits: Int, place: Int, loose_zeros: Int = 0, is_scientific: Bool = false }
+
+// Reads digits with an optional point, such as "0.0250". Returns none if there are too many.
+pub fn Figure.read(text: Str) -> Figure? {
+  (whole, decimals) = text.cut('.')
+  digits = try (whole + (decimals else "")).parse_digits(10)
+  figure = match decimals {
+    some(after) => Figure { digits, place: -after.size }
+    none => Figure { digits, place: 0, loose_zeros: trailing_zeros(digits) }
+  }
+
+  if figure.count() - figure.loose_zeros > max_figures { none } else { figure }
+}
+
+fn trailing_zeros(number: Int) -> Int {
+  if number != 0 and number % 10 == 0 { 1 + trailing_zeros(number / 10) } else { 0 }
+}
+
+// Rounds a finite value to `count` significant figures, with a half going away from zero.
+pub fn Figure.nearest(value: F64, count: Int) -> Figure {
+  require 1 <= count <= max_figures
+
+  (digits, place) = value.decimal_digits() else panic("a value isn't finite")
+  if digits == 0 { return Figure { digits: 0, place: 0 } }
+
+  // The first rounding drops the noise of binary arithmetic, which could hide an exact half.
+  Figure { digits, place }.with_count(max_figures + 2).with_count(count)
+}
+
+// Rounds or pads the figure to `count` significant figures.
+pub fn Figure.with_count(self, count: Int) -> Figure {
+  extra = @count() - count
+  digits = if extra > 0 {
+    divide_to_nearest(@digits, 10.pow(extra))
+  } else {
+    @digits * 10.pow(-extra)
+  }
+
+  rounded = Figure { digits, place: @place + extra, is_scientific: @is_scientific }
+
+  // Rounding 9.97 up gives 10.0, which has a figure too many.
+  if rounded.count() > count { rounded.with_count(count) } else { rounded }
+}
+
+fn divide_to_nearest(number: Int, divisor: Int) -> Int {
+  require divisor > 0
+  claim -divisor <= 2 * (result * divisor - number) <= divisor
+
+  size = (number.abs() + divisor / 2) / divisor
+  if number < 0 { -size } else { size }
+}
+
+// The number of digits from the first that isn't zero.
+pub fn Figure.count(self) -> Int { "{@digits.abs()}".size }
+
+// Settles which loose zeros are significant: just enough of them to make `count` figures.
+pub fn Figure.read_to(self, count: Int) -> Figure {
+  placeholders = (@count() - count).clamp(0, @loose_zeros)
+  Figure {
+    ..self,
+    digits: @digits / 10.pow(placeholders),
+    place: @place + placeholders,
+    loose_zeros: 0,
+  }
+}
+
+pub fn Figure.times_ten_to(self, power: Int) -> Figure {
+  Figure { digits: @digits, place: @place + power, is_scientific: true }
+}
+
+pub fn Figure.negated(self) -> Figure { Figure { ..self, digits: -@digits } }
+
+pub fn Figure.value(self) -> F64 { F64.from_decimal(@digits, @place) }
+
+// The least and the greatest values that round to this figure.
+pub fn Figure.bounds(self) -> (F64, F64) {
+  (F64.from_decimal(@digits * 10 - 5, @place - 1), F64.from_decimal(@digits * 10 + 5, @place - 1))
+}
+
+// An exact half may be rounded either way, since houses differ on that. Only zero rounds to zero,
+// or else "0 J" would pass for the energy of any photon.
+pub fn Figure.is_rounding_of(self, value: F64) -> Bool {
+  if @digits == 0 { return value == 0.0 }
+
+  (low, high) = @bounds()
+  noise = @value().abs() * 1e-14
+  low - noise <= value <= high + noise
+}
+
+// Prints the figure so that every digit shown is significant.
+pub fn Figure.text(self) -> Text {
+  magnitude = @count() - 1 + @place
+  if @digits != 0 and (@is_scientific or @place > 0 or magnitude < -4) and magnitude != 0 {
+    return "{with_point(@digits, @count() - 1)} × 10{superscript(magnitude)}"
+  }
+
+  with_point(@digits, max(-@place, 0))
+}
+
+fn with_point(digits: Int, decimals: Int) -> Text {
+  sign = if digits < 0 { "−" } else { "" }
+  padded = "{digits.abs()}".pad_start(decimals + 1, fill: '0')
+  point = padded.size - decimals
+  if decimals == 0 { "{sign}{padded}" } else { "{sign}{padded[..point]}.{padded[point..]}" }
+}

@@ -1,0 +1,50 @@
+fn figure(text: Str) -> Figure { Figure.read(text) else panic("not a figure") }
+
+expect figure("0.0250") == Figure { digits: 250, place: -4 }
+expect figure("1200") == Figure { digits: 1200, place: 0, loose_zeros: 2 }
+expect figure("1200.") == Figure { digits: 1200, place: 0 }
+expect Figure.read("1.234567890123") is none
+expect Figure.read("1.2.3") is none
+
+expect Figure.nearest(14.3394, 3).text() == "14.3"
+expect Figure.nearest(2.0, 3).text() == "2.00"
+expect Figure.nearest(9.97, 2).text() == "10"
+expect Figure.nearest(-0.04449, 3).text() == "−0.0445"
+expect Figure.nearest(1204.0, 3).text() == "1.20 × 10³"
+expect Figure.nearest(1.602e-19, 2).text() == "1.6 × 10⁻¹⁹"
+expect Figure.nearest(1.15 * 3.0, 2).text() == "3.5"
+expect Figure.nearest(0.0, 3).text() == "0"
+
+test "a figure is held to its last digit" {
+  expect figure("2.9").is_rounding_of(2.923)
+  expect not figure("2.90").is_rounding_of(2.923)
+  expect not figure("14.3").is_rounding_of(14.3501)
+}
+
+test "an exact half may go either way" {
+  expect figure("2.4").is_rounding_of(2.45) and figure("2.5").is_rounding_of(2.45)
+}
+
+test "zero doesn't pass for something small" {
+  expect figure("0.0").is_rounding_of(0.0)
+  expect not figure("0").is_rounding_of(1.6e-19)
+}
+
+test "the zeros that end a whole number count only as far as they're asked to" {
+  expect figure("1200").read_to(2).is_rounding_of(1234.0)
+  expect not figure("1200").read_to(3).is_rounding_of(1234.0)
+  expect not figure("1200.").read_to(2).is_rounding_of(1234.0)
+}
+
+test "the nearest figure passes, and one that's two digits off doesn't" (
+  digits: i32,
+  place: i8,
+  extra: u8,
+) {
+  if digits == 0 { return }
+  value = F64.from_decimal(digits, place)
+  count = 1 + Int(extra) % max_figures
+  nearest = Figure.nearest(value, count)
+  expect nearest.count() == count and nearest.is_rounding_of(value)
+  expect not Figure { ..nearest, digits: nearest.digits + 2 }.is_rounding_of(value)
+}
