@@ -1,0 +1,108 @@
+// A figure with its unit, as an author writes a given, a displayed result or a printed answer.
+import ./dimension { Dimension }
+import ./figure { Figure }
+import ./kinds { si_unit }
+import ./tokens { Token, Tokens, Unreadable, out_of_range, scientific }
+import ./unit { WrittenUnit, read_exponent, read_unit }
+import ./unit_names { Unit }
+
+// A value in SI base units, at full precision.
+pub data Quantity { value: F64, dimension: Dimension }
+
+pub data Measurement { figure: Figure, unit: Unit, label: Text }
+
+// Values and units are kept within these sizes, so that no conversion can overflow.
+pub fn is_in_range(value: F64) -> Bool { value == 0.0 or 1e-200 <= value.abs() <= 1e200 }
+
+fn is_usable(unit: Unit) -> Bool { 1e-100 <= unit.size <= 1e100 }
+
+// With `is_change`, degrees Celsius or Fahrenheit measure a difference of temperature.
+pub fn Measurement.read(text: Str, is_change: Bool = false) -> Measurement {
+  var input = Tokens(without_digit_gaps(text))
+  figure = read_figure(edit input)
+  written = if input.peek() is none { WrittenUnit {} } else { read_unit(edit input) }
+  input.finish()
+
+  unit = if is_change { Unit { ..written.unit, zero: 0.0 } } else { written.unit }
+  measurement = Measurement { figure, unit, label: written.label }
+  if not is_usable(unit) or not is_in_range(measurement.quantity().value) { fail out_of_range() }
+  measurement
+}
+
+// Joins digits that are grouped in threes, as in "12 000" or "6.626 070 15".
+fn without_digit_gaps(text: Str) -> Text {
+  var joined = "", last = ""
+  for part in text.replace("\u{2009}", " ").replace("\u{202f}", " ").split(' ') {
+    before = last.size - 1 - (last.bytes.find_last_where(byte => not byte.is_digit()) else -1)
+    after = part.bytes.find_where(byte => not byte.is_digit()) else part.size
+    if min(before, after) == 0 or max(before, after) != 3 { joined.add(" ") }
+    joined.add(part)
+    last = part
+  }
+
+  joined
+}
+
+fn read_figure(edit input: Tokens) -> Figure {
+  is_negative = not input.eat('+') and input.eat('-')
+  some(:number(digits)) = input.pop()
+    else fail Unreadable { why: "Write a number and then its unit, as in 9.81 m/s^2." }
+
+  figure = if is_negative { digits.negated() } else { digits }
+  if not eat_times_ten(edit input) { return figure }
+  power = read_exponent(edit input)
+  if power.bottom != 1 {
+    fail Unreadable { why: "A power of ten has to be a whole number." }
+  }
+
+  scientific(figure, power.top)
+}
+
+fn eat_times_ten(edit input: Tokens) -> Bool {
+  ten = Token.number(Figure { digits: 10, place: 0, loose_zeros: 1 })
+  input.eat_all([:sign('*'), ten, :sign('^')])
+    or input.eat_all([:word("x"), ten, :sign('^')])
+    or input.eat_all([:word("x10"), :sign('^')])
+}
+
+// Returns what `number` of this measurement's unit comes to.
+pub fn Measurement.quantity_of(self, number: F64) -> Quantity {
+  Quantity { value: number * @unit.size + @unit.zero, dimension: @unit.dimension }
+}
+
+pub fn Measurement.quantity(self) -> Quantity { @quantity_of(@figure.value()) }
+
+// Returns how many of this measurement's unit there are in a value that's in SI.
+pub fn Measurement.number_for(self, value: F64) -> F64 {
+  clean_sum(value, -@unit.zero) / @unit.size
+}
+
+// Terms that cancel leave binary noise behind, which would make a true zero look wrong.
+pub fn clean_sum(a: F64, b: F64) -> F64 {
+  if (a + b).abs() <= a.abs() * 4e-15 { 0.0 } else { a + b }
+}
+
+// Whether this is a correct way to print the quantity.
+pub fn Measurement.states(self, quantity: Quantity) -> Bool {
+  @unit.dimension.matches(quantity.dimension)
+    and @figure.is_rounding_of(@number_for(quantity.value))
+}
+
+pub fn Measurement.in_si(quantity: Quantity, figures: Int) -> Measurement {
+  Measurement {
+    figure: Figure.nearest(quantity.value, figures),
+    unit: Unit { dimension: quantity.dimension },
+    label: si_unit(quantity.dimension),
+  }
+}
+
+// Writes a quantity in this measurement's unit and style, or in SI if that unit doesn't suit it.
+pub fn Measurement.restate(self, quantity: Quantity, figures: Int) -> Measurement {
+  if not @unit.dimension.matches(quantity.dimension) { return Measurement.in_si(quantity, figures) }
+  nearest = Figure.nearest(@number_for(quantity.value), figures)
+  Measurement { ..self, figure: Figure { ..nearest, is_scientific: @figure.is_scientific } }
+}
+
+pub fn Measurement.text(self) -> Text {
+  if @label is "" | "°" | "%" { @figure.text() + @label } else { "{@figure.text()} {@label}" }
+}

@@ -1,0 +1,71 @@
+import ./kinds { Kind }
+
+fn is_same(shown: Str, exact: Str) -> Bool {
+  Measurement.read(shown).states(Measurement.read(exact).quantity())
+}
+
+test "units convert as the handbooks say" {
+  expect is_same("20.000 m/s", "72 km/h")
+  expect is_same("1.0000 N", "1 kg m/s^2")
+  expect is_same("3.6000e6 J", "1 kWh")
+  expect is_same("1000.0 kg/m³", "1 g/cm^3")
+  expect is_same("1.000 mL", "1 cm^3")
+  expect is_same("760.00 mmHg", "1 atm")
+  expect is_same("14.696 psi", "1 atm")
+  expect is_same("1.00000000 lb/in^2", "1 psi")
+  expect is_same("88.000 ft/s", "60 mph")
+  expect is_same("5280.00 ft", "1 mi")
+  expect is_same("550.000 ft lb/s", "1 hp")
+  expect is_same("63241 au", "1 ly")
+  expect is_same("365.25 d", "1 yr")
+  expect is_same("3.14159 rad", "180°")
+  expect is_same("2.0000 rev/s", "120 rpm")
+  expect is_same("2.179e-18 J", "13.6 eV")
+  expect is_same("4.700 ms", "4.7 kohm uF")
+}
+
+test "the same number in another dimension isn't the same" {
+  expect not is_same("2.0 m/s", "2.0 m/s^2")
+}
+
+test "every SI unit that the page prints reads back as itself" (kind: Kind) {
+  expect Measurement.read("1 {kind.unit}").quantity()
+    == Quantity { value: 1.0, dimension: kind.dimension }
+}
+
+test "degrees are a temperature alone, and a difference in a larger unit or a change" {
+  expect is_same("293.15 K", "20 °C")
+  expect is_same("0 °C", "32 °F")
+  expect is_same("4186 J/(kg K)", "4.186 J/g·°C")
+  expect Measurement.read("20 °C", is_change: true).quantity().value == 20.0
+}
+
+test "a power of ten can be written in any of the usual ways" {
+  text = each("-3.00e8 m", "−3.00 × 10⁸ m", "-3.00x10^8 m", "-3.00 x 10^(8) m", "-3.00*10^8m")
+  expect Measurement.read(text).text() == "−3.00 × 10⁸ m"
+}
+
+expect Measurement.read("12 000 kg m^2/s").text() == "12000 kg·m²/s"
+expect Measurement.read("6.626 070 15").text() == "6.62607015"
+expect Measurement.read("4 nV/Hz^(1/2)").text() == "4 nV/Hz^(1/2)"
+expect Measurement.read("35.0 deg").text() == "35.0°"
+
+expect Measurement.read("1 km/h").restate(Measurement.read("10 m/s").quantity(), 3).text()
+  == "36.0 km/h"
+
+test "what can't be read is refused" {
+  text = each(
+    "",
+    "m",
+    "5 furlongs",
+    "5 m/",
+    "5 m2",
+    "5 (m",
+    "5 m^0.5",
+    "5 m^(1/0)",
+    "1 2 m",
+    "5 Tm^99",
+    "5 m + 2 s",
+  )
+  expect Measurement.read(text) fails Unreadable { .. }
+}
