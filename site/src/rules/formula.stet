@@ -1,0 +1,121 @@
+// Reads a formula the way that a physicist writes one, where a space multiplies.
+import ./figure { Figure }
+import ./symbol { Symbol }
+import ./tokens { Tokens, Unreadable, unexpected }
+
+pub type Function = sqrt | cbrt | abs | sin | cos | tan | asin | acos | atan | exp | ln | log
+
+pub type Operator = plus | minus | times | over
+
+pub type Formula =
+  | number(Figure)
+  | degrees(Figure)
+  | pi
+  | symbol(Symbol)
+  | negative(Formula)
+  | binary(Operator, Formula, Formula)
+  | power(Formula, Formula)
+  | call(Function, Formula)
+
+pub fn Formula.read(text: Str) -> Formula {
+  var input = Tokens(text.replace("**", "^"))
+  formula = read_sum(edit input)
+  input.finish()
+  formula
+}
+
+fn read_sum(edit input: Tokens) -> Formula fails Unreadable {
+  var sum = read_product(edit input)
+  loop {
+    operator: Operator = if input.eat('+') {
+      :plus
+    } else if input.eat('-') {
+      :minus
+    } else {
+      return sum
+    }
+
+    sum = :binary(operator, sum, read_product(edit input))
+  }
+}
+
+fn read_product(edit input: Tokens) -> Formula fails Unreadable {
+  var product = read_signed(edit input)
+
+  // Half of all readers take "a / 2 g" for a/(2 g), and the rest for (a/2) g, so it's refused.
+  // Everyone agrees on "1/2 m".
+  var is_ambiguous = false
+  loop {
+    if input.eat('/') {
+      divisor = read_signed(edit input)
+      is_ambiguous = not (is_numeral(product) and is_numeral(divisor))
+      product = :binary(:over, product, divisor)
+    } else if input.eat('*') {
+      is_ambiguous = false
+      product = :binary(:times, product, read_signed(edit input))
+    } else if input.peek() is some(:word(_) | :sign('(')) {
+      if is_ambiguous {
+        fail Unreadable { why: "Use brackets to show what’s below the line, as in a / (2 g)." }
+      }
+
+      product = :binary(:times, product, read_power(edit input))
+    } else {
+      return product
+    }
+  }
+}
+
+fn is_numeral(formula: Formula) -> Bool { formula is :number(_) | :negative(:number(_)) }
+
+fn read_signed(edit input: Tokens) -> Formula fails Unreadable {
+  if input.eat('-') { :negative(read_signed(edit input)) } else { read_power(edit input) }
+}
+
+fn read_power(edit input: Tokens) -> Formula fails Unreadable {
+  base = read_atom(edit input)
+  if input.eat('^') { :power(base, read_signed(edit input)) } else { base }
+}
+
+fn read_atom(edit input: Tokens) -> Formula fails Unreadable {
+  match input.pop() {
+    some(:number(figure)) => if input.eat_all([:word("°")]) {
+      :degrees(figure)
+    } else {
+      :number(figure)
+    }
+    some(:word(word)) => read_named(edit input, word)
+    some(:sign('(')) => read_bracketed(edit input)
+    other => fail unexpected(other)
+  }
+}
+
+fn read_named(edit input: Tokens, word: Str) -> Formula fails Unreadable {
+  if Function.from_name(word.replace("arc", "a")) is some(function) {
+    if not input.eat('(') {
+      fail Unreadable { why: "Put brackets straight after {word}, as in {word}(x)." }
+    }
+
+    return :call(function, read_bracketed(edit input))
+  }
+
+  if Symbol(word) == symbol.pi { :pi } else { :symbol(Symbol(word)) }
+}
+
+fn read_bracketed(edit input: Tokens) -> Formula fails Unreadable {
+  inner = read_sum(edit input)
+  input.close_bracket()
+  inner
+}
+
+// Returns each symbol once, in the order in which they first appear.
+pub fn Formula.symbols(self) -> List<Symbol> {
+  match self {
+    :number(_) | :degrees(_) | :pi => []
+    :symbol(name) => [name]
+    :negative(inner) | :call(_, inner) => inner.symbols()
+    :binary(_, left, right) | :power(left, right) => {
+      first = left.symbols()
+      first + right.symbols().filter(name => not first.has(name))
+    }
+  }
+}
