@@ -1,4 +1,5 @@
 // A number as it's printed. Its last digit says how precise it claims to be, so 2.9 isn't 2.90.
+import ./fraction { Fraction, max_term }
 import ./kinds { superscript }
 
 // Calculations keep about 16 digits, so this many can be judged with some to spare.
@@ -79,6 +80,14 @@ pub fn Figure.times_ten_to(self, power: Int) -> Figure {
 pub fn Figure.negated(self) -> Figure { Figure { ..self, digits: -@digits } }
 
 pub fn Figure.value(self) -> F64 { F64.from_decimal(@digits, @place) }
+
+const powers_of_ten = List.filled_by(10, power => 10.pow(power))
+
+// Returns none if the figure has too many digits for a Fraction.
+pub fn Figure.as_fraction(self) -> Fraction? {
+  if not (-max_term <= @digits <= max_term and -powers_of_ten.size < @place <= 0) { return none }
+  Fraction.reduced(@digits, powers_of_ten[-@place])
+}
 
 // The least and the greatest values that round to this figure.
 pub fn Figure.bounds(self) -> (F64, F64) {

@@ -25,6 +25,7 @@ fn lowest_terms(a: Int, b: Int) -> (Int, Int) {
   claim result.0 * b == a * result.1
   claim 0 <= result.0 <= a and 0 <= result.1 <= b
   claim (result.0 > 0) == (a > 0) and (result.1 > 0) == (b > 0)
+  decreases b
 
   if b == 0 { return (1, 0) }
   (small_b, small_rest) = lowest_terms(b, a % b)

@@ -1,0 +1,127 @@
+// Works out a formula at full precision, along with its dimension.
+import math
+import ./dimension { Dimension }
+import ./formula { Formula, Function, Operator }
+import ./fraction { Fraction }
+import ./laws { adds_unlike, lawful_dimension, written_fraction }
+import ./measurement { Quantity, clean_sum, is_in_range }
+import ./symbol { Symbol }
+import ./unit_names { degree }
+
+pub type Scope = Map<Symbol, Quantity>
+
+// Why a formula has no value.
+pub type Fault =
+  | unlike(Dimension, Dimension)
+  | argument_has_unit(Function, Dimension)
+  | exponent_has_unit(Dimension)
+  | inexact_exponent
+  | exponent_too_large
+  | division_by_zero
+  | no_real_value
+  | out_of_range
+  | unknown(Symbol)
+
+pub fn evaluate(formula: Formula, scope: Scope) -> Quantity fails Fault {
+  claim if succeeds { lawful_dimension(formula, scope) == some(result.dimension) }
+  claim if adds_unlike(formula, scope) { fails }
+  claim if fails Fault.unlike(_, _) { adds_unlike(formula, scope) }
+
+  match formula {
+    :number(figure) => checked(figure.value(), Dimension())
+    :degrees(figure) => checked(figure.value() * degree, Dimension())
+    :pi => checked(math.pi, Dimension())
+    :symbol(name) => scope.get(name) else fail Fault.unknown(name)
+    :negative(inner) => {
+      quantity = evaluate(inner, scope)
+      Quantity { ..quantity, value: -quantity.value }
+    }
+    :binary(operator, left, right) =>
+      combine(operator, evaluate(left, scope), evaluate(right, scope))
+    :power(base, exponent) => match exact_value(exponent) {
+      some(fraction) => {
+        proof laws.fraction_has_no_sum(exponent, scope)
+        raise_exactly(evaluate(base, scope), fraction)
+      }
+      none => raise_number(evaluate(base, scope), evaluate(exponent, scope))
+    }
+    :call(function, argument) => apply(function, evaluate(argument, scope))
+  }
+}
+
+fn combine(operator: Operator, a: Quantity, b: Quantity) -> Quantity {
+  if operator is :plus | :minus and not a.dimension.matches(b.dimension) {
+    fail Fault.unlike(a.dimension, b.dimension)
+  }
+
+  match operator {
+    :plus => checked(clean_sum(a.value, b.value), a.dimension)
+    :minus => checked(clean_sum(a.value, -b.value), a.dimension)
+    :times => checked(a.value * b.value, a.dimension.times(b.dimension))
+    :over if b.value == 0.0 => fail Fault.division_by_zero
+    :over => checked(a.value / b.value, a.dimension.over(b.dimension))
+  }
+}
+
+// Returns an exponent such as 2, -0.5 or 3/2 as a fraction, without passing through a float.
+fn exact_value(exponent: Formula) -> Fraction? {
+  claim result == written_fraction(exponent)
+
+  match exponent {
+    :number(figure) => figure.as_fraction()
+    :negative(inner) => (try exact_value(inner)).negated()
+    :binary(:over, top, bottom) => (try exact_value(top)).over(try exact_value(bottom))
+    else => none
+  }
+}
+
+fn raise_exactly(base: Quantity, exponent: Fraction) -> Quantity {
+  if base.value == 0.0 and exponent.top < 0 { fail Fault.division_by_zero }
+  if base.value < 0.0 and exponent.bottom % 2 == 0 { fail Fault.no_real_value }
+
+  size = base.value.abs().pow(exponent.to_float())
+  is_negative = base.value < 0.0 and exponent.top % 2 != 0
+  checked(if is_negative { -size } else { size }, base.dimension.raised(exponent))
+}
+
+// An exponent that's only known as a float would make a unit's exponents inexact.
+fn raise_number(base: Quantity, exponent: Quantity) -> Quantity {
+  if not exponent.dimension.is_pure_number() { fail Fault.exponent_has_unit(exponent.dimension) }
+  if not base.dimension.is_pure_number() { fail Fault.inexact_exponent }
+  checked(base.value.pow(exponent.value), Dimension())
+}
+
+fn apply(function: Function, argument: Quantity) -> Quantity {
+  x = argument.value
+  value = match function {
+    :sqrt => return raise_exactly(argument, Fraction { top: 1, bottom: 2 })
+    :cbrt => return raise_exactly(argument, Fraction { top: 1, bottom: 3 })
+    :abs => return checked(x.abs(), argument.dimension)
+    :sin => without_noise(x.sin(), x)
+    :cos => without_noise(x.cos(), x)
+    :tan => without_noise(x.sin(), x) / without_noise(x.cos(), x)
+    :asin => x.asin()
+    :acos => x.acos()
+    :atan => x.atan()
+    :exp => x.exp()
+    :ln => x.ln()
+    :log => x.log10()
+  }
+
+  if not argument.dimension.is_pure_number() {
+    fail Fault.argument_has_unit(function, argument.dimension)
+  }
+
+  checked(value, Dimension())
+}
+
+// No float is exactly a right angle, so cos 90° would come out as 6 × 10⁻¹⁷.
+fn without_noise(ratio: F64, angle: F64) -> F64 {
+  if ratio.abs() < angle.abs() * 1e-15 { 0.0 } else { ratio }
+}
+
+fn checked(value: F64, dimension: Dimension?) -> Quantity {
+  if value.is_nan() { fail Fault.no_real_value }
+  if not is_in_range(value) { fail Fault.out_of_range }
+  Quantity { value, dimension: dimension else fail Fault.exponent_too_large }
+}

@@ -1,0 +1,46 @@
+import ./kinds { Kind }
+import ./measurement { Measurement }
+
+fn work_out(formula: Str) -> Text {
+  var scope = Scope()
+  for (name, value) in [("d", "8 m"), ("h", "50 cm"), ("t", "2 s"), ("m", "3 kg"), ("n", "2")] {
+    scope[Symbol(name)] = Measurement.read(value).quantity()
+  }
+
+  Measurement.in_si(evaluate(Formula.read(formula), scope), 4).text()
+}
+
+expect work_out("d + h") == "8.500 m"
+expect work_out("h - d") == "−7.500 m"
+expect work_out("1/2 m (d/t)^2") == "24.00 J"
+expect work_out("sqrt(d h) / t") == "1.000 m/s"
+expect work_out("abs(-d) t^-2") == "2.000 m/s²"
+expect work_out("cbrt(-d)") == "−2.000 m^(1/3)"
+expect work_out("(d/h)^n") == "256.0"
+expect work_out("sin(30°) + 10 cos(60°) + 100 tan(45°)") == "105.5"
+expect work_out("(asin(0.5) + 2 acos(0.5) + 4 atan(1)) / pi") == "1.833"
+expect work_out("ln(exp(2)) + log(1000)") == "5.000"
+
+test "a length and a time can't be added, however deep the sum is" {
+  formula = each("d + t", "d - t", "0 (d + t)", "sqrt(m / (d + t))", "2^(d - t)", "(d + t)^0")
+  expect work_out(formula) fails Fault.unlike(_, _)
+}
+
+test "fractional exponents come back to whole ones exactly" {
+  expect work_out("d^(1/3) d^(2/3) + h") == "8.500 m"
+  expect work_out("d^0.1 d^0.2 / d^0.3 + 1") == "2.000"
+  expect work_out("(d^0.333333)^3 + h") fails Fault.unlike(_, _)
+}
+
+test "a true zero comes out as zero" {
+  expect work_out(each("cos(90°)", "sin(2 pi)", "0.1 + 0.2 - 0.3")) == "0"
+}
+
+expect work_out("sin(d)") fails Fault.argument_has_unit(:sin, _)
+expect work_out("2^t") fails Fault.exponent_has_unit(_)
+expect work_out("d^n") fails Fault.inexact_exponent
+expect work_out("(d^0.00001)^0.00001") fails Fault.exponent_too_large
+expect work_out("d / (t - t)") fails Fault.division_by_zero
+expect work_out("sqrt(h - d)") fails Fault.no_real_value
+expect work_out("asin(2)") fails Fault.no_real_value
+expect work_out("tan(90°)") fails Fault.out_of_range
