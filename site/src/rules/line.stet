@@ -1,0 +1,43 @@
+// One given, step or answer, after it has been read and worked out at full precision.
+import ./evaluate { Fault }
+import ./formula { Formula }
+import ./measurement { Measurement, Quantity }
+import ./problem { Id }
+import ./symbol { Symbol }
+
+pub type Role = given | step | answer
+
+pub type Field = symbol | formula | value
+
+// What stops a line from being compared with its true value. A line is `blocked` if it uses one
+// that has no value.
+pub type Trouble = blank(Field) | unreadable(Field, Text) | fault(Fault) | blocked
+
+// A symbol in a formula, and the position of the line that gives its value.
+pub data Input { symbol: Symbol, line: Size }
+
+pub data Line {
+  key id: Id,
+  role: Role,
+  // What a sentence calls it, such as "step 2".
+  name: Text,
+  symbol: Symbol? = none,
+  formula: Formula? = none,
+  inputs: List<Input> = [],
+  // This comes from the givens and formulas alone, and never from a displayed result.
+  exact: Quantity? = none,
+  shown: Measurement? = none,
+  // The significant figures of the least precise given behind it, or none if they're all exact.
+  figures: Int? = none,
+  trouble: Trouble? = none,
+}
+
+pub fn Line.is_right(self) -> Bool {
+  (none, some(shown), some(exact)) = (@trouble, @shown, @exact) else return false
+  @role == :given or shown.states(exact)
+}
+
+// How many figures to expect where the author hasn't said.
+pub fn Line.usual_figures(self) -> Int { max(@figures else 3, 2) }
+
+pub fn Line.symbol_text(self) -> Text { @symbol?.text() else "?" }

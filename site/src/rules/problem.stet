@@ -1,0 +1,46 @@
+// A problem just as its author typed it. Everything else is worked out from this.
+import json { Json }
+
+// An id tells a row from the others in its problem.
+pub type Id = Int where 0 <= it <= 1_000_000_000
+
+// `earlier` has the values from past drafts.
+pub data Given {
+  key id: Id,
+  symbol: Text = "",
+  value: Text = "",
+  note: Text = "",
+  earlier: List<Text> = [],
+}
+
+pub data Step {
+  key id: Id,
+  note: Text = "",
+  symbol: Text = "",
+  formula: Text = "",
+  shown: Text = "",
+}
+
+// With no `step`, the answer is the result of whichever step comes last.
+pub data Answer { key id: Id, step: Id? = none, printed: Text = "" }
+
+pub data Problem {
+  number: Text = "",
+  title: Text = "",
+  statement: Text = "",
+  givens: List<Given> = [],
+  steps: List<Step> = [],
+  answers: List<Answer> = [],
+}
+
+pub Problem is Json
+
+// An answer may still name a step that was removed, so that id isn't given out again.
+pub fn Problem.new_id(self) -> Id {
+  used = @row_ids() + @answers.filter_map(answer => answer.step)
+  (used.max() else 0) + 1
+}
+
+pub fn Problem.row_ids(self) -> List<Id> {
+  @givens.map(given => given.id) + @steps.map(step => step.id) + @answers.map(answer => answer.id)
+}

@@ -1,0 +1,137 @@
+// Reads a problem from top to bottom, and works out every line from the givens.
+import ./evaluate { Scope, evaluate }
+import ./formula { Formula }
+import ./line { Input, Line, Trouble }
+import ./measurement { Measurement }
+import ./problem { Answer, Given, Problem, Step }
+import ./symbol { Symbol }
+
+// Returns the givens, then the steps, and then the answers.
+pub fn recompute(problem: Problem) -> List<Line> {
+  claim result.size == problem.givens.size + problem.steps.size + problem.answers.size
+
+  var lines = List<Line>()
+  for given in problem.givens { lines.push(given_line(given, lines)) }
+  for index, step in problem.steps { lines.push(step_line(step, index, lines)) }
+  for index in 0..problem.answers.size { lines.push(answer_line(problem, index, lines)) }
+
+  lines
+}
+
+fn given_line(given: Given, above: [Line]) -> Line {
+  var line = Line { id: given.id, role: :given, name: "given {above.size + 1}" }
+  read_symbol(edit line, given.symbol, above)
+  read_shown(edit line, given.value)
+  if line.symbol is some(symbol) { line.name = "given {symbol.text()}" }
+  if line.trouble is none and line.shown is some(shown) {
+    line.exact = shown.quantity()
+    line.figures = if is_count(given.value) { none } else { shown.figure.count() }
+  }
+
+  line
+}
+
+// A whole number with no unit, such as 200 turns of wire, is exact.
+fn is_count(value: Str) -> Bool { value.trim().to_int() is not none }
+
+fn step_line(step: Step, index: Int, above: [Line]) -> Line {
+  var line = Line { id: step.id, role: :step, name: "step {index + 1}" }
+  read_symbol(edit line, step.symbol, above)
+  read_formula(edit line, step.formula, above)
+  work_out(edit line, above)
+  read_shown(edit line, step.shown)
+  line
+}
+
+// An answer is checked as a step whose formula is just the symbol that it reports.
+fn answer_line(problem: Problem, index: Size, above: [Line]) -> Line {
+  answer = problem.answers[index]
+  name = if problem.answers.size == 1 { "the answer" } else { "answer {index + 1}" }
+  var line = Line { id: answer.id, role: :answer, name }
+
+  if find_source(answer, above) is some(source) {
+    symbol = above[source].symbol else Symbol("?")
+    line.symbol = symbol
+    line.formula = :symbol(symbol)
+    line.inputs = [Input { symbol, line: source }]
+    work_out(edit line, above)
+  } else {
+    line.trouble = :blank(:formula)
+  }
+
+  read_shown(edit line, answer.printed)
+  line
+}
+
+fn find_source(answer: Answer, above: [Line]) -> Size? {
+  above.find_last_where(line => line.role == :step and (answer.step else line.id) == line.id)
+}
+
+// A line reports the first of its troubles.
+fn note(edit line: Line, trouble: Trouble) {
+  if line.trouble is none { line.trouble = trouble }
+}
+
+fn read_symbol(edit line: Line, text: Str, above: [Line]) {
+  if text.is_blank() { return note(edit line, :blank(:symbol)) }
+  symbol = Symbol.read(text) catch e { return note(edit line, :unreadable(:symbol, e.why)) }
+  line.symbol = symbol
+  if above.any(other => other.symbol == symbol) {
+    note(
+      edit line,
+      :unreadable(:symbol, "{symbol.text()} already has a value above, so choose another symbol."),
+    )
+  }
+}
+
+fn read_formula(edit line: Line, text: Str, above: [Line]) {
+  if text.is_blank() { return note(edit line, :blank(:formula)) }
+  formula = Formula.read(text) catch e { return note(edit line, :unreadable(:formula, e.why)) }
+  line.formula = formula
+  for symbol in formula.symbols() {
+    match find_line_for(symbol, above) {
+      some(source) => line.inputs.push(Input { symbol, line: source })
+      none => note(edit line, :unreadable(:formula, unknown_symbol(symbol)))
+    }
+  }
+}
+
+// A symbol with no value is one mistake however often it's used, so later uses wait on the first.
+fn find_line_for(symbol: Symbol, above: [Line]) -> Size? {
+  if above.find_last_where(line => line.symbol == symbol) is some(source) { return source }
+  above.find_where(line => line.formula is some(formula) and formula.symbols().has(symbol))
+}
+
+fn unknown_symbol(symbol: Symbol) -> Text {
+  advice = if symbol.base.char_count() > 1 {
+    " To multiply symbols, put a space between them."
+  } else {
+    ""
+  }
+
+  "{symbol.text()} isn’t a given or the result of an earlier step.{advice}"
+}
+
+fn work_out(edit line: Line, above: [Line]) {
+  if line.trouble is not none { return }
+  formula = copy (line.formula else return)
+
+  var scope = Scope()
+  for input in copy line.inputs {
+    scope[input.symbol] = above[input.line].exact else return note(edit line, :blocked)
+  }
+
+  line.figures = line.inputs.filter_map(input => above[input.line].figures).min()
+  line.exact = evaluate(formula, scope) catch fault { return note(edit line, :fault(fault)) }
+}
+
+fn read_shown(edit line: Line, text: Str) {
+  if text.is_blank() { return note(edit line, :blank(:value)) }
+  is_change = line.symbol?.is_change() else false
+  shown = Measurement.read(text, is_change) catch e {
+    return note(edit line, :unreadable(:value, e.why))
+  }
+
+  figures = if line.role == :given { 2 } else { line.usual_figures() }
+  line.shown = Measurement { ..shown, figure: shown.figure.read_to(figures) }
+}

@@ -1,0 +1,39 @@
+import ./helpers { problem_of }
+
+fn last_line(rows: [Str]) -> Line { recompute(problem_of(rows)).last() else panic("no lines") }
+
+test "a step is worked out from the givens, and not from what's displayed above it" {
+  answer = last_line(["d = 10.0 m", "x = d / 3 = 3.3 m", "y = 3 x = 9.9 m", "1000 cm"])
+  expect answer.exact?.value == 10.0 and answer.is_right()
+}
+
+test "a result has the figures of its least precise given, and a count has no limit" {
+  expect last_line(["a = 1.234 m", "b = 1.20 m", "c = 1 m", "n = 2", "x = n (a + b) = "]).figures
+    == 3
+}
+
+test "final zeros are significant as far as the givens are" {
+  expect last_line(["a = 35 m", "A = a^2 = 1200 m^2"]).is_right()
+  expect not last_line(["a = 35.0 m", "A = a^2 = 1200 m^2"]).is_right()
+  expect not last_line(["a = 8 m", "b = 3 a = 20 m"]).is_right()
+}
+
+test "a change of temperature isn't shifted to kelvins" {
+  expect last_line(["T1 = 20 °C", "T2 = 85 °C", "DeltaT = T2 - T1 = 65 °C", "65 °C"]).is_right()
+}
+
+test "an answer can report any step, and notices when that has gone" {
+  var draft = problem_of(["d = 2.0 m", "x = 2 d = 4.0 m", "y = 3 d = 6.0 m", "4.0 m"])
+  expect not recompute(draft)[3].is_right()
+  draft.answers[0].step = draft.steps[0].id
+  expect recompute(draft)[3].is_right()
+  _ = draft.steps.remove(0)
+  expect recompute(draft)[2].trouble == :blank(:formula)
+}
+
+expect last_line(["d = "]).trouble == :blank(:value)
+expect last_line(["d = 2 m", "d = 3 m"]).trouble is some(:unreadable(:symbol, _))
+expect last_line(["x = 2 x = 4 m"]).trouble is some(:unreadable(:formula, _))
+expect last_line(["x = 2 q = 4 m", "y = 3 q = 6 m"]).trouble == :blocked
+expect last_line(["d = 2 parsnips", "x = 2 d = 4 m"]).trouble == :blocked
+expect last_line(["d = 2 m", "t = 1 s", "x = d + t = 3 m"]).trouble is some(:fault(:unlike(_, _)))
