@@ -5,14 +5,18 @@ import ./kinds { superscript }
 // Calculations keep about 16 digits, so this many can be judged with some to spare.
 pub const max_figures = 12
 
+// These hold all the digits of any float, and any power of ten that can be typed.
+type Digits = Int where -100_000_000_000_000_000 <= it <= 100_000_000_000_000_000
+type Place = Int where -10_000 <= it <= 10_000
+
 // The number is `digits` × 10^`place`. A whole number such as 1200 ends in `loose_zeros`, which may
 // be significant or may only hold their places.
-pub data Figure { digits: Int, place: Int, loose_zeros: Int = 0, is_scientific: Bool = false }
+pub data Figure { digits: Digits, place: Place, loose_zeros: Int = 0, is_scientific: Bool = false }
 
 // Reads digits with an optional point, such as "0.0250". Returns none if there are too many.
 pub fn Figure.read(text: Str) -> Figure? {
   (whole, decimals) = text.cut('.')
-  digits = try (whole + (decimals else "")).parse_digits(10)
+  digits = try Digits.of(try (whole + (decimals else "")).parse_digits(10))
   figure = match decimals {
     some(after) => Figure { digits, place: -after.size }
     none => Figure { digits, place: 0, loose_zeros: trailing_zeros(digits) }

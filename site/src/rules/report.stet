@@ -1,0 +1,140 @@
+// The verdict on every line. The search in trace.stet proposes where each error came from, and
+// this file decides, so no bug in the search can pass a wrong line or blame a right one.
+import ./cause { Cause }
+import ./line { Line, Role }
+
+// A `consequence` is wrong because of the mistakes at those positions. A line that's `waiting`
+// can't be checked until the lines at those positions are mended or filled in.
+pub type Verdict =
+  | correct
+  | unfinished
+  | mistake(Cause)
+  | consequence(List<Size>)
+  | waiting(List<Size>)
+
+pub data Entry { line: Line, verdict: Verdict }
+
+// `inherited` has the positions of the lines whose errors account for this one, if any do.
+pub data Finding { cause: Cause, inherited: List<Size> = [] }
+
+pub type Report { pub readonly entries: List<Entry> = [] }
+  claim every entry in @entries { (entry.verdict is :correct) == entry.line.is_right() }
+  claim every at in 0..@entries.size { points_back(@entries, at, @entries[at].verdict) }
+
+// Every consequence names at least one line, and each is an earlier line where a mistake begins.
+spec fn points_back(entries: [Entry], at: Int, verdict: Verdict) -> Bool {
+  match verdict {
+    :consequence(origins) => origins.size > 0 and every origin in origins {
+      origin < at and origin < entries.size and entries[origin].verdict is :mistake(_)
+    }
+    :waiting(origins) => origins.size > 0 and every origin in origins {
+      origin < at and origin < entries.size and entries[origin].verdict is :mistake(_) | :unfinished
+    }
+    else => true
+  }
+}
+
+pub fn Report.new() -> Report { Report {} }
+
+pub fn Report.add(edit self, take line: Line, finding: Finding) {
+  spec before = old @entries
+  claim @entries.size == before.size + 1 and identical(@entries[..before.size], before[..])
+  claim identical(@entries[before.size].line, line)
+
+  // A mistake that's handed down is never reported again as a new one.
+  claim every source in finding.inherited {
+    if (old self).is_wrong(source) { @entries[before.size].verdict is not :mistake(_) }
+  }
+
+  judged = @judge(line, finding)
+  @entries.push(Entry { line, verdict: judged })
+}
+
+spec fn Report.is_wrong(self, at: Size) -> Bool {
+  at < @entries.size and @entries[at].verdict is :mistake(_) | :consequence(_)
+}
+
+fn Report.judge(self, line: Line, finding: Finding) -> Verdict {
+  if line.is_right() { return :correct }
+  if line.trouble is some(:blank(_)) { return :unfinished }
+
+  is_unchecked = line.trouble is not none
+  origins = @origins_of(finding.inherited, is_unchecked)
+  if origins.is_empty() { return :mistake(finding.cause) }
+  if is_unchecked { :waiting(origins) } else { :consequence(origins) }
+}
+
+fn Report.origins_of(self, sources: [Size], is_unchecked: Bool) -> List<Size> {
+  claim every origin in result { @can_be_blamed(origin, is_unchecked) }
+  claim every source in sources {
+    if @is_wrong(source) { result.size > 0 }
+  }
+
+  var origins = List<Size>()
+  for done, source in sources {
+    invariant origins.size > 0 or every past in sources[..done] { not @is_wrong(past) }
+
+    entry = @entries.get(source) else continue
+    @add_origin(edit origins, source, is_unchecked)
+    spec found = origins.size
+    for seen, origin in entry.verdict.origins() {
+      invariant origins.size >= found and (origins.size > 0 or seen == 0 or not @is_wrong(source))
+
+      @add_origin(edit origins, origin, is_unchecked)
+    }
+  }
+
+  origins.sorted()
+}
+
+fn Report.add_origin(self, edit origins: List<Size>, at: Size, is_unchecked: Bool) {
+  if @can_be_blamed(at, is_unchecked) and not origins.has(at) { origins.push(at) }
+}
+
+pub fn Report.positions(self) -> List<Size> { List.filled_by(@entries.size, at => Size(at)) }
+
+// An unfinished line can hold another up, but can't make it wrong.
+fn Report.can_be_blamed(self, at: Size, is_unchecked: Bool) -> Bool {
+  match @entries.get(at)?.verdict {
+    some(:mistake(_)) => true
+    some(:unfinished) => is_unchecked
+    else => false
+  }
+}
+
+pub fn Verdict.origins(self) -> List<Size> {
+  if self is :consequence(origins) | :waiting(origins) { origins } else { [] }
+}
+
+// Returns the positions of the lines that a mistake has made wrong.
+pub fn Report.consequences_of(self, origin: Size) -> List<Size> {
+  @positions().filter(at => @entries[at].verdict is :consequence(origins) and origins.has(origin))
+}
+
+pub fn Report.has(self, role: Role) -> Bool { @entries.any(entry => entry.line.role == role) }
+
+// Whether the solution can go to the editor as checked.
+pub fn Report.is_ready(self) -> Bool {
+  claim result == (@has(:answer) and every entry in @entries { entry.line.is_right() })
+
+  // Nothing that's passed for print is missing, in the wrong dimension or wrongly rounded.
+  claim if result {
+    every entry in @entries { entry.line.role == :given or is_fit_to_print(entry.line) }
+  }
+
+  @has(:answer) and @entries.all(entry => entry.verdict is :correct)
+}
+
+spec fn is_fit_to_print(line: Line) -> Bool {
+  line.shown is some(shown)
+    and line.exact is some(exact)
+    and shown.unit.dimension.matches(exact.dimension)
+    and shown.figure.is_rounding_of(shown.number_for(exact.value))
+}
+
+// The author is never sent looking for an earlier mistake that isn't there.
+pub proof fn first_wrong_line_is_an_origin(report: Report, at: Size) {
+  require at < report.entries.size and not report.entries[at].line.is_right()
+  require every earlier in 0..at { report.entries[earlier].line.is_right() }
+  claim report.entries[at].verdict is :mistake(_) | :unfinished
+}
