@@ -27,6 +27,8 @@ pub data Line {
   // This comes from the givens and formulas alone, and never from a displayed result.
   exact: Quantity? = none,
   shown: Measurement? = none,
+  // A given's values in past drafts.
+  earlier: List<Measurement> = [],
   // The significant figures of the least precise given behind it, or none if they're all exact.
   figures: Int? = none,
   trouble: Trouble? = none,
@@ -39,5 +41,7 @@ pub fn Line.is_right(self) -> Bool {
 
 // How many figures to expect where the author hasn't said.
 pub fn Line.usual_figures(self) -> Int { max(@figures else 3, 2) }
+
+pub fn Line.is_change(self) -> Bool { @symbol?.is_change() else false }
 
 pub fn Line.symbol_text(self) -> Text { @symbol?.text() else "?" }

@@ -29,6 +29,10 @@ pub fn Measurement.read(text: Str, is_change: Bool = false) -> Measurement {
   measurement
 }
 
+pub fn Measurement.try_read(text: Str, is_change: Bool = false) -> Measurement? {
+  Measurement.read(text, is_change) catch _ { return none }
+}
+
 // Joins digits that are grouped in threes, as in "12 000" or "6.626 070 15".
 fn without_digit_gaps(text: Str) -> Text {
   var joined = "", last = ""

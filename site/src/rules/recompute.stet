@@ -25,6 +25,7 @@ fn given_line(given: Given, above: [Line]) -> Line {
   if line.symbol is some(symbol) { line.name = "given {symbol.text()}" }
   if line.trouble is none and line.shown is some(shown) {
     line.exact = shown.quantity()
+    line.earlier = given.earlier.filter_map(text => Measurement.try_read(text, line.is_change()))
     line.figures = if is_count(given.value) { none } else { shown.figure.count() }
   }
 
@@ -127,8 +128,7 @@ fn work_out(edit line: Line, above: [Line]) {
 
 fn read_shown(edit line: Line, text: Str) {
   if text.is_blank() { return note(edit line, :blank(:value)) }
-  is_change = line.symbol?.is_change() else false
-  shown = Measurement.read(text, is_change) catch e {
+  shown = Measurement.read(text, line.is_change()) catch e {
     return note(edit line, :unreadable(:value, e.why))
   }
 

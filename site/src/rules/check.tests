@@ -1,0 +1,133 @@
+import ./cause { Slip, SlipKind }
+import ./figure { Figure }
+import ./helpers { problem_of }
+import ./report { Verdict }
+
+// Returns the verdicts on the steps and the answers.
+fn verdicts(rows: [Str]) -> List<Verdict> {
+  check(problem_of(rows)).entries
+    .filter(entry => entry.line.role != :given)
+    .map(entry => entry.verdict)
+}
+
+fn slip(kind: SlipKind, line: Size, used: Str) -> Verdict {
+  :mistake(:slips([Slip { kind, line, used }], is_compounded: false))
+}
+
+test "a sound solution is ready, but not without its answer" {
+  rows = ["d = 100.0 m", "t = 9.58 s", "v = d / t = 10.4 m/s", "37.6 km/h"]
+  expect check(problem_of(rows)).is_ready()
+  expect not check(problem_of(rows[..3])).is_ready()
+}
+
+test "early rounding is reported where it first changes a result" {
+  found = verdicts(["d = 10.0 m", "x = d / 3 = 3.3 m", "A = x^2 = 10.9 m^2", "10.9 m^2"])
+  expect found == [:correct, slip(:as_displayed, 1, "3.3 m"), :consequence([2])]
+}
+
+test "rounding that hides in one step is found in the next" {
+  found = verdicts(["d = 10.0 m", "x = d / 3 = 3.33 m", "y = 2 x = 6.7 m", "A = y^2 = 44.36 m^2"])
+  expect found == [:correct, :correct, slip(:as_displayed, 1, "3.33 m")]
+}
+
+test "rounding twice is caught in the answer" {
+  expect verdicts(["d = 4.898 m", "r = d / 2 = 2.45 m", "2.5 m"])
+    == [:correct, slip(:as_displayed, 1, "2.45 m")]
+}
+
+test "a given that was cut short is found" {
+  expect verdicts(["g = 9.81 m/s^2", "m = 72.0 kg", "W = m g = 705.6 N"])
+    == [slip(:shortened, 0, "9.8 m/s²")]
+}
+
+test "an outdated given is one mistake, however many steps use it" {
+  found = verdicts([
+    "a = 5.0 m was 4.0 m",
+    "A = a^2 = 16 m^2",
+    "P = 4 a = 16 m",
+    "V = A a = 64 m^3",
+    "125 m^3",
+  ])
+  expect found == [slip(:outdated, 0, "4.0 m"), :consequence([1]), :consequence([1]), :correct]
+}
+
+test "an answer that's left from an earlier draft is traced to its given" {
+  found = verdicts(["a = 5.0 m was 4.0 m", "A = a^2 = 25 m^2", "V = A a = 125 m^3", "64 m^3"])
+  expect found == [:correct, :correct, slip(:outdated, 0, "4.0 m")]
+}
+
+test "two givens that changed together are both named" {
+  found = verdicts(["a = 5.0 m was 4.0 m", "b = 3.0 m was 7.0 m", "A = a b = 15 m^2", "28 m^2"])
+  expect found is [:correct, :mistake(:slips([Slip { line: 0, .. }, Slip { line: 1, .. }], _))]
+}
+
+test "a unit that wasn't converted is found" {
+  expect verdicts(["v = 72 km/h", "t = 3.0 s", "d = v t = 216 m"]) == [slip(:unconverted, 0, "72")]
+  expect verdicts(["a = 35°", "s = sin(a) = -0.43"]) == [slip(:unconverted, 0, "35")]
+  expect verdicts(["a = 35", "s = sin(a) = 0.574"]) == [slip(:taken_as_degrees, 0, "35")]
+}
+
+test "a wrong result that's carried on with hidden digits still has consequences" {
+  // The author's x was 7.34 m, which they displayed as 7.3 m.
+  found = verdicts(["d = 2.00 m", "x = 3 d = 7.3 m", "A = x^2 = 53.9 m^2"])
+  expect found == [:mistake(:unexplained), :consequence([1])]
+}
+
+test "a second mistake isn't excused by the first" {
+  found = verdicts(["d = 2.0 m", "x = 3 d = 7.0 m", "y = 2 x = 19 m", "z = x + y = 26 m"])
+  expect found == [:mistake(:unexplained), :mistake(:unexplained), :consequence([1, 2])]
+}
+
+test "a wrong unit that's copied on is one mistake" {
+  found =
+    verdicts(["d = 8.0 m", "t = 2.0 s", "v = d / t = 4.0 m", "x = v t = 8.0 m", "w = 3 v = 12 m"])
+  expect found == [:mistake(:dimension), :correct, :consequence([2])]
+}
+
+test "a sum isn't blamed for the wrong formula above it" {
+  found = verdicts([
+    "d = 8.0 m",
+    "t = 2.0 s",
+    "u = 1.0 m/s",
+    "v = d t = 4.0 m/s",
+    "w = u + v = 5.0 m/s",
+    "5.0 m/s",
+  ])
+  expect found == [:mistake(:dimension), :waiting([3]), :waiting([3])]
+}
+
+test "nothing that rests on a length plus a time is passed" {
+  found = verdicts(["d = 8.0 m", "t = 2.0 s", "x = d + t = 10 m", "y = 2 x = 20 m", "20 m"])
+  expect found is [:mistake(:trouble(:fault(:unlike(_, _)))), :waiting([2]), :waiting([2])]
+}
+
+// A step that adds one earlier line to a multiple of another.
+type Plan { first: u8, second: u8, factor: u8 }
+
+// This plays an author who makes one mistake, and keeps plain floats beside the page's working.
+test "one planted mistake is reported once, where it was planted" (
+  plans: [Plan; 7],
+  pick: u8,
+  copies_display: Bool,
+) {
+  planted = 1 + Int(pick) % plans.size
+  var rows: List<Text> = ["x0 = 1.37 m"]
+  var authors: List<F64> = [1.37]
+  var true_values: List<F64> = [1.37]
+  var expected = List<Verdict>()
+  for plan in plans {
+    at = rows.size
+    (a, b, factor) = (Int(plan.first) % at, Int(plan.second) % at, 1 + plan.factor % 9)
+    true_value = true_values[a] + F64(factor) / 7.0 * true_values[b]
+    worked =
+      (authors[a] + F64(factor) / 7.0 * authors[b]) * (if at == planted { 1.43 } else { 1.0 })
+    shown = Figure.nearest(worked, 4)
+    rows.push("x{at} = x{a} + {factor}/7 x{b} = {shown.text()} m")
+    true_values.push(true_value)
+    authors.push(if copies_display and at == planted { shown.value() } else { worked })
+    expected.push(if shown.is_rounding_of(true_value) { :correct } else { :consequence([planted]) })
+  }
+
+  expected[planted - 1] = :mistake(:unexplained)
+  expect verdicts(rows.map(row => row[..])) == expected
+}

@@ -1,0 +1,59 @@
+// Works the whole solution again with the givens of past drafts. This finds a result that was left
+// behind when the steps above it were brought up to date, as the back of the book often is.
+import ./attempt { Attempt, attempts_at, slipped }
+import ./line { Line }
+
+// The givens that differ from today's, by their positions.
+type Draft = Map<Size, Attempt>
+
+const max_drafts = 48
+
+// Returns, for each line, its values in the past drafts that affect it.
+pub fn past_values(lines: [Line]) -> List<List<Attempt>> {
+  var found = List.filled(lines.size, List<Attempt>())
+  for draft in past_drafts(lines) {
+    for at, values in rework(lines, draft) {
+      if values is [value] and not value.slips.is_empty() and not found[at].has(value) {
+        found[at].push(value)
+      }
+    }
+  }
+
+  found
+}
+
+// Nothing says which earlier values went together, so mixtures are tried, with the fewest changes
+// first. The draft in which every given has its previous value is always among them.
+fn past_drafts(lines: [Line]) -> List<Draft> {
+  var drafts: List<Draft> = [Draft()], previous = Draft()
+  for at, line in lines {
+    values = line.earlier.map(value => slipped(:outdated, at, value))
+    previous[at] = values.last() else continue
+    drafts += drafts.flat_map(draft => values.map(value => changed(draft, at, value)))
+    drafts.sort_by(draft => draft.size)
+    drafts.truncate(max_drafts)
+  }
+
+  (drafts + [previous]).filter(draft => draft.size > 0)
+}
+
+fn changed(take draft: Draft, at: Size, value: Attempt) -> Draft {
+  draft[at] = value
+  draft
+}
+
+// Each line gets one value, or none if it can't be worked out.
+fn rework(lines: [Line], draft: Draft) -> List<List<Attempt>> {
+  var values = List<List<Attempt>>()
+  for at, line in lines {
+    var worked = attempts_at(line, values, _ => (0, 0))
+    if line.role == :given and line.exact is some(quantity) {
+      worked = [draft.get(at) else Attempt { quantity }]
+    }
+
+    worked.truncate(1)
+    values.push(worked)
+  }
+
+  values
+}
