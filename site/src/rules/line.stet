@@ -45,3 +45,16 @@ pub fn Line.usual_figures(self) -> Int { max(@figures else 3, 2) }
 pub fn Line.is_change(self) -> Bool { @symbol?.is_change() else false }
 
 pub fn Line.symbol_text(self) -> Text { @symbol?.text() else "?" }
+
+// How many figures a corrected result gets: the author's own choice, unless that's too few.
+pub fn Line.fair_figures(self) -> Int { max(@shown?.figure.count() else 0, @usual_figures()) }
+
+// Returns the exact value, rounded to be printed in the author's unit.
+pub fn Line.true_value(self, figures: Int) -> Measurement? {
+  exact = try @exact
+  if @shown is some(shown) {
+    shown.restate(exact, figures)
+  } else {
+    Measurement.in_si(exact, figures)
+  }
+}
