@@ -1,4 +1,3 @@
-import ./kinds { Kind }
 import ./measurement { Measurement }
 
 fn work_out(formula: Str) -> Text {

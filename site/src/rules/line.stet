@@ -2,10 +2,8 @@
 import ./evaluate { Fault }
 import ./formula { Formula }
 import ./measurement { Measurement, Quantity }
-import ./problem { Id }
+import ./problem { Id, Role }
 import ./symbol { Symbol }
-
-pub type Role = given | step | answer
 
 pub type Field = symbol | formula | value
 

@@ -1,6 +1,8 @@
 // A problem just as its author typed it. Everything else is worked out from this.
 import json { Json }
 
+pub type Role = given | step | answer
+
 // An id tells a row from the others in its problem.
 pub type Id = Int where 0 <= it <= 1_000_000_000
 
@@ -43,4 +45,24 @@ pub fn Problem.new_id(self) -> Id {
 
 pub fn Problem.row_ids(self) -> List<Id> {
   @givens.map(given => given.id) + @steps.map(step => step.id) + @answers.map(answer => answer.id)
+}
+
+pub const blank = Problem {
+  givens: [Given { id: 1 }],
+  steps: [Step { id: 2 }],
+  answers: [Answer { id: 3 }],
+}
+
+pub fn Problem.add_row(edit self, role: Role, id: Id) {
+  match role {
+    :given => @givens.push(Given { id })
+    :step => @steps.push(Step { id })
+    :answer => @answers.push(Answer { id })
+  }
+}
+
+pub fn Problem.remove_row(edit self, id: Id) {
+  @givens.retain(given => given.id != id)
+  @steps.retain(step => step.id != id)
+  @answers.retain(answer => answer.id != id)
 }

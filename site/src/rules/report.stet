@@ -1,7 +1,8 @@
 // The verdict on every line. The search in trace.stet proposes where each error came from, and
 // this file decides, so no bug in the search can pass a wrong line or blame a right one.
 import ./cause { Cause }
-import ./line { Line, Role }
+import ./line { Line }
+import ./problem { Role }
 
 // A `consequence` is wrong because of the mistakes at those positions. A line that's `waiting`
 // can't be checked until the lines at those positions are mended or filled in.

@@ -3,7 +3,8 @@ import ./cause { Cause, Slip, SlipKind }
 import ./evaluate { Fault }
 import ./figure { max_figures }
 import ./kinds { describe, superscript }
-import ./line { Field, Line, Role, Trouble }
+import ./line { Field, Line, Trouble }
+import ./problem { Role }
 import ./report { Report }
 
 pub data Note { title: Text, detail: Text = "" }

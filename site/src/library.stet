@@ -1,0 +1,20 @@
+// The author's problems, which are kept in the browser.
+import storage
+import ./rules/problem { Problem }
+import ./rules/samples { samples }
+
+live saved = storage.records<Problem>("problems")
+live has_had_samples = storage.slot("has_had_samples", false)
+
+pub live problems = @saved.all
+pub live is_loading = @saved.is_loading
+
+task add_samples {
+  run while not @saved.is_loading
+
+  if @has_had_samples.value or @saved.all.size > 0 { return }
+  for index, sample in samples { @saved.set("sample-{index}", sample) }
+  @has_had_samples.set(true)
+}
+
+pub fn put(key: Str, problem: Problem) { @saved.set(key, problem) }

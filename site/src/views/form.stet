@@ -1,0 +1,49 @@
+// The screen where an author fills in a problem.
+import ../desk
+import ./answers { Answers }
+import ./givens { Givens }
+import ./steps { Steps }
+
+pub view Form() {
+  <div class="workspace">
+    <div class="paper">
+      <Heading/>
+      <Givens/>
+      <Steps/>
+      <Answers/>
+    </div>
+    <aside aria-label="The check">
+      <div class="outcome {desk.outcome.status.name}" role="status">
+        <h2>{desk.outcome.headline}</h2>
+        <p>{desk.outcome.detail}</p>
+      </div>
+    </aside>
+  </div>
+}
+
+view Heading() {
+  <div class="problem-heading">
+    <input
+      class="prose"
+      aria-label="Problem number"
+      placeholder="No."
+      id="number"
+      value={desk.current.number}
+      on.input={desk.change(it => it.number = value)}
+    />
+    <input
+      class="prose"
+      aria-label="Title"
+      placeholder="Title of the problem"
+      value={desk.current.title}
+      on.input={desk.change(it => it.title = value)}
+    />
+    <textarea
+      class="prose"
+      aria-label="Problem statement"
+      placeholder="The problem, as it’s printed in the book"
+      value={desk.current.statement}
+      on.input={desk.change(it => it.statement = value)}
+    ></textarea>
+  </div>
+}
