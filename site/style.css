@@ -75,7 +75,10 @@ body { background: var(--desk) }
 
 .line { display: grid; grid-template-columns: auto minmax(0, 1fr) auto; gap: 0.75rem; align-items: start; padding: 0.25rem 0 }
 .line > .mark { margin-top: 0.35rem }
-.line-body { display: grid; grid-template-columns: minmax(0, 1fr); gap: 0.35rem }
+.line-body { display: flex; flex-wrap: wrap; align-items: center; gap: 0.35rem 1rem }
+.line-body > * { flex: 1 1 100%; min-width: 0 }
+.line-body > .preview { flex: 1 1 auto; padding: 0.15rem 0.7rem }
+.is-correct .preview ~ .remark { flex: 0 1 auto }
 .steps .line, .answers .line { padding: 0.6rem 0 }
 .additions { margin: 0.5rem 0 0 2.25rem }
 
@@ -90,7 +93,7 @@ body { background: var(--desk) }
 .step-heading h3 { margin: 0; font-size: 1.06rem }
 
 .remark { display: flex; flex-wrap: wrap; align-items: center; gap: 0.5rem; font-size: 0.875rem; overflow-wrap: anywhere }
-.remark p { flex: 1 1 18rem; margin: 0 }
+.remark p { flex: 1 1 14rem; margin: 0 }
 .remark strong { color: var(--tone) }
 :is(.is-correct, .is-pending) .remark { color: var(--muted-foreground) }
 

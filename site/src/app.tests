@@ -51,3 +51,10 @@ test "an answer whose step is removed doesn't move to another" {
   tab.type("Printed answer 2", "2.92 s")
   expect remarks(tab).ends_with("step 3. Agrees.")
 }
+
+test "each step is typeset as it was read" {
+  tab = open_page()
+  tab.type("Formula of step 1", "sqrt(g / 2)")
+  expect tab.texts(css(".preview .root .fraction > span")) == ["g", "over", "2"]
+  expect tab.texts(css(".preview .result")) == ["= 14.34 m/s", "= 2.9 s", "= 59.4 m", "= 10.5 m"]
+}

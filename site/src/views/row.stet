@@ -1,5 +1,6 @@
 // What givens, steps and answers have in common on the form.
 import icons { Icon }
+import ./equation { Equation }
 import ../desk
 import ../rules/problem { Id, Role }
 import ../rules/report { Verdict }
@@ -35,6 +36,9 @@ pub view Row(id: Id, children: view()) {
     <Mark verdict={entry.verdict}/>
     <div class="line-body">
       children()
+      if entry.line.role == :step and entry.line.formula is not none {
+        <div class="preview"><Equation line={entry.line}/></div>
+      }
       if entry.line.role != :given or entry.verdict is not :correct { <Remark at={at}/> }
     </div>
     <button
