@@ -34,7 +34,7 @@ pub fn summarize(report: Report) -> Summary {
   spread = if count == 0 {
     ""
   } else {
-    "{count.with_noun("later result is", "later results are")} wrong as a consequence."
+    "As a consequence, {count.with_noun("later result is", "later results are")} wrong too."
   }
 
   Summary {

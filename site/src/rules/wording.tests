@@ -30,7 +30,7 @@ test "a note on units names both dimensions" {
 test "a summary counts mistakes apart from their consequences" {
   found = summarize(check(problem_of(["d = 2.0 m", "x = 3 d = 7.0 m", "y = 2 x = 14 m", "14 m"])))
   expect found.headline == "1 mistake"
-  expect found.detail == "Look at step 1. 2 later results are wrong as a consequence."
+  expect found.detail == "Look at step 1. As a consequence, 2 later results are wrong too."
 }
 
 expect summarize(check(problem_of([]))).detail == "Add a step."

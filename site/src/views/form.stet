@@ -3,6 +3,7 @@ import ../desk
 import ./answers { Answers }
 import ./givens { Givens }
 import ./steps { Steps }
+import ./trail { Trail }
 
 pub view Form() {
   <div class="workspace">
@@ -17,6 +18,7 @@ pub view Form() {
         <h2>{desk.outcome.headline}</h2>
         <p>{desk.outcome.detail}</p>
       </div>
+      <Trail report={desk.report}/>
     </aside>
   </div>
 }
