@@ -68,6 +68,8 @@ body { background: var(--desk) }
 .prose:placeholder-shown:not(:focus) { border: 1px dashed var(--border) }
 .math-field { font-family: var(--font-mono) }
 
+.toolbar { display: flex; flex-wrap: wrap; justify-content: end; margin: -1rem -0.5rem 0.25rem }
+
 .problem-heading { display: grid; grid-template-columns: 6rem minmax(0, 1fr); gap: 0.25rem; margin-inline: -0.7rem }
 .problem-heading input { height: auto; font-size: 1.6rem; font-weight: 700 }
 .problem-heading input:first-child { color: var(--primary-text) }
@@ -94,6 +96,7 @@ body { background: var(--desk) }
 
 .remark { display: flex; flex-wrap: wrap; align-items: center; gap: 0.5rem; font-size: 0.875rem; overflow-wrap: anywhere }
 .remark p { flex: 1 1 14rem; margin: 0 }
+.remark button { height: auto; border: 1px solid var(--tone); background: var(--paper); white-space: normal }
 .remark strong { color: var(--tone) }
 :is(.is-correct, .is-pending) .remark { color: var(--muted-foreground) }
 

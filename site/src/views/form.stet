@@ -1,4 +1,5 @@
 // The screen where an author fills in a problem.
+import icons { Icon }
 import ../desk
 import ./answers { Answers }
 import ./givens { Givens }
@@ -7,7 +8,8 @@ import ./trail { Trail }
 
 pub view Form() {
   <div class="workspace">
-    <div class="paper">
+    <div class="paper" on.focusin={desk.stop_typing()} on.pointerdown={desk.stop_typing()}>
+      <Toolbar/>
       <Heading/>
       <Givens/>
       <Steps/>
@@ -20,6 +22,17 @@ pub view Form() {
       </div>
       <Trail report={desk.report}/>
     </aside>
+  </div>
+}
+
+view Toolbar() {
+  <div class="toolbar">
+    <button class="ghost small" disabled={not desk.can_undo} on.click={desk.step_back()}>
+      <Icon name={icons.undo_2}/>"Undo"
+    </button>
+    <button class="ghost small" disabled={not desk.can_redo} on.click={desk.step_forward()}>
+      <Icon name={icons.redo_2}/>"Redo"
+    </button>
   </div>
 }
 

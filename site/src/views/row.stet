@@ -2,6 +2,7 @@
 import icons { Icon }
 import ./equation { Equation }
 import ../desk
+import ../rules/correction { Correction, corrections_from }
 import ../rules/problem { Id, Role }
 import ../rules/report { Verdict }
 import ../rules/wording { capitalized, note_on }
@@ -58,7 +59,22 @@ view Remark(at: Size) {
 
   <div class="remark">
     <p><strong>"{note.title}."</strong>" {note.detail}"</p>
+    <CorrectButton corrections={corrections_from(desk.report, at)}/>
   </div>
+}
+
+view CorrectButton(corrections: List<Correction>) {
+  own = corrections.first() else return
+  others = corrections.size - 1
+  also = if others == 0 {
+    ""
+  } else {
+    ", and correct {others.with_noun("consequence", "consequences")}"
+  }
+
+  <button class="small" on.click={desk.change(it => correction.apply(edit it, corrections))}>
+    "Use {own.text}{also}"
+  </button>
 }
 
 // A field for mathematics, which a phone mustn't capitalize or correct.

@@ -1,0 +1,23 @@
+import ./check { check }
+import ./helpers { problem_of }
+
+fn offered(rows: [Str], at: Size) -> List<Text> {
+  corrections_from(check(problem_of(rows)), at).map(correction => correction.text)
+}
+
+test "a correction keeps the author's units and figures, and covers the consequences" {
+  rows = ["d = 2.00 m", "x = 3 d = 700.0 cm", "y = 2 x = 14 m", "z = 5 d = 11 m"]
+  expect offered(rows, 1) == ["600.0 cm", "12.0 m"]
+}
+
+test "a wrong unit is corrected only if the number suits the formula" {
+  expect offered(["d = 8.0 m", "t = 2.0 s", "v = d / t = 4.0 m"], 2) == ["4.0 m/s"]
+  expect offered(["d = 8.0 m", "t = 2.0 s", "v = d t = 4.0 m/s"], 2).is_empty()
+}
+
+test "a corrected line always agrees" (digits: i16, power: i8) {
+  (formula, shown) = each(("d / 7", "1.234567 km"), ("d / 7", "3e4 ft"), ("cbrt(d)", ""))
+  var draft = problem_of(["d = {digits}e{power / 4} m", "x = {formula} = {shown}"])
+  apply(edit draft, corrections_from(check(draft), 1))
+  expect check(draft).entries[1].verdict == :correct
+}
