@@ -85,11 +85,15 @@ body { background: var(--desk) }
 .additions { margin: 0.5rem 0 0 2.25rem }
 
 .fields { display: grid; gap: 0.35rem 0.5rem; align-items: center }
-.fields > * { width: 100%; min-width: 0 }
-.givens .fields { grid-template-columns: 6rem auto 15rem minmax(0, 1fr) }
+.fields > :is(input, select) { width: 100%; min-width: 0 }
+.givens .fields { grid-template-columns: 6rem auto 15rem minmax(0, 1fr) auto }
 .steps .fields { grid-template-columns: 6rem auto minmax(0, 1fr) auto 11.5rem }
 .answers .fields { grid-template-columns: minmax(0, 11rem) auto minmax(0, 14rem); justify-content: start }
 .equals { font-family: var(--font-book); color: var(--muted-foreground) }
+
+.earlier { display: grid; grid-template-columns: 7rem minmax(0, 15rem); gap: 0.5rem; align-items: center; margin-bottom: 0.25rem }
+.earlier > small { text-align: end; color: var(--muted-foreground) }
+.earlier .multi-select { border: 1px dashed var(--border); background: none; box-shadow: none }
 
 .step-heading { display: grid; grid-template-columns: auto minmax(0, 1fr); gap: 0.25rem; align-items: baseline }
 .step-heading h3 { margin: 0; font-size: 1.06rem }
@@ -122,6 +126,8 @@ body { background: var(--desk) }
   .paper { padding: 1rem 0.75rem }
   .line { gap: 0.4rem }
   :is(.givens, .steps) .fields { grid-template-columns: 4.75rem auto minmax(0, 1fr) }
-  .givens .fields .prose { grid-column: 1 / -1 }
+  .givens .fields .prose { grid-area: 2 / 1 / 3 / -1; width: calc(100% - 2.25rem) }
+  .givens .fields > button { grid-area: 2 / 3; justify-self: end }
+  .earlier { grid-template-columns: 5.75rem minmax(0, 1fr) }
   .steps .equals { grid-column: 2 }
 }

@@ -1,5 +1,6 @@
 import icons { Icon }
 import page
+import widgets/tooltips
 import ./desk
 import ./library
 import ./rules/problem
@@ -23,5 +24,6 @@ view Page() {
     <main>
       if desk.open_key is some(key) { <Form key={key}/> }
     </main>
+    <tooltips.Tooltips/>
   </div>
 }

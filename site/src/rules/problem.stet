@@ -1,5 +1,6 @@
 // A problem just as its author typed it. Everything else is worked out from this.
 import json { Json }
+import ./measurement { Measurement }
 
 pub type Role = given | step | answer
 
@@ -61,8 +62,24 @@ pub fn Problem.add_row(edit self, role: Role, id: Id) {
   }
 }
 
+// The given takes the place of any that are still empty.
+pub fn Problem.add_given(edit self, given: Given) {
+  @givens.retain(other => other != Given { id: other.id })
+  @givens.push(given)
+}
+
 pub fn Problem.remove_row(edit self, id: Id) {
   @givens.retain(given => given.id != id)
   @steps.retain(step => step.id != id)
   @answers.retain(answer => answer.id != id)
 }
+
+// Keeps the present value as an earlier one, before it's replaced.
+pub fn Given.remember_value(edit self) {
+  value = copy @value
+  if Measurement.try_read(value) is none { return }
+  @earlier = @former_values() + [value]
+}
+
+// A value that has been changed and then changed back isn't outdated.
+pub fn Given.former_values(self) -> List<Text> { @earlier.filter(value => value != @value) }

@@ -1,5 +1,11 @@
 // The part of the form that has the given quantities.
+import icons { Icon }
+import widgets/combobox
+import widgets/menus
 import ../desk
+import ../rules/constants { Constant }
+import ../rules/measurement { Measurement }
+import ../rules/wording { capitalized }
 import ../rules/problem { Given }
 import ./row { AddButton, MathField, Row }
 
@@ -9,11 +15,29 @@ pub view Givens() {
     for index, given in desk.current.givens {
       <Row id={given.id}><GivenFields given={given} name="given {index + 1}"/></Row>
     }
-    <div class="row additions"><AddButton role={:given}>"Add a given"</AddButton></div>
+    <div class="row additions">
+      <AddButton role={:given}>"Add a given"</AddButton><ConstantMenu/>
+    </div>
   </section>
 }
 
 view GivenFields(given: Given, name: Str) {
+  var is_adding_earlier = false
+
+  // Only the value from before the first keystroke is remembered, and not the half-typed ones.
+  fn revise(value: Str) {
+    is_first_keystroke = not desk.is_typing
+    desk.change_given(given.id, it => {
+      if is_first_keystroke { it.remember_value() }
+      it.value = value
+    })
+  }
+
+  fn add_earlier() {
+    @is_adding_earlier = true
+    Window.focus("earlier-{given.id}")
+  }
+
   <div class="fields">
     <MathField
       id="first-{given.id}"
@@ -28,7 +52,7 @@ view GivenFields(given: Given, name: Str) {
       aria-label="Value of {name}"
       placeholder="value and unit"
       value={given.value}
-      on.input={desk.change_given(given.id, it => it.value = value)}
+      on.input={revise(value)}
     />
     <input
       class="prose"
@@ -37,5 +61,56 @@ view GivenFields(given: Given, name: Str) {
       value={given.note}
       on.input={desk.change_given(given.id, it => it.note = value)}
     />
+    <button
+      class="ghost icon small"
+      aria-label="Add an earlier value of {name}"
+      data-tip="Add a value from an earlier draft"
+      on.click={add_earlier()}
+    >
+      <Icon name={icons.history}/>
+    </button>
   </div>
+  if @is_adding_earlier or not given.former_values().is_empty() {
+    <EarlierValues given={given} name={name}/>
+  }
+}
+
+view EarlierValues(given: Given, name: Str) {
+  <div class="earlier">
+    <small>"Earlier values"</small>
+    <combobox.MultiSelect
+      id="earlier-{given.id}"
+      aria-label="Earlier values of {name}"
+      allows_custom={true}
+      options={[]}
+      no_options=""
+      chosen={given.former_values().map(text => combobox.Option { value: text, label: text })}
+      on.change={desk.change_given(given.id, it => it.earlier = value.map(option => option.value))}
+    >
+      view chip(option) {
+        {option.label}
+        if Measurement.try_read(option.value) is none { " (can’t be read)" }
+      }
+    </combobox.MultiSelect>
+  </div>
+}
+
+view ConstantMenu() {
+  fn add(constant: Constant) {
+    given = Given {
+      id: desk.current.new_id(),
+      symbol: constant.symbol,
+      value: constant.value,
+      note: constant.meaning,
+    }
+
+    desk.change(it => it.add_given(given))
+  }
+
+  <menus.Menu class="small ghost">
+    view label() { "Add a constant"<Icon name={icons.chevron_down}/> }
+    for constant in Constant.all {
+      <menus.MenuItem on.click={add(constant)}>{capitalized(constant.meaning)}</menus.MenuItem>
+    }
+  </menus.Menu>
 }
