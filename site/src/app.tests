@@ -58,3 +58,11 @@ test "each step is typeset as it was read" {
   expect tab.texts(css(".preview .root .fraction > span")) == ["g", "over", "2"]
   expect tab.texts(css(".preview .result")) == ["= 14.34 m/s", "= 2.9 s", "= 59.4 m", "= 10.5 m"]
 }
+
+test "a step that's moved above what it uses can't be worked out" {
+  tab = open_page()
+  tab.focus(css(".steps li:nth-child(2) > button"))
+  for key in ["space", "up", "space"] { tab.press(key) }
+  expect tab.value("Symbol of step 1") == "t"
+  expect remarks(tab).starts_with("Check the formula. Agrees. Waiting on step 1. Agrees.")
+}

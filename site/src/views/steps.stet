@@ -1,14 +1,28 @@
 // The part of the form that has the steps of the solution.
+import extra/sortable { Sortable }
 import ../desk
-import ../rules/problem { Step }
+import ../rules/problem { Id, Step }
 import ./row { AddButton, MathField, Row }
 
 pub view Steps() {
   <section class="steps" tabindex="-1">
     <h2>"Solution"</h2>
-    for step in desk.current.steps { <Row id={step.id}><StepFields step={step}/></Row> }
+    <Sortable
+      items={desk.current.steps}
+      id={step => step.id}
+      name={step => "the step for {step.symbol}"}
+      label="Steps"
+      by_handle_only={true}
+      on.move={move(value)}
+    >
+      view row(step) { <Row id={step.id}><StepFields step={step}/></Row> }
+    </Sortable>
     <div class="row additions"><AddButton role={:step}>"Add a step"</AddButton></div>
   </section>
+}
+
+fn move(dropped: sortable.Move<Id>) {
+  desk.change(it => dropped.apply(edit it.steps, step => step.id))
 }
 
 view StepFields(step: Step) {
