@@ -110,6 +110,9 @@ body { background: var(--desk) }
   background: color-mix(in srgb, var(--tone) 9%, var(--paper));
 }
 
+.query { margin: 0; padding: 0.5rem 0.75rem; border-radius: var(--radius); background: color-mix(in srgb, var(--primary-text) 10%, var(--paper)); font-size: 0.875rem }
+.query strong { color: var(--primary-text) }
+
 .outcome { padding: 1rem 1.25rem; border: 1px solid color-mix(in srgb, var(--tone) 35%, transparent); border-radius: var(--radius); background: color-mix(in srgb, var(--tone) 7%, var(--paper)) }
 .outcome h2 { margin: 0 0 0.25rem; font-size: 1.5rem; color: var(--tone) }
 .outcome p { margin: 0 }

@@ -66,3 +66,11 @@ test "a step that's moved above what it uses can't be worked out" {
   expect tab.value("Symbol of step 1") == "t"
   expect remarks(tab).starts_with("Check the formula. Agrees. Waiting on step 1. Agrees.")
 }
+
+test "a statement that's revised without its givens is queried" {
+  tab = open_page()
+  tab.type("Problem statement", "A ball is kicked at 28.0 m/s and 35.0°.")
+  expect tab.texts(css("#row-1 .query"))
+    == ["Query. The problem says 28.0 m/s, but v0 is 25.0 m/s. Is one of them out of date?"]
+  expect tab.is_visible("There’s 1 query to consider.")
+}

@@ -2,6 +2,7 @@
 import storage
 import extra/undo
 import ./library
+import ./rules/queries { queries_on }
 import ./rules/check { check }
 import ./rules/problem { Answer, Given, Id, Problem, Step }
 import ./rules/summary { summarize }
@@ -16,6 +17,7 @@ pub live open_key: Text? = if library.problems.has(@chosen.value) {
 
 pub live current: Problem = library.problems.get(@open_key else "") else Problem {}
 pub live report = check(@current)
+pub live queries = queries_on(@report, @current.statement)
 pub live outcome = summarize(@report)
 
 var history = undo.History<Problem>.new(max_steps: 200)

@@ -19,6 +19,11 @@ pub view Form() {
       <div class="outcome {desk.outcome.status.name}" role="status">
         <h2>{desk.outcome.headline}</h2>
         <p>{desk.outcome.detail}</p>
+        match desk.queries.size {
+          0 => {}
+          1 => <p>"There’s 1 query to consider."</p>
+          count => <p>"There are {count} queries to consider."</p>
+        }
       </div>
       <Trail report={desk.report}/>
     </aside>

@@ -2,6 +2,7 @@
 import icons { Icon }
 import ./equation { Equation }
 import ../desk
+import ../rules/queries { Query }
 import ../rules/correction { Correction, corrections_from }
 import ../rules/problem { Id, Role }
 import ../rules/report { Verdict }
@@ -41,6 +42,7 @@ pub view Row(id: Id, children: view()) {
         <div class="preview"><Equation line={entry.line}/></div>
       }
       if entry.line.role != :given or entry.verdict is not :correct { <Remark at={at}/> }
+      <Queries all={desk.queries} at={at}/>
     </div>
     <button
       class="ghost icon small"
@@ -61,6 +63,12 @@ view Remark(at: Size) {
     <p><strong>"{note.title}."</strong>" {note.detail}"</p>
     <CorrectButton corrections={corrections_from(desk.report, at)}/>
   </div>
+}
+
+pub view Queries(all: [Query], at: Size) {
+  for query in all.filter(query => query.at == at) key query.text {
+    <p class="query"><strong>"Query."</strong>" {query.text}"</p>
+  }
 }
 
 view CorrectButton(corrections: List<Correction>) {

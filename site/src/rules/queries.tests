@@ -1,0 +1,32 @@
+import ./check { check }
+import ./helpers { problem_of }
+import ./samples { samples }
+
+fn asked(statement: Str, rows: [Str]) -> List<Text> {
+  queries_on(check(problem_of(rows)), statement).map(query => query.text)
+}
+
+test "quantities are picked out of prose" {
+  found = quantities_in("In 1905, 2 rays at 3.00 × 10^8 m/s crossed 12 000 km at 35°.")
+  expect found.map(quantity => quantity.text()) == ["3.00 × 10⁸ m/s", "12000 km", "35°"]
+}
+
+test "a given that differs from the statement is queried" {
+  expect asked("A car goes at 30 m/s.", ["v = 25 m/s"])
+    == ["The problem says 30 m/s, but v is 25 m/s. Is one of them out of date?"]
+}
+
+test "a conversion, a constant or a result to be shown raises no query" {
+  expect asked("A car goes at 90 km/h.", ["v = 25 m/s"]).is_empty()
+  expect asked("A lift gains 2.0 m/s².", ["a = 2.0 m/s^2", "g = 9.8 m/s^2"]).is_empty()
+  expect asked("Show that it's 4.0 m.", ["r = 2.0 m", "d = 2 r = 4.0 m"]).is_empty()
+}
+
+test "an answer with far more or fewer figures than its givens is queried" {
+  expect asked("", ["d = 2.0 m", "x = d / 3 = 0.6667 m", "0.667 m"]).is_empty()
+  expect asked("", ["d = 2.00 m", "x = d / 3 = 0.667 m", "0.7 m"]).size == 1
+  expect asked("", ["d = 2.0 m", "x = d / 3 = 0.67 m", "0.6667 m"])
+    == ["This has 4 significant figures, where its least precise given has 2. Is that intended?"]
+}
+
+expect samples.all(sample => queries_on(check(sample), sample.statement).is_empty())
