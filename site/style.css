@@ -117,6 +117,11 @@ body { background: var(--desk) }
 .outcome h2 { margin: 0 0 0.25rem; font-size: 1.5rem; color: var(--tone) }
 .outcome p { margin: 0 }
 
+/* The list of problems */
+.problems { outline: none }
+.problems .stats dd { color: var(--tone) }
+.pill { padding: 0.2rem 0.6rem; border-radius: 1rem; background: color-mix(in srgb, var(--tone) 11%, transparent); color: var(--tone); font-weight: 600 }
+
 @media (max-width: 62rem) {
   .workspace { grid-template-columns: minmax(0, 1fr); gap: 1rem }
   .workspace aside { display: contents }

@@ -1,5 +1,7 @@
 // The author's problems, which are kept in the browser.
+import page
 import storage
+import widgets/toasts
 import ./rules/problem { Problem }
 import ./rules/samples { samples }
 
@@ -18,3 +20,20 @@ task add_samples {
 }
 
 pub fn put(key: Str, problem: Problem) { @saved.set(key, problem) }
+
+// Returns the new problem's key.
+pub fn add(problem: Problem) -> ignorable Text {
+  key = page.uuid()
+  @saved.set(key, problem)
+  key
+}
+
+pub action delete(key: Text) {
+  overlap if running
+
+  problem = copy (@saved.all.get(key) else return)
+  @saved.remove(key)
+  if await toasts.show_with_button("Deleted {problem.heading()}.", "Restore") {
+    @saved.set(key, problem)
+  }
+}

@@ -83,3 +83,20 @@ pub fn Given.remember_value(edit self) {
 
 // A value that has been changed and then changed back isn't outdated.
 pub fn Given.former_values(self) -> List<Text> { @earlier.filter(value => value != @value) }
+
+pub fn Problem.shown_title(self) -> Text {
+  if @title.is_blank() { "Untitled" } else { @title }
+}
+
+pub fn Problem.heading(self) -> Text { "{@number} {@shown_title()}".trim() }
+
+// Sorts 3.9 before 3.14 and 14.6, and problems with no number last.
+pub fn Problem.book_order(self) -> (Bool, List<Text>) {
+  parts = @number.trim().replace("-", ".").split('.').list()
+  (@number.is_blank(), parts.map(part => padded(part)))
+}
+
+fn padded(part: Str) -> Text {
+  digits = part.bytes.find_where(byte => not byte.is_digit()) else part.size
+  part[..digits].pad_start(9) + part[digits..]
+}

@@ -1,0 +1,103 @@
+// The screen that lists every problem with the outcome of its check.
+import fields
+import icons { Icon }
+import extra/data_table { DataTable, FilterOption }
+import ../library
+import ../rules/check { check }
+import ../rules/problem { Problem }
+import ../rules/summary { Status, summarize }
+import ../screens
+
+// `rank` is the problem's place in the book, which is what its number sorts by.
+data Listing {
+  key: Text,
+  rank: Int,
+  number: Text,
+  title: Text,
+  heading: Text,
+  status: Status,
+  finding: Text,
+}
+
+Listing is fields.Fields
+
+const statuses = Status.all.map(status => FilterOption { value: status.name, label: status.label })
+
+const columns = [
+  data_table.column("rank", "No.", width: 90, searchable: false),
+  data_table.column("title", "Title", cell_class: "wrap", also_shows: ["number"]),
+  data_table.column("status", "Status", options: statuses, width: 180),
+  data_table.column("finding", "To do", sortable: false, cell_class: "wrap"),
+  data_table.actions_column("Actions", width: 96),
+]
+
+fn listing(key: Str, rank: Int, problem: Problem) -> Listing {
+  outcome = summarize(check(problem))
+  finding = if outcome.status == :checked { "" } else { outcome.detail }
+  Listing {
+    key,
+    rank,
+    number: problem.number,
+    title: problem.shown_title(),
+    heading: problem.heading(),
+    status: outcome.status,
+    finding,
+  }
+}
+
+pub view Problems() {
+  live ordered =
+    library.problems.map((key, problem) => (key, problem)).sorted_by(pair => pair.1.book_order())
+  live listings =
+    List.filled_by(@ordered.size, rank => listing(@ordered[rank].0, rank, @ordered[rank].1))
+  live table = data_table.table(@listings, row => row.key, columns, default_sort: "rank")
+
+  <div class="paper stack problems" tabindex="-1">
+    <dl class="stats">
+      for status in Status.all {
+        <div class="{status.name}">
+          <dt>{status.label}</dt><dd>"{@listings.count(row => row.status == status)}"</dd>
+        </div>
+      }
+    </dl>
+    <DataTable
+      table={@table}
+      label="Problems"
+      empty="There are no problems yet. Start one with “New problem”."
+    >
+      view cell(row, field) { <Cell row={row} field={field}/> }
+    </DataTable>
+  </div>
+}
+
+view Cell(row: Listing, field: Str) {
+  fn duplicate() {
+    original = library.problems.get(row.key) else return
+    screens.start_problem(Problem { ..original, title: "{row.title} (copy)" })
+  }
+
+  match field {
+    "rank" => "{row.number}"
+    "title" => <button class="link" on.click={screens.open_problem(row.key)}>{row.title}</button>
+    "status" => <span class="pill {row.status.name}">{row.status.label}</span>
+    "finding" => "{row.finding}"
+    else => {
+      <button
+        class="ghost icon small"
+        aria-label="Duplicate {row.heading}"
+        data-tip="Duplicate"
+        on.click={duplicate()}
+      >
+        <Icon name={icons.files}/>
+      </button>
+      <button
+        class="ghost icon small"
+        aria-label="Delete {row.heading}"
+        data-tip="Delete"
+        on.click={library.delete(row.key)}
+      >
+        <Icon name={icons.trash_2}/>
+      </button>
+    }
+  }
+}

@@ -1,0 +1,46 @@
+import test_tabs { css, wait }
+import ../helpers { headline, open_page, wait_until_loaded }
+
+with test_tabs
+
+test "problems are listed in the book's order, with their outcomes" {
+  tab = open_page()
+  tab.type("Problem number", "4.10")
+  tab.click("All problems")
+  expect tab.texts(css("td .link")) == ["Stopping distance", "A long kick", "Boiling a kettle"]
+  expect tab.texts(css(".pill")) == ["Needs correction", "Needs correction", "Checked"]
+  expect tab.texts(css(".stats dd")) == ["2", "0", "1"]
+  tab.click("Stopping distance")
+  expect headline(tab) == "1 mistake" and tab.value("Formula of step 3") == "t1 + d2"
+}
+
+test "a duplicate is changed without touching its original" {
+  tab = open_page()
+  tab.click("All problems")
+  tab.click("Duplicate 14.6 Boiling a kettle")
+  tab.type("Printed answer 1", "")
+  tab.click("All problems")
+  expect tab.texts(css(".stats dd")) == ["2", "1", "1"]
+}
+
+test "a deleted problem can be restored" {
+  tab = open_page()
+  tab.click("All problems")
+  tab.click("Delete 3.14 A long kick")
+  expect tab.count(css(".pill")) == 2
+  tab.click("Restore")
+  expect tab.count(css(".pill")) == 3
+}
+
+test "the samples don't come back once they've been deleted" {
+  tab = open_page()
+  tab.click("All problems")
+  for name in ["3.14 A long kick", "4.7 Stopping distance", "14.6 Boiling a kettle"] {
+    tab.click("Delete {name}")
+  }
+
+  wait(1s)
+  tab.reload()
+  wait_until_loaded(tab)
+  expect tab.is_visible("There’s nothing to check yet. Start with “New problem”.")
+}
