@@ -139,3 +139,9 @@ body { background: var(--desk) }
   .earlier { grid-template-columns: 5.75rem minmax(0, 1fr) }
   .steps .equals { grid-column: 2 }
 }
+
+@media print {
+  body { background: none }
+  .app { padding: 0 }
+  .masthead { display: none }
+}

@@ -4,6 +4,7 @@ import widgets/tabs
 import widgets/toasts
 import widgets/tooltips
 import ./desk
+import ./views/editors_copy { EditorsCopy }
 import ./library
 import ./rules/problem
 import ./screens { Screen }
@@ -53,6 +54,7 @@ view CurrentScreen() {
   match (screens.showing, desk.open_key) {
     (:problems, _) => <Problems/>
     (_, none) => <p class="empty">"There’s nothing to check yet. Start with “New problem”."</p>
+    (:editors_copy, some(_)) => <EditorsCopy/>
     (:form, some(key)) => <Form key={key}/>
   }
 }

@@ -7,7 +7,9 @@ import ./rules/samples { samples }
 
 live saved = storage.records<Problem>("problems")
 live has_had_samples = storage.slot("has_had_samples", false)
+live byline = storage.slot<Text>("author", "")
 
+pub live author = @byline.value
 pub live problems = @saved.all
 pub live is_loading = @saved.is_loading
 
@@ -18,6 +20,10 @@ task add_samples {
   for index, sample in samples { @saved.set("sample-{index}", sample) }
   @has_had_samples.set(true)
 }
+
+pub fn set_author(name: Str) { @byline.set(name) }
+
+pub fn in_book_order() -> List<Problem> { @problems.values().sorted_by(it => it.book_order()) }
 
 pub fn put(key: Str, problem: Problem) { @saved.set(key, problem) }
 

@@ -5,6 +5,7 @@ import ./rules/problem { Problem }
 
 pub table Screen | label: Str {
   form           | "Solution"
+  editors_copy   | "Editor’s copy"
   problems       | "All problems"
 }
 

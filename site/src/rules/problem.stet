@@ -2,7 +2,11 @@
 import json { Json }
 import ./measurement { Measurement }
 
-pub type Role = given | step | answer
+pub table Role | heading: Str {
+  given        | "Given"
+  step         | "Solution"
+  answer       | "At the back of the book"
+}
 
 // An id tells a row from the others in its problem.
 pub type Id = Int where 0 <= it <= 1_000_000_000

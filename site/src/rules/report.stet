@@ -15,6 +15,9 @@ pub type Verdict =
 
 pub data Entry { line: Line, verdict: Verdict }
 
+// There's nothing to say about a given that can be read.
+pub fn Entry.needs_remark(self) -> Bool { @line.role != :given or @verdict is not :correct }
+
 // `inherited` has the positions of the lines whose errors account for this one, if any do.
 pub data Finding { cause: Cause, inherited: List<Size> = [] }
 

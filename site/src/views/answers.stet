@@ -1,11 +1,11 @@
 // The part of the form that has the answers at the back of the book.
 import ../desk
-import ../rules/problem { Answer, Id }
+import ../rules/problem { Role, Answer, Id }
 import ./row { AddButton, MathField, Row }
 
 pub view Answers() {
   <section class="answers" tabindex="-1">
-    <h2>"At the back of the book"</h2>
+    <h2>{Role.answer.heading}</h2>
     for index, answer in desk.current.answers {
       <Row id={answer.id}><AnswerFields answer={answer} name="answer {index + 1}"/></Row>
     }

@@ -6,12 +6,12 @@ import ../desk
 import ../rules/constants { Constant }
 import ../rules/measurement { Measurement }
 import ../rules/wording { capitalized }
-import ../rules/problem { Given }
+import ../rules/problem { Role, Given }
 import ./row { AddButton, MathField, Row }
 
 pub view Givens() {
   <section class="givens" tabindex="-1">
-    <h2>"Given"</h2>
+    <h2>{Role.given.heading}</h2>
     for index, given in desk.current.givens {
       <Row id={given.id}><GivenFields given={given} name="given {index + 1}"/></Row>
     }

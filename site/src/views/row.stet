@@ -5,7 +5,7 @@ import ../desk
 import ../rules/queries { Query }
 import ../rules/correction { Correction, corrections_from }
 import ../rules/problem { Id, Role }
-import ../rules/report { Verdict }
+import ../rules/report { Report, Verdict }
 import ../rules/wording { capitalized, note_on }
 
 // The class that gives an element a verdict's color.
@@ -41,7 +41,11 @@ pub view Row(id: Id, children: view()) {
       if entry.line.role == :step and entry.line.formula is not none {
         <div class="preview"><Equation line={entry.line}/></div>
       }
-      if entry.line.role != :given or entry.verdict is not :correct { <Remark at={at}/> }
+      if entry.needs_remark() {
+        <Remark report={desk.report} at={at}>
+          <CorrectButton corrections={corrections_from(desk.report, at)}/>
+        </Remark>
+      }
       <Queries all={desk.queries} at={at}/>
     </div>
     <button
@@ -54,14 +58,14 @@ pub view Row(id: Id, children: view()) {
   </div>
 }
 
-view Remark(at: Size) {
-  if at >= desk.report.entries.size { return }
+pub view Remark(report: Report, at: Size, children: view()) {
+  if at >= report.entries.size { return }
 
-  note = note_on(desk.report, at)
+  note = note_on(report, at)
 
   <div class="remark">
     <p><strong>"{note.title}."</strong>" {note.detail}"</p>
-    <CorrectButton corrections={corrections_from(desk.report, at)}/>
+    children()
   </div>
 }
 

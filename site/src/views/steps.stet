@@ -1,12 +1,12 @@
 // The part of the form that has the steps of the solution.
 import extra/sortable { Sortable }
 import ../desk
-import ../rules/problem { Id, Step }
+import ../rules/problem { Role, Id, Step }
 import ./row { AddButton, MathField, Row }
 
 pub view Steps() {
   <section class="steps" tabindex="-1">
-    <h2>"Solution"</h2>
+    <h2>{Role.step.heading}</h2>
     <Sortable
       items={desk.current.steps}
       id={step => step.id}

@@ -1,0 +1,67 @@
+// The checked solution that goes to the editor.
+import ./check { check }
+import ./problem { Problem, Role }
+import ./queries { Query, queries_on }
+import ./report { Report }
+import ./summary { Summary, summarize }
+import ./wording { capitalized, note_on, sentences }
+
+// A sheet can only be made from a problem, so its verdicts are never those of another draft.
+pub type Sheet {
+  pub readonly problem: Problem,
+  pub readonly report: Report,
+  pub readonly outcome: Summary,
+  pub readonly queries: List<Query>,
+}
+  claim @report.entries.size == @problem.givens.size + @problem.steps.size + @problem.answers.size
+  claim if @outcome.status == :checked {
+    every entry in @report.entries { entry.line.is_right() }
+  }
+
+pub fn Sheet.new(problem: Problem) -> Sheet {
+  report = check(problem)
+  Sheet {
+    problem,
+    report,
+    outcome: summarize(report),
+    queries: queries_on(report, problem.statement),
+  }
+}
+
+pub fn Sheet.positions_of(self, role: Role) -> List<Size> {
+  @report.positions().filter(at => @report.entries[at].line.role == role)
+}
+
+// The author's own words about a line.
+pub fn Sheet.caption(self, at: Size) -> Text {
+  id = @report.entries[at].line.id
+  if @problem.givens.first_where(row => row.id == id) is some(given) { return given.note }
+  @problem.steps.first_where(row => row.id == id)?.note else ""
+}
+
+pub fn Sheet.plain_text(self, author: Str) -> Text {
+  var lines: List<Text> = [@problem.heading()]
+  if not author.is_blank() { lines.push("Solution by {author}") }
+  lines.push("{@outcome.status.label.upper_ascii()}: {@outcome.detail}")
+  if not @problem.statement.is_blank() { lines.extend(["", @problem.statement]) }
+  for role in Role.all {
+    lines.extend(["", role.heading])
+    for at in @positions_of(role) { lines.extend(@plain_entry(at)) }
+  }
+
+  lines.join("\n") + "\n"
+}
+
+fn Sheet.plain_entry(self, at: Size) -> List<Text> {
+  entry = @report.entries[at]
+  (symbol, shown) = (entry.line.symbol_text(), entry.line.shown?.text() else "?")
+  var lines: List<Text> = ["  " + sentences(["{capitalized(entry.line.name)}:", @caption(at)])]
+  lines.push(match @problem.steps.first_where(step => step.id == entry.line.id) {
+    some(step) => "    {step.symbol} = {step.formula} = {shown}"
+    none => "    {symbol} = {shown}"
+  })
+
+  note = note_on(@report, at)
+  if entry.needs_remark() { lines.push("    [{note.title}. {note.detail}]") }
+  lines + @queries.filter(query => query.at == at).map(query => "    [Query. {query.text}]")
+}
