@@ -1,7 +1,9 @@
 // The author's problems, which are kept in the browser.
+import browser
 import page
 import storage
 import widgets/toasts
+import ./rules/submission
 import ./rules/problem { Problem }
 import ./rules/samples { samples }
 
@@ -42,4 +44,23 @@ pub action delete(key: Text) {
   if await toasts.show_with_button("Deleted {problem.heading()}.", "Restore") {
     @saved.set(key, problem)
   }
+}
+
+pub fn export_file() {
+  Files.download(File([submission.write(in_book_order())], "worked-solutions.json"))
+}
+
+// Nothing is replaced, so a revised problem appears beside the one that's already here.
+pub action import_file(file: File) {
+  queue if running
+
+  text = await Files.read_text(file)
+  found = submission.parse(text else "")
+    else return toasts.show("{Files.name(file)} isn’t a file of worked solutions.", kind: :error)
+
+  new = found.filter(problem => not @saved.all.any((_, other) => other == problem))
+  for problem in new { add(problem) }
+  skipped = found.size - new.size
+  note = if skipped == 0 { "" } else { " {skipped.with_noun("was", "were")} already here." }
+  toasts.show("Added {new.size.with_noun("problem", "problems")}.{note}")
 }

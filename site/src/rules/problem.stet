@@ -8,8 +8,10 @@ pub table Role | heading: Str {
   answer       | "At the back of the book"
 }
 
+const max_id = 1_000_000_000
+
 // An id tells a row from the others in its problem.
-pub type Id = Int where 0 <= it <= 1_000_000_000
+pub type Id = Int where 0 <= it <= max_id
 
 // `earlier` has the values from past drafts.
 pub data Given {
@@ -43,12 +45,19 @@ pub data Problem {
 pub Problem is Json
 
 // An answer may still name a step that was removed, so that id isn't given out again.
-pub fn Problem.new_id(self) -> Id {
-  used = @row_ids() + @answers.filter_map(answer => answer.step)
-  (used.max() else 0) + 1
+pub fn Problem.new_id(self) -> Id { @highest_id() + 1 }
+
+// A file that was edited by hand may repeat an id, or leave no room for more.
+pub fn Problem.has_usable_ids(self) -> Bool {
+  Set.of(@row_ids()).size == @row_ids().size and @highest_id() < max_id / 2
 }
 
-pub fn Problem.row_ids(self) -> List<Id> {
+fn Problem.highest_id(self) -> Id {
+  used = @row_ids() + @answers.filter_map(answer => answer.step)
+  used.max() else 0
+}
+
+fn Problem.row_ids(self) -> List<Id> {
   @givens.map(given => given.id) + @steps.map(step => step.id) + @answers.map(answer => answer.id)
 }
 

@@ -1,6 +1,7 @@
 // The screen that lists every problem with the outcome of its check.
 import fields
 import icons { Icon }
+import uploads
 import extra/data_table { DataTable, FilterOption }
 import ../library
 import ../rules/check { check }
@@ -52,7 +53,7 @@ pub view Problems() {
     List.filled_by(@ordered.size, rank => listing(@ordered[rank].0, rank, @ordered[rank].1))
   live table = data_table.table(@listings, row => row.key, columns, default_sort: "rank")
 
-  <div class="paper stack problems" tabindex="-1">
+  <uploads.DropZone class="paper stack problems" tabindex="-1" on.files={import_files(value)}>
     <dl class="stats">
       for status in Status.all {
         <div class="{status.name}">
@@ -66,8 +67,25 @@ pub view Problems() {
       empty="There are no problems yet. Start one with “New problem”."
     >
       view cell(row, field) { <Cell row={row} field={field}/> }
+      view buttons() { <FileButtons/> }
     </DataTable>
-  </div>
+    <small>
+      "Problems are kept in this browser only. Export them for a backup, or for an editor to import and check again."
+    </small>
+  </uploads.DropZone>
+}
+
+fn import_files(files: [File]) {
+  for file in files { library.import_file(file) }
+}
+
+view FileButtons() {
+  <uploads.FileButton accept=".json" on.files={import_files(value)}>
+    <Icon name={icons.upload}/>"Import"
+  </uploads.FileButton>
+  <button disabled={library.problems.size == 0} on.click={library.export_file()}>
+    <Icon name={icons.download}/>"Export"
+  </button>
 }
 
 view Cell(row: Listing, field: Str) {

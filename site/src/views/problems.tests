@@ -1,4 +1,4 @@
-import test_tabs { css, wait }
+import test_tabs { becomes_true, css, wait }
 import ../helpers { headline, open_page, wait_until_loaded }
 
 with test_tabs
@@ -43,4 +43,24 @@ test "the samples don't come back once they've been deleted" {
   tab.reload()
   wait_until_loaded(tab)
   expect tab.is_visible("There’s nothing to check yet. Start with “New problem”.")
+}
+
+test "an exported file brings back what's missing, and doubles nothing" {
+  tab = open_page()
+  tab.click("All problems")
+  tab.click("Export")
+  tab.add_file("sent.json", "application/json", tab.downloads()[0].text().bytes)
+  tab.click("Delete 14.6 Boiling a kettle")
+  tab.drop_files(css(".drop-zone"), ["sent.json"])
+  expect becomes_true(2s, () => tab.is_visible("Added 1 problem. 2 were already here."))
+  expect tab.texts(css(".stats dd")) == ["2", "0", "1"]
+}
+
+test "a file of another kind is refused" {
+  tab = open_page()
+  tab.click("All problems")
+  tab.add_file("notes.txt", "text/plain", "F = ma".bytes)
+  tab.drop_files(css(".drop-zone"), ["notes.txt"])
+  expect becomes_true(2s, () => tab.is_visible("notes.txt isn’t a file of worked solutions."))
+  expect tab.count(css(".pill")) == 3
 }
