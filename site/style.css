@@ -13,7 +13,7 @@
   --green: light-dark(#226c43, #78cf9c);
 }
 
-body { background: var(--desk) }
+html, body { background: var(--desk) }
 
 /* Each verdict has one color, wherever it's shown. */
 .is-correct, .checked { --tone: var(--green) }
@@ -49,6 +49,7 @@ body { background: var(--desk) }
 }
 
 /* The form */
+.welcome { margin: -0.25rem 0 0.75rem; color: var(--muted-foreground) }
 .workspace { display: grid; grid-template-columns: minmax(0, 1fr) 20rem; gap: 1.5rem; align-items: start }
 .workspace aside { position: sticky; top: 1rem; display: grid; gap: 1rem; max-height: calc(100dvh - 2rem); overflow-y: auto }
 .workspace .paper section { margin-top: 1.5rem; outline: none }
@@ -71,7 +72,7 @@ body { background: var(--desk) }
 .toolbar { display: flex; flex-wrap: wrap; justify-content: end; margin: -1rem -0.5rem 0.25rem }
 
 .problem-heading { display: grid; grid-template-columns: 6rem minmax(0, 1fr); gap: 0.25rem; margin-inline: -0.7rem }
-.problem-heading input { height: auto; font-size: 1.6rem; font-weight: 700 }
+.problem-heading input { height: auto; padding-inline: 0.75rem; font-size: 1.6rem; font-weight: 700 }
 .problem-heading input:first-child { color: var(--primary-text) }
 .problem-heading textarea { grid-column: 1 / -1; font-size: 1.12rem }
 
@@ -82,6 +83,12 @@ body { background: var(--desk) }
 .line-body > .preview { flex: 1 1 auto; padding: 0.15rem 0.7rem }
 .is-correct .preview ~ .remark { flex: 0 1 auto }
 .steps .line, .answers .line { padding: 0.6rem 0 }
+.line > button { margin-top: 0.15rem }
+
+/* A step's handle sits under its mark, so that steps line up with the other rows. */
+.steps li { position: relative; padding: 0; border: 0; background: var(--paper) }
+.steps li > button { position: absolute; top: 2.9rem; left: -0.15rem; z-index: 1; margin: 0 }
+
 .additions { margin: 0.5rem 0 0 2.25rem }
 
 .fields { display: grid; gap: 0.35rem 0.5rem; align-items: center }
@@ -132,16 +139,20 @@ body { background: var(--desk) }
   .app { padding-inline: 0.5rem }
   .masthead { column-gap: 0.5rem }
   .paper { padding: 1rem 0.75rem }
+  .toolbar { margin-top: -0.5rem }
   .line { gap: 0.4rem }
   :is(.givens, .steps) .fields { grid-template-columns: 4.75rem auto minmax(0, 1fr) }
   .givens .fields .prose { grid-area: 2 / 1 / 3 / -1; width: calc(100% - 2.25rem) }
   .givens .fields > button { grid-area: 2 / 3; justify-self: end }
   .earlier { grid-template-columns: 5.75rem minmax(0, 1fr) }
   .steps .equals { grid-column: 2 }
+  .masthead [role=tablist] { order: 1; width: 100% }
+  .problem-heading { grid-template-columns: 5rem minmax(0, 1fr) }
+  .problem-heading input { font-size: 1.3rem }
 }
 
 @media print {
-  body { background: none }
+  html, body { background: none }
   .app { padding: 0 }
   .masthead { display: none }
 }

@@ -74,3 +74,28 @@ test "a statement that's revised without its givens is queried" {
     == ["Query. The problem says 28.0 m/s, but v0 is 25.0 m/s. Is one of them out of date?"]
   expect tab.is_visible("There’s 1 query to consider.")
 }
+
+test "the help opens and closes" {
+  tab = open_page()
+  tab.click("How to write it")
+  expect tab.is_visible("1/2 m v^2")
+  tab.click("Close")
+  expect not tab.is_visible("1/2 m v^2")
+}
+
+test "only a sample is introduced as one" {
+  tab = open_page()
+  expect tab.count(css(".welcome")) == 1
+  tab.click("New problem")
+  expect tab.count(css(".welcome")) == 0
+}
+
+test "every screen fits a phone" {
+  set_time_limit(120s)
+  tab = open_page()
+  tab.resize(360, 740)
+  for screen in ["Solution", "Editor’s copy", "All problems"] {
+    tab.click(css("[role=tab]", text: screen))
+    expect not tab.overflows_horizontally(css("html"))
+  }
+}

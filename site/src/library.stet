@@ -7,6 +7,8 @@ import ./rules/submission
 import ./rules/problem { Problem }
 import ./rules/samples { samples }
 
+const sample_prefix = "sample-"
+
 live saved = storage.records<Problem>("problems")
 live has_had_samples = storage.slot("has_had_samples", false)
 live byline = storage.slot<Text>("author", "")
@@ -19,9 +21,11 @@ task add_samples {
   run while not @saved.is_loading
 
   if @has_had_samples.value or @saved.all.size > 0 { return }
-  for index, sample in samples { @saved.set("sample-{index}", sample) }
+  for index, sample in samples { @saved.set("{sample_prefix}{index}", sample) }
   @has_had_samples.set(true)
 }
+
+pub fn is_sample(key: Str) -> Bool { key.starts_with(sample_prefix) }
 
 pub fn set_author(name: Str) { @byline.set(name) }
 

@@ -1,12 +1,20 @@
 // The screen where an author fills in a problem.
 import icons { Icon }
 import ../desk
+import ../library
+import ./help { HelpButton }
 import ./answers { Answers }
 import ./givens { Givens }
 import ./steps { Steps }
 import ./trail { Trail }
 
 pub view Form() {
+  if library.is_sample(desk.open_key else "") {
+    <p class="welcome">
+      "Every step of a physics solution is recomputed from its givens as you type. This one is a "
+      "sample, so change a given or a result, and see what follows."
+    </p>
+  }
   <div class="workspace">
     <div class="paper" on.focusin={desk.stop_typing()} on.pointerdown={desk.stop_typing()}>
       <Toolbar/>
@@ -32,6 +40,7 @@ pub view Form() {
 
 view Toolbar() {
   <div class="toolbar">
+    <HelpButton/>
     <button class="ghost small" disabled={not desk.can_undo} on.click={desk.step_back()}>
       <Icon name={icons.undo_2}/>"Undo"
     </button>

@@ -1,0 +1,62 @@
+// Explains how to fill in the form.
+import icons { Icon }
+import widgets/dialog
+import ../rules/formula { Function }
+import ../rules/unit_names { Named, metric_units, other_units }
+
+pub view HelpButton() {
+  var is_open = false
+
+  <button class="ghost small" on.click={@is_open = true}>
+    <Icon name={icons.info}/>"How to write it"
+  </button>
+  if @is_open {
+    <dialog.Sheet side={:right} class="help" aria-label="Help" on.close={@is_open = false}>
+      <header class="row">
+        <h2>"How to write it"</h2>
+        <button class="small end" on.click={@is_open = false}>"Close"</button>
+      </header>
+      <Topics/>
+    </dialog.Sheet>
+  }
+}
+
+view Topics() {
+  <dl>
+    <Topic
+      title="Values"
+      examples={["9.81 m/s^2", "1.60e-19 C", "3.00 × 10⁸ m/s", "4186 J/(kg K)"]}
+    >
+      "Write each as it’s printed. A result has to be right to its last digit, in whichever unit "
+      "you choose."
+    </Topic>
+    <Topic title="Symbols" examples={["v0", "F_net", "theta", "DeltaT"]}>
+      "Digits and underscores make subscripts, and Greek letters can be spelled out."
+    </Topic>
+    <Topic title="Formulas" examples={["1/2 m v^2", "v^2 / (2 g)", "2 pi sqrt(L / g)", "V^(1/3)"]}>
+      "A space multiplies. Use givens and earlier steps, and make a given of any number that has "
+      "a unit. The functions are {Function.all.map(function => function.name).join(", ")}."
+    </Topic>
+    <Topic title="Angles and temperatures" examples={["35°", "35 deg", "20 °C", "20 degC"]}>
+      "An angle with no unit is in radians. For a difference in °C or °F, start the symbol with "
+      "Δ or Delta."
+    </Topic>
+    <Topic title="Outdated givens">
+      "When you change a given, its old value is kept, and results that still come from it are "
+      "pointed out. You can also enter values from an earlier edition."
+    </Topic>
+    <Topic title="Units">
+      "With or without a prefix: {spell_out(metric_units)}. Also {spell_out(other_units)}."
+    </Topic>
+  </dl>
+}
+
+view Topic(title: Str, examples: List<Text> = [], children: view()) {
+  <dt>{title}</dt>
+  <dd>
+    <p>children()</p>
+    for example in examples { <code>{example}</code> }
+  </dd>
+}
+
+fn spell_out(units: [Named]) -> Text { units.map(unit => unit.spellings[0]).join(", ") }
