@@ -1,3 +1,4 @@
+import ./correction { corrections_from }
 import ./helpers { problem_of }
 
 test "the plain text has every line with its verdict" {
@@ -27,4 +28,42 @@ test "the plain text has every line with its verdict" {
           [Consequence of step 1. This follows from what went wrong there. At full precision it’s 4.000 m.]
 
       """
+}
+
+const odd_values: List<Text> = [
+  "",
+  "0",
+  "0 m",
+  "2",
+  "-1",
+  "2.5 m",
+  "1200 m",
+  "3 s",
+  "90°",
+  "0 °C",
+  "-459.67 °F",
+  "1e200",
+  "1e-200 m",
+  "9.99999999999e150 fm^6",
+  "100000000000000000",
+  "1000000000000000e3",
+  "0.000000000000001 ly",
+  "5 m^(1/999999937)",
+  "?",
+]
+
+const odd_formulas: List<Text> = [
+  "", "a", "a + b", "a - x", "a b x", "a / b", "x^b", "x^-9", "a^(1/3)", "sqrt(x)", "tan(a)",
+  "ln(b)", "exp(x)", "0^0", "y", "(",
+]
+
+test "no mixture of odd entries stops a sheet from being made" (picks: [u8; 8]) {
+  values = picks.map(pick => odd_values[Int(pick) % odd_values.size])
+  formulas = picks.map(pick => odd_formulas[Int(pick) % odd_formulas.size])
+  made = Sheet(problem_of([
+    "a = {values[0]} was {values[1]}", "b = {values[2]}", "x = {formulas[6]} = {values[3]}",
+    "y = {formulas[7]} = {values[4]}", values[5],
+  ]))
+  expect made.plain_text("").contains("The answer:")
+  for at in made.report.positions() { _ = corrections_from(made.report, at) }
 }

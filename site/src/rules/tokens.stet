@@ -136,9 +136,7 @@ fn starts_word(char: Char) -> Bool { unicode.is_letter(char) or char is '°' | '
 
 fn Cursor.number(edit self) -> Figure {
   digits = @take_while(char => char is '0'..='9' | '.')
-  figure = Figure.read(digits) else fail Unreadable {
-    why: "“{digits}” isn’t a number of up to {max_figures} significant figures.",
-  }
+  figure = Figure.read(digits) else fail not_a_number(digits)
 
   // Without digits after it, the "e" is the start of a word, as in "5eV".
   has_sign = @peek(ahead: 1) is some('+' | '-')
@@ -158,7 +156,12 @@ const max_power = 200
 
 pub fn scientific(figure: Figure, power: Int) -> Figure {
   if not (-max_power <= power <= max_power) { fail out_of_range() }
+  if figure.count() > max_figures { fail not_a_number(figure.text()) }
   figure.times_ten_to(power)
+}
+
+fn not_a_number(digits: Str) -> Unreadable {
+  Unreadable { why: "“{digits}” isn’t a number of up to {max_figures} significant figures." }
 }
 
 pub fn out_of_range() -> Unreadable { Unreadable { why: "This power is too large to work with." } }
