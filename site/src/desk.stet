@@ -63,6 +63,9 @@ fn save(problem: Problem) {
   key = copy (@open_key else return)
   library.put(key, problem)
   @last_saved = (key, problem)
+
+  // A problem that was only open by default stays open, whatever is added before it.
+  if @chosen.value != key { open(key) }
 }
 
 pub fn change_given(id: Id, make_change: fn(edit Given)) {

@@ -100,8 +100,8 @@ fn apply(function: Function, argument: Quantity) -> Quantity {
     :sin => without_noise(x.sin(), x)
     :cos => without_noise(x.cos(), x)
     :tan => without_noise(x.sin(), x) / without_noise(x.cos(), x)
-    :asin => x.asin()
-    :acos => x.acos()
+    :asin => within_one(x).asin()
+    :acos => within_one(x).acos()
     :atan => x.atan()
     :exp => x.exp()
     :ln => x.ln()
@@ -118,6 +118,11 @@ fn apply(function: Function, argument: Quantity) -> Quantity {
 // No float is exactly a right angle, so cos 90° would come out as 6 × 10⁻¹⁷.
 fn without_noise(ratio: F64, angle: F64) -> F64 {
   if ratio.abs() < angle.abs() * 1e-15 { 0.0 } else { ratio }
+}
+
+// At a critical angle, noise can leave a sine just over 1.
+fn within_one(ratio: F64) -> F64 {
+  if clean_sum(ratio.abs(), -1.0) == 0.0 { ratio.sign() } else { ratio }
 }
 
 fn checked(value: F64, dimension: Dimension?) -> Quantity {

@@ -43,3 +43,4 @@ expect work_out("d / (t - t)") fails Fault.division_by_zero
 expect work_out("sqrt(h - d)") fails Fault.no_real_value
 expect work_out("asin(2)") fails Fault.no_real_value
 expect work_out("tan(90°)") fails Fault.out_of_range
+expect work_out("asin((0.1 + 0.2) / 0.3)") == "1.571"

@@ -9,9 +9,12 @@ pub const max_figures = 12
 type Digits = Int where -100_000_000_000_000_000 <= it <= 100_000_000_000_000_000
 type Place = Int where -10_000 <= it <= 10_000
 
+// An author's own notation is kept. With `either`, a power of ten is used only where it's needed.
+pub type Notation = either | whole_number | scientific
+
 // The number is `digits` × 10^`place`. A whole number such as 1200 ends in `loose_zeros`, which may
 // be significant or may only hold their places.
-pub data Figure { digits: Digits, place: Place, loose_zeros: Int = 0, is_scientific: Bool = false }
+pub data Figure { digits: Digits, place: Place, loose_zeros: Int = 0, notation: Notation = :either }
 
 // Reads digits with an optional point, such as "0.0250". Returns none if there are too many.
 pub fn Figure.read(text: Str) -> Figure? {
@@ -19,7 +22,12 @@ pub fn Figure.read(text: Str) -> Figure? {
   digits = try Digits.of(try (whole + (decimals else "")).parse_digits(10))
   figure = match decimals {
     some(after) => Figure { digits, place: -after.size }
-    none => Figure { digits, place: 0, loose_zeros: trailing_zeros(digits) }
+    none => Figure {
+      digits,
+      place: 0,
+      loose_zeros: trailing_zeros(digits),
+      notation: :whole_number,
+    }
   }
 
   if figure.count() - figure.loose_zeros > max_figures { none } else { figure }
@@ -49,7 +57,7 @@ pub fn Figure.with_count(self, count: Int) -> Figure {
     @digits * 10.pow(-extra)
   }
 
-  rounded = Figure { digits, place: @place + extra, is_scientific: @is_scientific }
+  rounded = Figure { digits, place: @place + extra, notation: @notation }
 
   // Rounding 9.97 up gives 10.0, which has a figure too many.
   if rounded.count() > count { rounded.with_count(count) } else { rounded }
@@ -78,7 +86,7 @@ pub fn Figure.read_to(self, count: Int) -> Figure {
 }
 
 pub fn Figure.times_ten_to(self, power: Int) -> Figure {
-  Figure { digits: @digits, place: @place + power, is_scientific: true }
+  Figure { digits: @digits, place: @place + power, notation: :scientific }
 }
 
 pub fn Figure.negated(self) -> Figure { Figure { ..self, digits: -@digits } }
@@ -108,10 +116,15 @@ pub fn Figure.is_rounding_of(self, value: F64) -> Bool {
   low - noise <= value <= high + noise
 }
 
-// Prints the figure so that every digit shown is significant.
 pub fn Figure.text(self) -> Text {
+  if @notation == :whole_number and @place >= 0 {
+    return with_point(@digits, 0) + "0".repeat(@place)
+  }
+
   magnitude = @count() - 1 + @place
-  if @digits != 0 and (@is_scientific or @place > 0 or magnitude < -4) and magnitude != 0 {
+  if @digits != 0
+      and (@notation == :scientific or @place > 0 or magnitude < -4)
+      and magnitude != 0 {
     return "{with_point(@digits, @count() - 1)} × 10{superscript(magnitude)}"
   }
 

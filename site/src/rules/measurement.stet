@@ -1,6 +1,6 @@
 // A figure with its unit, as an author writes a given, a displayed result or a printed answer.
 import ./dimension { Dimension }
-import ./figure { Figure }
+import ./figure { Figure, Notation }
 import ./kinds { si_unit }
 import ./tokens { Token, Tokens, Unreadable, out_of_range, scientific }
 import ./unit { WrittenUnit, read_exponent, read_unit }
@@ -47,23 +47,37 @@ fn without_digit_gaps(text: Str) -> Text {
   joined
 }
 
+const ten = Token.number(Figure.read("10") else panic("10 is a figure"))
+
 fn read_figure(edit input: Tokens) -> Figure {
   is_negative = not input.eat('+') and input.eat('-')
   some(:number(digits)) = input.pop()
     else fail Unreadable { why: "Write a number and then its unit, as in 9.81 m/s^2." }
 
   figure = if is_negative { digits.negated() } else { digits }
-  if not eat_times_ten(edit input) { return figure }
+  if eat_times_ten(edit input) { return scientific(figure, read_power_of_ten(edit input)) }
+
+  // "10^5 Pa" is short for 1 × 10^5 Pa.
+  if Token.number(digits) == ten and input.eat('^') {
+    return scientific(
+      Figure { digits: figure.digits / 10, place: 0 },
+      read_power_of_ten(edit input),
+    )
+  }
+
+  figure
+}
+
+fn read_power_of_ten(edit input: Tokens) -> Int {
   power = read_exponent(edit input)
   if power.bottom != 1 {
     fail Unreadable { why: "A power of ten has to be a whole number." }
   }
 
-  scientific(figure, power.top)
+  power.top
 }
 
 fn eat_times_ten(edit input: Tokens) -> Bool {
-  ten = Token.number(Figure { digits: 10, place: 0, loose_zeros: 1 })
   input.eat_all([:sign('*'), ten, :sign('^')])
     or input.eat_all([:word("x"), ten, :sign('^')])
     or input.eat_all([:word("x10"), :sign('^')])
@@ -104,7 +118,8 @@ pub fn Measurement.in_si(quantity: Quantity, figures: Int) -> Measurement {
 pub fn Measurement.restate(self, quantity: Quantity, figures: Int) -> Measurement {
   if not @unit.dimension.matches(quantity.dimension) { return Measurement.in_si(quantity, figures) }
   nearest = Figure.nearest(@number_for(quantity.value), figures)
-  Measurement { ..self, figure: Figure { ..nearest, is_scientific: @figure.is_scientific } }
+  notation = if @figure.notation == :scientific { Notation.scientific } else { Notation.either }
+  Measurement { ..self, figure: Figure { ..nearest, notation } }
 }
 
 pub fn Measurement.text(self) -> Text {

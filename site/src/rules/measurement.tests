@@ -69,3 +69,5 @@ test "what can't be read is refused" {
   )
   expect Measurement.read(text) fails Unreadable { .. }
 }
+
+expect Measurement.read("-10^5 Pa").text() == "−1 × 10⁵ Pa"

@@ -37,3 +37,7 @@ expect last_line(["x = 2 x = 4 m"]).trouble is some(:unreadable(:formula, _))
 expect last_line(["x = 2 q = 4 m", "y = 3 q = 6 m"]).trouble == :blocked
 expect last_line(["d = 2 parsnips", "x = 2 d = 4 m"]).trouble == :blocked
 expect last_line(["d = 2 m", "t = 1 s", "x = d + t = 3 m"]).trouble is some(:fault(:unlike(_, _)))
+
+test "a whole number is printed as its author wrote it" {
+  expect last_line(["m = 1200 kg"]).shown?.text() == "1200 kg"
+}

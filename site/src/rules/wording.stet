@@ -57,8 +57,26 @@ fn mistake_note(cause: Cause, line: Line, report: Report) -> Note {
     :unexplained => ("Doesn’t follow", "Either the formula or the arithmetic has a slip.")
   }
 
-  Note { title, detail: "{reason} {recomputed(line)}" }
+  Note { title, detail: sentences([reason, degrees_advice(cause, line, report), recomputed(line)]) }
 }
+
+// Degrees that seem unconverted may be a difference that the page took for a temperature.
+fn degrees_advice(cause: Cause, line: Line, report: Report) -> Text {
+  may_be_difference = match cause {
+    :left_in_si => is_on_a_scale(line)
+    :slips(slips, _) =>
+      slips.any(slip => slip.kind == :unconverted and is_on_a_scale(report.entries[slip.line].line))
+    else => false
+  }
+
+  if may_be_difference {
+    "For a difference of temperature, start the symbol with Δ or Delta."
+  } else {
+    ""
+  }
+}
+
+fn is_on_a_scale(line: Line) -> Bool { line.shown is some(shown) and shown.unit.zero != 0.0 }
 
 fn ten_times(power: Int) -> Text {
   factor = if power.abs() <= 3 { "{10.pow(power.abs())}" } else { "10{superscript(power.abs())}" }

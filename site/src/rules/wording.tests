@@ -36,3 +36,8 @@ test "a summary counts mistakes apart from their consequences" {
 expect summarize(check(problem_of([]))).detail == "Add a step."
 expect summarize(check(problem_of(["x = 2 = 2"]))).detail == "Add the printed answer."
 expect summarize(check(problem_of(["x = 2 = ", ""]))).detail == "Finish step 1 and the answer."
+
+test "degrees that may be a difference get advice on how to say so" {
+  expect last_note(["a = 20 °C", "b = 85 °C", "rise = b - a = 65 °C"]).contains("with Δ")
+  expect last_note(["rise = 20 °C", "C = 3.0 J/K", "Q = C rise = 60 J"]).contains("with Δ")
+}
