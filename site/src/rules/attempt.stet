@@ -8,8 +8,11 @@ import ./unit_names { degree }
 // A value, and the slips that lead to it.
 pub data Attempt { quantity: Quantity, slips: List<Slip> = [] }
 
-// A choice of values for a formula's symbols.
-type Choice { scope: Scope = Scope(), slips: List<Slip> = [] }
+// How unlikely some slips are. The first number counts for more than the second.
+pub type Doubt = (Int, Int)
+
+// Which attempt to use for each of a formula's inputs, and the sum of their doubts.
+type Choice { picks: List<Size> = [], doubt: Doubt = (0, 0) }
 
 // The ways to choose multiply with each symbol, so only the likeliest are followed.
 const max_choices = 200
@@ -19,39 +22,52 @@ const max_choices = 200
 pub fn attempts_at(
   line: Line,
   in_hand: [List<Attempt>],
-  doubt: fn([Slip]) -> (Int, Int),
+  doubt: fn([Slip]) -> Doubt,
 ) -> List<Attempt> {
   formula = line.formula else return []
   var attempts = List<Attempt>()
   for choice in choices(line, in_hand, doubt) {
-    quantity = evaluate(formula, choice.scope) catch _ { continue }
-    attempts.push(Attempt { quantity, slips: choice.slips })
+    var scope = Scope(), slips = List<Slip>()
+    for index, input in line.inputs {
+      picked = in_hand[input.line][choice.picks[index]]
+      scope[input.symbol] = picked.quantity
+      slips += picked.slips.filter(slip => not slips.has(slip))
+    }
+
+    quantity = evaluate(formula, scope) catch _ { continue }
+    attempts.push(Attempt { quantity, slips })
   }
 
-  attempts.sorted_by(attempt => doubt(attempt.slips))
+  likeliest_first(attempts, doubt)
 }
 
-fn choices(line: Line, in_hand: [List<Attempt>], doubt: fn([Slip]) -> (Int, Int)) -> List<Choice> {
-  var likeliest: List<Choice> = [Choice {}], all_displayed = Choice {}
+// This finds each doubt once, where a sort's key would be found at every comparison.
+pub fn likeliest_first(attempts: [Attempt], doubt: fn([Slip]) -> Doubt) -> List<Attempt> {
+  ranks = List.filled_by(attempts.size, at => (doubt(attempts[at].slips), at))
+  ranks.sorted().map(((_, at)) => attempts[at])
+}
+
+fn choices(line: Line, in_hand: [List<Attempt>], doubt: fn([Slip]) -> Doubt) -> List<Choice> {
+  var likeliest: List<Choice> = [Choice {}]
   for input in line.inputs {
-    options = in_hand[input.line]
-    all_displayed = all_displayed.with_input(input, options.first() else return [])
-    likeliest =
-      likeliest.flat_map(choice => options.map(option => choice.with_input(input, option)))
+    doubts = in_hand[input.line].map(option => doubt(option.slips))
+    likeliest = likeliest.flat_map(
+      choice => List.filled_by(doubts.size, pick => choice.then(pick, doubts[pick]))
+    )
+
+    // The first choice copies every displayed result. That's a single habit, so it's kept however
+    // many slips it takes.
     if likeliest.size > max_choices {
-      likeliest.sort_by(choice => doubt(choice.slips))
+      likeliest[1..].sort_by(choice => choice.doubt)
       likeliest.truncate(max_choices)
     }
   }
 
-  // Copying every displayed result is a single habit, so it's tried however many slips it takes.
-  likeliest + [all_displayed]
+  likeliest
 }
 
-fn Choice.with_input(take self, input: Input, attempt: Attempt) -> Choice {
-  @scope[input.symbol] = attempt.quantity
-  @slips += attempt.slips.filter(slip => not @slips.has(slip))
-  self
+fn Choice.then(self, pick: Size, doubt: Doubt) -> Choice {
+  Choice { picks: @picks + [pick], doubt: (@doubt.0 + doubt.0, @doubt.1 + doubt.1) }
 }
 
 // Returns what could be read off the line at this position, rightly or wrongly. The first is

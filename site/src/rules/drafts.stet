@@ -51,7 +51,6 @@ fn rework(lines: [Line], draft: Draft) -> List<List<Attempt>> {
       worked = [draft.get(at) else Attempt { quantity }]
     }
 
-    worked.truncate(1)
     values.push(worked)
   }
 

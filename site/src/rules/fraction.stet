@@ -14,6 +14,7 @@ pub fn Fraction.reduced(top: Int, bottom: Int) -> Fraction? {
   claim if top.abs() <= max_term and 1 <= bottom <= max_term { result is not none }
 
   if bottom == 0 { return none }
+  if bottom == 1 { return Fraction { top: try Numerator.of(top) } }
   (small_top, small_bottom) = lowest_terms(top.abs(), bottom.abs())
   signed_top = if (top < 0) == (bottom < 0) { small_top } else { -small_top }
   Fraction { top: try Numerator.of(signed_top), bottom: try Denominator.of(small_bottom) }

@@ -1,5 +1,5 @@
 // Finds how an author came by a wrong result, by redoing the solution with the usual slips.
-import ./attempt { Attempt, attempts_at, readings, slipped }
+import ./attempt { Attempt, Doubt, attempts_at, likeliest_first, readings, slipped }
 import ./cause { Slip, compare }
 import ./line { Line }
 import ./measurement { Measurement }
@@ -23,7 +23,7 @@ pub fn Tracer.new() -> Tracer { Tracer {} }
 pub fn Tracer.follow(edit self, line: Line, past: [Attempt]) -> Finding {
   at = @in_hand.size
   attempts = attempts_at(line, @in_hand, slips => @doubt(slips))
-  suspects = (attempts + past).sorted_by(attempt => @doubt(attempt.slips))
+  suspects = likeliest_first(attempts + past, slips => @doubt(slips))
   finding = if line.is_right() { Finding { cause: :unexplained } } else { @explain(line, suspects) }
 
   if not line.is_right() { @wrong_lines.add(at) }
@@ -56,7 +56,7 @@ fn Tracer.reported_at(self, slip: Slip) -> Size? {
 
 // An explanation that needs no new slip beats any that does. After that, the author most likely
 // copied what's on the page.
-fn Tracer.doubt(self, slips: [Slip]) -> (Int, Int) {
+fn Tracer.doubt(self, slips: [Slip]) -> Doubt {
   new = slips.sum(slip => if @reported_at(slip) is none { slip.kind.doubt } else { 0 })
   (new, slips.sum(slip => if slip.kind == :as_displayed { -1 } else { slip.kind.doubt }))
 }
