@@ -99,3 +99,8 @@ test "every screen fits a phone" {
     expect not tab.overflows_horizontally(css("html"))
   }
 }
+
+test "the page survives being used at random" {
+  set_time_limit(120s)
+  open_page().run_random_steps(120)
+}
