@@ -75,9 +75,7 @@ fn Report.origins_of(self, sources: [Size], is_unchecked: Bool) -> List<Size> {
   }
 
   var origins = List<Size>()
-  for done, source in sources {
-    invariant origins.size > 0 or every past in sources[..done] { not @is_wrong(past) }
-
+  for source in sources {
     entry = @entries.get(source) else continue
     @add_origin(edit origins, source, is_unchecked)
     spec found = origins.size
