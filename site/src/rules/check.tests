@@ -131,3 +131,9 @@ test "one planted mistake is reported once, where it was planted" (
   expected[planted - 1] = :mistake(:unexplained)
   expect verdicts(rows.map(row => row[..])) == expected
 }
+
+test "copying a dozen rounded results is found, though there are too many mixtures to try" {
+  parts: List<Text> = List.filled_by(12, part => "x{part} = 10 / 3 = 3.3")
+  rows = parts + ["total = {List.filled_by(12, part => "x{part}").join(" + ")} = 39.60"]
+  expect verdicts(rows.map(row => row[..]))[12] is :mistake(:slips(slips, _)) and slips.size == 12
+}
