@@ -126,8 +126,9 @@ html, body { background: var(--desk) }
 
 /* The list of problems */
 .problems { outline: none }
+.problems .stats { grid-template-columns: repeat(3, auto) }
 .problems .stats dd { color: var(--tone) }
-.pill { padding: 0.2rem 0.6rem; border-radius: 1rem; background: color-mix(in srgb, var(--tone) 11%, transparent); color: var(--tone); font-weight: 600 }
+.pill { white-space: nowrap; padding: 0.2rem 0.6rem; border-radius: 1rem; background: color-mix(in srgb, var(--tone) 11%, transparent); color: var(--tone); font-weight: 600 }
 
 @media (max-width: 62rem) {
   .workspace { grid-template-columns: minmax(0, 1fr); gap: 1rem }
@@ -152,6 +153,7 @@ html, body { background: var(--desk) }
 }
 
 @media print {
+  :root { color-scheme: light; print-color-adjust: exact }
   html, body { background: none }
   .app { padding: 0 }
   .masthead { display: none }

@@ -3,6 +3,7 @@ import fields
 import icons { Icon }
 import uploads
 import extra/data_table { DataTable, FilterOption }
+import widgets/menus
 import ../library
 import ../rules/check { check }
 import ../rules/problem { Problem }
@@ -28,8 +29,8 @@ const columns = [
   data_table.column("rank", "No.", width: 90, searchable: false),
   data_table.column("title", "Title", cell_class: "wrap", also_shows: ["number"]),
   data_table.column("status", "Status", options: statuses, width: 180),
-  data_table.column("finding", "To do", sortable: false, cell_class: "wrap"),
-  data_table.actions_column("Actions", width: 96),
+  data_table.column("finding", "To do", sortable: false, cell_class: "wrap wide-only"),
+  data_table.actions_column("Actions"),
 ]
 
 fn listing(key: Str, rank: Int, problem: Problem) -> Listing {
@@ -89,33 +90,24 @@ view FileButtons() {
 }
 
 view Cell(row: Listing, field: Str) {
-  fn duplicate() {
-    original = library.problems.get(row.key) else return
-    screens.start_problem(Problem { ..original, title: "{row.title} (copy)" })
-  }
-
   match field {
     "rank" => "{row.number}"
     "title" => <button class="link" on.click={screens.open_problem(row.key)}>{row.title}</button>
     "status" => <span class="pill {row.status.name}">{row.status.label}</span>
     "finding" => "{row.finding}"
-    else => {
-      <button
-        class="ghost icon small"
-        aria-label="Duplicate {row.heading}"
-        data-tip="Duplicate"
-        on.click={duplicate()}
-      >
-        <Icon name={icons.files}/>
-      </button>
-      <button
-        class="ghost icon small"
-        aria-label="Delete {row.heading}"
-        data-tip="Delete"
-        on.click={library.delete(row.key)}
-      >
-        <Icon name={icons.trash_2}/>
-      </button>
-    }
+    else => <Actions row={row}/>
   }
+}
+
+view Actions(row: Listing) {
+  fn duplicate() {
+    original = library.problems.get(row.key) else return
+    screens.start_problem(Problem { ..original, title: "{row.title} (copy)" })
+  }
+
+  <menus.Menu class="ghost icon small" aria-label="Actions for {row.heading}">
+    view label() { <Icon name={icons.ellipsis}/> }
+    <menus.MenuItem on.click={duplicate()}>"Duplicate"</menus.MenuItem>
+    <menus.MenuItem on.click={library.delete(row.key)}>"Delete"</menus.MenuItem>
+  </menus.Menu>
 }

@@ -17,7 +17,8 @@ test "problems are listed in the book's order, with their outcomes" {
 test "a duplicate is changed without touching its original" {
   tab = open_page()
   tab.click("All problems")
-  tab.click("Duplicate 14.6 Boiling a kettle")
+  tab.click("Actions for 14.6 Boiling a kettle")
+  tab.click("Duplicate")
   tab.type("Printed answer 1", "")
   tab.click("All problems")
   expect tab.texts(css(".stats dd")) == ["2", "1", "1"]
@@ -26,7 +27,8 @@ test "a duplicate is changed without touching its original" {
 test "a deleted problem can be restored" {
   tab = open_page()
   tab.click("All problems")
-  tab.click("Delete 3.14 A long kick")
+  tab.click("Actions for 3.14 A long kick")
+  tab.click("Delete")
   expect tab.count(css(".pill")) == 2
   tab.click("Restore")
   expect tab.count(css(".pill")) == 3
@@ -36,7 +38,8 @@ test "the samples don't come back once they've been deleted" {
   tab = open_page()
   tab.click("All problems")
   for name in ["3.14 A long kick", "4.7 Stopping distance", "14.6 Boiling a kettle"] {
-    tab.click("Delete {name}")
+    tab.click("Actions for {name}")
+    tab.click("Delete")
   }
 
   wait(1s)
@@ -50,7 +53,8 @@ test "an exported file brings back what's missing, and doubles nothing" {
   tab.click("All problems")
   tab.click("Export")
   tab.add_file("sent.json", "application/json", tab.downloads()[0].text().bytes)
-  tab.click("Delete 14.6 Boiling a kettle")
+  tab.click("Actions for 14.6 Boiling a kettle")
+  tab.click("Delete")
   tab.drop_files(css(".drop-zone"), ["sent.json"])
   expect becomes_true(2s, () => tab.is_visible("Added 1 problem. 2 were already here."))
   expect tab.texts(css(".stats dd")) == ["2", "0", "1"]
