@@ -35,7 +35,11 @@ pub fn Dimension.matches(self, other: Dimension) -> Bool {
   true
 }
 
-pub fn Dimension.is_pure_number(self) -> Bool { @powers.all(power => power.top == 0) }
+pub fn Dimension.is_pure_number(self) -> Bool {
+  claim result == @matches(Dimension())
+
+  @powers.all(power => power.top == 0)
+}
 
 // Multiplying two quantities adds their exponents.
 pub fn Dimension.times(self, other: Dimension) -> Dimension? {

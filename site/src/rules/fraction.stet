@@ -66,7 +66,11 @@ pub fn Fraction.over(self, other: Fraction) -> Fraction? {
   Fraction.reduced(@top * other.bottom, @bottom * other.top)
 }
 
-pub fn Fraction.negated(self) -> Fraction { Fraction { top: -@top, bottom: @bottom } }
+pub fn Fraction.negated(self) -> Fraction {
+  claim is_sum(Fraction { top: 0 }, self, result)
+
+  Fraction { top: -@top, bottom: @bottom }
+}
 
 pub fn Fraction.to_float(self) -> F64 { F64(@top) / F64(@bottom) }
 
