@@ -1,4 +1,7 @@
+import ./correction { corrections_from }
 import ./problem { Answer, Given, Problem, Step }
+import ./sheet { Sheet }
+import ./wording { note_on }
 
 // Builds a problem from rows such as "d = 5 m was 4 m", "v = d / t = 2.5 m/s" and "2.5 m/s", which
 // are a given, a step and an answer.
@@ -19,4 +22,24 @@ pub fn problem_of(rows: [Str]) -> Problem {
   }
 
   built
+}
+
+// Checks givens and steps, with the last step's displayed result as the answer.
+pub fn solved(rows: [Str], statement: Str = "") -> Sheet {
+  var built = problem_of(rows)
+  built.statement = statement
+  built.answers.push(Answer { id: built.new_id(), printed: built.steps.last()?.shown else "" })
+  Sheet(built)
+}
+
+// Sums up what the author sees: the stamp, each line that isn't right, and each query.
+pub fn outline(sheet: Sheet) -> Text {
+  var parts: List<Text> = [sheet.outcome.status.label]
+  for at, entry in sheet.report.entries {
+    if entry.verdict is :correct { continue }
+    offer = corrections_from(sheet.report, at).first().map(own => ", use {own.text}") else ""
+    parts.push("{entry.line.name}: {note_on(sheet.report, at).title}{offer}")
+  }
+
+  (parts + sheet.queries.map(query => query.text)).join(" | ")
 }
