@@ -35,8 +35,9 @@ A cause is found by redoing the solution with the usual slips, likeliest first, 
 - **Agreement.** A result has to be the true value rounded to its own last digit. An exact half may go either way, and only zero may be printed as zero. "Full precision" is a 64-bit float, and a number may have up to 12 figures.
 - **Final zeros.** In a result such as 1200, they're significant as far as its least precise given is, and to at least two figures. A whole number with no unit is an exact given.
 - **Outdated givens** are those that were changed in the form, or entered as earlier values.
-- **Queries** don't fail the check. They're raised for a given that differs from the problem's wording, and for an answer with at least two figures more or fewer than its least precise given.
-- **Angles** are pure numbers, and a revolution is 2π. So 60 rpm is 6.28 rad/s and not 1 Hz, and the page can't tell Hz from rad/s, or J from N·m.
+- **Queries** don't fail the check. They're raised for a given that differs from the problem's wording, and for an answer with at least two figures more or fewer than its least precise given. The wording is read by the symbol that it's compared with, both for revolutions and for differences in °C or °F.
+- **Angles** are pure numbers, so the page can't tell Hz from rad/s, or J from N·m.
+- **A revolution** goes by the symbol of the line on which it's written. If that's f, ν (nu), n or N, with or without a subscript, it counts as one: f = 60 rpm is 1 Hz, and N = 5 rev is 5. With any other symbol it's 2π, so ω = 60 rpm is 6.28 rad/s. An answer uses its step's symbol. Since the page still can't tell Hz from rad/s, it passes ω = f with no 2π.
 - **°C and °F** are temperatures, except inside a larger unit, or for a symbol that starts with Δ or is dT.
 - **Ambiguous notation** is refused, such as `a / 2 g` or `1,200`. But `1/2 m` is half of m, and in a unit all that follows a slash is below the line.
 

@@ -40,8 +40,6 @@ pub fn Line.is_right(self) -> Bool {
 // How many figures to expect where the author hasn't said.
 pub fn Line.usual_figures(self) -> Int { max(@figures else 3, 2) }
 
-pub fn Line.is_change(self) -> Bool { @symbol?.is_change() else false }
-
 pub fn Line.symbol_text(self) -> Text { @symbol?.text() else "?" }
 
 // How many figures a corrected result gets: the author's own choice, unless that's too few.

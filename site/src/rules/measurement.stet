@@ -2,6 +2,7 @@
 import ./dimension { Dimension }
 import ./figure { Figure, Notation }
 import ./kinds { si_unit }
+import ./symbol { Symbol }
 import ./tokens { Token, Tokens, Unreadable, out_of_range, scientific }
 import ./unit { WrittenUnit, read_exponent, read_unit }
 import ./unit_names { Unit }
@@ -16,21 +17,34 @@ pub fn is_in_range(value: F64) -> Bool { value == 0.0 or 1e-200 <= value.abs() <
 
 fn is_usable(unit: Unit) -> Bool { 1e-100 <= unit.size <= 1e100 }
 
-// With `is_change`, degrees Celsius or Fahrenheit measure a difference of temperature.
-pub fn Measurement.read(text: Str, is_change: Bool = false) -> Measurement {
+// `symbol` is that of the line on which the text is written.
+pub fn Measurement.read(text: Str, symbol: Symbol? = none) -> Measurement {
   var input = Tokens(without_digit_gaps(text))
   figure = read_figure(edit input)
   written = if input.peek() is none { WrittenUnit {} } else { read_unit(edit input) }
   input.finish()
 
-  unit = if is_change { Unit { ..written.unit, zero: 0.0 } } else { written.unit }
-  measurement = Measurement { figure, unit, label: written.label }
-  if not is_usable(unit) or not is_in_range(measurement.quantity().value) { fail out_of_range() }
+  measurement = Measurement { figure, unit: written.unit, label: written.label }.under(symbol)
+  if not is_usable(measurement.unit) or not is_in_range(measurement.quantity().value) {
+    fail out_of_range()
+  }
+
   measurement
 }
 
-pub fn Measurement.try_read(text: Str, is_change: Bool = false) -> Measurement? {
-  Measurement.read(text, is_change) catch _ { return none }
+pub fn Measurement.try_read(text: Str, symbol: Symbol? = none) -> Measurement? {
+  Measurement.read(text, symbol) catch _ { return none }
+}
+
+// Settles what the unit alone can't: whether °C or °F is a difference, and what a revolution is.
+pub fn Measurement.under(self, symbol: Symbol?) -> Measurement {
+  unit = match symbol {
+    some(name) if name.is_change() => Unit { ..@unit, zero: 0.0 }
+    some(name) if name.counts_revolutions() => @unit.counting_revolutions()
+    else => @unit
+  }
+
+  Measurement { ..self, unit }
 }
 
 // Joins digits that are grouped in threes, as in "12 000" or "6.626 070 15".

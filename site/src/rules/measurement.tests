@@ -37,7 +37,7 @@ test "degrees are a temperature alone, and a difference in a larger unit or a ch
   expect is_same("293.15 K", "20 °C")
   expect is_same("0 °C", "32 °F")
   expect is_same("4186 J/(kg K)", "4.186 J/g·°C")
-  expect Measurement.read("20 °C", is_change: true).quantity().value == 20.0
+  expect Measurement.read("20 °C", symbol: Symbol("DeltaT")).quantity().value == 20.0
 }
 
 test "a power of ten can be written in any of the usual ways" {

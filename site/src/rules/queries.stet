@@ -35,7 +35,8 @@ fn differs_from_statement(given: Line, stated: [Measurement], unused: [Measureme
 }
 
 fn is_stated(line: Line, quantity: Measurement) -> Bool {
-  line.shown?.text() == quantity.text() or (line.exact is some(exact) and quantity.states(exact))
+  line.shown?.text() == quantity.text()
+    or (line.exact is some(exact) and quantity.under(line.symbol).states(exact))
 }
 
 // Counting figures is only a rule of thumb, so an answer may have one more or one fewer.

@@ -30,3 +30,8 @@ test "an answer with far more or fewer figures than its givens is queried" {
 }
 
 expect samples.all(sample => queries_on(check(sample), sample.statement).is_empty())
+
+test "degrees in the statement are a difference when they're compared with one" {
+  expect asked("It warms by 20 °C.", ["DeltaT = 20 K"]).is_empty()
+  expect asked("It starts at 20 °C.", ["T = 20 K"]).size == 1
+}

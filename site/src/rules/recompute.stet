@@ -25,7 +25,7 @@ fn given_line(given: Given, above: [Line]) -> Line {
   if line.symbol is some(symbol) { line.name = "given {symbol.text()}" }
   if line.trouble is none and line.shown is some(shown) {
     line.exact = shown.quantity()
-    line.earlier = given.earlier.filter_map(text => Measurement.try_read(text, line.is_change()))
+    line.earlier = given.earlier.filter_map(text => Measurement.try_read(text, line.symbol))
     line.figures = if is_count(given.value) { none } else { shown.figure.count() }
   }
 
@@ -128,7 +128,7 @@ fn work_out(edit line: Line, above: [Line]) {
 
 fn read_shown(edit line: Line, text: Str) {
   if text.is_blank() { return note(edit line, :blank(:value)) }
-  shown = Measurement.read(text, line.is_change()) catch e {
+  shown = Measurement.read(text, line.symbol) catch e {
     return note(edit line, :unreadable(:value, e.why))
   }
 

@@ -49,3 +49,6 @@ pub fn Symbol.text(self) -> Text {
 
 // A change of 20 °C is 20 K, where a temperature of 20 °C is 293.15 K.
 pub fn Symbol.is_change(self) -> Bool { @base.starts_with("Δ") or @base == "dT" }
+
+// A frequency of 60 rpm is 1 Hz, where an angular speed of 60 rpm is 2π rad/s.
+pub fn Symbol.counts_revolutions(self) -> Bool { @base is "f" | "ν" | "n" | "N" }

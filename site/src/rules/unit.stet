@@ -74,10 +74,12 @@ fn read_whole_number(edit input: Tokens) -> Int {
 
 // These two drop a scale's zero, since a degree inside a larger unit is a change of temperature.
 fn times(a: Unit, b: Unit) -> Unit {
-  Unit { size: a.size * b.size, dimension: a.dimension.times(b.dimension) else fail out_of_range() }
+  dimension = a.dimension.times(b.dimension) else fail out_of_range()
+  Unit { size: a.size * b.size, dimension, revolutions: a.revolutions + b.revolutions }
 }
 
 fn raised(base: Unit, exponent: Fraction) -> Unit {
   dimension = base.dimension.raised(exponent) else fail out_of_range()
-  Unit { size: base.size.pow(exponent.to_float()), dimension }
+  power = exponent.to_float()
+  Unit { size: base.size.pow(power), dimension, revolutions: base.revolutions * power }
 }

@@ -3,16 +3,35 @@ import math
 import ./dimension { Dimension }
 import ./kinds { Kind }
 
-// x of this unit is x * `size` + `zero` in SI. Only a temperature scale has a `zero`.
-pub data Unit { size: F64 = 1.0, dimension: Dimension = Dimension(), zero: F64 = 0.0 }
+// x of this unit is x * `size` + `zero` in SI. Only a temperature scale has a `zero`. The size has
+// a factor of 2π for each of its `revolutions`, of which rpm has 1 and mm/rev has -1.
+pub data Unit {
+  size: F64 = 1.0,
+  dimension: Dimension = Dimension(),
+  zero: F64 = 0.0,
+  revolutions: F64 = 0.0,
+}
+
+const revolution = 2.0 * math.pi
+
+// The same unit, with each revolution counted as one.
+pub fn Unit.counting_revolutions(self) -> Unit {
+  Unit { ..self, size: @size / revolution.pow(@revolutions), revolutions: 0.0 }
+}
 
 pub data Named { spellings: List<Text>, unit: Unit }
 
-fn named(spellings: Str, kind: Kind, size: F64 = 1.0, zero: F64 = 0.0) -> Named {
+fn named(
+  spellings: Str,
+  kind: Kind,
+  size: F64 = 1.0,
+  zero: F64 = 0.0,
+  revolutions: F64 = 0.0,
+) -> Named {
   var all = List<Text>()
   for spelling in spellings.split(' ') { all.push(spelling) }
 
-  Named { spellings: all, unit: Unit { size, dimension: kind.dimension, zero } }
+  Named { spellings: all, unit: Unit { size, dimension: kind.dimension, zero, revolutions } }
 }
 
 pub const degree = math.pi / 180.0
@@ -53,8 +72,8 @@ pub const other_units: List<Named> = [
   named("d day days", :time, size: 86400.0),
   named("yr y", :time, size: 31557600.0),
   named("° deg", :number, size: degree),
-  named("rev", :number, size: 2.0 * math.pi),
-  named("rpm", :rate, size: math.pi / 30.0),
+  named("rev", :number, size: revolution, revolutions: 1.0),
+  named("rpm", :rate, size: revolution / 60.0, revolutions: 1.0),
   named("%", :number, size: 0.01),
   named("°C degC", :temperature, zero: 273.15),
   named("C°", :temperature),

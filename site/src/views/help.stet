@@ -41,6 +41,11 @@ view Topics() {
       "An angle with no unit is in radians. For a difference in °C or °F, start the symbol with "
       "Δ or Delta."
     </Topic>
+    <Topic title="Revolutions" examples={["1200 rpm", "45.0 rev/min", "5 rev"]}>
+      "On a line whose symbol is f, ν (nu), n or N, with or without a subscript, a revolution "
+      "counts as one, so f = 60 rpm is 1 Hz. With any other symbol it’s 2π, so ω = 60 rpm is "
+      "6.28 rad/s."
+    </Topic>
     <Topic title="Outdated givens">
       "When you change a given, its old value is kept, and results that still come from it are "
       "pointed out. You can also enter values from an earlier edition."
