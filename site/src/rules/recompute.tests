@@ -1,4 +1,4 @@
-import ./helpers { problem_of }
+import ./helpers { outline, problem_of, solved }
 
 fn last_line(rows: [Str]) -> Line { recompute(problem_of(rows)).last() else panic("no lines") }
 
@@ -16,6 +16,19 @@ test "final zeros are significant as far as the givens are" {
   expect last_line(["a = 35 m", "A = a^2 = 1200 m^2"]).is_right()
   expect not last_line(["a = 35.0 m", "A = a^2 = 1200 m^2"]).is_right()
   expect not last_line(["a = 8 m", "b = 3 a = 20 m"]).is_right()
+}
+
+test "starting from rest doesn't limit the figures" {
+  givens = [each("v0 = 0 m/s", "v0 = 0.0 m/s"), "a = 2.00 m/s^2", "t = 62.0 s"]
+  expect outline(solved(givens + ["v = v0 + a t = 124 m/s"])) == "Checked"
+  expect outline(solved(givens + ["v = v0 + a t = 120 m/s"]))
+    == "Needs correction | step 1: Doesn’t follow, use 124 m/s"
+      + " | the answer: Consequence of step 1, use 124 m/s"
+}
+
+test "starting from 0 °C doesn't limit the figures" {
+  givens = ["T1 = 0 °C", "T2 = 62.4 °C", "m = 2.00 kg", "c = 4186 J/(kg K)"]
+  expect outline(solved(givens + ["Q = m c (T2 - T1) = 522 kJ"])) == "Checked"
 }
 
 test "a change of temperature isn't shifted to kelvins" {
