@@ -10,6 +10,13 @@ import ./symbol { Symbol }
 pub fn recompute(problem: Problem) -> List<Line> {
   claim result.size == problem.givens.size + problem.steps.size + problem.answers.size
 
+  // A line's figures are always those of a given that isn't zero.
+  claim every line in result {
+    if line.figures is some(count) {
+      any given in result { is_measured_to(given, count) }
+    }
+  }
+
   var lines = List<Line>()
   for given in problem.givens { lines.push(given_line(given, lines)) }
   for index, step in problem.steps { lines.push(step_line(step, index, lines)) }
@@ -18,7 +25,22 @@ pub fn recompute(problem: Problem) -> List<Line> {
   lines
 }
 
+spec fn is_measured_to(line: Line, count: Int) -> Bool {
+  line.role == :given
+    and line.shown is some(shown)
+    and shown.figure.digits != 0
+    and shown.figure.count() == count
+}
+
+spec fn has_figures_from(line: Line, above: [Line]) -> Bool {
+  if line.figures is some(count) {
+    any source in above { source.figures == some(count) }
+  }
+}
+
 fn given_line(given: Given, above: [Line]) -> Line {
+  claim if result.figures is some(count) { is_measured_to(result, count) }
+
   var line = Line { id: given.id, role: :given, name: "given {above.size + 1}" }
   read_symbol(edit line, given.symbol, above)
   read_shown(edit line, given.value)
@@ -36,6 +58,8 @@ fn given_line(given: Given, above: [Line]) -> Line {
 fn is_count(value: Str) -> Bool { value.trim().to_int() is not none }
 
 fn step_line(step: Step, index: Int, above: [Line]) -> Line {
+  claim has_figures_from(result, above)
+
   var line = Line { id: step.id, role: :step, name: "step {index + 1}" }
   read_symbol(edit line, step.symbol, above)
   read_formula(edit line, step.formula, above)
@@ -46,6 +70,8 @@ fn step_line(step: Step, index: Int, above: [Line]) -> Line {
 
 // An answer is checked as a step whose formula is just the symbol that it reports.
 fn answer_line(problem: Problem, index: Size, above: [Line]) -> Line {
+  claim has_figures_from(result, above)
+
   answer = problem.answers[index]
   name = if problem.answers.size == 1 { "the answer" } else { "answer {index + 1}" }
   var line = Line { id: answer.id, role: :answer, name }

@@ -31,6 +31,22 @@ test "starting from 0 °C doesn't limit the figures" {
   expect outline(solved(givens + ["Q = m c (T2 - T1) = 522 kJ"])) == "Checked"
 }
 
+test "adding a given of zero changes no verdict, query or correction" (tenths: u16) {
+  zero = each("0 m", "0.0 km", "-0.000 ft", "0e3 m", "00 m")
+  given = "d = {1 + Int(tenths)}e-1 m"
+
+  // The first result has lost a digit, and the second has a final zero that may be significant.
+  (first, second) = ("{tenths / 10} m", "y = x = {tenths / 100}0 m")
+  expect outline(solved(["z = {zero}", given, "x = d + z = {first}", second]))
+    == outline(solved([given, "x = d = {first}", second]))
+}
+
+test "only a written zero is exact" {
+  expect last_line(["T0 = 0.0 °F", "T = T0 = "]).figures is none
+  expect last_line(["T0 = -273.15 °C", "T = T0 = "]).figures == 5
+  expect last_line(["d = 2.0 m", "z = d - d = 0 m", "x = 2 z = "]).figures == 2
+}
+
 test "a change of temperature isn't shifted to kelvins" {
   expect last_line(["T1 = 20 °C", "T2 = 85 °C", "DeltaT = T2 - T1 = 65 °C", "65 °C"]).is_right()
 }
