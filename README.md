@@ -23,6 +23,7 @@ A first visit has three samples, two of them with mistakes.
 | Unit exponents are exact | Multiplying, dividing and raising dimensions gives exactly the right fractions, or is refused. Adding or multiplying two exponents whose terms are at most 10,000 is never refused | Reading an exponent such as 0.5 as a fraction |
 | A mistake is reported where it begins | Every consequence names at least one line, and each of those is an earlier mistake. The first line that isn't right is never called a consequence. A line whose error has been traced to an earlier mistake isn't reported as a new one | The tracing itself: whether an error came from an earlier line, from which one, and by what slip |
 | Only a sound solution is stamped "Checked" | There are as many verdicts as rows. A line is passed exactly when it passes the comparison with its recomputed value, which for a step or an answer includes its dimension. The status is "Checked" exactly when there's an answer and every line is passed | The floating-point arithmetic, passing values from line to line, and the test of whether digits are rightly rounded |
+| A given of zero is never the least precise given | Whenever a line's figures are limited, the limit is the number of figures in a given that isn't zero | That it's the least precise of the givens behind that line, and how the limit is used for final zeros, queries and corrections |
 
 Everything that the page draws, saves or downloads is only tested. The page checks that a solution agrees with itself, and can't tell whether its formulas are the right physics.
 
@@ -33,7 +34,8 @@ A cause is found by redoing the solution with the usual slips, likeliest first, 
 - **Where rounding begins.** Displaying 2.9 s for 2.923 s is right. The mistake is at the first step whose result changes by using 2.9 s, and its note names the step that rounded.
 - **One slip is one mistake.** If several steps use the same outdated given, the first is the mistake and the rest are its consequences. A wrong result that doesn't follow from an earlier mistake is a new one. A line that can't be worked out yet is "waiting".
 - **Agreement.** A result has to be the true value rounded to its own last digit. An exact half may go either way, and only zero may be printed as zero. "Full precision" is a 64-bit float, and a number may have up to 12 figures.
-- **Final zeros.** In a result such as 1200, they're significant as far as its least precise given is, and to at least two figures. A whole number with no unit is an exact given.
+- **Final zeros.** In a result such as 1200, they're significant as far as its least precise given is, and to at least two figures.
+- **Exact givens** never limit a result's figures, for final zeros, queries or corrections. They're whole numbers with no unit, and those whose written number is zero, such as 0 m/s, 0.0 m or 0 °C.
 - **Outdated givens** are those that were changed in the form, or entered as earlier values.
 - **Queries** don't fail the check. They're raised for a given that differs from the problem's wording, and for an answer with at least two figures more or fewer than its least precise given. The wording is read by the symbol that it's compared with, both for revolutions and for differences in °C or °F.
 - **Angles** are pure numbers, so the page can't tell Hz from rad/s, or J from N·m.
