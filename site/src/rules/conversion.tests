@@ -25,3 +25,76 @@ test "taking 273 off to get °C is refused, unless the result is a difference" {
 
 expect outline(solved(["T_C = 27.0 °C", "T0 = 273.15 K", "T = T_C = 300 K"])) == "Checked"
 expect outline(solved(["T1 = 20.0 °C", "DeltaT = 273 K", "T2 = T1 + DeltaT = 293 °C"])) == "Checked"
+
+type Meaning = celsius | offset | neither
+
+// Some terms are a temperature in °C or the offset, and the rest only look like one. A bare number
+// has no `kelvins`.
+table Term        | text: Str | meaning: Meaning | kelvins: F64? {
+  celsius         | "T_C"     | :celsius         | 300.15
+  spelled_out     | "T_d"     | :celsius         | 546.15
+  celsius_step    | "T_s"     | :celsius         | 310.0
+  offset          | "T0"      | :offset          | 273.15
+  short_offset    | "T1"      | :offset          | 273.0
+  bare            | "273"     | :offset          | none
+  bare_in_full    | "273.150" | :offset          | none
+  other_bare      | "274"     | :neither         | none
+  absolute        | "T_K"     | :neither         | 310.0
+  near_offset     | "T2"      | :neither         | 273.16
+  offset_step     | "T3"      | :neither         | 273.0
+  fahrenheit      | "T_F"     | :neither         | 283.15
+  rise            | "DeltaT"  | :neither         | 5.0
+  rise_of_273     | "dT"      | :neither         | 273.0
+  celsius_degrees | "D"       | :neither         | 273.0
+  doubled         | "2 T_C"   | :neither         | 600.3
+  halved          | "T0 / 2"  | :neither         | 136.575
+}
+
+const rows_above: List<Text> = [
+  "T_C = 27.0 °C", "T_d = 273 degC", "T0 = 273.15 K", "T1 = 2.730e2 K", "T_K = 310 K",
+  "T2 = 273.16 K", "T_F = 50 °F", "DeltaT = 5.0 °C", "dT = 273 K", "D = 273 C°",
+  "T_s = T_K = 36.85 °C", "T3 = T1 = 273 K",
+]
+
+// A formula with the sum in place of "#" comes to `factor` times the sum.
+table Setting    | text: Str                | factor: F64 {
+  alone          | "#"                      | 1.0
+  multiplied     | "2 (#)"                  | 2.0
+  below_the_line | "T_K^2 / (T_K^2 / -(#))" | -1.0
+  in_a_call      | "cbrt((#)^3)"            | 1.0
+}
+
+type Terms = List<(Bool, Term)> where 2 <= it.size <= 4
+
+test "a sum is refused just when it converts by hand, and otherwise adds up in kelvins" (
+  terms: Terms,
+  setting: Setting,
+) {
+  (symbol, shown) =
+    each(("x", "27 °C"), ("x", "573 K"), ("x", "81 °F"), ("x", ""), ("Deltax", "27 °C"))
+  var sum = "", total = 0.0, is_conversion = false
+  for at, (is_added, term) in terms {
+    sum += (if not is_added { " - " } else if at > 0 { " + " } else { "" }) + term.text
+    total += (if is_added { 1.0 } else { -1.0 }) * (term.kelvins else 0.0)
+    if at > 0 and is_added and terms[at - 1].0 {
+      sides = (terms[at - 1].1.meaning, term.meaning)
+      is_conversion = is_conversion or sides is (:celsius, :offset) | (:offset, :celsius)
+    }
+  }
+
+  if terms is [(true, first), (false, second)] and setting == :alone {
+    is_symbol = first.kelvins is not none and not first.text.has(' ')
+    is_conversion = is_symbol and second.meaning == :offset and (symbol, shown) == ("x", "27 °C")
+  }
+
+  step = "{symbol} = {setting.text.replace("#", sum)} = {shown}"
+  sheet = solved((rows_above + [step]).map(row => row[..]))
+  line = sheet.report.entries[rows_above.size].line
+  expect outline(sheet).contains("Converted by hand") == is_conversion
+  if is_conversion {
+    expect line.exact is none
+      and outline(sheet).contains("step 3: Converted by hand | the answer: Waiting on step 3")
+  } else if terms.all(((_, term)) => term.kelvins is not none) and total.abs() > 1e-6 {
+    expect line.exact is some(exact) and (exact.value - setting.factor * total).abs() < 1e-6
+  }
+}
