@@ -41,6 +41,11 @@ A cause is found by redoing the solution with the usual slips, likeliest first, 
 - **Angles** are pure numbers, so the page can't tell Hz from rad/s, or J from N·m.
 - **A revolution** goes by the symbol of the line on which it's written. If that's f, ν (nu), n or N, with or without a subscript, it counts as one: f = 60 rpm is 1 Hz, and N = 5 rev is 5. With any other symbol it's 2π, so ω = 60 rpm is 6.28 rad/s. An answer uses its step's symbol. Since the page still can't tell Hz from rad/s, it passes ω = f with no 2π.
 - **°C and °F** are temperatures, except inside a larger unit, or for a symbol that starts with Δ or is dT.
+- **Converting by hand** is refused, since the page converts between °C and K itself: write T = T_C. "The offset" is 273 or 273.15, as a bare number or as a given in K whose symbol isn't a difference. A step is refused if:
+  - anywhere in its formula, the two sides of one plus sign are the offset and a symbol whose line is a temperature written in °C. In a longer sum, the sides are the two terms next to the sign; or
+  - its whole formula is a symbol minus the offset, and its result is a temperature written in °C.
+
+  A difference in °C isn't a temperature here. A refused step is a mistake whatever it displays, and even if it uses a line that's wrong or has no value. It has no value and no correction, and the lines that use it wait on it. Other conversions by hand aren't recognized, such as T_C + ΔT + T0 or one from °F, so a wrong number can still pass there.
 - **Ambiguous notation** is refused, such as `a / 2 g` or `1,200`. But `1/2 m` is half of m, and in a unit all that follows a slash is below the line.
 
 ## The code

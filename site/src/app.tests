@@ -43,6 +43,25 @@ test "an author fills in a new problem, and it's still there after a reload" {
   expect tab.value("Formula of step 1") == "d / t" and headline(tab) == "Ready for the editor"
 }
 
+test "a conversion by hand says what to write, and offers no number" {
+  tab = open_page()
+  tab.click("New problem")
+  tab.type("Symbol of given 1", "T_C")
+  tab.type("Value of given 1", "27.0 °C")
+  tab.type("Symbol of step 1", "T")
+  tab.type("Formula of step 1", "T_C + 273.15")
+  tab.type("Result of step 1", "300 K")
+  tab.type("Printed answer 1", "300 K")
+  expect tab.texts(css(".remark p")) == [
+    "Converted by hand. The page converts between °C and K itself, so the 273 should be left out, "
+      + "as in T = T_C.",
+    "Waiting on step 1. This can’t be checked until that’s put right.",
+  ]
+  expect headline(tab) == "1 mistake" and tab.count(css(".remark button")) == 0
+  tab.type("Formula of step 1", "T_C")
+  expect headline(tab) == "Ready for the editor"
+}
+
 test "an answer whose step is removed doesn't move to another" {
   tab = open_page()
   tab.click("Remove step 4")

@@ -26,6 +26,20 @@ test "taking 273 off to get °C is refused, unless the result is a difference" {
 expect outline(solved(["T_C = 27.0 °C", "T0 = 273.15 K", "T = T_C = 300 K"])) == "Checked"
 expect outline(solved(["T1 = 20.0 °C", "DeltaT = 273 K", "T2 = T1 + DeltaT = 293 °C"])) == "Checked"
 
+test "a conversion is a mistake of its own, whatever is wrong above it" {
+  expect outline(solved(["T1 = 300 K", "T_C = T1 = 35 °C", "T = T_C + 273 = 308 K"]))
+    .ends_with("step 2: Converted by hand | the answer: Waiting on step 2")
+  expect outline(solved(["T1 = ", "T_C = T1 = 27 °C", "T = T_C + 273 = 300 K"]))
+    .ends_with("step 2: Converted by hand | the answer: Waiting on step 2")
+}
+
+test "an unknown symbol isn't taken for the step in °C that first used it" {
+  expect outline(solved(["T_C = 2 q = 27 °C", "T = q + 273 = 300 K"]))
+    .contains("step 2: Waiting on step 1")
+}
+
+expect outline(solved(["T = 300.0 K", "T0 = 273 [K]", "T_C = T - T0 = 27.0 (°C)"])) == refused
+
 type Meaning = celsius | offset | neither
 
 // Some terms are a temperature in °C or the offset, and the rest only look like one. A bare number

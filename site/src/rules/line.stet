@@ -9,7 +9,12 @@ pub type Field = symbol | formula | value
 
 // What stops a line from being compared with its true value. A line is `blocked` if it uses one
 // that has no value.
-pub type Trouble = blank(Field) | unreadable(Field, Text) | fault(Fault) | blocked
+pub type Trouble =
+  | blank(Field)
+  | unreadable(Field, Text)
+  | fault(Fault)
+  | converted_by_hand
+  | blocked
 
 // A symbol in a formula, and the position of the line that gives its value.
 pub data Input { symbol: Symbol, line: Size }

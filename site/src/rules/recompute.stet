@@ -1,4 +1,5 @@
 // Reads a problem from top to bottom, and works out every line from the givens.
+import ./conversion { converts_by_hand }
 import ./evaluate { Scope, evaluate }
 import ./formula { Formula }
 import ./line { Input, Line, Trouble }
@@ -65,6 +66,7 @@ fn step_line(step: Step, index: Int, above: [Line]) -> Line {
   var line = Line { id: step.id, role: :step, name: "step {index + 1}" }
   read_symbol(edit line, step.symbol, above)
   read_formula(edit line, step.formula, above)
+  if converts_by_hand(line, step.shown, above) { note(edit line, :converted_by_hand) }
   work_out(edit line, above)
   read_shown(edit line, step.shown)
   line

@@ -36,6 +36,9 @@ fn named(
 
 pub const degree = math.pi / 180.0
 
+// 0 °C in kelvins.
+pub const ice_point = 273.15
+
 pub const metric_units: List<Named> = [
   named("m", :length),
   named("g", :mass, size: 1e-3),
@@ -75,7 +78,7 @@ pub const other_units: List<Named> = [
   named("rev", :number, size: revolution, revolutions: 1.0),
   named("rpm", :rate, size: revolution / 60.0, revolutions: 1.0),
   named("%", :number, size: 0.01),
-  named("°C degC", :temperature, zero: 273.15),
+  named("°C degC", :temperature, zero: ice_point),
   named("C°", :temperature),
   named("°F degF", :temperature, size: 5.0 / 9.0, zero: 459.67 * 5.0 / 9.0),
   named("t", :mass, size: 1000.0),

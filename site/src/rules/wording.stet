@@ -115,6 +115,10 @@ fn trouble_note(line: Line) -> Note {
     some(:blank(field)) => Note { title: "Unfinished", detail: request(line.role, field) }
     some(:unreadable(field, why)) => Note { title: "Check the {field.name}", detail: why }
     some(:fault(fault)) => fault_note(fault)
+    some(:converted_by_hand) => Note {
+      title: "Converted by hand",
+      detail: "The page converts between °C and K itself, so the 273 should be left out, as in T = T_C.",
+    }
     some(:blocked) | none => Note { title: "Can’t be checked" }
   }
 }

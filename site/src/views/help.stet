@@ -39,7 +39,8 @@ view Topics() {
     </Topic>
     <Topic title="Angles and temperatures" examples={["35°", "35 deg", "20 °C", "20 degC"]}>
       "An angle with no unit is in radians. For a difference in °C or °F, start the symbol with "
-      "Δ or Delta."
+      "Δ or Delta. The page converts between °C and K itself, so leave out the 273, as in "
+      "T = T_C."
     </Topic>
     <Topic title="Revolutions" examples={["1200 rpm", "45.0 rev/min", "5 rev"]}>
       "On a line whose symbol is f, ν (nu), n or N, with or without a subscript, a revolution "
