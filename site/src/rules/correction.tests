@@ -21,3 +21,16 @@ test "a corrected line always agrees" (digits: i16, power: i8) {
   apply(edit draft, corrections_from(check(draft), 1))
   expect check(draft).entries[1].verdict == :correct
 }
+
+test "a correction that wouldn't agree isn't offered" {
+  // These would need a power of ten that can't be read back.
+  expect offered(["d = 1e200 m", "x = d = 1 fm"], 1).is_empty()
+  expect offered(["d = 1e-200 m", "x = d = 1 km"], 1).is_empty()
+
+  // This is too near a half to be rounded safely, and too far from it to go either way.
+  expect offered(["a = 1.3 m", "b = 0.050 m", "c = 4.0e-14 m", "x = a - b - c = 7 m"], 3).is_empty()
+}
+
+test "a unit to the first power is corrected as the unit that it's printed as" {
+  expect offered(["T = 300.0 K", "x = T = 1 °C^1"], 1) == ["26.85 °C"]
+}
