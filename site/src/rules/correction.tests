@@ -1,5 +1,6 @@
 import ./check { check }
 import ./helpers { problem_of }
+import ./unit_names { metric_units, other_units }
 
 fn offered(rows: [Str], at: Size) -> List<Text> {
   corrections_from(check(problem_of(rows)), at).map(correction => correction.text)
@@ -33,4 +34,41 @@ test "a correction that wouldn't agree isn't offered" {
 
 test "a unit to the first power is corrected as the unit that it's printed as" {
   expect offered(["T = 300.0 K", "x = T = 1 °C^1"], 1) == ["26.85 °C"]
+}
+
+const spellings: List<Text> =
+  (metric_units + other_units).flat_map(unit => unit.spellings) + ["fm", "Ps", "kohm", "rev/min"]
+
+const shapes: List<Text> = ["#", "(#)", "#^1", "#^-2", "#^(1/2)", "#/s", "/#", "m/#", "# rev"]
+const symbols: List<Text> = ["x", "f", "nu_0", "n", "N2", "omega", "DeltaT", "dT", "T_C"]
+
+type Power = Int where -200 <= it <= 200
+
+fn pick(choices: [Text], number: u8) -> Text { choices[Int(number) % choices.size] }
+
+test "an offered correction agrees, in any unit and under any symbol" (
+  digits: i16,
+  power: Power,
+  picks: [u8; 4],
+) {
+  unit = pick(shapes, picks[0]).replace("#", pick(spellings, picks[1]))
+  shown = each("1 {unit}", "1200 {unit}", "-1.2345e3 {unit}", "")
+  var draft = problem_of([
+    "{pick(symbols, picks[2])}9 = {digits}e{power} {unit}",
+    "{pick(symbols, picks[3])} = {each(1, 1000)} {pick(symbols, picks[2])}9 / 7 = {shown}",
+    shown,
+  ])
+
+  for at in [1, 2] {
+    report = check(draft)
+    corrections = corrections_from(report, Size(at))
+    apply(edit draft, corrections)
+    for entry in check(draft).entries {
+      // At everyday sizes there's always one to offer.
+      is_due = entry.line.id == report.entries[at].line.id and power.abs() <= 50
+      if is_due or corrections.any(correction => correction.id == entry.line.id) {
+        expect entry.verdict == :correct
+      }
+    }
+  }
 }
