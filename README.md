@@ -36,6 +36,7 @@ A cause is found by redoing the solution with the usual slips, likeliest first, 
 - **Agreement.** A result has to be the true value rounded to its own last digit. An exact half may go either way, and only zero may be printed as zero. "Full precision" is a 64-bit float, and a number may have up to 12 figures.
 - **Final zeros.** In a result such as 1200, they're significant as far as its least precise given is, and to at least two figures.
 - **Exact givens** never limit a result's figures, for final zeros, queries or corrections. They're whole numbers with no unit, and those whose written number is zero, such as 0 m/s, 0.0 m or 0 °C.
+- **Corrections** are read back, every time, as their line would read them. One that wouldn't agree, such as 10²¹⁵ fm, which is too large to read, isn't offered.
 - **Outdated givens** are those that were changed in the form, or entered as earlier values.
 - **Queries** don't fail the check. They're raised for a given that differs from the problem's wording, and for an answer with at least two figures more or fewer than its least precise given. The wording is read by the symbol that it's compared with, both for revolutions and for differences in °C or °F.
 - **Angles** are pure numbers, so the page can't tell Hz from rad/s, or J from N·m.

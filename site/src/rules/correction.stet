@@ -22,7 +22,10 @@ fn correction_of(line: Line) -> Correction? {
     return none
   }
 
-  Correction { id: line.id, text: (try line.true_value(line.fair_figures())).text() }
+  // A value may not survive being printed, as when it's too large for the author's unit.
+  text = (try line.true_value(line.fair_figures())).text()
+  reread = line.read_value(text) catch _ { return none }
+  if reread.states(exact) { Correction { id: line.id, text } } else { none }
 }
 
 pub fn apply(edit problem: Problem, corrections: [Correction]) {

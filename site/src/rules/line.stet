@@ -45,6 +45,13 @@ pub fn Line.is_right(self) -> Bool {
 // How many figures to expect where the author hasn't said.
 pub fn Line.usual_figures(self) -> Int { max(@figures else 3, 2) }
 
+// Reads a value as it would be taken on this line.
+pub fn Line.read_value(self, text: Str) -> Measurement {
+  written = Measurement.read(text, @symbol)
+  figures = if @role == :given { 2 } else { @usual_figures() }
+  Measurement { ..written, figure: written.figure.read_to(figures) }
+}
+
 pub fn Line.symbol_text(self) -> Text { @symbol?.text() else "?" }
 
 // How many figures a corrected result gets: the author's own choice, unless that's too few.

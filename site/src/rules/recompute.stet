@@ -158,10 +158,5 @@ fn work_out(edit line: Line, above: [Line]) {
 
 fn read_shown(edit line: Line, text: Str) {
   if text.is_blank() { return note(edit line, :blank(:value)) }
-  shown = Measurement.read(text, line.symbol) catch e {
-    return note(edit line, :unreadable(:value, e.why))
-  }
-
-  figures = if line.role == :given { 2 } else { line.usual_figures() }
-  line.shown = Measurement { ..shown, figure: shown.figure.read_to(figures) }
+  line.shown = line.read_value(text) catch e { return note(edit line, :unreadable(:value, e.why)) }
 }

@@ -36,6 +36,9 @@ fn read_power(edit input: Tokens) -> WrittenUnit fails Unreadable {
   base = read_base(edit input)
   if not input.eat('^') { return base }
   exponent = read_exponent(edit input)
+
+  // A first power isn't printed, so it mustn't turn °C into a difference.
+  if exponent.top == exponent.bottom { return base }
   WrittenUnit { unit: raised(base.unit, exponent), label: with_power(base.label, exponent) }
 }
 
