@@ -25,7 +25,7 @@ A first visit has three samples, two of them with mistakes.
 | Only a sound solution is stamped "Checked" | There are as many verdicts as rows. A line is passed exactly when it passes the comparison with its recomputed value, which for a step or an answer includes its dimension. The status is "Checked" exactly when there's an answer and every line is passed | The floating-point arithmetic, passing values from line to line, and the test of whether digits are rightly rounded |
 | A given of zero is never the least precise given | Whenever a line's figures are limited, the limit is the number of figures in a given that isn't zero | That it's the least precise of the givens behind that line, and how the limit is used for final zeros, queries and corrections |
 
-Everything that the page draws, saves or downloads is only tested. The page checks that a solution agrees with itself, and can't tell whether its formulas are the right physics.
+The size of a revolution and the refusal of conversions by hand are only tested, and so is everything that the page draws, saves or downloads. That a correction agrees is checked each time one is offered. The page checks that a solution agrees with itself, and can't tell whether its formulas are the right physics.
 
 A cause is found by redoing the solution with the usual slips, likeliest first, up to a limit. So it may fit by coincidence, and in a very tangled solution a consequence may be reported as a mistake of its own. Neither changes which lines are wrong.
 
@@ -36,7 +36,7 @@ A cause is found by redoing the solution with the usual slips, likeliest first, 
 - **Agreement.** A result has to be the true value rounded to its own last digit. An exact half may go either way, and only zero may be printed as zero. "Full precision" is a 64-bit float, and a number may have up to 12 figures.
 - **Final zeros.** In a result such as 1200, they're significant as far as its least precise given is, and to at least two figures.
 - **Exact givens** never limit a result's figures, for final zeros, queries or corrections. They're whole numbers with no unit, and those whose written number is zero, such as 0 m/s, 0.0 m or 0 °C.
-- **Corrections** are read back, every time, as their line would read them. One that wouldn't agree, such as 10²¹⁵ fm, which is too large to read, isn't offered.
+- **Corrections** are read back as their line would read them. One that wouldn't agree, such as 10²¹⁵ fm, which is too large to read, isn't offered.
 - **Outdated givens** are those that were changed in the form, or entered as earlier values.
 - **Queries** don't fail the check. They're raised for a given that differs from the problem's wording, and for an answer with at least two figures more or fewer than its least precise given. The wording is read by the symbol that it's compared with, both for revolutions and for differences in °C or °F.
 - **Angles** are pure numbers, so the page can't tell Hz from rad/s, or J from N·m.
