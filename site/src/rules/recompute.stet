@@ -49,15 +49,15 @@ fn given_line(given: Given, above: [Line]) -> Line {
   if line.trouble is none and line.shown is some(shown) {
     line.exact = shown.quantity()
     line.earlier = given.earlier.filter_map(text => Measurement.try_read(text, line.symbol))
-    line.figures = if is_exact(given, shown) { none } else { shown.figure.count() }
+    line.figures = if is_exact(shown) { none } else { shown.figure.count() }
   }
 
   line
 }
 
 // A zero is exact in any unit, and so is a whole number with none, such as 200 turns of wire.
-fn is_exact(given: Given, shown: Measurement) -> Bool {
-  shown.figure.digits == 0 or given.value.trim().to_int() is not none
+fn is_exact(shown: Measurement) -> Bool {
+  shown.figure.digits == 0 or (shown.figure.notation == :whole_number and shown.label.is_empty())
 }
 
 fn step_line(step: Step, index: Int, above: [Line]) -> Line {

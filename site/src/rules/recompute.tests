@@ -41,6 +41,21 @@ test "adding a given of zero changes no verdict, query or correction" (tenths: u
     == outline(solved([given, "x = d = {first}", second]))
 }
 
+test "a whole number with no unit is exact, however it's spelled" {
+  count = each("12000", "12 000", "12\u{2009}000", "+12000", "-2", "−2", "– 2", "200\u{a0}")
+  expect last_line(["n = {count}", "x = n = "]).figures is none
+}
+
+test "a number with a point, a power of ten or a unit isn't a count" {
+  value = each("12.", "1.2", "1.2e3", "12 × 10³", "12 rev", "12%", "12 m/m")
+  expect last_line(["n = {value}", "x = n = "]).figures == 2
+}
+
+test "a count with a gap in its digits doesn't cost a result its figures" {
+  expect outline(solved(["N = 12 000", "a = 1.234 m", "x = N a = 15000 m"]))
+    .starts_with("Needs correction | step 1: Doesn’t follow, use 1.481 × 10⁴ m")
+}
+
 test "only a written zero is exact" {
   expect last_line(["T0 = 0.0 °F", "T = T0 = "]).figures is none
   expect last_line(["T0 = -273.15 °C", "T = T0 = "]).figures == 5
