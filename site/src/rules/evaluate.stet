@@ -3,7 +3,7 @@ import math
 import ./dimension { Dimension }
 import ./formula { Formula, Function, Operator }
 import ./fraction { Fraction }
-import ./laws { adds_unlike, lawful_dimension, written_fraction }
+import ./laws { adds_unlike, lawful_dimension, may_be_zero, written_fraction }
 import ./measurement { Quantity, clean_sum, is_in_range }
 import ./symbol { Symbol }
 import ./unit_names { degree }
@@ -27,10 +27,13 @@ pub fn evaluate(formula: Formula, scope: Scope) -> Quantity fails Fault {
   claim if adds_unlike(formula, scope) { fails }
   claim if fails Fault.unlike(_, _) { adds_unlike(formula, scope) }
 
+  // A value is never lost by being too small for a float.
+  claim if succeeds and result.value == 0.0 { may_be_zero(formula, scope) }
+
   match formula {
-    :number(figure) => checked(figure.value(), Dimension())
-    :degrees(figure) => checked(figure.value() * degree, Dimension())
-    :pi => checked(math.pi, Dimension())
+    :number(figure) => checked(figure.value(), Dimension(), figure.digits == 0)
+    :degrees(figure) => checked(figure.value() * degree, Dimension(), figure.digits == 0)
+    :pi => checked(math.pi, Dimension(), false)
     :symbol(name) => scope.get(name) else fail Fault.unknown(name)
     :negative(inner) => {
       quantity = evaluate(inner, scope)
@@ -55,11 +58,12 @@ fn combine(operator: Operator, a: Quantity, b: Quantity) -> Quantity {
   }
 
   match operator {
-    :plus => checked(clean_sum(a.value, b.value), a.dimension)
-    :minus => checked(clean_sum(a.value, -b.value), a.dimension)
-    :times => checked(a.value * b.value, a.dimension.times(b.dimension))
+    :plus => checked(clean_sum(a.value, b.value), a.dimension, true)
+    :minus => checked(clean_sum(a.value, -b.value), a.dimension, true)
+    :times =>
+      checked(a.value * b.value, a.dimension.times(b.dimension), a.value == 0.0 or b.value == 0.0)
     :over if b.value == 0.0 => fail Fault.division_by_zero
-    :over => checked(a.value / b.value, a.dimension.over(b.dimension))
+    :over => checked(a.value / b.value, a.dimension.over(b.dimension), a.value == 0.0)
   }
 }
 
@@ -81,14 +85,18 @@ fn raise_exactly(base: Quantity, exponent: Fraction) -> Quantity {
 
   size = base.value.abs().pow(exponent.to_float())
   is_negative = base.value < 0.0 and exponent.top % 2 != 0
-  checked(if is_negative { -size } else { size }, base.dimension.raised(exponent))
+  checked(
+    if is_negative { -size } else { size },
+    base.dimension.raised(exponent),
+    base.value == 0.0,
+  )
 }
 
 // An exponent that's only known as a float would make a unit's exponents inexact.
 fn raise_number(base: Quantity, exponent: Quantity) -> Quantity {
   if not exponent.dimension.is_pure_number() { fail Fault.exponent_has_unit(exponent.dimension) }
   if not base.dimension.is_pure_number() { fail Fault.inexact_exponent }
-  checked(base.value.pow(exponent.value), Dimension())
+  checked(base.value.pow(exponent.value), Dimension(), base.value == 0.0)
 }
 
 fn apply(function: Function, argument: Quantity) -> Quantity {
@@ -96,7 +104,7 @@ fn apply(function: Function, argument: Quantity) -> Quantity {
   value = match function {
     :sqrt => return raise_exactly(argument, Fraction { top: 1, bottom: 2 })
     :cbrt => return raise_exactly(argument, Fraction { top: 1, bottom: 3 })
-    :abs => return checked(x.abs(), argument.dimension)
+    :abs => return checked(x.abs(), argument.dimension, x == 0.0)
     :sin => without_noise(x.sin(), x)
     :cos => without_noise(x.cos(), x)
     :tan => without_noise(x.sin(), x) / without_noise(x.cos(), x)
@@ -112,7 +120,7 @@ fn apply(function: Function, argument: Quantity) -> Quantity {
     fail Fault.argument_has_unit(function, argument.dimension)
   }
 
-  checked(value, Dimension())
+  checked(value, Dimension(), function != :exp)
 }
 
 // No float is exactly a right angle, so cos 90° would come out as 6 × 10⁻¹⁷.
@@ -125,8 +133,8 @@ fn within_one(ratio: F64) -> F64 {
   if clean_sum(ratio.abs(), -1.0) == 0.0 { ratio.sign() } else { ratio }
 }
 
-fn checked(value: F64, dimension: Dimension?) -> Quantity {
+fn checked(value: F64, dimension: Dimension?, allows_zero: Bool) -> Quantity {
   if value.is_nan() { fail Fault.no_real_value }
-  if not is_in_range(value) { fail Fault.out_of_range }
+  if not is_in_range(value, allows_zero) { fail Fault.out_of_range }
   Quantity { value, dimension: dimension else fail Fault.exponent_too_large }
 }

@@ -35,6 +35,18 @@ test "a true zero comes out as zero" {
   expect work_out(each("cos(90°)", "sin(2 pi)", "0.1 + 0.2 - 0.3")) == "0"
 }
 
+test "a value that's too small for a float isn't taken for zero" {
+  tiny = "0.{"0".repeat(330)}1"
+  formula =
+    each("1e-200 * 1e-200", "1e-200 / 1e200", "d^-400", "0.5^(1000 n)", "exp(-800)", "#", "#°")
+  expect work_out(formula.replace("#", tiny)) fails Fault.out_of_range
+}
+
+test "zero may be a factor, a numerator or a base" {
+  expect work_out(each("0 n", "n * 0", "0 / n", "0^2", "0^n", "sqrt(0)", "abs(0)", "0°", "ln(1)"))
+    == "0"
+}
+
 expect work_out("sin(d)") fails Fault.argument_has_unit(:sin, _)
 expect work_out("2^t") fails Fault.exponent_has_unit(_)
 expect work_out("d^n") fails Fault.inexact_exponent

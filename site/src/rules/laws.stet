@@ -53,6 +53,19 @@ pub spec fn lawful_dimension(formula: Formula, scope: Scope) -> Dimension? {
   }
 }
 
+// Only a sum, or a function such as sin or ln, can make zero out of values that aren't zero.
+pub spec fn may_be_zero(formula: Formula, scope: Scope) -> Bool {
+  match formula {
+    :number(figure) | :degrees(figure) => figure.digits == 0
+    :pi | :call(:exp, _) => false
+    :symbol(name) => scope.get(name) is some(quantity) and quantity.value == 0.0
+    :negative(inner) | :call(:sqrt | :cbrt | :abs, inner) => may_be_zero(inner, scope)
+    :binary(:over, first, _) | :power(first, _) => may_be_zero(first, scope)
+    :binary(:times, left, right) => may_be_zero(left, scope) or may_be_zero(right, scope)
+    :binary(:plus | :minus, _, _) | :call(_, _) => true
+  }
+}
+
 // The value of an exponent that's written as a number or as a ratio of numbers.
 pub spec fn written_fraction(exponent: Formula) -> Fraction? {
   match exponent {

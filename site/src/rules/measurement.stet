@@ -13,7 +13,10 @@ pub data Quantity { value: F64, dimension: Dimension }
 pub data Measurement { figure: Figure, unit: Unit, label: Text }
 
 // Values and units are kept within these sizes, so that no conversion can overflow.
-pub fn is_in_range(value: F64) -> Bool { value == 0.0 or 1e-200 <= value.abs() <= 1e200 }
+// A float that's far too small becomes zero, so the caller says whether the true value may be zero.
+pub fn is_in_range(value: F64, allows_zero: Bool) -> Bool {
+  (value == 0.0 and allows_zero) or 1e-200 <= value.abs() <= 1e200
+}
 
 fn is_usable(unit: Unit) -> Bool { 1e-100 <= unit.size <= 1e100 }
 
@@ -25,7 +28,8 @@ pub fn Measurement.read(text: Str, symbol: Symbol? = none) -> Measurement {
   input.finish()
 
   measurement = Measurement { figure, unit: written.unit, label: written.label }.under(symbol)
-  if not is_usable(measurement.unit) or not is_in_range(measurement.quantity().value) {
+  allows_zero = figure.digits == 0 or measurement.unit.zero != 0.0
+  if not is_usable(measurement.unit) or not is_in_range(measurement.quantity().value, allows_zero) {
     fail out_of_range()
   }
 

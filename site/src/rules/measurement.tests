@@ -70,4 +70,10 @@ test "what can't be read is refused" {
   expect Measurement.read(text) fails Unreadable { .. }
 }
 
+test "a number that's too small for a float isn't read as zero" {
+  expect Measurement.read("0.{"0".repeat(330)}1 m") fails Unreadable { .. }
+  expect Measurement.read("0.{"0".repeat(50)}1e-200 fm^6") fails Unreadable { .. }
+  expect Measurement.read("-273.15 °C").quantity().value == 0.0
+}
+
 expect Measurement.read("-10^5 Pa").text() == "−1 × 10⁵ Pa"
