@@ -93,11 +93,19 @@ pub fn Figure.negated(self) -> Figure { Figure { ..self, digits: -@digits } }
 
 pub fn Figure.value(self) -> F64 { F64.from_decimal(@digits, @place) }
 
-const powers_of_ten = List.filled_by(10, power => 10.pow(power))
+// This is the largest power of ten in an Int.
+const max_shift = 18
+const powers_of_ten = List.filled_by(max_shift + 1, power => 10.pow(power))
 
 // Returns none if the figure has too many digits for a Fraction.
 pub fn Figure.as_fraction(self) -> Fraction? {
-  if not (-max_term <= @digits <= max_term and -powers_of_ten.size < @place <= 0) { return none }
+  claim if result is some(it) {
+    @place <= 0 and it.top * Int(10).power(-@place) == @digits * it.bottom
+  }
+
+  claim if @digits.abs() <= 1_000_000_000 and -9 <= @place <= 0 { result is not none }
+
+  if not (-max_term <= @digits <= max_term and -9 <= @place <= 0) { return none }
   Fraction.reduced(@digits, powers_of_ten[-@place])
 }
 
@@ -109,11 +117,50 @@ pub fn Figure.bounds(self) -> (F64, F64) {
 // An exact half may be rounded either way, since houses differ on that. Only zero rounds to zero,
 // or else "0 J" would pass for the energy of any photon.
 pub fn Figure.is_rounding_of(self, value: F64) -> Bool {
-  if @digits == 0 { return value == 0.0 }
+  claim if @digits == 0 { result == (value == 0.0) }
+  claim if @digits != 0 {
+    result == (value.decimal_digits() is some((digits, place)) and @is_within_half(digits, place))
+  }
 
-  (low, high) = @bounds()
-  noise = @value().abs() * 1e-14
-  low - noise <= value <= high + noise
+  if @digits == 0 { return value == 0.0 }
+  (digits, place) = value.decimal_digits() else return false
+
+  // Neither number has digits enough to make up for a larger shift.
+  shift = @place - place
+  if not (-max_shift <= shift <= max_shift) { return false }
+
+  last_digit = i128(powers_of_ten[max(shift, 0)])
+  printed = last_digit * @digits
+  actual = i128(powers_of_ten[max(-shift, 0)]) * digits
+
+  // Binary arithmetic can leave a true half a little to either side.
+  noise = 2 * printed.abs() / 100_000_000_000_000
+  2 * (printed - actual).abs() <= last_digit + noise
+}
+
+// Whether `digits` × 10^`place` differs from the figure by no more than half of its last digit,
+// and one part in 10¹⁴ of the figure.
+spec fn Figure.is_within_half(self, digits: Int, place: Int) -> Bool {
+  finest = min(@place, place)
+  last_digit = Int(10).power(@place - finest)
+  (printed, actual) = (@digits * last_digit, digits * Int(10).power(place - finest))
+  parts = 100_000_000_000_000
+  2 * (printed - actual).abs() * parts <= last_digit * parts + 2 * printed.abs()
+}
+
+// A wrong sign never passes, and nor does anything but zero for zero.
+pub proof fn rounding_keeps_the_sign(figure: Figure, value: F64) {
+  require figure.digits != 0 and figure.is_rounding_of(value)
+  claim value.decimal_digits() is some((digits, _))
+    and digits != 0
+    and (digits < 0) == (figure.digits < 0)
+}
+
+// The allowance for noise never lets a third number pass, in as many figures as may be written.
+pub proof fn only_neighbors_both_pass(a: Figure, b: Figure, value: F64) {
+  require a.place == b.place and a.is_rounding_of(value) and b.is_rounding_of(value)
+  require 0 < a.digits.abs() < 1_000_000_000_000 and 0 < b.digits.abs() < 1_000_000_000_000
+  claim (a.digits - b.digits).abs() <= 1
 }
 
 pub fn Figure.text(self) -> Text {

@@ -1,3 +1,5 @@
+import big { Integer }
+
 fn figure(text: Str) -> Figure { Figure.read(text) else panic("not a figure") }
 
 expect figure("0.0250") == Figure { digits: 250, place: -4 }
@@ -47,4 +49,47 @@ test "the nearest figure passes, and one that's two digits off doesn't" (
   nearest = Figure.nearest(value, count)
   expect nearest.count() == count and nearest.is_rounding_of(value)
   expect not Figure { ..nearest, digits: nearest.digits + 2 }.is_rounding_of(value)
+}
+
+// Rounding in whole numbers of any size, from the float's own bits. It allows one part in 10¹⁵ of
+// the figure for each unit of `slack`.
+fn is_exactly_near(digits: Int, place: Int, value: F64, slack: Int) -> Bool {
+  (fraction, exponent) = value.frexp()
+  bits = Integer.from_float(fraction.ldexp(53)) else return false
+
+  // Everything is counted in units of 2⁻¹²⁰⁰ × 10⁻²⁵⁰.
+  ten = Integer.from_int(10)
+  actual = bits.shl(Size(1200 + exponent - 53)).mul(ten.pow(250))
+  last_digit = ten.pow(Size(250 + place)).shl(1200)
+  printed = last_digit.mul_int(digits)
+  error = printed.sub(actual).abs().mul(ten.pow(15))
+  error.compare(last_digit.shr(1).mul(ten.pow(15)).add(printed.abs().mul_int(slack))) <= 0
+}
+
+type Written = Int where -999_999_999_999 <= it <= 999_999_999_999
+type Power = Int where -200 <= it <= 200
+
+test "a figure passes for the values that exact arithmetic rounds to it, and no others" (
+  digits: Written,
+  place: Power,
+  floats_away: i8,
+  anything: F64,
+) {
+  if digits == 0 { return }
+
+  // These are the figure itself, the halves on each side, and the same digits in other places.
+  (tenths, shift) = each((0, 0), (-5, 0), (5, 0), (-4, 0), (6, 0), (0, 1), (0, -18), (0, 19))
+  near = F64.from_decimal(digits * 10 + tenths, place - 1 + shift)
+  for value in [near, near * (1.0 + F64(floats_away) * 2e-16), -near, anything] {
+    passes = Figure { digits, place }.is_rounding_of(value)
+
+    // The allowance is 10 parts in 10¹⁵, and a float's digits are within 1 part of its bits.
+    if is_exactly_near(digits, place, value, 9) { expect passes }
+    if not is_exactly_near(digits, place, value, 11) { expect not passes }
+  }
+}
+
+test "no figure passes for zero, or for what isn't a number" {
+  value = each(0.0, -0.0, F64.nan(), F64.infinity(), -F64.infinity())
+  expect not Figure { digits: each(1, -1), place: each(-400, 0, 400) }.is_rounding_of(value)
 }

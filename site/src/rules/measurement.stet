@@ -108,6 +108,9 @@ pub fn Measurement.quantity_of(self, number: F64) -> Quantity {
 
 pub fn Measurement.quantity(self) -> Quantity { @quantity_of(@figure.value()) }
 
+// Returns what a change of one in the last digit comes to in SI.
+pub fn Measurement.last_digit(self) -> F64 { F64.from_decimal(1, @figure.place) * @unit.size }
+
 // Returns how many of this measurement's unit there are in a value that's in SI.
 pub fn Measurement.number_for(self, value: F64) -> F64 {
   clean_sum(value, -@unit.zero) / @unit.size

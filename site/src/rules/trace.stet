@@ -37,16 +37,25 @@ pub fn Tracer.follow(edit self, line: Line, past: [Attempt]) -> Finding {
 
 fn carried_from(line: Line, at: Size, attempts: [Attempt]) -> List<Attempt> {
   exact = line.exact else return []
-  var hidden = attempts.filter(attempt => not attempt.slips.is_empty() and is_hidden(attempt, line))
-  hidden.truncate(max_hidden)
+  hidden = hidden_in(line, attempts)
   outdated = line.earlier.map(value => slipped(:outdated, at, value))
   readings(line, at)
     + (if line.role == :given { outdated } else { hidden + [Attempt { quantity: exact }] })
 }
 
-fn is_hidden(attempt: Attempt, line: Line) -> Bool {
-  shown = line.shown else return true
-  line.is_right() and shown.states(attempt.quantity)
+// Returns the first few attempts whose slips don't show in what the line displays.
+fn hidden_in(line: Line, attempts: [Attempt]) -> List<Attempt> {
+  if line.shown is not none and not line.is_right() { return [] }
+
+  var hidden = List<Attempt>()
+  for attempt in attempts {
+    if hidden.size == max_hidden { break }
+    if not attempt.slips.is_empty() and (line.shown?.states(attempt.quantity) else true) {
+      hidden.push(attempt)
+    }
+  }
+
+  hidden
 }
 
 // Returns the line that has already been reported for this slip, if there is one.
@@ -80,9 +89,11 @@ fn Tracer.explain(self, line: Line, attempts: [Attempt]) -> Finding {
 // lies between the outcomes follows from it.
 fn find_match(attempts: [Attempt], shown: Measurement, is_wrong: fn(Slip) -> Bool) -> Attempt? {
   var below = Set<List<Slip>>(), above = Set<List<Slip>>()
-  target = shown.quantity()
+  (target, last_digit) = (shown.quantity(), shown.last_digit())
   for attempt in attempts {
-    if shown.states(attempt.quantity) { return attempt }
+    // Most attempts aren't even close, and the exact comparison takes longer.
+    is_close = (attempt.quantity.value - target.value).abs() <= last_digit
+    if is_close and shown.states(attempt.quantity) { return attempt }
     if attempt.slips.any(is_wrong) and attempt.quantity.dimension.matches(target.dimension) {
       if attempt.quantity.value < target.value {
         below.add(attempt.slips)
