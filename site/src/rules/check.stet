@@ -4,15 +4,34 @@ import ./problem { Problem }
 import ./recompute { recompute }
 import ./report { Report }
 import ./trace { Tracer }
+import ./working { are_linked, is_working_of, keeps_the_laws }
 
 pub fn check(problem: Problem) -> Report {
   // No row escapes a verdict.
   claim result.entries.size == problem.givens.size + problem.steps.size + problem.answers.size
 
+  // The lines that are judged are those that were typed, worked out from the givens.
+  claim is_working_of(problem, result.lines()) and are_linked(result.lines())
+
+  // A solution that's stamped "Checked" adds no unlike dimensions, and prints no wrong unit.
+  claim if result.is_ready() {
+    every index, step in problem.steps {
+      keeps_the_laws(
+        step,
+        result.lines()[problem.givens.size + index],
+        result.lines()[..problem.givens.size + index],
+      )
+    }
+  }
+
   lines = recompute(problem)
   past = past_values(lines)
   var report = Report(), tracer = Tracer()
-  for at, line in lines { report.add(line, tracer.follow(line, past[at])) }
+  for at, line in lines {
+    invariant identical(report.lines(), lines[..at])
+
+    report.add(line, tracer.follow(line, past[at]))
+  }
 
   report
 }

@@ -107,8 +107,19 @@ fn read_bracketed(edit input: Tokens) -> Formula fails Unreadable {
   inner
 }
 
+pub spec fn Formula.mentions(self, symbol: Symbol) -> Bool {
+  match self {
+    :number(_) | :degrees(_) | :pi => false
+    :symbol(name) => name == symbol
+    :negative(inner) | :call(_, inner) => inner.mentions(symbol)
+    :binary(_, left, right) | :power(left, right) => left.mentions(symbol) or right.mentions(symbol)
+  }
+}
+
 // Returns each symbol once, in the order in which they first appear.
 pub fn Formula.symbols(self) -> List<Symbol> {
+  claim every name: Symbol { result.has(name) == @mentions(name) }
+
   match self {
     :number(_) | :degrees(_) | :pi => []
     :symbol(name) => [name]

@@ -6,10 +6,16 @@ import ./line { Input, Line, Trouble }
 import ./measurement { Measurement }
 import ./problem { Answer, Given, Problem, Step }
 import ./symbol { Symbol }
+import ./working {
+  are_linked, has_clash, has_formula, has_its_value, has_values_from, is_answer, is_given,
+  is_linked, is_step, is_working_of,
+}
 
 // Returns the givens, then the steps, and then the answers.
 pub fn recompute(problem: Problem) -> List<Line> {
   claim result.size == problem.givens.size + problem.steps.size + problem.answers.size
+  claim is_working_of(problem, result)
+  claim are_linked(result)
 
   // A line's figures are always those of a given that isn't zero.
   claim every line in result {
@@ -40,6 +46,7 @@ spec fn has_figures_from(line: Line, above: [Line]) -> Bool {
 }
 
 fn given_line(given: Given, above: [Line]) -> Line {
+  claim is_given(given, result, above) and is_linked(result, above)
   claim if result.figures is some(count) { is_measured_to(result, count) }
 
   var line = Line { id: given.id, role: :given, name: "given {above.size + 1}" }
@@ -61,6 +68,8 @@ fn is_exact(shown: Measurement) -> Bool {
 }
 
 fn step_line(step: Step, index: Int, above: [Line]) -> Line {
+  proved require are_linked(above)
+  claim is_step(step, result, above) and is_linked(result, above)
   claim has_figures_from(result, above)
 
   var line = Line { id: step.id, role: :step, name: "step {index + 1}" }
@@ -74,6 +83,12 @@ fn step_line(step: Step, index: Int, above: [Line]) -> Line {
 
 // An answer is checked as a step whose formula is just the symbol that it reports.
 fn answer_line(problem: Problem, index: Size, above: [Line]) -> Line {
+  require index < problem.answers.size
+  proved require every line in above {
+    if line.exact is not none { line.symbol is not none }
+  }
+
+  claim is_answer(problem.answers[index], result, above) and is_linked(result, above)
   claim has_figures_from(result, above)
 
   answer = problem.answers[index]
@@ -86,6 +101,9 @@ fn answer_line(problem: Problem, index: Size, above: [Line]) -> Line {
     line.formula = :symbol(symbol)
     line.inputs = [Input { symbol, line: source }]
     work_out(edit line, above)
+
+    // The formula is a lone symbol, so its value is that of the step.
+    prove if line.exact is not none { identical(line.exact, above[source].exact) }
   } else {
     line.trouble = :blank(:formula)
   }
@@ -116,10 +134,38 @@ fn read_symbol(edit line: Line, text: Str, above: [Line]) {
 }
 
 fn read_formula(edit line: Line, text: Str, above: [Line]) {
+  proved require are_linked(above)
+    and line.formula is none
+    and line.inputs.is_empty()
+    and line.exact is none
+  claim identical(line, Line {
+    ..old line,
+    formula: line.formula,
+    inputs: line.inputs,
+    trouble: line.trouble,
+  })
+
+  claim is_linked(line, above) and has_formula(line, text)
+  claim if line.trouble is some(:fault(_)) { identical(line.trouble, (old line).trouble) }
+  claim if line.trouble is none {
+    (old line).trouble is none and line.formula is some(formula) and every symbol: Symbol {
+      if formula.mentions(symbol) {
+        any input in line.inputs { input.symbol == symbol }
+      }
+    }
+  }
+
   if text.is_blank() { return note(edit line, :blank(:formula)) }
   formula = Formula.read(text) catch e { return note(edit line, :unreadable(:formula, e.why)) }
   line.formula = formula
-  for symbol in formula.symbols() {
+  symbols = formula.symbols()
+  for done, symbol in symbols {
+    invariant if line.trouble is none {
+      every seen in symbols[..done] {
+        any input in line.inputs { input.symbol == seen }
+      }
+    }
+
     match find_line_for(symbol, above) {
       some(source) => line.inputs.push(Input { symbol, line: source })
       none => note(edit line, :unreadable(:formula, unknown_symbol(symbol)))
@@ -129,6 +175,11 @@ fn read_formula(edit line: Line, text: Str, above: [Line]) {
 
 // A symbol with no value is one mistake however often it's used, so later uses wait on the first.
 fn find_line_for(symbol: Symbol, above: [Line]) -> Size? {
+  proved require are_linked(above)
+  claim if result is some(at) {
+    at < above.size and (above[at].symbol == symbol or above[at].exact is none)
+  }
+
   if above.find_last_where(line => line.symbol == symbol) is some(source) { return source }
   above.find_where(line => line.formula is some(formula) and formula.symbols().has(symbol))
 }
@@ -144,11 +195,35 @@ fn unknown_symbol(symbol: Symbol) -> Text {
 }
 
 fn work_out(edit line: Line, above: [Line]) {
+  proved require is_linked(line, above) and line.exact is none
+  claim identical(line, Line {
+    ..old line,
+    figures: line.figures,
+    exact: line.exact,
+    trouble: line.trouble,
+  })
+
+  claim if line.exact is not none {
+    (old line).trouble is none
+      and has_its_value(line, above)
+      and every input in line.inputs { above[input.line].exact is not none }
+  }
+
+  claim if line.trouble is none and line.formula is not none { line.exact is not none }
+  claim if (old line).trouble is not none { identical(line, old line) }
+  claim if (old line).trouble is none and line.trouble is some(:fault(:unlike(_, _))) {
+    has_clash(line, above)
+  }
+
+  claim line.figures == (old line).figures or has_figures_from(line, above)
+
   if line.trouble is not none { return }
   formula = copy (line.formula else return)
 
   var scope = Scope()
   for input in copy line.inputs {
+    invariant has_values_from(scope, above)
+
     scope[input.symbol] = above[input.line].exact else return note(edit line, :blocked)
   }
 

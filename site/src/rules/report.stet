@@ -38,6 +38,8 @@ spec fn points_back(entries: [Entry], at: Int, verdict: Verdict) -> Bool {
   }
 }
 
+pub spec fn Report.lines(self) -> [Line] { @entries.map(entry => entry.line) }
+
 pub fn Report.new() -> Report { Report {} }
 
 pub fn Report.add(edit self, take line: Line, finding: Finding) {

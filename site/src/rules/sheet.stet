@@ -5,6 +5,7 @@ import ./queries { Query, queries_on }
 import ./report { Report }
 import ./summary { Summary, summarize }
 import ./wording { capitalized, note_on, sentences }
+import ./working { is_working_of }
 
 // A sheet can only be made from a problem, so its verdicts are never those of another draft.
 pub type Sheet {
@@ -14,6 +15,7 @@ pub type Sheet {
   pub readonly queries: List<Query>,
 }
   claim @report.entries.size == @problem.givens.size + @problem.steps.size + @problem.answers.size
+  claim is_working_of(@problem, @report.lines())
   claim if @outcome.status == :checked {
     every entry in @report.entries { entry.line.is_right() }
   }
