@@ -1,5 +1,6 @@
 // Checks a whole problem.
 import ./drafts { past_values }
+import ./precision { have_their_figures }
 import ./problem { Problem }
 import ./recompute { recompute }
 import ./report { Report }
@@ -12,6 +13,7 @@ pub fn check(problem: Problem) -> Report {
 
   // The lines that are judged are those that were typed, worked out from the givens.
   claim is_working_of(problem, result.lines()) and are_linked(result.lines())
+  claim have_their_figures(result.lines())
 
   // A solution that's stamped "Checked" adds no unlike dimensions, and prints no wrong unit.
   claim if result.is_ready() {

@@ -72,7 +72,12 @@ fn divide_to_nearest(number: Int, divisor: Int) -> Int {
 }
 
 // The number of digits from the first that isn't zero.
-pub fn Figure.count(self) -> Int { "{@digits.abs()}".size }
+pub fn Figure.count(self) -> Int {
+  claim result >= 1 and @digits.abs() < Int(10).power(result)
+  claim result == 1 or @digits.abs() >= Int(10).power(result - 1)
+
+  "{@digits.abs()}".size
+}
 
 // Settles which loose zeros are significant: just enough of them to make `count` figures.
 pub fn Figure.read_to(self, count: Int) -> Figure {

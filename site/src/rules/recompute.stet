@@ -4,6 +4,7 @@ import ./evaluate { Scope, evaluate }
 import ./formula { Formula }
 import ./line { Input, Line, Trouble }
 import ./measurement { Measurement }
+import ./precision { figures_come_from_givens, have_their_figures, inherits_figures }
 import ./problem { Answer, Given, Problem, Step }
 import ./symbol { Symbol }
 import ./working {
@@ -16,8 +17,9 @@ pub fn recompute(problem: Problem) -> List<Line> {
   claim result.size == problem.givens.size + problem.steps.size + problem.answers.size
   claim is_working_of(problem, result)
   claim are_linked(result)
+  claim have_their_figures(result)
 
-  // A line's figures are always those of a given that isn't zero.
+  // Even on a line with no value, the figures are those of a given that isn't zero.
   claim every line in result {
     if line.figures is some(count) {
       any given in result { is_measured_to(given, count) }
@@ -29,6 +31,7 @@ pub fn recompute(problem: Problem) -> List<Line> {
   for index, step in problem.steps { lines.push(step_line(step, index, lines)) }
   for index in 0..problem.answers.size { lines.push(answer_line(problem, index, lines)) }
 
+  proof figures_come_from_givens(lines)
   lines
 }
 
@@ -47,6 +50,7 @@ spec fn has_figures_from(line: Line, above: [Line]) -> Bool {
 
 fn given_line(given: Given, above: [Line]) -> Line {
   claim is_given(given, result, above) and is_linked(result, above)
+  claim inherits_figures(result, above)
   claim if result.figures is some(count) { is_measured_to(result, count) }
 
   var line = Line { id: given.id, role: :given, name: "given {above.size + 1}" }
@@ -70,7 +74,7 @@ fn is_exact(shown: Measurement) -> Bool {
 fn step_line(step: Step, index: Int, above: [Line]) -> Line {
   proved require are_linked(above)
   claim is_step(step, result, above) and is_linked(result, above)
-  claim has_figures_from(result, above)
+  claim has_figures_from(result, above) and inherits_figures(result, above)
 
   var line = Line { id: step.id, role: :step, name: "step {index + 1}" }
   read_symbol(edit line, step.symbol, above)
@@ -89,7 +93,7 @@ fn answer_line(problem: Problem, index: Size, above: [Line]) -> Line {
   }
 
   claim is_answer(problem.answers[index], result, above) and is_linked(result, above)
-  claim has_figures_from(result, above)
+  claim has_figures_from(result, above) and inherits_figures(result, above)
 
   answer = problem.answers[index]
   name = if problem.answers.size == 1 { "the answer" } else { "answer {index + 1}" }
@@ -216,6 +220,7 @@ fn work_out(edit line: Line, above: [Line]) {
   }
 
   claim line.figures == (old line).figures or has_figures_from(line, above)
+  claim line.role == :given or inherits_figures(line, above)
 
   if line.trouble is not none { return }
   formula = copy (line.formula else return)

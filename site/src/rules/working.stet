@@ -143,3 +143,12 @@ pub spec fn is_linked(line: Line, above: [Line]) -> Bool {
 pub spec fn are_linked(lines: [Line]) -> Bool {
   every at, line in lines { is_linked(line, lines[..at]) }
 }
+
+// Whether the line at `source` is the one at `at`, or is used by it, however indirectly.
+pub spec fn feeds(lines: [Line], source: Int, at: Int) -> Bool {
+  decreases max(at, 0)
+
+  if not (0 <= at < lines.size) { return false }
+  source == at
+    or any input in lines[at].inputs { input.line < at and feeds(lines, source, input.line) }
+}
