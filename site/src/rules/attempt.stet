@@ -24,6 +24,10 @@ pub fn attempts_at(
   in_hand: [List<Attempt>],
   doubt: fn([Slip]) -> Doubt,
 ) -> List<Attempt> {
+  claim every attempt in result {
+    every slip in attempt.slips { comes_in(slip, line, in_hand) }
+  }
+
   formula = line.formula else return []
   var attempts = List<Attempt>()
   for choice in choices(line, in_hand, doubt) {
@@ -41,8 +45,19 @@ pub fn attempts_at(
   likeliest_first(attempts, doubt)
 }
 
+// Whether the slip is in one of the values that the line could have used.
+pub spec fn comes_in(slip: Slip, line: Line, in_hand: [List<Attempt>]) -> Bool {
+  any input in line.inputs {
+    input.line < in_hand.size and any option in in_hand[input.line] { option.slips.has(slip) }
+  }
+}
+
 // This finds each doubt once, where a sort's key would be found at every comparison.
 pub fn likeliest_first(attempts: [Attempt], doubt: fn([Slip]) -> Doubt) -> List<Attempt> {
+  claim every ranked in result {
+    any attempt in attempts { identical(ranked, attempt) }
+  }
+
   ranks = List.filled_by(attempts.size, at => (doubt(attempts[at].slips), at))
   ranks.sorted().map(((_, at)) => attempts[at])
 }
@@ -73,6 +88,10 @@ fn Choice.then(self, pick: Size, doubt: Doubt) -> Choice {
 // Returns what could be read off the line at this position, rightly or wrongly. The first is
 // exactly what it displays.
 pub fn readings(line: Line, at: Size) -> List<Attempt> {
+  claim every attempt in result {
+    every slip in attempt.slips { slip.line == at }
+  }
+
   shown = line.shown else return []
   displayed = if line.role == :given {
     Attempt { quantity: shown.quantity() }
@@ -118,5 +137,7 @@ fn misread_unit(shown: Measurement, at: Size) -> Attempt? {
 }
 
 pub fn slipped(kind: SlipKind, at: Size, used: Measurement) -> Attempt {
+  claim result.slips is [slip] and slip.line == at
+
   Attempt { quantity: used.quantity(), slips: [Slip { kind, line: at, used: used.text() }] }
 }

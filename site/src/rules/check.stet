@@ -1,4 +1,6 @@
 // Checks a whole problem.
+import ./blame { blame_is_handed_on, blames_fairly }
+import ./cause { Slip }
 import ./drafts { past_values }
 import ./precision { have_their_figures }
 import ./problem { Problem }
@@ -26,13 +28,24 @@ pub fn check(problem: Problem) -> Report {
     }
   }
 
+  claim blames_fairly(result.entries, result.lines())
+
   lines = recompute(problem)
   past = past_values(lines)
-  var report = Report(), tracer = Tracer()
+  var report = Report(), tracer = Tracer(lines)
   for at, line in lines {
     invariant identical(report.lines(), lines[..at])
+    invariant identical(tracer.lines, lines) and tracer.position() == at
+    invariant blames_fairly(report.entries, lines)
+    invariant every slip: Slip {
+      if tracer.first_saw(slip) is some(seen) {
+        seen < at and report.entries[seen].verdict is :mistake(:slips(slips, _)) and slips.has(slip)
+      }
+    }
 
+    spec earlier = report.entries
     report.add(line, tracer.follow(line, past[at]))
+    proof blame_is_handed_on(earlier, report.entries, lines)
   }
 
   report

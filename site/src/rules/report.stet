@@ -52,12 +52,26 @@ pub fn Report.add(edit self, take line: Line, finding: Finding) {
     if (old self).is_wrong(source) { @entries[before.size].verdict is not :mistake(_) }
   }
 
+  // Blame only goes where the search sent it, or on to where that line's error began.
+  claim every origin in @entries[before.size].verdict.origins() {
+    any source in finding.inherited { (old self).leads_to(source, origin) }
+  }
+
+  claim if @entries[before.size].verdict is :mistake(cause) { identical(cause, finding.cause) }
+  claim if finding.inherited.is_empty() and line.trouble is none and not line.is_right() {
+    @entries[before.size].verdict is :mistake(_)
+  }
+
   judged = @judge(line, finding)
   @entries.push(Entry { line, verdict: judged })
 }
 
 spec fn Report.is_wrong(self, at: Size) -> Bool {
   at < @entries.size and @entries[at].verdict is :mistake(_) | :consequence(_)
+}
+
+pub spec fn Report.leads_to(self, source: Size, origin: Size) -> Bool {
+  source < @entries.size and (origin == source or @entries[source].verdict.origins().has(origin))
 }
 
 fn Report.judge(self, line: Line, finding: Finding) -> Verdict {
@@ -72,6 +86,10 @@ fn Report.judge(self, line: Line, finding: Finding) -> Verdict {
 
 fn Report.origins_of(self, sources: [Size], is_unchecked: Bool) -> List<Size> {
   claim every origin in result { @can_be_blamed(origin, is_unchecked) }
+  claim every origin in result {
+    any source in sources { @leads_to(source, origin) }
+  }
+
   claim every source in sources {
     if @is_wrong(source) { result.size > 0 }
   }

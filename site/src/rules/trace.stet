@@ -1,26 +1,61 @@
 // Finds how an author came by a wrong result, by redoing the solution with the usual slips.
 import ./attempt { Attempt, Doubt, attempts_at, likeliest_first, readings, slipped }
+import ./blame { are_behind, each_stems_from, stem_from }
 import ./cause { Slip, compare }
 import ./line { Line }
 import ./measurement { Measurement }
 import ./report { Finding }
+import ./working { feeds }
 
 // A slip can hide in the digits that a step doesn't display, and show some steps later. This many
 // of those are followed from each step.
 const max_hidden = 10
 
 pub type Tracer {
+  pub readonly lines: ProofOnly<List<Line>>,
   // For each line so far, the values that the author may have carried on from it.
   in_hand: List<List<Attempt>> = [],
   wrong_lines: Set<Size> = Set(),
   // The line whose result each slip first changed.
   first_seen: Map<Slip, Size> = Map(),
 }
+  claim each_stems_from(@in_hand, @lines)
 
-pub fn Tracer.new() -> Tracer { Tracer {} }
+pub fn Tracer.new(lines: [Line]) -> Tracer { Tracer { lines: proof_only(lines) } }
+
+pub spec fn Tracer.position(self) -> Int { @in_hand.size }
+
+pub spec fn Tracer.first_saw(self, slip: Slip) -> Size? { @first_seen.get(slip) }
+
+// The source feeds the next line, or is where a slip in a line that does was first seen.
+pub spec fn Tracer.may_blame(self, source: Size) -> Bool {
+  feeds(@lines, source, @position()) or any slip: Slip {
+    @first_saw(slip) == source and feeds(@lines, slip.line, @position())
+  }
+}
 
 // Call this for every line, in order. `past` has the line's values in past drafts.
 pub fn Tracer.follow(edit self, line: Line, past: [Attempt]) -> Finding {
+  proved require @position() < @lines.size and identical(line, @lines[@position()])
+  proved require stem_from(past, @lines, @position())
+  spec before = old self
+  claim identical(@lines, before.lines) and @position() == before.position() + 1
+  claim every source in result.inherited { before.may_blame(source) }
+  claim if result.cause is :slips(slips, _) {
+    are_behind(slips, @lines, before.position())
+      and result.inherited.is_empty()
+      and line.trouble is none
+      and not line.is_right()
+  }
+
+  claim every slip: Slip {
+    @first_saw(slip) == before.first_saw(slip)
+      or (result.cause is :slips(slips, _)
+        and slips.has(slip)
+        and @first_saw(slip) is some(seen)
+        and seen == before.position())
+  }
+
   at = @in_hand.size
   attempts = attempts_at(line, @in_hand, slips => @doubt(slips))
   suspects = likeliest_first(attempts + past, slips => @doubt(slips))
@@ -28,7 +63,14 @@ pub fn Tracer.follow(edit self, line: Line, past: [Attempt]) -> Finding {
 
   if not line.is_right() { @wrong_lines.add(at) }
   if finding.cause is :slips(slips, _) {
-    for slip in slips { @first_seen[slip] = at }
+    for slip in slips {
+      invariant every other: Slip {
+        @first_seen.get(other) == before.first_saw(other)
+          or (slips.has(other) and @first_seen.get(other) == at)
+      }
+
+      @first_seen[slip] = at
+    }
   }
 
   @in_hand.push(carried_from(line, at, attempts))
@@ -36,6 +78,12 @@ pub fn Tracer.follow(edit self, line: Line, past: [Attempt]) -> Finding {
 }
 
 fn carried_from(line: Line, at: Size, attempts: [Attempt]) -> List<Attempt> {
+  claim every carried in result {
+    every slip in carried.slips {
+      slip.line == at or any attempt in attempts { attempt.slips.has(slip) }
+    }
+  }
+
   exact = line.exact else return []
   hidden = hidden_in(line, attempts)
   outdated = line.earlier.map(value => slipped(:outdated, at, value))
@@ -45,6 +93,10 @@ fn carried_from(line: Line, at: Size, attempts: [Attempt]) -> List<Attempt> {
 
 // Returns the first few attempts whose slips don't show in what the line displays.
 fn hidden_in(line: Line, attempts: [Attempt]) -> List<Attempt> {
+  claim every kept in result {
+    any attempt in attempts { identical(kept, attempt) }
+  }
+
   if line.shown is not none and not line.is_right() { return [] }
 
   var hidden = List<Attempt>()
@@ -71,6 +123,25 @@ fn Tracer.doubt(self, slips: [Slip]) -> Doubt {
 }
 
 fn Tracer.explain(self, line: Line, attempts: [Attempt]) -> Finding {
+  proved require @position() < @lines.size and identical(line, @lines[@position()])
+  proved require stem_from(attempts, @lines, @position())
+  claim every source in result.inherited { @may_blame(source) }
+  claim if result.cause is :slips(slips, _) {
+    are_behind(slips, @lines, @position()) and result.inherited.is_empty() and line.trouble is none
+  }
+
+  // A wrong result is only put down to earlier lines if it fits an attempt with no new slip, and
+  // each of those lines was reported for one of that attempt's slips.
+  claim if line.trouble is none and not result.inherited.is_empty() {
+    line.shown is some(shown) and any attempt in attempts {
+      fits(shown, attempt, attempts)
+        and (every slip in attempt.slips { @reported_at(slip) is not none })
+        and every source in result.inherited {
+          any slip in attempt.slips { @reported_at(slip) == source }
+        }
+    }
+  }
+
   if line.trouble is some(trouble) {
     return Finding { cause: :trouble(trouble), inherited: @held_up_by(line, attempts) }
   }
@@ -85,12 +156,35 @@ fn Tracer.explain(self, line: Line, attempts: [Attempt]) -> Finding {
   Finding { cause: :slips(new, is_compounded: not inherited.is_empty()) }
 }
 
+// The attempt gives the displayed result, or it and another with the same slips lie on either side.
+spec fn fits(shown: Measurement, attempt: Attempt, attempts: [Attempt]) -> Bool {
+  target = shown.quantity().value
+  shown.states(attempt.quantity) or any other in attempts {
+    other.slips == attempt.slips
+      and (other.quantity.value < target) != (attempt.quantity.value < target)
+  }
+}
+
 // A wrong result's hidden digits are unknown, so it was tried at both ends of its range. Whatever
 // lies between the outcomes follows from it.
 fn find_match(attempts: [Attempt], shown: Measurement, is_wrong: fn(Slip) -> Bool) -> Attempt? {
+  claim if result is some(found) {
+    any attempt in attempts { identical(attempt, found) and fits(shown, attempt, attempts) }
+  }
+
   var below = Set<List<Slip>>(), above = Set<List<Slip>>()
   (target, last_digit) = (shown.quantity(), shown.last_digit())
   for attempt in attempts {
+    invariant every slips in below {
+      any other in attempts { other.slips == slips and other.quantity.value < target.value }
+    }
+
+    invariant every slips in above {
+      any other in attempts {
+        other.slips == slips and not (other.quantity.value < target.value)
+      }
+    }
+
     // Most attempts aren't even close, and the exact comparison takes longer.
     is_close = (attempt.quantity.value - target.value).abs() <= last_digit
     if is_close and shown.states(attempt.quantity) { return attempt }

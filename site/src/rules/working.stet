@@ -146,6 +146,7 @@ pub spec fn are_linked(lines: [Line]) -> Bool {
 
 // Whether the line at `source` is the one at `at`, or is used by it, however indirectly.
 pub spec fn feeds(lines: [Line], source: Int, at: Int) -> Bool {
+  claim if result { 0 <= source <= at < lines.size }
   decreases max(at, 0)
 
   if not (0 <= at < lines.size) { return false }
