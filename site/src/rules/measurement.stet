@@ -1,6 +1,6 @@
 // A figure with its unit, as an author writes a given, a displayed result or a printed answer.
 import ./dimension { Dimension }
-import ./figure { Figure, Notation }
+import ./figure { Figure, Notation, max_figures }
 import ./kinds { si_unit }
 import ./symbol { Symbol }
 import ./tokens { Token, Tokens, Unreadable, out_of_range, scientific }
@@ -116,9 +116,22 @@ pub fn Measurement.number_for(self, value: F64) -> F64 {
   clean_sum(value, -@unit.zero) / @unit.size
 }
 
-// Terms that cancel leave binary noise behind, which would make a true zero look wrong.
+// Terms that cancel leave binary noise behind, which would make a true zero or an exact half look
+// wrong. So a sum that's within noise of a decimal, no finer than `a` could be written, becomes
+// that.
 pub fn clean_sum(a: F64, b: F64) -> F64 {
-  if (a + b).abs() <= a.abs() * 4e-15 { 0.0 } else { a + b }
+  claim identical(result, a + b)
+    or (result == 0.0 and (a + b).abs() <= a.abs() * 4e-15)
+    or (result - (a + b)).abs() <= a.abs() * 1e-15
+
+  sum = a + b
+  if sum.abs() <= a.abs() * 4e-15 { return 0.0 }
+  if not (sum.abs() < a.abs() / 4.0) { return sum }
+
+  place = a.abs().log10().floor().to_int_clamped(-300, 300) + 1 - max_figures
+  digits = (sum / F64.from_decimal(1, place)).round().to_int_clamped()
+  decimal = F64.from_decimal(digits, place)
+  if (decimal - sum).abs() <= a.abs() * 1e-15 { decimal } else { sum }
 }
 
 // Whether this is a correct way to print the quantity.
