@@ -1,3 +1,4 @@
+import ./helpers { Moves, formula_from }
 import ./measurement { Measurement }
 
 fn work_out(formula: Str) -> Text {
@@ -56,3 +57,55 @@ expect work_out("sqrt(h - d)") fails Fault.no_real_value
 expect work_out("asin(2)") fails Fault.no_real_value
 expect work_out("tan(90°)") fails Fault.out_of_range
 expect work_out("asin((0.1 + 0.2) / 0.3)") == "1.571"
+
+const numbers: List<(Text, F64)> = [("a", 0.37), ("b", -1.9), ("c", 3.0)]
+
+// What a pocket calculator gives. It's none near a zero, a pole or the edge of a function's domain,
+// where noise would decide the answer.
+fn calculated(formula: Formula) -> F64? {
+  value = match formula {
+    :number(figure) => figure.value()
+    :degrees(figure) => figure.value().to_radians()
+    :pi => 3.141592653589793
+    :symbol(name) => (try numbers.first_where(number => number.0 == name.base)).1
+    :negative(inner) => -(try calculated(inner))
+    :binary(operator, left, right) => {
+      (a, b) = (try calculated(left), try calculated(right))
+      match operator {
+        :plus => a + b
+        :minus => a - b
+        :times => a * b
+        :over => a / b
+      }
+    }
+    :power(base, exponent) => (try calculated(base)).pow(try calculated(exponent))
+    :call(function, inner) => {
+      x = try calculated(inner)
+      if function is :asin | :acos and x.abs() > 0.999 { return none }
+      match function {
+        :sqrt => x.sqrt()
+        :cbrt => x.cbrt()
+        :abs => x.abs()
+        :sin => x.sin()
+        :cos => x.cos()
+        :tan => x.tan()
+        :asin => x.asin()
+        :acos => x.acos()
+        :atan => x.atan()
+        :exp => x.exp()
+        :ln => x.ln()
+        :log => x.ln() / 10.0.ln()
+      }
+    }
+  }
+
+  if 1e-3 <= value.abs() <= 1e3 { value } else { none }
+}
+
+test "a formula comes to what a calculator gives" (moves: Moves) {
+  formula = formula_from(moves)
+  expected = calculated(formula) else return
+  scope =
+    Map.of(numbers, ((name, value)) => (Symbol(name), Quantity { value, dimension: Dimension() }))
+  expect (evaluate(formula, scope).value / expected - 1.0).abs() < 1e-9
+}

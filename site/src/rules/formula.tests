@@ -1,3 +1,5 @@
+import ./helpers { Moves, formula_from }
+
 fn reads_as(text: Str, bracketed: Str) -> Bool { Formula.read(text) == Formula.read(bracketed) }
 
 expect reads_as("a - b + c", "(a - b) + c")
@@ -19,4 +21,42 @@ test "a formula that's broken or could be read two ways is refused" {
 
 test "the deepest formula that fits on a line is read" {
   expect reads_as("(".repeat(199) + "x" + ")".repeat(199), "x")
+}
+
+// How tightly each kind of formula holds together, by the usual rules of algebra.
+fn tightness(formula: Formula) -> Int {
+  match formula {
+    :binary(:plus | :minus, _, _) => 1
+    :binary(_, _, _) => 2
+    :negative(_) => 3
+    :power(_, _) => 4
+    else => 5
+  }
+}
+
+// Writes a formula with only the brackets that it needs.
+fn spelled(formula: Formula, needed: Int = 0) -> Text {
+  text = match formula {
+    :number(figure) => figure.text()
+    :degrees(figure) => "{figure.text()}°"
+    :pi => "pi"
+    :symbol(name) => name.text()
+    :negative(inner) => "-{spelled(inner, needed: 3)}"
+    :binary(:plus, left, right) => "{spelled(left, needed: 1)} + {spelled(right, needed: 2)}"
+    :binary(:minus, left, right) => "{spelled(left, needed: 1)} - {spelled(right, needed: 2)}"
+    :binary(:times, left, right) => {
+      can_be_silent = right is :symbol(_) | :call(_, _) and left is not :binary(:over, _, _)
+      "{spelled(left, needed: 2)}{if can_be_silent { " " } else { " * " }}{spelled(right, needed: 3)}"
+    }
+    :binary(:over, left, right) => "{spelled(left, needed: 2)} / {spelled(right, needed: 3)}"
+    :power(base, exponent) => "{spelled(base, needed: 5)}^{spelled(exponent, needed: 3)}"
+    :call(function, inner) => "{function.name}({spelled(inner)})"
+  }
+
+  if tightness(formula) < needed { "({text})" } else { text }
+}
+
+test "a formula is read by the usual rules of algebra" (moves: Moves) {
+  formula = formula_from(moves)
+  expect Formula.read(spelled(formula)) == formula
 }

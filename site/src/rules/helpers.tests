@@ -1,6 +1,9 @@
 import ./correction { corrections_from }
+import ./figure { Figure }
+import ./formula { Formula, Function, Operator }
 import ./problem { Answer, Given, Problem, Step }
 import ./sheet { Sheet }
+import ./symbol { Symbol }
 import ./wording { note_on }
 
 // Builds a problem from rows such as "d = 5 m was 4 m", "v = d / t = 2.5 m/s" and "2.5 m/s", which
@@ -42,4 +45,46 @@ pub fn outline(sheet: Sheet) -> Text {
   }
 
   (parts + sheet.queries.map(query => query.text)).join(" | ")
+}
+
+pub type Leaf = a | b | c | two | half | angle | pi
+
+// Each move wraps the formula so far. `double` joins it to what it was one move earlier.
+pub type Move =
+  | negate
+  | call(Function)
+  | raise(Leaf, is_left: Bool)
+  | join(Operator, Leaf, is_left: Bool)
+  | double(Operator)
+
+pub type Moves = List<Move> where it.size <= 6
+
+pub fn formula_from(moves: Moves) -> Formula {
+  var built = leaf_formula(:a), before = leaf_formula(:b)
+  for move in moves {
+    next: Formula = match move {
+      :negate => :negative(built)
+      :call(function) => :call(function, built)
+      :raise(leaf, true) => :power(leaf_formula(leaf), built)
+      :raise(leaf, false) => :power(built, leaf_formula(leaf))
+      :join(operator, leaf, true) => :binary(operator, leaf_formula(leaf), built)
+      :join(operator, leaf, false) => :binary(operator, built, leaf_formula(leaf))
+      :double(operator) => :binary(operator, before, built)
+    }
+
+    before = built
+    built = next
+  }
+
+  built
+}
+
+fn leaf_formula(leaf: Leaf) -> Formula {
+  match leaf {
+    :a | :b | :c => :symbol(Symbol(leaf.name))
+    :two => :number(Figure { digits: 2, place: 0, notation: :whole_number })
+    :half => :number(Figure { digits: 5, place: -1 })
+    :angle => :degrees(Figure { digits: 35, place: 0, notation: :whole_number })
+    :pi => :pi
+  }
 }
