@@ -137,3 +137,89 @@ test "copying a dozen rounded results is found, though there are too many mixtur
   rows = parts + ["total = {List.filled_by(12, part => "x{part}").join(" + ")} = 39.60"]
   expect verdicts(rows.map(row => row[..]))[12] is :mistake(:slips(slips, _)) and slips.size == 12
 }
+
+// Writes the planned steps below `givens`, which are x0 and x1. The author works from `in_hand`,
+// and carries on whatever `kept` makes of each result.
+fn planned_rows(givens: [Text], in_hand: [F64], plans: [Plan], kept: fn(F64) -> F64) -> List<Text> {
+  var rows: List<Text> = givens, values: List<F64> = in_hand
+  for plan in plans {
+    at = rows.size
+    (a, b, factor) = (Int(plan.first) % at, Int(plan.second) % at, 1 + plan.factor % 9)
+    worked = values[a] + F64(factor) / 7.0 * values[b]
+    rows.push("x{at} = x{a} + {factor}/7 x{b} = {Figure.nearest(worked, 4).text()} m")
+    values.push(kept(worked))
+  }
+
+  rows
+}
+
+// For each planned step, whether it is the line at `source` or uses it, however indirectly.
+fn rests_on(source: Int, plans: [Plan]) -> List<Bool> {
+  var found: List<Bool> = [source == 0, source == 1]
+  for plan in plans {
+    at = found.size
+    found.push(at == source or found[Int(plan.first) % at] or found[Int(plan.second) % at])
+  }
+
+  found[2..]
+}
+
+test "an outdated given is one mistake, at the first step that uses it" (plans: [Plan; 6]) {
+  rows = planned_rows(["x0 = 1.37 m was 2.91 m", "x1 = 0.853 m"], [2.91, 0.853], plans, it => it)
+  uses = rests_on(0, plans)
+  first = uses.find(true) else plans.size
+  for at, verdict in verdicts(rows.map(row => row[..])) {
+    expect verdict
+      == if at == first {
+        slip(:outdated, 0, "2.91 m")
+      } else if uses[at] {
+        :consequence([first + 2])
+      } else {
+        :correct
+      }
+  }
+}
+
+test "an author who copies each displayed result is only ever told of early rounding" (
+  plans: [Plan; 6],
+) {
+  rows = planned_rows(
+    ["x0 = 1.37 m", "x1 = 0.853 m"],
+    [1.37, 0.853],
+    plans,
+    it => Figure.nearest(it, 4).value(),
+  )
+  for verdict in verdicts(rows.map(row => row[..])) {
+    expect verdict is not :mistake(_)
+      or (verdict is :mistake(:slips(slips, _)) and slips.all(it => it.kind == :as_displayed))
+  }
+}
+
+test "a step with no value is one mistake, and just the steps that rest on it wait" (
+  plans: [Plan; 6],
+  pick: u8,
+) {
+  planted = 2 + Int(pick) % plans.size
+  var rows = planned_rows(["x0 = 1.37 m", "x1 = 0.853 m"], [1.37, 0.853], plans, it => it)
+  rows[planted] = "x{planted} = {each("x0 + x1^2", "x0 / 0", "2 q", "x0 +")} = 1.0 m"
+  uses = rests_on(planted, plans)
+  for at, verdict in verdicts(rows.map(row => row[..])) {
+    if at + 2 == planted {
+      expect verdict is :mistake(:trouble(_))
+    } else {
+      expect verdict == if uses[at] { :waiting([planted]) } else { :correct }
+    }
+  }
+}
+
+test "a mistake in another part of the solution is never an excuse" {
+  // The second result is wrong by the same factor as the first, which it doesn't use.
+  found =
+    verdicts(["a = 2.0 m", "b = 2.0 m", "x = 3 a = 7.0 m", "y = 3 b = 7.0 m", "z = 2 y = 14 m"])
+  expect found == [:mistake(:unexplained), :mistake(:unexplained), :consequence([3])]
+}
+
+test "two different slips in one given are two mistakes" {
+  found = verdicts(["a = 5.0 cm was 4.0 cm", "x = 2 a = 0.080 m", "y = 3 a = 15 m"])
+  expect found == [slip(:outdated, 0, "4.0 cm"), slip(:unconverted, 0, "5.0")]
+}
