@@ -1,19 +1,34 @@
 // Offers to put the recomputed value in place of a wrong or missing one.
 import ./line { Line }
-import ./problem { Id, Problem }
+import ./problem { Answer, Id, Problem, Step }
 import ./report { Report }
 
 pub data Correction { id: Id, text: Text }
 
 // Returns the line's own correction, followed by those of its consequences.
 pub fn corrections_from(report: Report, at: Size) -> List<Correction> {
+  claim every correction in result {
+    any entry in report.entries { mends(correction, entry.line) }
+  }
+
   own = correction_of(report.entries[at].line) else return []
   [own] + report.consequences_of(at).filter_map(later => correction_of(report.entries[later].line))
+}
+
+// The line isn't right, and the correction is a right way to print its recomputed value.
+spec fn mends(correction: Correction, line: Line) -> Bool {
+  correction.id == line.id
+    and not line.is_right()
+    and line.exact is some(exact)
+    and line.read_value(correction.text) returns reread
+    and reread.states(exact)
 }
 
 // If both the unit and the number are wrong, the formula is the likelier culprit, and copying its
 // result would only hide that.
 fn correction_of(line: Line) -> Correction? {
+  claim if result is some(correction) { mends(correction, line) }
+
   exact = try line.exact
   if line.is_right() { return none }
   if line.shown is some(shown)
@@ -29,6 +44,22 @@ fn correction_of(line: Line) -> Correction? {
 }
 
 pub fn apply(edit problem: Problem, corrections: [Correction]) {
+  // Nothing changes but the displayed results and printed answers that the corrections name.
+  spec before = old problem
+  claim problem == Problem { ..before, steps: problem.steps, answers: problem.answers }
+  claim problem.steps.size == before.steps.size and every at, step in problem.steps {
+    step == before.steps[at] or any correction in corrections {
+      correction.id == step.id and step == Step { ..before.steps[at], shown: correction.text }
+    }
+  }
+
+  claim problem.answers.size == before.answers.size and every at, answer in problem.answers {
+    answer == before.answers[at] or any correction in corrections {
+      correction.id == answer.id
+        and answer == Answer { ..before.answers[at], printed: correction.text }
+    }
+  }
+
   for correction in corrections {
     for edit step in problem.steps {
       if step.id == correction.id { step.shown = correction.text }

@@ -45,7 +45,12 @@ pub data Problem {
 pub Problem is Json
 
 // An answer may still name a step that was removed, so that id isn't given out again.
-pub fn Problem.new_id(self) -> Id { @highest_id() + 1 }
+pub fn Problem.new_id(self) -> Id {
+  claim @givens.all(given => given.id != result) and @steps.all(step => step.id != result)
+  claim @answers.all(answer => answer.id != result and answer.step != result)
+
+  @highest_id() + 1
+}
 
 // A file that was edited by hand may repeat an id, or leave no room for more.
 pub fn Problem.has_usable_ids(self) -> Bool {

@@ -1,6 +1,22 @@
+import ./problem { Answer, Given, Step }
 import ./samples { samples }
 
 expect parse(write(samples)) == samples
 expect parse(`{}`) is none
 expect parse(`{"problems": [{"givens": [{"id": 1}], "steps": [{"id": 1}]}]}`) is none
 expect parse(`{"problems": [{"answers": [{"id": 1, "step": 1000000000}]}]}`) is none
+
+test "whatever is typed comes back from the file unchanged" (texts: [Text; 6], names_step: Bool) {
+  typed = Problem {
+    number: texts[0],
+    title: texts[1],
+    statement: texts[2],
+    givens: [
+      Given { id: 7, symbol: texts[3], value: texts[4], note: texts[5], earlier: texts[..2] },
+    ],
+    steps: [Step { id: 2, note: texts[0], symbol: texts[1], formula: texts[2], shown: texts[3] }],
+    answers: [Answer { id: 0, step: if names_step { 2 } else { none }, printed: texts[4] }],
+  }
+
+  expect parse(write([typed, Problem {}])) == [typed, Problem {}]
+}
