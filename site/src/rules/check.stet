@@ -28,6 +28,7 @@ pub fn check(problem: Problem) -> Report {
     }
   }
 
+  // A consequence's origin feeds it, or misused a line that does.
   claim blames_fairly(result.entries, result.lines())
 
   lines = recompute(problem)
@@ -36,7 +37,8 @@ pub fn check(problem: Problem) -> Report {
   for at, line in lines {
     invariant identical(report.lines(), lines[..at])
     invariant identical(tracer.lines, lines) and tracer.position() == at
-    invariant blames_fairly(report.entries, lines)
+
+    // A slip is first seen at the line that's reported for it.
     invariant every slip: Slip {
       if tracer.first_saw(slip) is some(seen) {
         seen < at and report.entries[seen].verdict is :mistake(:slips(slips, _)) and slips.has(slip)
