@@ -223,3 +223,25 @@ test "two different slips in one given are two mistakes" {
   found = verdicts(["a = 5.0 cm was 4.0 cm", "x = 2 a = 0.080 m", "y = 3 a = 15 m"])
   expect found == [slip(:outdated, 0, "4.0 cm"), slip(:unconverted, 0, "5.0")]
 }
+
+test "a new slip on top of an earlier mistake is a mistake of its own" {
+  found = verdicts(["d = 2.0 m", "k = 30 cm", "x = 3 d = 7.0 m", "A = x k = 210 m^2"])
+  expect found[1]
+    == :mistake(:slips([Slip { kind: :unconverted, line: 1, used: "30" }], is_compounded: true))
+}
+
+test "rounding is followed through a step whose result is still blank" {
+  found = verdicts(["d = 10.0 m", "x = d / 3 = 3.3 m", "y = 2 x = ", "A = y^2 = 43.56 m^2"])
+  expect found == [:correct, :unfinished, slip(:as_displayed, 1, "3.3 m")]
+}
+
+test "a result that only lies between two ways of rounding isn't put down to either" {
+  found =
+    verdicts(["d = 10.0 m", "x = d / 3 = 3.33 m", "y = 100 x = 333 m", "z = y + 10 x = 366.50 m"])
+  expect found == [:correct, :correct, :mistake(:unexplained)]
+}
+
+test "a given that was cut to three figures is found" {
+  expect verdicts(["g = 9.8067 m/s^2", "m = 72.00 kg", "W = m g = 706.32 N"])
+    == [slip(:shortened, 0, "9.81 m/s²")]
+}

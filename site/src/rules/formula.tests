@@ -15,7 +15,8 @@ expect Formula.read("m g sin(theta) - mu m g").symbols().map(name => name.text()
   == ["m", "g", "θ", "μ"]
 
 test "a formula that's broken or could be read two ways is refused" {
-  text = each("", "a +", "(a", "a)", "sin x", "a = b", "2 3", "v^2 / 2g", "a / b (c + d)")
+  text =
+    each("", "a +", "(a", "a)", "sin x", "a = b", "2 3", "v^2 / 2g", "1 / a b", "a / b (c + d)")
   expect Formula.read(text) fails Unreadable { .. }
 }
 

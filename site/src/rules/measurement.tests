@@ -36,6 +36,7 @@ test "every SI unit that the page prints reads back as itself" (kind: Kind) {
 test "degrees are a temperature alone, and a difference in a larger unit or a change" {
   expect is_same("293.15 K", "20 °C")
   expect is_same("0 °C", "32 °F")
+  expect is_same("212.00 °F", "100 °C") and is_same("-40.000 °F", "-40 °C")
   expect is_same("4186 J/(kg K)", "4.186 J/g·°C")
   expect Measurement.read("20 °C", symbol: Symbol("DeltaT")).quantity().value == 20.0
 }
@@ -45,6 +46,7 @@ test "a power of ten can be written in any of the usual ways" {
   expect Measurement.read(text).text() == "−3.00 × 10⁸ m"
 }
 
+expect Measurement.read("3.00E+8 m").text() == "3.00 × 10⁸ m"
 expect Measurement.read("12 000 kg m^2/s").text() == "12000 kg·m²/s"
 expect Measurement.read("6.626 070 15").text() == "6.62607015"
 expect Measurement.read("4 nV/Hz^(1/2)").text() == "4 nV/Hz^(1/2)"

@@ -18,6 +18,11 @@ test "final zeros are significant as far as the givens are" {
   expect not last_line(["a = 8 m", "b = 3 a = 20 m"]).is_right()
 }
 
+test "final zeros count to three figures when every given is exact" {
+  expect last_line(["n = 1234", "x = n = 1230"]).is_right()
+  expect not last_line(["n = 1234", "x = n = 1200"]).is_right()
+}
+
 test "starting from rest doesn't limit the figures" {
   givens = [each("v0 = 0 m/s", "v0 = 0.0 m/s"), "a = 2.00 m/s^2", "t = 62.0 s"]
   expect outline(solved(givens + ["v = v0 + a t = 124 m/s"])) == "Checked"
