@@ -17,15 +17,20 @@ A first visit has three samples, two of them with mistakes.
 
 ## The rules, and what's proved
 
+The proofs are about `check`, which every screen calls, and the functions below it. They start from whatever symbol, formula, number and unit were read from the text, and they cover the calls that return. A line *feeds* another if the other uses it, however indirectly.
+
 | Rule | Proved | Only tested |
 |-|-|-|
-| Different dimensions are never added | A formula that adds or subtracts two different dimensions, at any depth, gets no value. No other formula is refused for that reason. A value always has the dimension that the laws in `laws.stet` give it | Reading formulas and units from text, and the table of units |
-| Unit exponents are exact | Multiplying, dividing and raising dimensions gives exactly the right fractions, or is refused. Adding or multiplying two exponents whose terms are at most 10,000 is never refused | Reading an exponent such as 0.5 as a fraction |
-| A mistake is reported where it begins | Every consequence names at least one line, and each of those is an earlier mistake. The first line that isn't right is never called a consequence. A line whose error has been traced to an earlier mistake isn't reported as a new one | The tracing itself: whether an error came from an earlier line, from which one, and by what slip |
-| Only a sound solution is stamped "Checked" | There are as many verdicts as rows. A line is passed exactly when it passes the comparison with its recomputed value, which for a step or an answer includes its dimension. The status is "Checked" exactly when there's an answer and every line is passed | The floating-point arithmetic, passing values from line to line, and the test of whether digits are rightly rounded |
-| A given of zero is never the least precise given | Whenever a line's figures are limited, the limit is the number of figures in a given that isn't zero | That it's the least precise of the givens behind that line, and how the limit is used for final zeros, queries and corrections |
+| Every line is recomputed from the givens | There's a verdict for each row, in order, on what was typed there. A given's value is what's written. A step's is the evaluation of its formula with the recomputed values above it, and never with displayed ones. An answer's is its step's. A symbol never gets a second value | Reading text, the table of units, and the number that each operation or conversion gives. These are compared with the handbooks, and on drawn formulas with a calculator |
+| Different dimensions are never added | In a solution that's stamped "Checked", no step adds or subtracts two different dimensions, at any depth, and each result has the dimension that the laws in `laws.stet` give its formula. A step is only told that it adds unlike dimensions if it does | That a sound formula isn't refused for some other reason |
+| Unit exponents are exact | Multiplying, dividing and raising dimensions gives exactly the right fractions, or is refused. Adding or multiplying two exponents whose terms are at most 10,000 is never refused. An exponent such as 0.5 becomes exactly its fraction | Building a unit such as J/(kg K) from its parts |
+| A result is right to its last digit | A number agrees with a value exactly when they differ by at most half of its last digit, plus one part in 10¹⁴ of the number. Zero agrees only with zero. A formula only comes to zero through a zero in it, a sum, or a function such as sin or ln | The value there is the shortest decimal for a float, which a test compares with the float's own bits. How near that float is to the true value, and which final zeros count, are compared with whole-number arithmetic |
+| Only a sound solution is stamped "Checked" | The status is "Checked" exactly when there's an answer and every line is passed. Every step and answer then has the dimension of its recomputed value, and agrees with it | That a right line is passed |
+| A mistake is reported where it begins | Every consequence names at least one line. Each of those is an earlier mistake, which either feeds it or misused a line that feeds it. A slip is only ever laid to a line that feeds the wrong one. The first line that isn't right is never called a consequence. A wrong result is only traced to earlier lines if it fits an attempt whose slips they've all been reported for, and then it isn't reported as a new mistake | That an attempt's value is what its slips would give, and that the search finds the slip that the author made |
+| A result is held to its least precise given | A line that has a value is limited to the fewest figures among the givens that feed it and aren't exact. It has no limit only if they're all exact | How the limit is used for final zeros, queries and corrections |
+| A correction changes only what it names | Using one changes nothing but the displayed result or printed answer of the rows that it names. None is offered for a line that's right | That one is offered, and that it's put in |
 
-The size of a revolution and the refusal of conversions by hand are only tested, and so is everything that the page draws, saves or downloads. That a correction agrees is checked each time one is offered. The page checks that a solution agrees with itself, and can't tell whether its formulas are the right physics.
+That a correction agrees is checked each time one is offered. The size of a revolution, the refusal of conversions by hand, queries and the exported file are only tested, and so is everything that the page draws, saves or downloads. The page checks that a solution agrees with itself, and can't tell whether its formulas are the right physics.
 
 A cause is found by redoing the solution with the usual slips, likeliest first, up to a limit. So it may fit by coincidence, and in a very tangled solution a consequence may be reported as a mistake of its own. Neither changes which lines are wrong.
 
@@ -33,9 +38,10 @@ A cause is found by redoing the solution with the usual slips, likeliest first, 
 
 - **Where rounding begins.** Displaying 2.9 s for 2.923 s is right. The mistake is at the first step whose result changes by using 2.9 s, and its note names the step that rounded.
 - **One slip is one mistake.** If several steps use the same outdated given, the first is the mistake and the rest are its consequences. A wrong result that doesn't follow from an earlier mistake is a new one. A line that can't be worked out yet is "waiting".
-- **Agreement.** A result has to be the true value rounded to its own last digit. An exact half may go either way, and only zero may be printed as zero. "Full precision" is a 64-bit float, and a number may have up to 12 figures.
+- **Agreement.** A result has to be the true value rounded to its own last digit. An exact half may go either way, and only zero may be printed as zero. "Full precision" is a 64-bit float, and a number may have up to 12 figures. A float can't always tell an exact half, as when two close values in km/h or degrees are subtracted. Then only one of the two roundings is passed.
+- **Range.** A step has no value if any part of it is larger than 10²⁰⁰, or smaller than 10⁻²⁰⁰ without being zero. So exp(−800) isn't taken for zero, and 1 − exp(−800) is refused too.
 - **Final zeros.** In a result such as 1200, they're significant as far as its least precise given is, and to at least two figures.
-- **Exact givens** never limit a result's figures, for final zeros, queries or corrections. They're whole numbers with no unit, and those whose written number is zero, such as 0 m/s, 0.0 m or 0 °C.
+- **Exact givens** never limit a result's figures, for final zeros, queries or corrections. They're whole numbers with no unit, such as 12 000 or −2, and those whose written number is zero, such as 0 m/s, 0.0 m or 0 °C.
 - **Corrections** are read back as their line would read them. One that wouldn't agree, such as 10²¹⁵ fm, which is too large to read, isn't offered.
 - **Outdated givens** are those that were changed in the form, or entered as earlier values.
 - **Queries** don't fail the check. They're raised for a given that differs from the problem's wording, and for an answer with at least two figures more or fewer than its least precise given. The wording is read by the symbol that it's compared with, both for revolutions and for differences in °C or °F.
@@ -52,7 +58,8 @@ A cause is found by redoing the solution with the usual slips, likeliest first, 
 ## The code
 
 - `site/src/rules/` has no vars or views. Start at `check.stet`, where `recompute` works out each line, `trace` proposes causes, and `report` decides the verdicts.
+- `laws.stet`, `working.stet`, `precision.stet` and `blame.stet`, in that folder, never run. They define what the claims say.
 - `library.stet`, `desk.stet` and `screens.stet`, in `site/src/`, hold the state, and `views/` draws it.
-- `saved/` records the layout of what's kept in the browser.
+- `saved/` records the layout of what's kept in the browser, and `proofs/found/` has the proofs that took a long search.
 
 It uses Stet's look, data table, sortable list, undo, tabs, menu, dialog, toasts, tooltips, MultiSelect, uploads and icons. Three parts that might have fitted are left out. The data table's grid isn't used for givens and steps, since each is a small form with a remark under it. Panes aren't used, since the form scrolls as one sheet of paper. Shortcuts aren't used, since the focus is nearly always in a field, where the browser keeps Ctrl+Z.
