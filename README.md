@@ -47,7 +47,7 @@ A cause is found by redoing the solution with the usual slips, likeliest first, 
 - **Queries** don't fail the check. They're raised for a given that differs from the problem's wording, and for an answer with at least two figures more or fewer than its least precise given. The wording is read by the symbol that it's compared with, both for revolutions and for differences in °C or °F.
 - **Angles** are pure numbers, so the page can't tell Hz from rad/s, or J from N·m.
 - **A revolution** goes by the symbol of the line on which it's written. If that's f, ν (nu), n or N, with or without a subscript, it counts as one: f = 60 rpm is 1 Hz, and N = 5 rev is 5. With any other symbol it's 2π, so ω = 60 rpm is 6.28 rad/s. An answer uses its step's symbol. Since the page still can't tell Hz from rad/s, it passes ω = f with no 2π.
-- **°C and °F** are temperatures, except inside a larger unit, or for a symbol that starts with Δ or is dT.
+- **°C and °F** are temperatures, except inside a larger unit, or for a symbol that starts with Δ or is dT. A space after the sign, as in 20° C, makes no difference.
 - **Converting by hand** is refused, since the page converts between °C and K itself: write T = T_C. "The offset" is 273 or 273.15, as a bare number or as a given in K whose symbol isn't a difference. A step is refused if:
   - anywhere in its formula, the two sides of one plus sign are the offset and a symbol whose line is a temperature written in °C. In a longer sum, the sides are the two terms next to the sign; or
   - its whole formula is a symbol minus the offset, and its result is a temperature written in °C.

@@ -44,7 +44,8 @@ fn read_power(edit input: Tokens) -> WrittenUnit fails Unreadable {
 
 fn read_base(edit input: Tokens) -> WrittenUnit fails Unreadable {
   match input.pop() {
-    some(:word(word)) => {
+    some(:word(first)) => {
+      word = read_name(edit input, first)
       (label, unit) = look_up(word) else fail Unreadable {
         why: "“{word}” isn’t a known unit. Write units apart and powers with ^, as in kg m/s^2.",
       }
@@ -58,6 +59,18 @@ fn read_base(edit input: Tokens) -> WrittenUnit fails Unreadable {
     }
     other => fail unexpected(other)
   }
+}
+
+// "° C" is one name, and not an angle times a coulomb.
+fn read_name(edit input: Tokens, first: Str) -> Text {
+  some(:word(next)) = input.peek() else return first
+  if not (is_sign_and_scale(first, next) or is_sign_and_scale(next, first)) { return first }
+  _ = input.pop()
+  first + next
+}
+
+fn is_sign_and_scale(sign: Str, scale: Str) -> Bool {
+  sign is "°" | "deg" and scale is "C" | "F" | "K"
 }
 
 // Reads what follows a caret, such as "2", "-1" or "(1/2)".
