@@ -245,3 +245,15 @@ test "a given that was cut to three figures is found" {
   expect verdicts(["g = 9.8067 m/s^2", "m = 72.00 kg", "W = m g = 706.32 N"])
     == [slip(:shortened, 0, "9.81 m/s²")]
 }
+
+test "a speed that isn't converted is a new mistake, even if that speed was wrong" {
+  found = verdicts([
+    "d = 40.0 km",
+    "h = 0.500 h",
+    "t = 3.00 s",
+    "v = d / h = 90.0 km/h",
+    "x = v t = 270 m",
+  ])
+  expect found[1]
+    == :mistake(:slips([Slip { kind: :unconverted, line: 3, used: "90.0" }], is_compounded: true))
+}
