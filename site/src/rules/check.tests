@@ -257,3 +257,52 @@ test "a speed that isn't converted is a new mistake, even if that speed was wron
   expect found[1]
     == :mistake(:slips([Slip { kind: :unconverted, line: 3, used: "90.0" }], is_compounded: true))
 }
+
+// One `unit` is `size` of the SI unit.
+table Display | unit: Str | si_unit: Str | size: F64 {
+  speed       | "km/h"    | "m/s"        | 1.0 / 3.6
+  length      | "cm"      | "m"          | 0.01
+  time        | "min"     | "s"          | 60.0
+  angle       | "°"       | "rad"        | 0.017453292519943295
+}
+
+// With 37 after these, a number changes whether it is cut to three figures or to two.
+type Hundreds = Int where 11 <= it <= 49
+
+test "a misused result is a mistake where it's first misused, whether it was right or wrong" (
+  display: Display,
+  hundreds: Hundreds,
+) {
+  is_wrong = each(false, true)
+  digits = 100 * hundreds + 37
+  (number, rounded) = (F64(digits), F64(100 * hundreds))
+  (kind, used): (SlipKind?, F64) = each(
+    (none, number * display.size),
+    (some(:unconverted), number),
+    (some(:shortened), (number + 3.0) * display.size),
+    (some(:shortened), rounded * display.size),
+  )
+
+  rows: List<Text> = [
+    "a = {if is_wrong { digits + 5000 } else { digits }} {display.unit}",
+    "x = a = {digits} {display.unit}",
+    "y = 3 x = {Figure.nearest(3.0 * used, 6).text()} {display.si_unit}",
+    "z = 7 x = {Figure.nearest(7.0 * used, 6).text()} {display.si_unit}",
+  ]
+  [_, first, second] = verdicts(rows.map(row => row[..])) else panic("there are three steps")
+
+  if kind is none {
+    expect first == second and first == if is_wrong { :consequence([1]) } else { :correct }
+  } else {
+    expect first is :mistake(:slips([found], is_compounded))
+      and (found.kind == kind and is_compounded == is_wrong)
+    expect second == :consequence(if is_wrong { [1, 2] } else { [2] })
+  }
+}
+
+test "a result whose only fault is its unit is one mistake, though its number is used again" {
+  expect verdicts(["d = 14.37 m", "x = d = 14.4 km", "y = 100 x = 1440 m"])
+    == [:mistake(:left_in_si), :consequence([1])]
+  expect verdicts(["a = atan(1/2) = 27", "s = sin(a) = 0.454"])
+    == [:mistake(:unexplained), :consequence([0])]
+}
