@@ -37,7 +37,7 @@ A cause is found by redoing the solution with the usual slips, likeliest first, 
 ## What the brief left open
 
 - **Where rounding begins.** Displaying 2.9 s for 2.923 s is right. The mistake is at the first step whose result changes by using 2.9 s, and its note names the step that rounded.
-- **One slip is one mistake.** If several steps use the same outdated given, the first is the mistake and the rest are its consequences. A wrong result that doesn't follow from an earlier mistake is a new one. A line that can't be worked out yet is "waiting".
+- **One slip is one mistake.** If several steps use the same outdated given, the first is the mistake and the rest are its consequences. A wrong result that doesn't follow from an earlier mistake is a new one, and so is one that takes a wrong result and also leaves it unconverted or cuts it short. A line that can't be worked out yet is "waiting".
 - **Agreement.** A result has to be the true value rounded to its own last digit. An exact half may go either way, and only zero may be printed as zero. "Full precision" is a 64-bit float, and a number may have up to 12 figures. A float can't always tell an exact half, as when two close values in km/h are subtracted. Then only one of the two roundings is passed.
 - **Range.** A step has no value if any part of it is larger than 10²⁰⁰, or smaller than 10⁻²⁰⁰ without being zero. So exp(−800) isn't taken for zero, and 1 − exp(−800) is refused too.
 - **Final zeros.** In a result such as 1200, they're significant as far as its least precise given is, and to at least two figures.

@@ -99,8 +99,37 @@ pub fn readings(line: Line, at: Size) -> List<Attempt> {
     slipped(:as_displayed, at, shown)
   }
 
-  var found: List<Attempt> = [displayed]
-  if not line.is_right() { found.extend(meanings(line, displayed)) }
+  if line.is_right() { return [displayed] + misuses(shown, at) }
+
+  // To misuse a wrong result is to copy it and then to slip again.
+  compounded =
+    misuses(shown, at).map(misuse => Attempt { ..misuse, slips: displayed.slips + misuse.slips })
+  [displayed] + meanings(line, at, displayed) + compounded
+}
+
+// A wrong result stands for anything that rounds to it, and its unit may be only a misprint.
+fn meanings(line: Line, at: Size, displayed: Attempt) -> List<Attempt> {
+  (some(shown), some(exact)) = (line.shown, line.exact) else return []
+  (low, high) = shown.figure.bounds()
+  var found: List<Attempt> =
+    [low, high].map(number => Attempt { ..displayed, quantity: shown.quantity_of(number) })
+  if not shown.unit.dimension.matches(exact.dimension) {
+    relabeled = Quantity { ..displayed.quantity, dimension: exact.dimension }
+    found.push(Attempt { ..displayed, quantity: relabeled })
+  }
+
+  // A degree sign may be missing, or the number may be right in SI. That reading has a slip of its
+  // own, so that what lies between it and the others isn't taken to follow.
+  if shown.label.is_empty() or shown.figure.is_rounding_of(exact.value) {
+    slip = Slip { kind: :as_displayed, line: at, used: "{shown.figure.text()} in another unit" }
+    found.push(Attempt { quantity: bare_number(shown).1, slips: [slip] })
+  }
+
+  found
+}
+
+fn misuses(shown: Measurement, at: Size) -> List<Attempt> {
+  var found = List<Attempt>()
   for count in [3, 2] {
     shorter = Measurement { ..shown, figure: shown.figure.with_count(count) }
     if shorter.figure.value() != shown.figure.value() {
@@ -108,32 +137,23 @@ pub fn readings(line: Line, at: Size) -> List<Attempt> {
     }
   }
 
-  if misread_unit(shown, at) is some(attempt) { found.push(attempt) }
+  (kind, quantity) = bare_number(shown)
+  if quantity != shown.quantity() {
+    found.push(Attempt { quantity, slips: [Slip { kind, line: at, used: shown.figure.text() }] })
+  }
+
   found
 }
 
-// A wrong result stands for anything that rounds to it, and its unit may be only a misprint.
-fn meanings(line: Line, displayed: Attempt) -> List<Attempt> {
-  (some(shown), some(exact)) = (line.shown, line.exact) else return []
-  (low, high) = shown.figure.bounds()
-  relabeled = Quantity { value: displayed.quantity.value, dimension: exact.dimension }
-  [shown.quantity_of(low), shown.quantity_of(high), relabeled].map(quantity => Attempt {
-    ..displayed,
-    quantity,
-  })
-}
-
 // The bare number goes into a formula: 72 for 72 km/h, or 35 for 35° with a calculator in radians.
-fn misread_unit(shown: Measurement, at: Size) -> Attempt? {
+fn bare_number(shown: Measurement) -> (SlipKind, Quantity) {
   (kind, factor) = if shown.label.is_empty() {
     (SlipKind.taken_as_degrees, degree)
   } else {
     (SlipKind.unconverted, 1.0)
   }
 
-  quantity = Quantity { value: shown.figure.value() * factor, dimension: shown.unit.dimension }
-  if quantity == shown.quantity() { return none }
-  Attempt { quantity, slips: [Slip { kind, line: at, used: shown.figure.text() }] }
+  (kind, Quantity { value: shown.figure.value() * factor, dimension: shown.unit.dimension })
 }
 
 pub fn slipped(kind: SlipKind, at: Size, used: Measurement) -> Attempt {

@@ -306,3 +306,8 @@ test "a result whose only fault is its unit is one mistake, though its number is
   expect verdicts(["a = atan(1/2) = 27", "s = sin(a) = 0.454"])
     == [:mistake(:unexplained), :consequence([0])]
 }
+
+test "a result that only lies between two meanings of a wrong one is a new mistake" {
+  expect verdicts(["a = 2.0", "x = 3 a = 7.0", "y = 2 x = 5.3"])[1] is :mistake(_)
+  expect verdicts(["d = 14.37 m", "x = d = 14.4 km", "y = 100 x = 5300 m"])[1] is :mistake(_)
+}

@@ -112,7 +112,11 @@ fn hidden_in(line: Line, attempts: [Attempt]) -> List<Attempt> {
 
 // Returns the line that has already been reported for this slip, if there is one.
 fn Tracer.reported_at(self, slip: Slip) -> Size? {
-  if @wrong_lines.has(slip.line) { slip.line } else { @first_seen.get(slip) }
+  if @copies_wrong_line(slip) { slip.line } else { @first_seen.get(slip) }
+}
+
+fn Tracer.copies_wrong_line(self, slip: Slip) -> Bool {
+  slip.kind == :as_displayed and @wrong_lines.has(slip.line)
 }
 
 // An explanation that needs no new slip beats any that does. After that, the author most likely
@@ -148,7 +152,7 @@ fn Tracer.explain(self, line: Line, attempts: [Attempt]) -> Finding {
 
   (some(shown), some(exact)) =
     (line.shown, line.exact) else panic("a line lacks a value for no reason")
-  found = find_match(attempts, shown, slip => @wrong_lines.has(slip.line))
+  found = find_match(attempts, shown, slip => @copies_wrong_line(slip))
     else return Finding { cause: compare(shown, exact) }
   new = found.slips.filter(slip => @reported_at(slip) is none)
   inherited = found.slips.filter_map(slip => @reported_at(slip))
