@@ -311,3 +311,15 @@ test "a result that only lies between two meanings of a wrong one is a new mista
   expect verdicts(["a = 2.0", "x = 3 a = 7.0", "y = 2 x = 5.3"])[1] is :mistake(_)
   expect verdicts(["d = 14.37 m", "x = d = 14.4 km", "y = 100 x = 5300 m"])[1] is :mistake(_)
 }
+
+test "the slips behind a wrong result aren't carried on past it" {
+  // Step 3 copies a wrong result and a rounded one, and step 4 only copies step 3.
+  found = verdicts([
+    "d = 10.0 m",
+    "x = 2 d = 23.0 m",
+    "y = d / 3 = 3.3 m",
+    "A = x y = 75.9 m^2",
+    "B = 2 A = 152 m^2",
+  ])
+  expect found[2] is :mistake(:slips(_, true)) and found[3] == :consequence([3])
+}
