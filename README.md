@@ -24,8 +24,8 @@ The proofs are about `check`, which every screen calls, and the functions below 
 | Every line is recomputed from the givens | There's a verdict for each row, in order, on what was typed there. A given's value is what's written. A step's is the evaluation of its formula with the recomputed values above it, and never with displayed ones. An answer's is its step's. A symbol never gets a second value | Reading text, the table of units, and the number that each operation or conversion gives. These are compared with the handbooks, and on drawn formulas with a calculator |
 | Different dimensions are never added | In a solution that's stamped "Checked", no step adds or subtracts two different dimensions, at any depth, and each result has the dimension that the laws in `laws.stet` give its formula. A step is only told that it adds unlike dimensions if it does | That a sound formula isn't refused for some other reason |
 | Unit exponents are exact | Multiplying, dividing and raising dimensions gives exactly the right fractions, or is refused. Adding or multiplying two exponents whose terms are at most 10,000 is never refused. An exponent such as 0.5 becomes exactly its fraction | Building a unit such as J/(kg K) from its parts |
-| A result is right to its last digit | A number agrees with a value exactly when they differ by at most half of its last digit, plus one part in 10¹⁴ of the number. Zero agrees only with zero. A formula only comes to zero through a zero in it, a sum, or a function such as sin or ln | The value there is the shortest decimal for a float, which a test compares with the float's own bits. How near that float is to the true value, and which final zeros count, are compared with whole-number arithmetic |
-| Only a sound solution is stamped "Checked" | The status is "Checked" exactly when there's an answer and every line is passed. Every step and answer then has the dimension of its recomputed value, and agrees with it | That a right line is passed |
+| A result is right to its last digit | A number agrees with a value exactly when they differ by at most half of its last digit, plus one part in 10¹⁴ of the number. Zero agrees only with zero. A formula only comes to zero through a zero in it, a sum, or a function such as sin or ln | The value there is the shortest decimal for a float, which a test compares with the float's own bits. That the true value is within the float's noise, and that a zero is a true one, are tested on formulas whose terms cancel. Which final zeros count is compared with whole-number arithmetic |
+| Only a sound solution is stamped "Checked" | The status is "Checked" exactly when there's an answer and every line is passed. Every step and answer then has the dimension of its recomputed value. It agrees with that value at both ends of its noise, or at one end if the noise is within a hundredth of its last digit | That a right line is passed, and putting the value and its noise into the displayed unit |
 | A mistake is reported where it begins | Every consequence names at least one line. Each of those is an earlier mistake, which either feeds it or misused a line that feeds it. A slip is only ever laid to a line that feeds the wrong one. The first line that isn't right is never called a consequence. The search only traces a wrong result to earlier lines if it fits a reworking that has no new slip. A line that's traced to an earlier mistake isn't reported as a new one | That a reworking's value is what its slips would give, which slips count as new, and that the search finds the slip that the author made |
 | A result is held to its least precise given | A line that has a value is limited to the fewest figures among the givens that feed it and aren't exact. It has no limit only if they're all exact | How the limit is used for final zeros, queries and corrections |
 | A correction changes only what it names | Using one changes nothing but the displayed result or printed answer of the rows that it names. None is offered for a line that's right | That one is offered, and that it's put in |
@@ -38,7 +38,8 @@ A cause is found by redoing the solution with the usual slips, likeliest first, 
 
 - **Where rounding begins.** Displaying 2.9 s for 2.923 s is right. The mistake is at the first step whose result changes by using 2.9 s, and its note names the step that rounded.
 - **One slip is one mistake.** If several steps use the same outdated given, the first is the mistake and the rest are its consequences. A wrong result that doesn't follow from an earlier mistake is a new one, and so is one that takes a wrong result and also leaves it unconverted or cuts it short. A line that can't be worked out yet is "waiting".
-- **Agreement.** A result has to be the true value rounded to its own last digit. An exact half may go either way, and only zero may be printed as zero. "Full precision" is a 64-bit float, and a number may have up to 12 figures. A float can't always tell an exact half, as when two close values in km/h are subtracted. Then only one of the two roundings is passed.
+- **Agreement.** A result has to be the true value rounded to its own last digit. An exact half may go either way, and only zero may be printed as zero. "Full precision" is a 64-bit float, and a number may have up to 12 figures.
+- **Noise.** Every value carries a bound on its float's rounding errors, which only matters where terms nearly cancel, as in γ − 1 at an everyday speed. If the bound leaves it open whether a result is right, the line is marked "Terms nearly cancel", and has to display fewer figures or be rearranged. What cancels to within its noise is zero. But it has no value if it comes from a sum whose terms are over 10⁷ times apart, or from an exponent or a trigonometric function's argument that's as far from 1, since the small part may be all that's left.
 - **Range.** A step has no value if any part of it is larger than 10²⁰⁰, or smaller than 10⁻²⁰⁰ without being zero. So exp(−800) isn't taken for zero, and 1 − exp(−800) is refused too.
 - **Final zeros.** In a result such as 1200, they're significant as far as its least precise given is, and to at least two figures.
 - **Exact givens** never limit a result's figures, for final zeros, queries or corrections. They're whole numbers with no unit, such as 12 000 or −2, and those whose written number is zero, such as 0 m/s, 0.0 m or 0 °C.

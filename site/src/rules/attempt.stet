@@ -3,7 +3,7 @@ import ./cause { Slip, SlipKind }
 import ./evaluate { Scope, evaluate }
 import ./line { Input, Line }
 import ./measurement { Measurement, Quantity }
-import ./unit_names { degree }
+import ./unit_names { Unit, degree }
 
 // A value, and the slips that lead to it.
 pub data Attempt { quantity: Quantity, slips: List<Slip> = [] }
@@ -138,7 +138,7 @@ fn misuses(shown: Measurement, at: Size) -> List<Attempt> {
   }
 
   (kind, quantity) = bare_number(shown)
-  if quantity != shown.quantity() {
+  if quantity.value != shown.quantity().value {
     found.push(Attempt { quantity, slips: [Slip { kind, line: at, used: shown.figure.text() }] })
   }
 
@@ -153,7 +153,8 @@ fn bare_number(shown: Measurement) -> (SlipKind, Quantity) {
     (SlipKind.unconverted, 1.0)
   }
 
-  (kind, Quantity { value: shown.figure.value() * factor, dimension: shown.unit.dimension })
+  unit = Unit { size: factor, dimension: shown.unit.dimension }
+  (kind, Measurement { ..shown, unit }.quantity())
 }
 
 pub fn slipped(kind: SlipKind, at: Size, used: Measurement) -> Attempt {

@@ -30,7 +30,7 @@ pub type Cause =
 pub fn compare(shown: Measurement, exact: Quantity) -> Cause {
   if not shown.unit.dimension.matches(exact.dimension) { return :dimension }
 
-  (figure, number) = (shown.figure, shown.number_for(exact.value))
+  (figure, number) = (shown.figure, shown.number_for(exact).0)
   if figure.digits == 0 or number == 0.0 { return :unexplained }
   if figure.is_rounding_of(-number) { return :sign }
   if figure.is_rounding_of(exact.value) { return :left_in_si }

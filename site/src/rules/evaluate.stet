@@ -4,7 +4,8 @@ import ./dimension { Dimension }
 import ./formula { Formula, Function, Operator }
 import ./fraction { Fraction }
 import ./laws { adds_unlike, lawful_dimension, may_be_zero, written_fraction }
-import ./measurement { Quantity, clean_sum, is_in_range }
+import ./measurement { Quantity, is_in_range }
+import ./noise { Noise }
 import ./symbol { Symbol }
 import ./unit_names { degree }
 
@@ -20,6 +21,7 @@ pub type Fault =
   | division_by_zero
   | no_real_value
   | out_of_range
+  | lost_in_noise
   | unknown(Symbol)
 
 pub fn evaluate(formula: Formula, scope: Scope) -> Quantity fails Fault {
@@ -31,9 +33,16 @@ pub fn evaluate(formula: Formula, scope: Scope) -> Quantity fails Fault {
   claim if succeeds and result.value == 0.0 { may_be_zero(formula, scope) }
 
   match formula {
-    :number(figure) => checked(figure.value(), Dimension(), figure.digits == 0)
-    :degrees(figure) => checked(figure.value() * degree, Dimension(), figure.digits == 0)
-    :pi => checked(math.pi, Dimension(), false)
+    :number(figure) if figure.is_held_exactly() => Quantity {
+      value: figure.value(),
+      dimension: Dimension(),
+    }
+    :number(figure) => checked(figure.value(), Noise {}, Dimension(), figure.digits == 0)
+    :degrees(figure) => {
+      angle = figure.value() * degree
+      checked(angle, Noise {}.with_rounding(angle, times: 3.0), Dimension(), figure.digits == 0)
+    }
+    :pi => checked(math.pi, Noise {}, Dimension(), false)
     :symbol(name) => scope.get(name) else fail Fault.unknown(name)
     :negative(inner) => {
       quantity = evaluate(inner, scope)
@@ -58,12 +67,21 @@ fn combine(operator: Operator, a: Quantity, b: Quantity) -> Quantity {
   }
 
   match operator {
-    :plus => checked(clean_sum(a.value, b.value), a.dimension, true)
-    :minus => checked(clean_sum(a.value, -b.value), a.dimension, true)
-    :times =>
-      checked(a.value * b.value, a.dimension.times(b.dimension), a.value == 0.0 or b.value == 0.0)
+    :plus => checked(a.value + b.value, noise.of_sum(a, b), a.dimension, true)
+    :minus => checked(a.value - b.value, noise.of_sum(a, b), a.dimension, true)
+    :times => checked(
+      a.value * b.value,
+      noise.of_product(a, b),
+      a.dimension.times(b.dimension),
+      a.value == 0.0 or b.value == 0.0,
+    )
     :over if b.value == 0.0 => fail Fault.division_by_zero
-    :over => checked(a.value / b.value, a.dimension.over(b.dimension), a.value == 0.0)
+    :over => checked(
+      a.value / b.value,
+      noise.of_quotient(a, b),
+      a.dimension.over(b.dimension),
+      a.value == 0.0,
+    )
   }
 }
 
@@ -83,10 +101,13 @@ fn raise_exactly(base: Quantity, exponent: Fraction) -> Quantity {
   if base.value == 0.0 and exponent.top < 0 { fail Fault.division_by_zero }
   if base.value < 0.0 and exponent.bottom % 2 == 0 { fail Fault.no_real_value }
 
-  size = base.value.abs().pow(exponent.to_float())
+  power = exponent.to_float()
+  rounding = if exponent.bottom <= 2 { Noise {} } else { Noise {}.with_rounding(power) }
+  size = base.value.abs().pow(power)
   is_negative = base.value < 0.0 and exponent.top % 2 != 0
   checked(
     if is_negative { -size } else { size },
+    noise.of_power(base, Quantity { value: power, dimension: Dimension(), noise: rounding }, size),
     base.dimension.raised(exponent),
     base.value == 0.0,
   )
@@ -96,7 +117,8 @@ fn raise_exactly(base: Quantity, exponent: Fraction) -> Quantity {
 fn raise_number(base: Quantity, exponent: Quantity) -> Quantity {
   if not exponent.dimension.is_pure_number() { fail Fault.exponent_has_unit(exponent.dimension) }
   if not base.dimension.is_pure_number() { fail Fault.inexact_exponent }
-  checked(base.value.pow(exponent.value), Dimension(), base.value == 0.0)
+  value = base.value.pow(exponent.value)
+  checked(value, noise.of_power(base, exponent, value), Dimension(), base.value == 0.0)
 }
 
 fn apply(function: Function, argument: Quantity) -> Quantity {
@@ -104,12 +126,12 @@ fn apply(function: Function, argument: Quantity) -> Quantity {
   value = match function {
     :sqrt => return raise_exactly(argument, Fraction { top: 1, bottom: 2 })
     :cbrt => return raise_exactly(argument, Fraction { top: 1, bottom: 3 })
-    :abs => return checked(x.abs(), argument.dimension, x == 0.0)
-    :sin => without_noise(x.sin(), x)
-    :cos => without_noise(x.cos(), x)
-    :tan => without_noise(x.sin(), x) / without_noise(x.cos(), x)
-    :asin => within_one(x).asin()
-    :acos => within_one(x).acos()
+    :abs => return Quantity { ..argument, value: x.abs() }
+    :sin => x.sin()
+    :cos => x.cos()
+    :tan => x.tan()
+    :asin => within_one(argument).asin()
+    :acos => within_one(argument).acos()
     :atan => x.atan()
     :exp => x.exp()
     :ln => x.ln()
@@ -120,21 +142,27 @@ fn apply(function: Function, argument: Quantity) -> Quantity {
     fail Fault.argument_has_unit(function, argument.dimension)
   }
 
-  checked(value, Dimension(), function != :exp)
-}
+  // No float is exactly a right angle, so tan 90° would come out as 1.6 × 10¹⁶.
+  if function == :tan and x.cos().abs() <= argument.noise.size {
+    fail if argument.noise.may_hide_a_term { Fault.lost_in_noise } else { Fault.out_of_range }
+  }
 
-// No float is exactly a right angle, so cos 90° would come out as 6 × 10⁻¹⁷.
-fn without_noise(ratio: F64, angle: F64) -> F64 {
-  if ratio.abs() < angle.abs() * 1e-15 { 0.0 } else { ratio }
+  checked(value, noise.of_call(function, argument, value), Dimension(), function != :exp)
 }
 
 // At a critical angle, noise can leave a sine just over 1.
-fn within_one(ratio: F64) -> F64 {
-  if clean_sum(ratio.abs(), -1.0) == 0.0 { ratio.sign() } else { ratio }
+fn within_one(ratio: Quantity) -> F64 {
+  if (ratio.value.abs() - 1.0).abs() <= ratio.noise.size { ratio.value.sign() } else { ratio.value }
 }
 
-fn checked(value: F64, dimension: Dimension?, allows_zero: Bool) -> Quantity {
+// Every value that's returned is either exactly zero, or further from zero than its noise.
+fn checked(value: F64, inherited: Noise, lawful: Dimension?, allows_zero: Bool) -> Quantity {
   if value.is_nan() { fail Fault.no_real_value }
   if not is_in_range(value, allows_zero) { fail Fault.out_of_range }
-  Quantity { value, dimension: dimension else fail Fault.exponent_too_large }
+  dimension = lawful else fail Fault.exponent_too_large
+
+  total = inherited.with_rounding(value)
+  if value.abs() > total.size { return Quantity { value, dimension, noise: total } }
+  if not allows_zero or (total.may_hide_a_term and total.size > 0.0) { fail Fault.lost_in_noise }
+  Quantity { value: 0.0, dimension }
 }

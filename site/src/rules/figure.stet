@@ -98,6 +98,9 @@ pub fn Figure.negated(self) -> Figure { Figure { ..self, digits: -@digits } }
 
 pub fn Figure.value(self) -> F64 { F64.from_decimal(@digits, @place) }
 
+// Whether the figure is a whole number that a float can hold with no rounding.
+pub fn Figure.is_held_exactly(self) -> Bool { @place == 0 and 0 < @digits < 1_000_000_000_000_000 }
+
 // This is the largest power of ten in an Int.
 const max_shift = 18
 const powers_of_ten = List.filled_by(max_shift + 1, power => 10.pow(power))
@@ -118,6 +121,9 @@ pub fn Figure.as_fraction(self) -> Fraction? {
 pub fn Figure.bounds(self) -> (F64, F64) {
   (F64.from_decimal(@digits * 10 - 5, @place - 1), F64.from_decimal(@digits * 10 + 5, @place - 1))
 }
+
+// Whether the amount is no more than a hundredth of the last digit.
+pub fn Figure.dwarfs(self, amount: F64) -> Bool { amount <= F64.from_decimal(1, @place - 2) }
 
 // An exact half may be rounded either way, since houses differ on that. Only zero rounds to zero,
 // or else "0 J" would pass for the energy of any photon.

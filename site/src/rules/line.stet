@@ -8,12 +8,13 @@ import ./symbol { Symbol }
 pub type Field = symbol | formula | value
 
 // What stops a line from being compared with its true value. A line is `blocked` if it uses one
-// that has no value.
+// that has no value, and `too_fine` if it displays figures that are lost in its value's noise.
 pub type Trouble =
   | blank(Field)
   | unreadable(Field, Text)
   | fault(Fault)
   | converted_by_hand
+  | too_fine
   | blocked
 
 // A symbol in a formula, and the position of the line that gives its value.

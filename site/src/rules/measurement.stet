@@ -1,14 +1,15 @@
 // A figure with its unit, as an author writes a given, a displayed result or a printed answer.
 import ./dimension { Dimension }
-import ./figure { Figure, Notation, max_figures }
+import ./figure { Figure, Notation }
 import ./kinds { si_unit }
+import ./noise { Noise }
 import ./symbol { Symbol }
 import ./tokens { Token, Tokens, Unreadable, out_of_range, scientific }
 import ./unit { WrittenUnit, read_exponent, read_unit }
 import ./unit_names { Unit }
 
 // A value in SI base units, at full precision.
-pub data Quantity { value: F64, dimension: Dimension }
+pub data Quantity { value: F64, dimension: Dimension, noise: Noise = Noise {} }
 
 pub data Measurement { figure: Figure, unit: Unit, label: Text }
 
@@ -101,9 +102,18 @@ fn eat_times_ten(edit input: Tokens) -> Bool {
     or input.eat_all([:word("x10"), :sign('^')])
 }
 
+// A unit's size is a product of rounded numbers, so converting adds this much noise.
+fn Measurement.conversion_noise(self, above_zero: F64) -> Noise {
+  roundings = if @unit.size == 1.0 { 1.0 } else { 16.0 }
+  Noise {}.with_rounding(above_zero, times: roundings).with_rounding(@unit.zero, times: 4.0)
+}
+
 // Returns what `number` of this measurement's unit comes to.
 pub fn Measurement.quantity_of(self, number: F64) -> Quantity {
-  Quantity { value: number * @unit.size + @unit.zero, dimension: @unit.dimension }
+  above_zero = number * @unit.size
+  (value, spread) = (above_zero + @unit.zero, @conversion_noise(above_zero))
+  if value.abs() < spread.size { return Quantity { value: 0.0, dimension: @unit.dimension } }
+  Quantity { value, dimension: @unit.dimension, noise: spread }
 }
 
 pub fn Measurement.quantity(self) -> Quantity { @quantity_of(@figure.value()) }
@@ -111,38 +121,41 @@ pub fn Measurement.quantity(self) -> Quantity { @quantity_of(@figure.value()) }
 // Returns what a change of one in the last digit comes to in SI.
 pub fn Measurement.last_digit(self) -> F64 { F64.from_decimal(1, @figure.place) * @unit.size }
 
-// Returns how many of this measurement's unit there are in a value that's in SI.
-pub fn Measurement.number_for(self, value: F64) -> F64 {
-  clean_sum(value, -@unit.zero) / @unit.size
+// Returns how many of this measurement's unit there are in the quantity, and how far off that may
+// be.
+pub fn Measurement.number_for(self, quantity: Quantity) -> (F64, F64) {
+  above_zero = quantity.value - @unit.zero
+  spread = quantity.noise.size + @conversion_noise(above_zero).size
+  if @unit.zero != 0.0 and above_zero.abs() <= spread { return (0.0, 0.0) }
+  (above_zero / @unit.size, spread / @unit.size)
 }
 
-// Terms that cancel leave binary noise behind, which would make a true zero or an exact half look
-// wrong. So a sum that's within noise of a decimal, no finer than `a` could be written, becomes
-// that.
-pub fn clean_sum(a: F64, b: F64) -> F64 {
-  claim identical(result, a + b)
-    or (result == 0.0 and (a + b).abs() <= a.abs() * 4e-15)
-    or (result - (a + b)).abs() <= a.abs() * 1e-15
-
-  sum = a + b
-  if sum.abs() <= a.abs() * 4e-15 { return 0.0 }
-  if not (sum.abs() < a.abs() / 4.0) { return sum }
-
-  place = a.abs().log10().floor().to_int_clamped(-300, 300) + 1 - max_figures
-  digits = (sum / F64.from_decimal(1, place)).round().to_int_clamped()
-  decimal = F64.from_decimal(digits, place)
-  if (decimal - sum).abs() <= a.abs() * 1e-15 { decimal } else { sum }
-}
-
-// Whether this is a correct way to print the quantity.
+// Whether this is a correct way to print the quantity, wherever in its noise the true value lies.
+// If the noise is slight, a value that's within it of a half is taken for that half.
 pub fn Measurement.states(self, quantity: Quantity) -> Bool {
+  if not @unit.dimension.matches(quantity.dimension) { return false }
+
+  (number, spread) = @number_for(quantity)
+  if @figure.dwarfs(spread) {
+    @figure.is_rounding_of(number - spread) or @figure.is_rounding_of(number + spread)
+  } else {
+    @figure.is_rounding_of(number - spread) and @figure.is_rounding_of(number + spread)
+  }
+}
+
+// Whether the quantity's noise leaves it open if this is right or wrong.
+pub fn Measurement.is_too_fine_for(self, quantity: Quantity) -> Bool {
+  (number, spread) = @number_for(quantity)
+  (low, high) = @figure.bounds()
   @unit.dimension.matches(quantity.dimension)
-    and @figure.is_rounding_of(@number_for(quantity.value))
+    and @figure.digits != 0
+    and low - spread <= number <= high + spread
+    and not @states(quantity)
 }
 
 pub fn Measurement.in_si(quantity: Quantity, figures: Int) -> Measurement {
   Measurement {
-    figure: Figure.nearest(quantity.value, figures),
+    figure: sure_figure(quantity.value, quantity.noise.size, figures),
     unit: Unit { dimension: quantity.dimension },
     label: si_unit(quantity.dimension),
   }
@@ -151,9 +164,15 @@ pub fn Measurement.in_si(quantity: Quantity, figures: Int) -> Measurement {
 // Writes a quantity in this measurement's unit and style, or in SI if that unit doesn't suit it.
 pub fn Measurement.restate(self, quantity: Quantity, figures: Int) -> Measurement {
   if not @unit.dimension.matches(quantity.dimension) { return Measurement.in_si(quantity, figures) }
-  nearest = Figure.nearest(@number_for(quantity.value), figures)
+  (number, spread) = @number_for(quantity)
   notation = if @figure.notation == :scientific { Notation.scientific } else { Notation.either }
-  Measurement { ..self, figure: Figure { ..nearest, notation } }
+  Measurement { ..self, figure: Figure { ..sure_figure(number, spread, figures), notation } }
+}
+
+// Rounds to that many figures, or to fewer if the last would be near the noise.
+fn sure_figure(number: F64, spread: F64, figures: Int) -> Figure {
+  sure = number.abs().log10().floor() - spread.log10().ceil()
+  Figure.nearest(number, if spread == 0.0 { figures } else { sure.to_int_clamped(1, figures) })
 }
 
 pub fn Measurement.text(self) -> Text {

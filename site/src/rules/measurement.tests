@@ -29,8 +29,8 @@ test "the same number in another dimension isn't the same" {
 }
 
 test "every SI unit that the page prints reads back as itself" (kind: Kind) {
-  expect Measurement.read("1 {kind.unit}").quantity()
-    == Quantity { value: 1.0, dimension: kind.dimension }
+  quantity = Measurement.read("1 {kind.unit}").quantity()
+  expect quantity.value == 1.0 and quantity.dimension == kind.dimension
 }
 
 test "degrees are a temperature alone, and a difference in a larger unit or a change" {

@@ -36,6 +36,15 @@ test "the logarithm of a ratio of equal values is zero" {
   expect outline(solved(["a = 0.30 m", "b = 0.10 m", "x = ln(a / (3 b)) = 0"])) == "Checked"
 }
 
+test "a small term that's well clear of the noise doesn't hide a zero" {
+  expect outline(solved(["a = 1.57", "x = sin(a)^2 + cos(a)^2 - 1 = 0"])) == "Checked"
+}
+
+test "an angle that's too large for a float to place has no cosine" {
+  expect outline(solved(["omega = 3.1e15 rad/s", "t = 1.0 s", "x = cos(omega t) = 0"]))
+    .contains("step 1: Terms nearly cancel")
+}
+
 // Each of these loses digits as x gets smaller.
 table Difference | formula: Str {
   lorentz        | "1 / sqrt(1 - x) - 1"

@@ -238,5 +238,7 @@ fn work_out(edit line: Line, above: [Line]) {
 
 fn read_shown(edit line: Line, text: Str) {
   if text.is_blank() { return note(edit line, :blank(:value)) }
-  line.shown = line.read_value(text) catch e { return note(edit line, :unreadable(:value, e.why)) }
+  shown = line.read_value(text) catch e { return note(edit line, :unreadable(:value, e.why)) }
+  line.shown = shown
+  if line.exact is some(exact) and shown.is_too_fine_for(exact) { note(edit line, :too_fine) }
 }

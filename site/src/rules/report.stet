@@ -1,6 +1,7 @@
 // The verdict on every line. The search in trace.stet proposes where each error came from, and
 // this file decides, so no bug in the search can pass a wrong line or blame a right one.
 import ./cause { Cause }
+import ./figure { Figure }
 import ./line { Line }
 import ./problem { Role }
 
@@ -151,7 +152,13 @@ spec fn is_fit_to_print(line: Line) -> Bool {
   line.shown is some(shown)
     and line.exact is some(exact)
     and shown.unit.dimension.matches(exact.dimension)
-    and shown.figure.is_rounding_of(shown.number_for(exact.value))
+    and rounds_in_spite_of(shown.figure, shown.number_for(exact).0, shown.number_for(exact).1)
+}
+
+// It's right at both ends of the noise, or at one if that's within a hundredth of its last digit.
+spec fn rounds_in_spite_of(figure: Figure, number: F64, spread: F64) -> Bool {
+  (low, high) = (figure.is_rounding_of(number - spread), figure.is_rounding_of(number + spread))
+  (low and high) or ((low or high) and spread <= F64.from_decimal(1, figure.place - 2))
 }
 
 // The author is never sent looking for an earlier mistake that isn't there.

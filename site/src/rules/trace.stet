@@ -20,6 +20,7 @@ pub type Tracer {
   first_seen: Map<Slip, Size> = Map(),
 }
   claim each_stems_from(@in_hand, @lines)
+  claim every at in @wrong_lines { at < @in_hand.size }
 
 pub fn Tracer.new(lines: [Line]) -> Tracer { Tracer { lines: proof_only(lines) } }
 
@@ -211,6 +212,7 @@ fn find_match(attempts: [Attempt], shown: Measurement, is_wrong: fn(Slip) -> Boo
 fn Tracer.held_up_by(self, line: Line, attempts: [Attempt]) -> List<Size> {
   match line.trouble {
     some(:blocked) => line.inputs.map(input => input.line).filter(at => @in_hand[at].is_empty())
+    some(:too_fine) => line.inputs.map(input => input.line).filter(at => @wrong_lines.has(at))
     some(:fault(_)) if not attempts.is_empty() =>
       attempts[0].slips.filter_map(slip => @reported_at(slip))
     else => []

@@ -119,6 +119,10 @@ fn trouble_note(line: Line) -> Note {
       title: "Converted by hand",
       detail: "The page converts between °C and K itself, so the 273 should be left out, as in T = T_C.",
     }
+    some(:too_fine) => Note {
+      title: "Terms nearly cancel",
+      detail: "The page can’t be sure of this many figures. Display fewer, or rearrange the working so that less cancels.",
+    }
     some(:blocked) | none => Note { title: "Can’t be checked" }
   }
 }
@@ -149,6 +153,10 @@ fn fault_note(fault: Fault) -> Note {
     :no_real_value =>
       ("No value", "A root, a logarithm or an inverse sine or cosine here has no real value.")
     :out_of_range => ("No value", "Part of this is too large or too small to work out.")
+    :lost_in_noise => (
+      "Terms nearly cancel",
+      "The page can’t tell what’s left from zero. Rearrange the working so that less cancels.",
+    )
     :unknown(symbol) => ("No value", "{symbol.text()} has no value.")
   }
 
