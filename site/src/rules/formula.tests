@@ -61,3 +61,9 @@ test "a formula is read by the usual rules of algebra" (moves: Moves) {
   formula = formula_from(moves)
   expect Formula.read(spelled(formula)) == formula
 }
+
+test "typeset signs aren't run into their neighbors" {
+  text = each("1½ a", "b ³√(a)", "v²₀", "2₁")
+  expect Formula.read(text) fails Unreadable { .. }
+  expect reads_as("a²e-1", "a^2 * e - 1")
+}

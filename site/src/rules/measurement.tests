@@ -79,3 +79,7 @@ test "a number that's too small for a float isn't read as zero" {
 }
 
 expect Measurement.read("-10^5 Pa").text() == "−1 × 10⁵ Pa"
+
+test "two numbers aren't joined unless they're groups of three" {
+  expect Measurement.read(each("120 5 m", "100 25 m", "1.5 100 m")) fails Unreadable { .. }
+}
