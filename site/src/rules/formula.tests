@@ -67,3 +67,38 @@ test "typeset signs aren't run into their neighbors" {
   expect Formula.read(text) fails Unreadable { .. }
   expect reads_as("a²e-1", "a^2 * e - 1")
 }
+
+// Each of these is a typeset spelling and a plain one.
+const bases: List<(Text, Text)> = [
+  ("x", "x"), ("x₁₂", "x12"), ("2", "2"), ("½", "(1/2)"), ("√(x)", "sqrt(x)"),
+]
+
+const powers: List<(Text, Text)> = [
+  ("", ""), ("²", "^2"), ("³", "^3"), ("⁴", "^4"), ("⁻¹", "^-1"), ("¹⁰", "^10"),
+]
+
+const sequels: List<(Text, Text)> = [
+  ("y", "y"), ("3", "3"), (".5", ".5"), ("e-1", "e - 1"), ("₀", "?"), ("½", "(1/2)"),
+  ("√(y)", "sqrt(y)"), ("(y)", "(y)"), ("−y", "- y"), ("·y", "* y"),
+]
+
+test "a typeset formula is read as its parts are when they're spelled apart, or is refused" {
+  base = bases[each(0..bases.size)]
+  power = powers[each(0..powers.size)]
+  sequel = sequels[each(0..sequels.size)]
+  gap = each("", " ")
+
+  // With nothing typeset between them, letters and digits rightly make one word or one number.
+  is_plain = sequel.0 is "y" | "3" | ".5" | "e-1" or (sequel.0 == "₀" and base.0.starts_with("x"))
+  if power.0 == "" and gap == "" and is_plain { return }
+
+  before = base.1 + power.1
+  may_be_mixed = sequel.0 == "½" and before.bytes.last() is some('0'..='9')
+  may_be_an_index = sequel.0 == "√(y)" and gap == "" and power.0 is "³" | "⁴"
+  expected = if may_be_mixed or may_be_an_index { none } else { try_read("{before} {sequel.1}") }
+  expect try_read(base.0 + power.0 + gap + sequel.0) == expected
+}
+
+fn try_read(text: Str) -> Formula? {
+  Formula.read(text) catch _ { return none }
+}

@@ -83,3 +83,17 @@ expect Measurement.read("-10^5 Pa").text() == "−1 × 10⁵ Pa"
 test "two numbers aren't joined unless they're groups of three" {
   expect Measurement.read(each("120 5 m", "100 25 m", "1.5 100 m")) fails Unreadable { .. }
 }
+
+type Width = Int where 1 <= it <= 4
+
+test "digits are joined just when they're grouped in threes from the point" (widths: [Width; 4]) {
+  [a, b, c, d] = widths.map(width => "1234"[..width]) else panic("there are four widths")
+  gap = each(" ", "\u{2009}", "\u{202f}")
+  (text, is_grouped) = each(
+    ("{a} {b}", a.size <= 3 and b.size == 3),
+    ("0.{c} {d}", c.size == 3 and d.size <= 3),
+    ("{a} {b}.{c} {d}", a.size <= 3 and b.size == 3 and c.size == 3 and d.size <= 3),
+  )
+  expect Measurement.try_read("{text.replace(" ", gap)} m")?.figure.text()
+    == if is_grouped { some(text.replace(" ", "")) } else { none }
+}
