@@ -58,7 +58,10 @@ fn without_digit_gaps(text: Str) -> Text {
   for part in text.replace("\u{2009}", " ").replace("\u{202f}", " ").split(' ') {
     before = last.size - 1 - (last.bytes.find_last_where(byte => not byte.is_digit()) else -1)
     after = part.bytes.find_where(byte => not byte.is_digit()) else part.size
-    if min(before, after) == 0 or max(before, after) != 3 { joined.add(" ") }
+
+    // The groups are counted from the point, so only the furthest on each side may be short.
+    (nearer, further) = if joined.has('.') { (before, after) } else { (after, before) }
+    if not (nearer == 3 and 1 <= further <= 3) { joined.add(" ") }
     joined.add(part)
     last = part
   }

@@ -65,15 +65,36 @@ pub fn unexpected(token: Token?) -> Unreadable {
 }
 
 fn plain_spelling(text: Str) -> Text {
-  var plain = "", was_raised = false
+  var plain = "", last = ' '
   for char in text.chars {
-    is_raised = char == '⁻' or raised_digits.has(char)
-    if is_raised and not was_raised { plain.add("^") }
+    if char == '½' and plain.trim().bytes.last() is some('0'..='9') {
+      fail Unreadable { why: "½ after a number could be read two ways. Write 1.5 or 1 * ½." }
+    }
+
+    if char == '√' and last is '³' | '⁴' {
+      fail Unreadable {
+        why: "“{last}√” could be read two ways. Write cbrt(x) or x^(1/4) for a root.",
+      }
+    }
+
+    if lowered_digits.has(char) and not takes_subscript(last) { fail unexpected(:sign(char)) }
+
+    // A space ends a power, which would otherwise take in the digits that follow it.
+    if is_raised(char) != is_raised(last) {
+      plain.add(if is_raised(char) { "^" } else { " " })
+    }
+
     plain.add(plain_char(char))
-    was_raised = is_raised
+    last = char
   }
 
   plain
+}
+
+fn is_raised(char: Char) -> Bool { char == '⁻' or raised_digits.has(char) }
+
+fn takes_subscript(char: Char) -> Bool {
+  unicode.is_letter(char) or lowered_digits.has(char) or char is '_' | '\'' | '′' | '’'
 }
 
 const lowered_digits: List<Char> = ['₀', '₁', '₂', '₃', '₄', '₅', '₆', '₇', '₈', '₉']
