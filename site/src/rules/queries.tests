@@ -35,3 +35,12 @@ test "degrees in the statement are a difference when they're compared with one" 
   expect asked("It warms by 20 °C.", ["DeltaT = 20 K"]).is_empty()
   expect asked("It starts at 20 °C.", ["T = 20 K"]).size == 1
 }
+
+test "a given is compared with the statement as books word it" {
+  expect asked(each("A 2.0-kg block slides.", "A block (2.0 kg) slides."), ["m = 3.0 kg"])
+    == ["The problem says 2.0 kg, but m is 3.0 kg. Is one of them out of date?"]
+}
+
+test "a unit of several words isn't cut short" {
+  expect asked("A torque of 5.0 N m acts.", ["F = 10.0 N", "tau = 5.0 N m"]).is_empty()
+}
