@@ -44,3 +44,29 @@ test "a given is compared with the statement as books word it" {
 test "a unit of several words isn't cut short" {
   expect asked("A torque of 5.0 N m acts.", ["F = 10.0 N", "tau = 5.0 N m"]).is_empty()
 }
+
+// Each has a quantity in place of "#".
+const sentences: List<Text> = [
+  "# is given.", "It is #", "It is #. A ball falls.", "Is it #?", "It is #, in all.",
+  "It has # in the end.", "It (#) is known.", "It is known (#).", "It is [#].", "It is “#”.",
+  "With x=#; find y.", "It is\u{a0}#!", "It is\t#\r\nFind y.", "It—#—is known.", "It is ≈#:",
+  "It is # (h).", "A # bar falls.",
+]
+
+const units: List<Text> = [
+  "kg", "m/s²", "N m", "kg m/s", "J/(kg K)", "J/kg K", "N m^2/kg^2", "° C", "°", "in", "km/h",
+]
+
+test "a stated quantity is queried just when its given differs, wherever it stands" (
+  picks: [u8; 2],
+) {
+  sentence = sentences[Int(picks[0]) % sentences.size]
+  unit = units[Int(picks[1]) % units.size]
+  number = each("2.5", "−2.5", "12 500", "2.5 × 10^-3")
+  statement = sentence.replace("#", number + each(" ", "\u{a0}", "-", "") + unit)
+
+  stated = Measurement.read("{number} {unit}").text()
+  expect asked(statement, ["x = {number} {unit}"]).is_empty()
+  expect asked(statement, ["x = 7.0 {unit}"]) is [query]
+    and query.starts_with("The problem says {stated}, but")
+}
