@@ -67,3 +67,8 @@ test "no mixture of odd entries stops a sheet from being made" (picks: [u8; 8]) 
   expect made.plain_text("").contains("The answer:")
   for at in made.report.positions() { _ = corrections_from(made.report, at) }
 }
+
+test "the editor sees the point that makes final zeros significant" {
+  text = Sheet(problem_of(["d = 100. m", "x = 12 d = 1200. m", "1200. m"])).plain_text("")
+  expect text.contains("d = 100. m") and text.contains("x = 12 d = 1200. m")
+}
