@@ -1,3 +1,4 @@
+import ./figure { max_figures }
 import ./kinds { Kind }
 
 fn is_same(shown: Str, exact: Str) -> Bool {
@@ -96,4 +97,22 @@ test "digits are joined just when they're grouped in threes from the point" (wid
   )
   expect Measurement.try_read("{text.replace(" ", gap)} m")?.figure.text()
     == if is_grouped { some(text.replace(" ", "")) } else { none }
+}
+
+type Zeros = Int where 0 <= it <= 5
+
+test "a value is printed with just the figures that it was written with" (
+  digits: u16,
+  zeros: Zeros,
+) {
+  whole = "{1 + Int(digits)}{"0".repeat(zeros)}"
+  number = each("#", "#.", "#.0", "0.#", ".000000#", "#e0", "#e-1", "#.e3", "# × 10^-{zeros}")
+  written = Measurement.read("{each("", "-")}{number.replace("#", whole)} {each("", "m", "°")}")
+  printed = Measurement.read(written.text())
+
+  // However many of its loose zeros a line counts, the two have to mean the same.
+  for figures in 2..=max_figures {
+    (a, b) = (written.figure.read_to(figures), printed.figure.read_to(figures))
+    expect (a.digits, a.place, written.unit) == (b.digits, b.place, printed.unit)
+  }
 }
