@@ -10,7 +10,7 @@ type Digits = Int where -100_000_000_000_000_000 <= it <= 100_000_000_000_000_00
 type Place = Int where -10_000 <= it <= 10_000
 
 // An author's own notation is kept. With `either`, a power of ten is used only where it's needed.
-pub type Notation = either | whole_number | scientific
+pub type Notation = either | whole_number | final_point | scientific
 
 // The number is `digits` × 10^`place`. A whole number such as 1200 ends in `loose_zeros`, which may
 // be significant or may only hold their places.
@@ -21,6 +21,7 @@ pub fn Figure.read(text: Str) -> Figure? {
   (whole, decimals) = text.cut('.')
   digits = try Digits.of(try (whole + (decimals else "")).parse_digits(10))
   figure = match decimals {
+    some("") => Figure { digits, place: 0, notation: :final_point }
     some(after) => Figure { digits, place: -after.size }
     none => Figure {
       digits,
@@ -178,6 +179,8 @@ pub fn Figure.text(self) -> Text {
   if @notation == :whole_number and @place >= 0 {
     return with_point(@digits, 0) + "0".repeat(@place)
   }
+
+  if @notation == :final_point and @place == 0 { return "{with_point(@digits, 0)}." }
 
   magnitude = @count() - 1 + @place
   if @digits != 0

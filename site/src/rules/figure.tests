@@ -4,7 +4,7 @@ fn figure(text: Str) -> Figure { Figure.read(text) else panic("not a figure") }
 
 expect figure("0.0250") == Figure { digits: 250, place: -4 }
 expect figure("1200") == Figure { digits: 1200, place: 0, loose_zeros: 2, notation: :whole_number }
-expect figure("1200.") == Figure { digits: 1200, place: 0 }
+expect figure("1200.") == Figure { digits: 1200, place: 0, notation: :final_point }
 expect Figure.read("1.234567890123") is none
 expect Figure.read("1.2.3") is none
 
