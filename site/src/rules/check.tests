@@ -323,3 +323,19 @@ test "the slips behind a wrong result aren't carried on past it" {
   ])
   expect found[2] is :mistake(:slips(_, true)) and found[3] == :consequence([3])
 }
+
+test "a given that was retyped with the same value isn't called outdated" {
+  found = verdicts([
+    "p = 1.0 was 1.0",
+    "q = 1.0 was 1.0",
+    "r = 1.0 was 1.00",
+    "s = 1.0 was 1",
+    "t = 1.0 was 100%",
+    "a = 2.0 m was 3.0 m",
+    "b = 2.0 m was 5.0 m",
+    "c = 2.0 m was 7.0 m",
+    "V = a b c p q r s t = 8.0 m^3",
+    "105 m^3",
+  ])
+  expect found[1] is :mistake(:slips(slips, _)) and slips.map(it => it.line) == [5, 6, 7]
+}
