@@ -26,6 +26,9 @@ pub fn recompute(problem: Problem) -> List<Line> {
     }
   }
 
+  // No given can be called outdated on account of the value that it has today.
+  claim every line in result { has_changed_from_each(line) }
+
   var lines = List<Line>()
   for given in problem.givens { lines.push(given_line(given, lines)) }
   for index, step in problem.steps { lines.push(step_line(step, index, lines)) }
@@ -42,6 +45,14 @@ spec fn is_measured_to(line: Line, count: Int) -> Bool {
     and shown.figure.count() == count
 }
 
+spec fn has_changed_from_each(line: Line) -> Bool {
+  every earlier in line.earlier {
+    line.exact is some(exact)
+      and (earlier.quantity().value != exact.value
+        or not earlier.unit.dimension.matches(exact.dimension))
+  }
+}
+
 spec fn has_figures_from(line: Line, above: [Line]) -> Bool {
   if line.figures is some(count) {
     any source in above { source.figures == some(count) }
@@ -50,7 +61,7 @@ spec fn has_figures_from(line: Line, above: [Line]) -> Bool {
 
 fn given_line(given: Given, above: [Line]) -> Line {
   claim is_given(given, result, above) and is_linked(result, above)
-  claim inherits_figures(result, above)
+  claim inherits_figures(result, above) and has_changed_from_each(result)
   claim if result.figures is some(count) { is_measured_to(result, count) }
 
   var line = Line { id: given.id, role: :given, name: "given {above.size + 1}" }
@@ -75,6 +86,7 @@ fn step_line(step: Step, index: Int, above: [Line]) -> Line {
   proved require are_linked(above)
   claim is_step(step, result, above) and is_linked(result, above)
   claim has_figures_from(result, above) and inherits_figures(result, above)
+  claim result.earlier.is_empty()
 
   var line = Line { id: step.id, role: :step, name: "step {index + 1}" }
   read_symbol(edit line, step.symbol, above)
@@ -94,6 +106,7 @@ fn answer_line(problem: Problem, index: Size, above: [Line]) -> Line {
 
   claim is_answer(problem.answers[index], result, above) and is_linked(result, above)
   claim has_figures_from(result, above) and inherits_figures(result, above)
+  claim result.earlier.is_empty()
 
   answer = problem.answers[index]
   name = if problem.answers.size == 1 { "the answer" } else { "answer {index + 1}" }
