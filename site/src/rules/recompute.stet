@@ -70,11 +70,17 @@ fn given_line(given: Given, above: [Line]) -> Line {
   if line.symbol is some(symbol) { line.name = "given {symbol.text()}" }
   if line.trouble is none and line.shown is some(shown) {
     line.exact = shown.quantity()
-    line.earlier = given.earlier.filter_map(text => Measurement.try_read(text, line.symbol))
+    line.earlier = given.earlier
+      .filter_map(text => Measurement.try_read(text, line.symbol))
+      .filter(earlier => not are_equal(earlier, shown))
     line.figures = if is_exact(shown) { none } else { shown.figure.count() }
   }
 
   line
+}
+
+fn are_equal(a: Measurement, b: Measurement) -> Bool {
+  a.quantity().value == b.quantity().value and a.unit.dimension.matches(b.unit.dimension)
 }
 
 // A zero is exact in any unit, and so is a whole number with none, such as 200 turns of wire.
