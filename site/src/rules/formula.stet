@@ -17,11 +17,26 @@ pub type Formula =
   | power(Formula, Formula)
   | call(Function, Formula)
 
+// Each level is drawn as a view inside a view, and a few hundred overflow a browser's stack.
+const max_levels = 100
+
 pub fn Formula.read(text: Str) -> Formula {
   var input = Tokens(text.replace("**", "^"))
   formula = read_sum(edit input)
   input.finish()
+  if formula.levels() > max_levels {
+    fail Unreadable { why: "This has too many parts for one step, so split it up." }
+  }
+
   formula
+}
+
+fn Formula.levels(self) -> Int {
+  match self {
+    :number(_) | :degrees(_) | :pi | :symbol(_) => 0
+    :negative(inner) | :call(_, inner) => 1 + inner.levels()
+    :binary(_, left, right) | :power(left, right) => 1 + max(left.levels(), right.levels())
+  }
 }
 
 fn read_sum(edit input: Tokens) -> Formula fails Unreadable {

@@ -11,7 +11,7 @@ pub type Token = number(Figure) | word(Text) | sign(Char)
 
 pub type Tokens { all: List<Token>, next: Size = 0 }
 
-// This is far more than fits on a printed line, and it bounds how deep a formula can be.
+// This is far more than fits on a printed line, and it bounds how deep the readers recurse.
 const max_chars = 400
 
 pub fn Tokens.new(text: Str) -> Tokens {
