@@ -72,3 +72,25 @@ test "the editor sees the point that makes final zeros significant" {
   text = Sheet(problem_of(["d = 100. m", "x = 12 d = 1200. m", "1200. m"])).plain_text("")
   expect text.contains("d = 100. m") and text.contains("x = 12 d = 1200. m")
 }
+
+const scraps: List<Text> = [
+  "0", "1", "25", "999999999999", "000", ".", "e", "e-200", "e200", " ", " ", "(", ")", "^", "-",
+  "+", "/", "*", "×10^", "²", "⁻¹", "₀", "½", "√(", "sin(", "acos(", "ln(", "a", "a", "x", "pi",
+  "°", " C", " m", " fm", " rev", " °F", "%", "_", "Delta",
+]
+
+type Scraps = List<u8> where it.size <= 8
+
+// The proofs assume that reading a symbol, a formula or a value always returns.
+test "no jumble of typed scraps stops a sheet from being made" (jumbles: [Scraps; 4]) {
+  texts = jumbles.map(picks => picks.map(pick => scraps[Int(pick) % scraps.size]).join(""))
+  draft = problem_of([
+    "a = 2{texts[0]} was 3{texts[0]}",
+    "x = a{texts[1]} = 4{texts[2]}",
+    "{texts[3]} = x = 5",
+    "4",
+  ])
+  made = Sheet(Problem { ..draft, statement: texts.join(" 1") })
+  expect made.plain_text("").contains("The answer:")
+  for at in made.report.positions() { _ = corrections_from(made.report, at) }
+}
