@@ -54,7 +54,7 @@ A cause is found by redoing the solution with the usual slips, likeliest first, 
   - its whole formula is a symbol minus the offset, and its result is a temperature written in °C.
 
   A difference in °C isn't a temperature here. A refused step is a mistake whatever it displays, and even if it uses a line that's wrong or has no value. It has no value and no correction, and the lines that use it wait on it. Other conversions by hand aren't recognized, such as T_C + ΔT + T0 or one from °F, so a wrong number can still pass there.
-- **Size.** A symbol, a formula or a value may have 400 characters, and a formula may be 100 operations deep.
+- **Size.** A symbol, a formula or a value may have 400 characters, and a formula may be 50 operations deep.
 - **Ambiguous notation** is refused, such as `a / 2 g`, `1,200`, `1½` or `³√`. But `1/2 m` is half of m, and in a unit all that follows a slash is below the line.
 
 ## The code

@@ -18,7 +18,7 @@ pub type Formula =
   | call(Function, Formula)
 
 // Each level is drawn as a view inside a view, and a few hundred overflow a browser's stack.
-const max_levels = 100
+const max_levels = 50
 
 pub fn Formula.read(text: Str) -> Formula {
   var input = Tokens(text.replace("**", "^"))
