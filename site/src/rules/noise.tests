@@ -21,9 +21,16 @@ test "digits that are only a float's noise are never stamped as checked" {
 }
 
 test "a right result isn't called wrong for want of digits" {
-  expect kinetic_energy("30.0 m/s", "4.50e5 J").contains("step 1: Terms nearly cancel")
-  expect kinetic_energy("10.0 m/s", "5.00e4 J")
-    == "Needs correction | step 1: Terms nearly cancel | the answer: Waiting on step 1"
+  doubt = "Needs correction | step 1: Terms nearly cancel | the answer: Waiting on step 1"
+  expect kinetic_energy("30.0 m/s", "4.50e5 J") == doubt
+  expect kinetic_energy("10.0 m/s", "5.00e4 J") == doubt
+}
+
+test "the figures that are clear of the noise are passed, and offered in place of too many" {
+  // The true value is 4.5000 × 10⁷ J.
+  expect kinetic_energy("300.0 m/s", "4.50e7 J") == "Checked"
+  expect kinetic_energy("300.0 m/s", "4.5000e7 J")
+    .starts_with("Needs correction | step 1: Terms nearly cancel, use 4.5 × 10⁷ J")
 }
 
 test "an exact half may go either way in a unit that isn't decimal" {
