@@ -7,6 +7,18 @@ A form for the authors of physics textbooks. It recomputes every step of a worke
     stet test           # runs the tests, a few of them in Chromium
     stet release        # writes the site to site/dist
 
+## Open questions for the owner
+
+In the first four, a wrong number can be stamped "Checked".
+
+1. **Should more conversions by hand be refused?** Only the two shapes that you named are. With T_C = 27.0 °C, ΔT = 5.0 K and T0 = 273.15 K, T = T_C + ΔT + T0 fails at 305 K and is corrected to 578 K. So too 5/9 (T_F − 32 °F), with the 32 °F as a given, is corrected from 20.0 °C to −262 °C. Refusing every sum that has the offset in it would stop the first, and would also refuse a true temperature of 273 K.
+2. **Should a difference of temperatures need Δ?** With 85 °C and 20 °C, rise = T2 − T1 = 65 °C gets advice to use Δ, and also a button that puts in −2.1 × 10² °C. The page could withhold that button, or tell a difference by its formula.
+3. **Should the page tell Hz from rad/s?** It passes ω = f = 60 rad/s for 60 Hz. And f′ and Δf aren't among the symbols that count revolutions, so f′ = 60 rpm gives a period of 0.16 s.
+4. **May 96 m be printed as 100 m?** With givens of two figures it passes, since it's right to its last digit, the tens. Counting figures from the true value would refuse it.
+5. **Should the exported file name its author?** It doesn't, so an editor who imports it gets their own name in "Solution by".
+6. **Are these sound formulas worth accepting?** They're refused: 1 − exp(−1000), for its range, V^γ with a unit on V, and γ − 1 at a car's speed, which needs more than a float's digits.
+7. **Should a deleted problem be kept for longer?** It can be restored for ten seconds. A saved problem that has been damaged is left out of the list and the export, with no notice.
+
 ## Using it
 
 - **Solution.** Fill in the givens, a formula and a displayed result for each step, and the answers at the back of the book. Each line is checked as you type. A wrong one gets a likely cause, such as early rounding, an outdated given or a calculator in radians, and usually a button that corrects it and its consequences. "How to write it" has the notation.
@@ -32,7 +44,7 @@ The proofs are about `check`, which every screen calls, and the functions below 
 
 That a correction agrees is checked each time one is offered. The size of a revolution, the refusal of conversions by hand, queries and the exported file are only tested, and so is everything that the page draws, saves or downloads. The page checks that a solution agrees with itself, and can't tell whether its formulas are the right physics.
 
-A cause is found by redoing the solution with the usual slips, likeliest first, up to a limit. So it may fit by coincidence, and in a very tangled solution a consequence may be reported as a mistake of its own. Neither changes which lines are wrong.
+A cause is found by redoing the solution with the usual slips, likeliest first, up to a limit. So it may fit by coincidence, and a consequence that rests on many wrong results at once, such as a sum of eight, is now and then reported as a mistake of its own. Neither changes which lines are wrong.
 
 ## What the brief left open
 
@@ -44,8 +56,8 @@ A cause is found by redoing the solution with the usual slips, likeliest first, 
 - **Final zeros.** In a result such as 1200, they're significant as far as its least precise given is, and to at least two figures.
 - **Exact givens** never limit a result's figures, for final zeros, queries or corrections. They're whole numbers with no unit, such as 12 000 or −2, and those whose written number is zero, such as 0 m/s, 0.0 m or 0 °C.
 - **Corrections** are read back as their line would read them. One that wouldn't agree, such as 10²¹⁵ fm, which is too large to read, isn't offered.
-- **Outdated givens** are those that were changed in the form, or entered as earlier values.
-- **Queries** don't fail the check. They're raised for a given that differs from the problem's wording, and for an answer with at least two figures more or fewer than its least precise given. The wording is read by the symbol that it's compared with, both for revolutions and for differences in °C or °F.
+- **Outdated givens** are those that were changed in the form, or entered as earlier values. One that equals the present value doesn't count.
+- **Queries** don't fail the check. They're raised for a given that differs from the problem's wording, and for an answer with at least two figures more or fewer than its least precise given. The wording is read by the symbol that it's compared with, both for revolutions and for differences in °C or °F. A number with a comma in it, such as 1,200 kg, isn't read there.
 - **Angles** are pure numbers, so the page can't tell Hz from rad/s, or J from N·m.
 - **A revolution** goes by the symbol of the line on which it's written. If that's f, ν (nu), n or N, with or without a subscript, it counts as one: f = 60 rpm is 1 Hz, and N = 5 rev is 5. With any other symbol it's 2π, so ω = 60 rpm is 6.28 rad/s. An answer uses its step's symbol. Since the page still can't tell Hz from rad/s, it passes ω = f with no 2π.
 - **°C and °F** are temperatures, except inside a larger unit, or for a symbol that starts with Δ or is dT. A space after the sign, as in 20° C, makes no difference.
@@ -59,7 +71,7 @@ A cause is found by redoing the solution with the usual slips, likeliest first, 
 
 ## The code
 
-- `site/src/rules/` has no vars or views. Start at `check.stet`, where `recompute` works out each line, `trace` proposes causes, and `report` decides the verdicts.
+- `site/src/rules/` has no vars or views. Start at `check.stet`, where `recompute` works out each line, `trace` proposes causes, and `report` decides the verdicts. `noise.stet` bounds the floats' rounding errors.
 - `laws.stet`, `working.stet`, `precision.stet` and `blame.stet`, in that folder, never run. They define what the claims say.
 - `library.stet`, `desk.stet` and `screens.stet`, in `site/src/`, hold the state, and `views/` draws it.
 - `saved/` records the layout of what's kept in the browser, and `proofs/found/` has the proofs that took a long search.
