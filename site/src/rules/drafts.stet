@@ -42,7 +42,9 @@ fn past_drafts(lines: [Line]) -> List<Draft> {
 
     values = line.earlier.map(value => slipped(:outdated, at, value))
     previous[at] = values.last() else continue
-    drafts += drafts.flat_map(draft => values.map(value => changed(draft, at, value)))
+    mixtures = drafts.flat_map(draft => values.map(value => changed(draft, at, value)))
+    prove every draft in mixtures { slips_in_place(draft) }
+    drafts += mixtures
     drafts.sort_by(draft => draft.size)
     drafts.truncate(max_drafts)
   }
