@@ -62,6 +62,36 @@ test "a conversion by hand says what to write, and offers no number" {
   expect headline(tab) == "Ready for the editor"
 }
 
+test "a temperature in doubt has advice in place of a button" {
+  tab = open_page()
+  tab.click("New problem")
+  tab.click("Add a given")
+  for (field, text) in [
+    ("Symbol of given 1", "T1"),
+    ("Value of given 1", "20 °C"),
+    ("Symbol of given 2", "T2"),
+    ("Value of given 2", "85 °C"),
+    ("Symbol of step 1", "rise"),
+    ("Formula of step 1", "T2 - T1"),
+    ("Result of step 1", "65 °C"),
+    ("Printed answer 1", "65 °C"),
+  ] {
+    tab.type(field, text)
+  }
+
+  expect tab.texts(css(".is-mistake .remark p")) == [
+    "Unit not converted. This is what you get with T1 put in as 20, unconverted from °C. "
+      + "The page converts between °C, °F and K itself, as in T = T_C. "
+      + "For a difference of temperature, start the symbol with Δ or Delta. "
+      + "At full precision it’s −208.2 °C.",
+  ]
+  expect headline(tab) == "1 mistake" and tab.count(css(".remark button")) == 0
+  tab.type("Symbol of step 1", "DeltaT")
+  expect headline(tab) == "Ready for the editor"
+  tab.type("Result of step 1", "66 °C")
+  expect tab.texts(css(".remark button")) == ["Use 65 °C"]
+}
+
 test "an answer whose step is removed doesn't move to another" {
   tab = open_page()
   tab.click("Remove step 4")
