@@ -1,5 +1,5 @@
-import ./correction { corrections_from }
-import ./helpers { outline, solved }
+import ./correction { apply, corrections_from }
+import ./helpers { outline, problem_of, solved }
 import ./sheet { Sheet }
 import ./wording { note_on }
 
@@ -59,4 +59,90 @@ test "an earlier mistake's button leaves out a consequence that a line in doubt 
   ])
   expect sheet.report.entries[7].verdict == :consequence([4, 6])
   expect offered(sheet, 4) == ["1.0 × 10³ J/K", "2.0 × 10³ J/K"]
+}
+
+// A twentieth of a kelvin is `step` hundredths of a degree, and 0 °C is `ice` hundredths.
+table Scale  | unit: Str | step: Int | ice: Int {
+  celsius    | "°C"      | 5         | 0
+  fahrenheit | "°F"      | 9         | 3200
+  kelvin     | "K"       | 5         | 27315
+}
+
+type Twentieths = Int where -2500 <= it <= 2500
+
+fn written(twentieths: Int, scale: Scale) -> Text {
+  "{twentieths * scale.step + scale.ice}e-2 {scale.unit}"
+}
+
+test "a wrong temperature has advice for a button just when it's over 100 K out, near °C or °F" (
+  truth: Twentieths,
+  drawn_gap: Twentieths,
+  scales: [Scale; 3],
+) {
+  gap = each(drawn_gap, 2000, -2000, 2001, -2001)
+  is_in_answer = each(false, true)
+  if gap == 0 { return }
+
+  // The line that's wrong is the last, and the one above it is right.
+  (right, wrong) = (written(truth, scales[1]), written(truth + gap, scales[2]))
+  rows: List<Text> = [
+    "T0 = {written(truth, scales[0])}",
+    "T1 = T0 = {right}",
+    if is_in_answer { wrong } else { "T2 = T1 = {wrong}" },
+  ]
+  sheet = Sheet(problem_of(rows.map(row => row[..])))
+  expect sheet.report.entries[2].verdict is :mistake(_)
+
+  is_in_doubt = gap.abs() > 2000 and (scales[1] != :kelvin or scales[2] != :kelvin)
+  expect offered(sheet, 2).is_empty() == is_in_doubt
+  expect (advice_at(sheet, 2) == [1, 1]) == is_in_doubt
+}
+
+test "a line that's far out keeps its button if it's a difference, or isn't a temperature" {
+  row = each(
+    "DeltaT = T2 - T1 = 650 °C",
+    "dT = T2 - T1 = 650 K",
+    "Q = C (T2 - T1) = 650 J",
+    "x = T2 - T1 = 65 m",
+    "Q = C (T2 - T1) = 130 °C",
+    "T3 = T_K + DeltaT1 = 650 K",
+  )
+  sheet = solved(["T1 = 20 °C", "T2 = 85 °C", "C = 2.0 J/K", "T_K = 310 K", "DeltaT1 = 10 °C", row])
+  expect offered(sheet, 5).size > 0 and advice_at(sheet, 5)[0] == 0
+}
+
+type Display = right | blank | a_little_out | far_out
+
+// The mean of two earlier lines, which are all truly 20.0 °C.
+type Mean { first: u8, second: u8, display: Display }
+type Means = List<Mean> where it.size <= 6
+
+table shown_as(display: Display) -> Str {
+  :right        => "20.0 °C"
+  :blank        => ""
+  :a_little_out => "24.0 °C"
+  :far_out      => "293 °C"
+}
+
+test "buttons mend every wrong line but those in doubt and those that they feed" (means: Means) {
+  var rows: List<Text> = ["T0 = 20.0 °C"], inputs = List<(Int, Int)>()
+  for mean in means {
+    (first, second) = (Int(mean.first) % rows.size, Int(mean.second) % rows.size)
+    inputs.push((first, second))
+    rows.push("T{rows.size} = (T{first} + T{second}) / 2 = {shown_as(mean.display)}")
+  }
+
+  sheet = Sheet(problem_of(rows.map(row => row[..])))
+  var is_spared: List<Bool> = [false]
+  for index, (first, second) in inputs {
+    is_in_doubt =
+      means[index].display == :far_out and sheet.report.entries[index + 1].verdict is :mistake(_)
+    is_spared.push(is_in_doubt or is_spared[first] or is_spared[second])
+  }
+
+  var mended = sheet.problem
+  for at in sheet.report.positions() { apply(edit mended, corrections_from(sheet.report, at)) }
+  for index, step in mended.steps {
+    expect step.shown == shown_as(if is_spared[index + 1] { means[index].display } else { :right })
+  }
 }
