@@ -9,15 +9,13 @@ A form for the authors of physics textbooks. It recomputes every step of a worke
 
 ## Open questions for the owner
 
-In the first four, a wrong number can be stamped "Checked".
+In the first two, a wrong number can be stamped "Checked".
 
-1. **Should more conversions by hand be refused?** Only the two shapes that you named are. With T_C = 27.0 °C, ΔT = 5.0 K and T0 = 273.15 K, T = T_C + ΔT + T0 fails at 305 K and is corrected to 578 K. So too 5/9 (T_F − 32 °F), with the 32 °F as a given, is corrected from 20.0 °C to −262 °C. Refusing every sum that has the offset in it would stop the first, and would also refuse a true temperature of 273 K.
-2. **Should a difference of temperatures need Δ?** With 85 °C and 20 °C, rise = T2 − T1 = 65 °C gets advice to use Δ, and also a button that puts in −2.1 × 10² °C. The page could withhold that button, or tell a difference by its formula.
-3. **Should the page tell Hz from rad/s?** It passes ω = f = 60 rad/s for 60 Hz. And f′ and Δf aren't among the symbols that count revolutions, so f′ = 60 rpm gives a period of 0.16 s.
-4. **May 96 m be printed as 100 m?** With givens of two figures it passes, since it's right to its last digit, the tens. Counting figures from the true value would refuse it.
-5. **Should the exported file name its author?** It doesn't, so an editor who imports it gets their own name in "Solution by".
-6. **Are these sound formulas worth accepting?** They're refused: 1 − exp(−1000), for its range, V^γ with a unit on V, and γ − 1 at a car's speed, which needs more than a float's digits.
-7. **Should a deleted problem be kept for longer?** It can be restored for ten seconds. A saved problem that has been damaged is left out of the list and the export, with no notice.
+1. **Should the page tell Hz from rad/s?** It passes ω = f = 60 rad/s for 60 Hz. And f′ and Δf aren't among the symbols that count revolutions, so f′ = 60 rpm gives a period of 0.16 s.
+2. **May 96 m be printed as 100 m?** With givens of two figures it passes, since it's right to its last digit, the tens. Counting figures from the true value would refuse it.
+3. **Should the exported file name its author?** It doesn't, so an editor who imports it gets their own name in "Solution by".
+4. **Are these sound formulas worth accepting?** They're refused: 1 − exp(−1000), for its range, V^γ with a unit on V, and γ − 1 at a car's speed, which needs more than a float's digits.
+5. **Should a deleted problem be kept for longer?** It can be restored for ten seconds. A saved problem that has been damaged is left out of the list and the export, with no notice.
 
 ## Using it
 
@@ -40,6 +38,7 @@ The proofs are about `check`, which every screen calls, and the functions below 
 | Only a sound solution is stamped "Checked" | The status is "Checked" exactly when there's an answer and every line is passed. Every step and answer then has the dimension of its recomputed value. It agrees with that value at both ends of its noise, or at one end if the noise is within a hundredth of its last digit | That a right line is passed, and putting the value and its noise into the displayed unit |
 | A mistake is reported where it begins | Every consequence names at least one line. Each of those is an earlier mistake, which either feeds it or misused a line that feeds it. A slip is only ever laid to a line that feeds the wrong one. The first line that isn't right is never called a consequence. The search only traces a wrong result to earlier lines if it fits a reworking that has no new slip. A line that's traced to an earlier mistake isn't reported as a new one | That a reworking's value is what its slips would give, which slips count as new, and that the search finds the slip that the author made |
 | A result is held to its least precise given | A line that has a value is limited to the fewest figures among the givens that feed it and aren't exact. It has no limit only if they're all exact | How the limit is used for final zeros, queries and corrections |
+| No button changes a line in doubt, or one that it feeds | No correction is offered for a line that the page finds to be in doubt, or for one that such a line feeds, whichever line's button it is | Which lines are in doubt, the advice in their remarks, and that other lines keep their buttons |
 | A correction changes only what it names | Using one changes nothing but the displayed result or printed answer of the rows that it names. None is offered for a line that's right | That one is offered, and that it's put in |
 
 That a correction agrees is checked each time one is offered. The size of a revolution, the refusal of conversions by hand, queries and the exported file are only tested, and so is everything that the page draws, saves or downloads. The page checks that a solution agrees with itself, and can't tell whether its formulas are the right physics.
@@ -65,7 +64,13 @@ A cause is found by redoing the solution with the usual slips, likeliest first, 
   - anywhere in its formula, the two sides of one plus sign are the offset and a symbol whose line is a temperature written in °C. In a longer sum, the sides are the two terms next to the sign; or
   - its whole formula is a symbol minus the offset, and its result is a temperature written in °C.
 
-  A difference in °C isn't a temperature here. A refused step is a mistake whatever it displays, and even if it uses a line that's wrong or has no value. It has no value and no correction, and the lines that use it wait on it. Other conversions by hand aren't recognized, such as T_C + ΔT + T0 or one from °F, so a wrong number can still pass there.
+  A difference in °C isn't a temperature here. A refused step is a mistake whatever it displays, and even if it uses a line that's wrong or has no value. It has no value and no correction, and the lines that use it wait on it. Other conversions by hand aren't refused, such as T_C + ΔT + T0 or one from °F. They're worked out in kelvins as they're written, which usually leaves them in doubt.
+- **In doubt.** The page can't know what was meant by a step or an answer when all of these hold:
+  - it's a mistake of its own, and its symbol isn't a difference;
+  - what it displays and its recomputed value are temperatures more than 100 K apart; and
+  - it, or a line that it uses directly, is a temperature written in °C or °F. A difference in °C or °F doesn't count.
+
+  No button puts a value into such a line, or into any line that it feeds, even a blank one. Its remark says that the page converts by itself, and how to write a difference. Its verdict is unchanged, and a real slip that large loses its button too.
 - **Size.** A symbol, a formula or a value may have 400 characters, and a formula may be 50 operations deep.
 - **Ambiguous notation** is refused, such as `a / 2 g`, `1,200`, `1½` or `³√`. But `1/2 m` is half of m, and in a unit all that follows a slash is below the line.
 

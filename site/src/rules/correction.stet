@@ -1,4 +1,5 @@
 // Offers to put the recomputed value in place of a wrong or missing one.
+import ./doubt { rests_on_doubt, spread_of_doubt }
 import ./line { Line }
 import ./problem { Answer, Id, Problem, Step }
 import ./report { Report }
@@ -7,12 +8,19 @@ pub data Correction { id: Id, text: Text }
 
 // Returns the line's own correction, followed by those of its consequences.
 pub fn corrections_from(report: Report, at: Size) -> List<Correction> {
+  // Each is for a wrong line, and none is for a line that's in doubt or is fed by one.
   claim every correction in result {
-    any entry in report.entries { mends(correction, entry.line) }
+    any target, entry in report.entries {
+      mends(correction, entry.line) and not rests_on_doubt(report, target)
+    }
   }
 
   own = correction_of(report.entries[at].line) else return []
-  [own] + report.consequences_of(at).filter_map(later => correction_of(report.entries[later].line))
+  doubted = spread_of_doubt(report)
+  if doubted[at] { return [] }
+
+  consequences = report.consequences_of(at).filter(later => not doubted[later])
+  [own] + consequences.filter_map(later => correction_of(report.entries[later].line))
 }
 
 // The line isn't right, and the correction is a right way to print its recomputed value.

@@ -1,4 +1,5 @@
 import ./check { check }
+import ./doubt { spread_of_doubt }
 import ./helpers { problem_of }
 import ./unit_names { metric_units, other_units }
 
@@ -64,8 +65,10 @@ test "an offered correction agrees, in any unit and under any symbol" (
     corrections = corrections_from(report, Size(at))
     apply(edit draft, corrections)
     for entry in check(draft).entries {
-      // At everyday sizes there's always one to offer.
-      is_due = entry.line.id == report.entries[at].line.id and power.abs() <= 50
+      // At everyday sizes there's always one to offer, unless a temperature is in doubt.
+      is_due = entry.line.id == report.entries[at].line.id
+        and power.abs() <= 50
+        and not spread_of_doubt(report)[at]
       if is_due or corrections.any(correction => correction.id == entry.line.id) {
         expect entry.verdict == :correct
       }

@@ -61,6 +61,13 @@ test "an earlier mistake's button leaves out a consequence that a line in doubt 
   expect offered(sheet, 4) == ["1.0 × 10³ J/K", "2.0 × 10³ J/K"]
 }
 
+test "a line in doubt gets the advice even if its terms nearly cancel" {
+  sheet =
+    solved(["a = 1.00000000015e19 °C", "b = 1e19 °C", "c = 5e4 K", "T = a - b + c = 1.5000e9 K"])
+  expect note_on(sheet.report, 3).title == "Terms nearly cancel"
+  expect advice_at(sheet, 3) == [1, 1] and offered(sheet, 3).is_empty()
+}
+
 // A twentieth of a kelvin is `step` hundredths of a degree, and 0 °C is `ice` hundredths.
 table Scale  | unit: Str | step: Int | ice: Int {
   celsius    | "°C"      | 5         | 0
@@ -143,6 +150,8 @@ test "buttons mend every wrong line but those in doubt and those that they feed"
   var mended = sheet.problem
   for at in sheet.report.positions() { apply(edit mended, corrections_from(sheet.report, at)) }
   for index, step in mended.steps {
-    expect step.shown == shown_as(if is_spared[index + 1] { means[index].display } else { :right })
+    display = means[index].display
+    corrected = if display == :blank { "293 K" } else { "20.0 °C" }
+    expect step.shown == if is_spared[index + 1] { shown_as(display) } else { corrected }
   }
 }

@@ -43,6 +43,9 @@ pub fn Line.is_right(self) -> Bool {
   @role == :given or shown.states(exact)
 }
 
+// Whether it's a temperature written in °C or °F. A difference has no zero, so it doesn't count.
+pub fn Line.is_on_a_scale(self) -> Bool { @shown is some(shown) and shown.unit.zero != 0.0 }
+
 // How many figures to expect where the author hasn't said.
 pub fn Line.usual_figures(self) -> Int { max(@figures else 3, 2) }
 

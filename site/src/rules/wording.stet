@@ -1,5 +1,6 @@
 // Puts verdicts into words for the author and the editor.
 import ./cause { Cause, Slip, SlipKind }
+import ./doubt { is_in_doubt }
 import ./evaluate { Fault }
 import ./figure { max_figures }
 import ./kinds { describe, superscript }
@@ -17,7 +18,7 @@ pub fn note_on(report: Report, at: Size) -> Note {
       title: "Unfinished",
       detail: sentences([trouble_note(line).detail, recomputed(line)]),
     }
-    :mistake(cause) => mistake_note(cause, line, report)
+    :mistake(cause) => mistake_note(cause, report, at)
     :consequence(origins) => Note {
       title: "Consequence of {names(report, origins)}",
       detail: "This follows from what went wrong there. {recomputed(line)}",
@@ -35,9 +36,14 @@ fn recomputed(line: Line) -> Text {
   if line.role == :given { "" } else { "At full precision it’s {value.text()}." }
 }
 
-fn mistake_note(cause: Cause, line: Line, report: Report) -> Note {
+fn mistake_note(cause: Cause, report: Report, at: Size) -> Note {
+  line = report.entries[at].line
+  advice = degrees_advice(cause, report, at)
   (title, reason): (Text, Text) = match cause {
-    :trouble(_) => return trouble_note(line)
+    :trouble(_) => {
+      note = trouble_note(line)
+      return Note { ..note, detail: sentences([note.detail, advice]) }
+    }
     :dimension => ("Wrong unit", mismatch(line))
     :slips(slips, is_compounded) => {
       also = if is_compounded { ", on top of an earlier mistake" } else { "" }
@@ -57,26 +63,26 @@ fn mistake_note(cause: Cause, line: Line, report: Report) -> Note {
     :unexplained => ("Doesn’t follow", "Either the formula or the arithmetic has a slip.")
   }
 
-  Note { title, detail: sentences([reason, degrees_advice(cause, line, report), recomputed(line)]) }
+  Note { title, detail: sentences([reason, advice, recomputed(line)]) }
 }
 
-// Degrees that seem unconverted may be a difference that the page took for a temperature.
-fn degrees_advice(cause: Cause, line: Line, report: Report) -> Text {
+const conversion_advice = "The page converts between °C, °F and K itself, as in T = T_C."
+const difference_advice = "For a difference of temperature, start the symbol with Δ or Delta."
+
+fn degrees_advice(cause: Cause, report: Report, at: Size) -> Text {
+  if is_in_doubt(report, at) { return "{conversion_advice} {difference_advice}" }
+
+  // Degrees that seem unconverted may be a difference that the page took for a temperature.
   may_be_difference = match cause {
-    :left_in_si => is_on_a_scale(line)
-    :slips(slips, _) =>
-      slips.any(slip => slip.kind == :unconverted and is_on_a_scale(report.entries[slip.line].line))
+    :left_in_si => report.entries[at].line.is_on_a_scale()
+    :slips(slips, _) => slips.any(
+      slip => slip.kind == :unconverted and report.entries[slip.line].line.is_on_a_scale()
+    )
     else => false
   }
 
-  if may_be_difference {
-    "For a difference of temperature, start the symbol with Δ or Delta."
-  } else {
-    ""
-  }
+  if may_be_difference { difference_advice } else { "" }
 }
-
-fn is_on_a_scale(line: Line) -> Bool { line.shown is some(shown) and shown.unit.zero != 0.0 }
 
 fn ten_times(power: Int) -> Text {
   factor = if power.abs() <= 3 { "{10.pow(power.abs())}" } else { "10{superscript(power.abs())}" }
