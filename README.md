@@ -14,7 +14,7 @@ In the first two, a wrong number can be stamped "Checked".
 1. **Should the page tell Hz from rad/s?** It passes ω = f = 60 rad/s for 60 Hz. And f′ and Δf aren't among the symbols that count revolutions, so f′ = 60 rpm gives a period of 0.16 s.
 2. **May 96 m be printed as 100 m?** With givens of two figures it passes, since it's right to its last digit, the tens. Counting figures from the true value would refuse it.
 3. **Should the exported file name its author?** It doesn't, so an editor who imports it gets their own name in "Solution by".
-4. **Are these sound formulas worth accepting?** They're refused: 1 − exp(−1000), for its range, V^γ with a unit on V, and γ − 1 at a car's speed, which needs more than a float's digits.
+4. **Are these sound formulas worth accepting?** They're refused: V^γ with a unit on V, and γ − 1 at a car's speed, which needs more than a float's digits.
 5. **Should a deleted problem be kept for longer?** It can be restored for ten seconds. A saved problem that has been damaged is left out of the list and the export, with no notice.
 
 ## Using it
@@ -34,7 +34,7 @@ The proofs are about `check`, which every screen calls, and the functions below 
 | Every line is recomputed from the givens | There's a verdict for each row, in order, on what was typed there. A given's value is what's written. A step's is the evaluation of its formula with the recomputed values above it, and never with displayed ones. An answer's is its step's. A symbol never gets a second value | Reading text, the table of units, and the number that each operation or conversion gives. These are compared with the handbooks, and on drawn formulas with a calculator |
 | Different dimensions are never added | In a solution that's stamped "Checked", no step adds or subtracts two different dimensions, at any depth, and each result has the dimension that the laws in `laws.stet` give its formula. A step is only told that it adds unlike dimensions if it does | That a sound formula isn't refused for some other reason |
 | Unit exponents are exact | Multiplying, dividing and raising dimensions gives exactly the right fractions, or is refused. Adding or multiplying two exponents whose terms are at most 10,000 is never refused. An exponent such as 0.5 becomes exactly its fraction | Building a unit such as J/(kg K) from its parts |
-| A result is right to its last digit | A number agrees with a value exactly when they differ by at most half of its last digit, plus one part in 10¹⁴ of the number. Zero agrees only with zero. A formula only comes to zero through a zero in it, a sum, or a function such as sin or ln | The value there is the shortest decimal for a float, which a test compares with the float's own bits. That the true value is within the float's noise, and that a zero is a true one, are tested on formulas whose terms cancel. Which final zeros count is compared with whole-number arithmetic |
+| A result is right to its last digit | A number agrees with a value exactly when they differ by at most half of its last digit, plus one part in 10¹⁴ of the number. Zero agrees only with zero. A formula only comes to zero through a zero in it, a sum, or a function such as sin or ln | The value there is the shortest decimal for a float, which a test compares with the float's own bits. That the true value is within the float's noise, and that a zero is a true one, are tested on formulas whose terms cancel. Which tiny terms are negligible is tested on drawn ones of known size. Which final zeros count is compared with whole-number arithmetic |
 | Only a sound solution is stamped "Checked" | The status is "Checked" exactly when there's an answer and every line is passed. Every step and answer then has the dimension of its recomputed value. It agrees with that value at both ends of its noise, or at one end if the noise is within a hundredth of its last digit | That a right line is passed, and putting the value and its noise into the displayed unit |
 | A mistake is reported where it begins | Every consequence names at least one line. Each of those is an earlier mistake, which either feeds it or misused a line that feeds it. A slip is only ever laid to a line that feeds the wrong one. The first line that isn't right is never called a consequence. The search only traces a wrong result to earlier lines if it fits a reworking that has no new slip. A line that's traced to an earlier mistake isn't reported as a new one | That a reworking's value is what its slips would give, which slips count as new, and that the search finds the slip that the author made |
 | A result is held to its least precise given | A line that has a value is limited to the fewest figures among the givens that feed it and aren't exact. It has no limit only if they're all exact | How the limit is used for final zeros, queries and corrections |
@@ -51,7 +51,7 @@ A cause is found by redoing the solution with the usual slips, likeliest first, 
 - **One slip is one mistake.** If several steps use the same outdated given, the first is the mistake and the rest are its consequences. A wrong result that doesn't follow from an earlier mistake is a new one, and so is one that takes a wrong result and also leaves it unconverted or cuts it short. A line that can't be worked out yet is "waiting".
 - **Agreement.** A result has to be the true value rounded to its own last digit. An exact half may go either way, and only zero may be printed as zero. "Full precision" is a 64-bit float, and a number may have up to 12 figures.
 - **Noise.** Every value carries a bound on its float's rounding errors, which only matters where terms nearly cancel, as in γ − 1 at an everyday speed. If the bound leaves it open whether a result is right, the line is marked "Terms nearly cancel", and has to display fewer figures or be rearranged. What cancels to within its noise is zero. But it has no value if it comes from a sum whose terms are over 10⁷ times apart, or from an exponent or a trigonometric function's argument that's as far from 1, since the small part may be all that's left.
-- **Range.** A step has no value if any part of it is larger than 10²⁰⁰, or smaller than 10⁻²⁰⁰ without being zero. So exp(−800) isn't taken for zero, and 1 − exp(−800) is refused too.
+- **Range.** A step has no value if any part of it is larger than 10²⁰⁰, or smaller than 10⁻²⁰⁰ without being zero. So exp(−800) isn't taken for zero. The exception is a negligible term, as in 1 − exp(−800): one that the page is sure is 10¹⁷ times smaller than what it's added to or taken from. It becomes part of that value's noise, so 1 − exp(−800) − 1 isn't zero. The page keeps only an upper bound on a tiny part, so it refuses a term that divides by one, has one as an exponent, or takes its cos, acos, exp or logarithm. A power of ten written with e, as in 1e-200, can't go beyond 200.
 - **Final zeros.** In a result such as 1200, they're significant as far as its least precise given is, and to at least two figures.
 - **Exact givens** never limit a result's figures, for final zeros, queries or corrections. They're whole numbers with no unit, such as 12 000 or −2, and those whose written number is zero, such as 0 m/s, 0.0 m or 0 °C.
 - **Corrections** are read back as their line would read them. One that wouldn't agree, such as 10²¹⁵ fm, which is too large to read, isn't offered.
@@ -76,7 +76,7 @@ A cause is found by redoing the solution with the usual slips, likeliest first, 
 
 ## The code
 
-- `site/src/rules/` has no vars or views. Start at `check.stet`, where `recompute` works out each line, `trace` proposes causes, and `report` decides the verdicts. `noise.stet` bounds the floats' rounding errors.
+- `site/src/rules/` has no vars or views. Start at `check.stet`, where `recompute` works out each line, `trace` proposes causes, and `report` decides the verdicts. `noise.stet` bounds the floats' rounding errors, and `negligible.stet` the parts that are too small for a float. `doubt.stet` finds the lines that no button may change.
 - `laws.stet`, `working.stet`, `precision.stet` and `blame.stet`, in that folder, never run. They define what the claims say.
 - `library.stet`, `desk.stet` and `screens.stet`, in `site/src/`, hold the state, and `views/` draws it.
 - `saved/` records the layout of what's kept in the browser, and `proofs/found/` has the proofs that took a long search.

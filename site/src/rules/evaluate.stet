@@ -1,10 +1,12 @@
 // Works out a formula at full precision, along with its dimension.
 import math
 import ./dimension { Dimension }
+import ./figure { Figure }
 import ./formula { Formula, Function, Operator }
 import ./fraction { Fraction }
 import ./laws { adds_unlike, lawful_dimension, may_be_zero, written_fraction }
 import ./measurement { Quantity, is_in_range }
+import ./negligible { Part }
 import ./noise { Noise }
 import ./symbol { Symbol }
 import ./unit_names { degree }
@@ -32,32 +34,66 @@ pub fn evaluate(formula: Formula, scope: Scope) -> Quantity fails Fault {
   // A value is never lost by being too small for a float.
   claim if succeeds and result.value == 0.0 { may_be_zero(formula, scope) }
 
-  match formula {
+  evaluate_part(formula, scope).quantity()
+}
+
+// Each operation is tried on floats first, and on bounds if it or its operands are out of range.
+fn evaluate_part(formula: Formula, scope: Scope) -> Part fails Fault {
+  claim if succeeds {
+    lawful_dimension(formula, scope) == some(result.bound().dimension)
+  }
+
+  claim if adds_unlike(formula, scope) { fails }
+  claim if fails Fault.unlike(_, _) { adds_unlike(formula, scope) }
+  claim if succeeds and result is :known(quantity) and quantity.value == 0.0 {
+    may_be_zero(formula, scope)
+  }
+
+  :known(match formula {
     :number(figure) if figure.is_held_exactly() => Quantity {
       value: figure.value(),
       dimension: Dimension(),
     }
-    :number(figure) => checked(figure.value(), Noise {}, Dimension(), figure.digits == 0)
+    :number(figure) => return written_part(figure, figure.value(), Noise {})
     :degrees(figure) => {
       angle = figure.value() * degree
-      checked(angle, Noise {}.with_rounding(angle, times: 3.0), Dimension(), figure.digits == 0)
+      return written_part(figure, angle, Noise {}.with_rounding(angle, times: 3.0))
     }
     :pi => checked(math.pi, Noise {}, Dimension(), false)
     :symbol(name) => scope.get(name) else fail Fault.unknown(name)
-    :negative(inner) => {
-      quantity = evaluate(inner, scope)
-      Quantity { ..quantity, value: -quantity.value }
-    }
-    :binary(operator, left, right) =>
-      combine(operator, evaluate(left, scope), evaluate(right, scope))
-    :power(base, exponent) => match exact_value(exponent) {
-      some(fraction) => {
-        proof laws.fraction_has_no_sum(exponent, scope)
-        raise_exactly(evaluate(base, scope), fraction)
+    :negative(inner) => return evaluate_part(inner, scope).negated()
+    :binary(operator, left, right) => {
+      (a, b) = (evaluate_part(left, scope), evaluate_part(right, scope))
+      combine(operator, a.quantity(), b.quantity()) catch :out_of_range {
+        return negligible.combine(operator, a, b)
       }
-      none => raise_number(evaluate(base, scope), evaluate(exponent, scope))
     }
-    :call(function, argument) => apply(function, evaluate(argument, scope))
+    :power(base, exponent) => {
+      part = evaluate_part(base, scope)
+      if exact_value(exponent) is some(fraction) {
+        proof laws.fraction_has_no_sum(exponent, scope)
+        raise_exactly(part.quantity(), fraction) catch :out_of_range {
+          return negligible.raise_exactly(part, fraction)
+        }
+      } else {
+        power = evaluate_part(exponent, scope).quantity()
+        raise_number(part.quantity(), power) catch :out_of_range {
+          return negligible.raise_number(part, power)
+        }
+      }
+    }
+    :call(function, argument) => {
+      part = evaluate_part(argument, scope)
+      apply(function, part.quantity()) catch :out_of_range {
+        return negligible.apply(function, part)
+      }
+    }
+  })
+}
+
+fn written_part(figure: Figure, value: F64, inherited: Noise) -> Part {
+  :known(checked(value, inherited, Dimension(), figure.digits == 0)) catch :out_of_range {
+    return negligible.of_figure(figure)
   }
 }
 
