@@ -130,3 +130,10 @@ test "a tiny term still has to have the right unit" {
   expect outline_of(["a = 800", "d = 1.0 m", "x = {formula} = 1.0 m"])
     .contains("step 1: Units clash")
 }
+
+test "a drink in an ice bath isn't passed as exactly 0 °C, however long it has cooled" {
+  givens: List<Text> = ["T0 = 0 °C", "DeltaT = 80.0 °C", "a = {each(100, 1000)}"]
+  expect outline_of(givens + ["T = T0 + DeltaT exp(-a) = 0.0 °C"])
+    == "Needs correction | step 1: Terms nearly cancel | the answer: Waiting on step 1"
+  expect outline_of(givens + ["T = T0 + DeltaT exp(-a) = 273 K"]) == "Checked"
+}
