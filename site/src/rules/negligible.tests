@@ -137,3 +137,22 @@ test "a drink in an ice bath isn't passed as exactly 0 °C, however long it has 
     == "Needs correction | step 1: Terms nearly cancel | the answer: Waiting on step 1"
   expect outline_of(givens + ["T = T0 + DeltaT exp(-a) = 273 K"]) == "Checked"
 }
+
+type Decades = Int where 1 <= it <= 400
+
+test "in any unit, zero is passed or offered just when nothing has been added to it" (
+  decades: Decades,
+) {
+  (unit, step) = each(("°C", "K"), ("°F", "K"), ("K", "K"), ("km/h", "m/s"))
+  (sign, size) = each(("+", 3), ("-", 3), ("+", 0))
+  shown = each(0, 7)
+  found = outline_of([
+    "x0 = 0 {unit}",
+    "d = {size} {step}",
+    "x = x0 {sign} d * 10^-{decades} = {shown}.0 {unit}",
+  ])
+
+  is_taken_for_zero = found.starts_with("Checked") or found.contains("use 0 ")
+  if size != 0 { expect not is_taken_for_zero }
+  if size == 0 and decades <= 200 { expect is_taken_for_zero }
+}
