@@ -50,7 +50,7 @@ A cause is found by redoing the solution with the usual slips, likeliest first, 
 - **Where rounding begins.** Displaying 2.9 s for 2.923 s is right. The mistake is at the first step whose result changes by using 2.9 s, and its note names the step that rounded.
 - **One slip is one mistake.** If several steps use the same outdated given, the first is the mistake and the rest are its consequences. A wrong result that doesn't follow from an earlier mistake is a new one, and so is one that takes a wrong result and also leaves it unconverted or cuts it short. A line that can't be worked out yet is "waiting".
 - **Agreement.** A result has to be the true value rounded to its own last digit. An exact half may go either way, and only zero may be printed as zero. "Full precision" is a 64-bit float, and a number may have up to 12 figures.
-- **Noise.** Every value carries a bound on its float's rounding errors, which only matters where terms nearly cancel, as in γ − 1 at an everyday speed. If the bound leaves it open whether a result is right, the line is marked "Terms nearly cancel", and has to display fewer figures or be rearranged. What cancels to within its noise is zero. But it has no value if it comes from a sum whose terms are over 10⁷ times apart, or from an exponent or a trigonometric function's argument that's as far from 1, since the small part may be all that's left.
+- **Noise.** Every value carries a bound on its float's rounding errors, which only matters where terms nearly cancel, as in γ − 1 at an everyday speed. If the bound leaves it open whether a result is right, the line is marked "Terms nearly cancel", and has to display fewer figures or be rearranged. What cancels to within its noise is zero. But it has no value if it comes from a sum whose terms are over 10⁷ times apart, or from an exponent or a trigonometric function's argument that's as far from 1, since the small part may be all that's left. For the same reason, such a value isn't passed as 0 °C or 0 °F, though it can be displayed in K.
 - **Range.** A step has no value if any part of it is larger than 10²⁰⁰, or smaller than 10⁻²⁰⁰ without being zero. So exp(−800) isn't taken for zero. The exception is a negligible term, as in 1 − exp(−800): one that the page is sure is 10¹⁷ times smaller than what it's added to or taken from. It becomes part of that value's noise, so 1 − exp(−800) − 1 isn't zero. The page keeps only an upper bound on a tiny part, so it refuses a term that divides by one, has one as an exponent, or takes its cos, acos, exp or logarithm. A power of ten written with e, as in 1e-200, can't go beyond 200.
 - **Final zeros.** In a result such as 1200, they're significant as far as its least precise given is, and to at least two figures.
 - **Exact givens** never limit a result's figures, for final zeros, queries or corrections. They're whole numbers with no unit, such as 12 000 or −2, and those whose written number is zero, such as 0 m/s, 0.0 m or 0 °C.

@@ -129,8 +129,11 @@ pub fn Measurement.last_digit(self) -> F64 { F64.from_decimal(1, @figure.place) 
 pub fn Measurement.number_for(self, quantity: Quantity) -> (F64, F64) {
   above_zero = quantity.value - @unit.zero
   spread = quantity.noise.size + @conversion_noise(above_zero).size
-  if @unit.zero != 0.0 and above_zero.abs() <= spread { return (0.0, 0.0) }
-  (above_zero / @unit.size, spread / @unit.size)
+  is_near_zero = @unit.zero != 0.0 and above_zero.abs() <= spread
+  if not is_near_zero { return (above_zero / @unit.size, spread / @unit.size) }
+
+  // Taking off a scale's zero cancels terms as a sum does, so a hidden one may be all that's left.
+  (0.0, if quantity.noise.may_hide_a_term { spread / @unit.size } else { 0.0 })
 }
 
 // Whether this is a correct way to print the quantity, wherever in its noise the true value lies.
@@ -151,7 +154,7 @@ pub fn Measurement.is_too_fine_for(self, quantity: Quantity) -> Bool {
   (number, spread) = @number_for(quantity)
   (low, high) = @figure.bounds()
   @unit.dimension.matches(quantity.dimension)
-    and @figure.digits != 0
+    and (@figure.digits != 0 or number == 0.0)
     and low - spread <= number <= high + spread
     and not @states(quantity)
 }

@@ -125,6 +125,7 @@ fn trouble_note(line: Line) -> Note {
       title: "Converted by hand",
       detail: "The page converts between °C and K itself, so the 273 should be left out, as in T = T_C.",
     }
+    some(:too_fine) if line.shown?.figure.digits == 0 => fault_note(:lost_in_noise)
     some(:too_fine) => Note {
       title: "Terms nearly cancel",
       detail: "The page can’t be sure of this many figures. Display fewer, or rearrange the working so that less cancels.",
