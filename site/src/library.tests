@@ -57,3 +57,49 @@ test "an editor who imports a freelancer's problem sees the freelancer's name" {
   bring_in(editor, exported(freelancer), "Added 1 problem. 3 were already here.")
   expect bylines(editor) == ["Author A", "Editor", "Editor", "Editor"]
 }
+
+// What an editor may do with a problem, short of editing its author.
+type Handling = rename_self | edit_and_undo | duplicate | delete_and_restore | reload | pass_on
+
+test "whatever an editor does, an imported problem never takes their name" {
+  set_time_limit(120s)
+  (name, credit) = each(("Zoë \"Z\" Ng", "Zoë \"Z\" Ng"), (" ", "Unknown"))
+  handling = each(Handling.all)
+  freelancer = open_as(name, "first")
+  start_problem(freelancer, "1.1")
+  var editor = open_as("Editor", "second")
+  bring_in(editor, exported(freelancer), "Added 1 problem. 3 were already here.")
+
+  match handling {
+    :rename_self => {
+      go_to(editor, "Editor’s copy")
+      editor.type("Your name", "Chief editor")
+    }
+    :edit_and_undo => {
+      editor.click("Problem 1.1")
+      editor.type("Title", "Revised")
+      editor.click("Undo")
+      editor.type("Problem statement", "Revised")
+    }
+    :duplicate => {
+      editor.click("Actions for 1.1 Problem 1.1")
+      editor.click("Duplicate")
+    }
+    :delete_and_restore => {
+      editor.click("Actions for 1.1 Problem 1.1")
+      editor.click("Delete")
+      editor.click("Restore")
+    }
+    :reload => reload(editor)
+    :pass_on => {
+      file = exported(editor)
+      editor = open_as("Typesetter", "third")
+      bring_in(editor, file, "Added 1 problem. 3 were already here.")
+    }
+  }
+
+  // The three samples come last.
+  found = bylines(editor)
+  expect found.size == if handling == :duplicate { 5 } else { 4 }
+  for imported in found[..found.size - 3] { expect imported == credit }
+}
