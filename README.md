@@ -13,15 +13,16 @@ In the first two, a wrong number can be stamped "Checked".
 
 1. **Should the page tell Hz from rad/s?** It passes ω = f = 60 rad/s for 60 Hz. And f′ and Δf aren't among the symbols that count revolutions, so f′ = 60 rpm gives a period of 0.16 s.
 2. **May 96 m be printed as 100 m?** With givens of two figures it passes, since it's right to its last digit, the tens. Counting figures from the true value would refuse it.
-3. **Should the exported file name its author?** It doesn't, so an editor who imports it gets their own name in "Solution by".
-4. **Are these sound formulas worth accepting?** They're refused: V^γ with a unit on V, and γ − 1 at a car's speed, which needs more than a float's digits.
-5. **Should a deleted problem be kept for longer?** It can be restored for ten seconds. A saved problem that has been damaged is left out of the list and the export, with no notice.
+3. **Are these sound formulas worth accepting?** They're refused: V^γ with a unit on V, and γ − 1 at a car's speed, which needs more than a float's digits.
+4. **Should a deleted problem be kept for longer?** It can be restored for ten seconds. A saved problem that has been damaged is left out of the list and the export, with no notice.
 
 ## Using it
 
 - **Solution.** Fill in the givens, a formula and a displayed result for each step, and the answers at the back of the book. Each line is checked as you type. A wrong one gets a likely cause, such as early rounding, an outdated given or a calculator in radians, and usually a button that corrects it and its consequences. "How to write it" has the notation.
 - **Editor's copy** is the typeset solution with its verdicts and a stamp, to print or to download as text.
 - **All problems** lists your work, which is kept only in this browser. Export makes a file that an editor can import, and that's checked afresh there.
+
+Each problem has an optional "Author", which is its byline on the screen, in print and in the text. Left blank, it means the name in "Your name", and that's the name that an export gives it, without changing what's saved. An imported problem has the file's author, or "Unknown" if the file has none. One that differs only in its author from a problem that's already here is skipped. A duplicate keeps the author.
 
 A first visit has three samples, two of them with mistakes.
 
@@ -40,6 +41,7 @@ The proofs are about `check`, which every screen calls, and the functions below 
 | A result is held to its least precise given | A line that has a value is limited to the fewest figures among the givens that feed it and aren't exact. It has no limit only if they're all exact | How the limit is used for final zeros, queries and corrections |
 | No button changes a line in doubt, or one that it feeds | No correction is offered for a line that the page finds to be in doubt, or for one that such a line feeds, whichever line's button it is | Which lines are in doubt, the advice in their remarks, and that other lines keep their buttons |
 | A correction changes only what it names | Using one changes nothing but the displayed result or printed answer of the rows that it names. None is offered for a line that's right | That one is offered, and that it's put in |
+| An imported problem never takes the importer's name | Every problem that's read from a file has an author that isn't blank, and a problem with such an author is credited to them, whatever "Your name" is | That it's the author in the file, that only its field changes it afterwards, and that the byline shows it |
 
 That a correction agrees is checked each time one is offered. The size of a revolution, the refusal of conversions by hand, queries and the exported file are only tested, and so is everything that the page draws, saves or downloads. The page checks that a solution agrees with itself, and can't tell whether its formulas are the right physics.
 

@@ -72,8 +72,10 @@ html, body { background: var(--desk) }
 .toolbar { display: flex; flex-wrap: wrap; justify-content: end; margin: -1rem -0.5rem 0.25rem }
 
 .problem-heading { display: grid; grid-template-columns: 6rem minmax(0, 1fr); gap: 0.25rem; margin-inline: -0.7rem }
-.problem-heading input { height: auto; padding-inline: 0.75rem; font-size: 1.6rem; font-weight: 700 }
-.problem-heading input:first-child { color: var(--primary-text) }
+.problem-heading > input { height: auto; padding-inline: 0.75rem; font-size: 1.6rem; font-weight: 700 }
+.problem-heading > input:first-child { color: var(--primary-text) }
+.problem-heading label { grid-column: 1 / -1; grid-template-columns: subgrid; gap: inherit; align-items: center; padding-inline-start: 0.8rem; color: var(--muted-foreground) }
+.problem-heading label input { grid-column: 2; max-width: 20rem; padding-inline: 0.75rem }
 .problem-heading textarea { grid-column: 1 / -1; font-size: 1.12rem }
 
 .line { display: grid; grid-template-columns: auto minmax(0, 1fr) auto; gap: 0.75rem; align-items: start; padding: 0.25rem 0 }
@@ -149,7 +151,7 @@ html, body { background: var(--desk) }
   .steps .equals { grid-column: 2 }
   .masthead [role=tablist] { order: 1; width: 100% }
   .problem-heading { grid-template-columns: 5rem minmax(0, 1fr) }
-  .problem-heading input { font-size: 1.3rem }
+  .problem-heading > input { font-size: 1.3rem }
 }
 
 @media print {

@@ -11,9 +11,9 @@ const sample_prefix = "sample-"
 
 live saved = storage.records<Problem>("problems")
 live has_had_samples = storage.slot("has_had_samples", false)
-live byline = storage.slot<Text>("author", "")
+live saved_name = storage.slot<Text>("author", "")
 
-pub live author = @byline.value
+pub live own_name = @saved_name.value
 pub live problems = @saved.all
 pub live is_loading = @saved.is_loading
 
@@ -27,7 +27,7 @@ task add_samples {
 
 pub fn is_sample(key: Str) -> Bool { key.starts_with(sample_prefix) }
 
-pub fn set_author(name: Str) { @byline.set(name) }
+pub fn set_own_name(name: Str) { @saved_name.set(name) }
 
 pub fn in_book_order() -> List<Problem> { @problems.values().sorted_by(it => it.book_order()) }
 
@@ -51,10 +51,11 @@ pub action delete(key: Text) {
 }
 
 pub fn export_file() {
-  Files.download(File([submission.write(in_book_order())], "worked-solutions.json"))
+  Files.download(File([submission.write(in_book_order(), @own_name)], "worked-solutions.json"))
 }
 
-// Nothing is replaced, so a revised problem appears beside the one that's already here.
+// Nothing is replaced, so a revised problem appears beside the one that's already here. A
+// change of author alone isn't a revision.
 pub action import_file(file: File) {
   queue if running
 
@@ -62,7 +63,8 @@ pub action import_file(file: File) {
   found = submission.parse(text else "")
     else return toasts.show("{Files.name(file)} isn’t a file of worked solutions.", kind: :error)
 
-  new = found.filter(problem => not @saved.all.any((_, other) => other == problem))
+  here = @saved.all.map((_, problem) => problem.without_author())
+  new = found.filter(problem => not here.has(problem.without_author()))
   for problem in new { add(problem) }
   skipped = found.size - new.size
   note = if skipped == 0 { "" } else { " {skipped.with_noun("was", "were")} already here." }

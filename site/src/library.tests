@@ -1,6 +1,6 @@
 // These pass problems between browsers, and read back whose names they're under.
 import test_tabs { BrowserTab, becomes_true, css, open_tab, wait }
-import ./helpers { open_page, wait_until_loaded }
+import ./helpers { wait_until_loaded }
 
 with test_tabs
 
@@ -56,6 +56,51 @@ test "an editor who imports a freelancer's problem sees the freelancer's name" {
   editor = open_as("Editor", "second")
   bring_in(editor, exported(freelancer), "Added 1 problem. 3 were already here.")
   expect bylines(editor) == ["Author A", "Editor", "Editor", "Editor"]
+}
+
+test "each problem keeps its own author through an export, a reload and a second export" {
+  freelancer = open_as("Author A", "first")
+  start_problem(freelancer, "1.2")
+  freelancer.type("Author", "Author B")
+  start_problem(freelancer, "1.1")
+  file = exported(freelancer)
+  bring_in(freelancer, file, "Added 0 problems. 5 were already here.")
+  reload(freelancer)
+  expect freelancer.value("Problem number") == "1.1" and freelancer.value("Author") == ""
+  expect bylines(freelancer) == ["Author A", "Author B", "Author A", "Author A", "Author A"]
+
+  editor = open_as("Editor", "second")
+  bring_in(editor, file, "Added 2 problems. 3 were already here.")
+  expect bylines(editor) == ["Author A", "Author B", "Editor", "Editor", "Editor"]
+  reload(editor)
+  expect bylines(editor) == ["Author A", "Author B", "Editor", "Editor", "Editor"]
+
+  typesetter = open_as("", "third")
+  bring_in(typesetter, exported(editor), "Added 2 problems. 3 were already here.")
+  expect bylines(typesetter) == ["Author A", "Author B"]
+}
+
+// A problem as it was saved and exported before there were authors.
+const old_problem =
+  `{"number":"1.1","title":"Old","statement":"","givens":[],"steps":[],"answers":[]}`
+
+test "an older file's problem is by Unknown, until its author is cleared" {
+  editor = open_as("Editor", "first")
+  bring_in(editor, "\{\"problems\":[{old_problem}]}", "Added 1 problem.")
+  editor.click("Old")
+  expect editor.value("Author") == "Unknown" and bylines(editor)[0] == "Unknown"
+  go_to(editor, "Solution")
+  editor.type("Author", "")
+  expect bylines(editor)[0] == "Editor"
+}
+
+test "a problem that was saved before there were authors opens with a blank one" {
+  tab = open_as("Ada", "first")
+  tab.store_file("problems/old", old_problem.bytes)
+  reload(tab)
+  go_to(tab, "All problems")
+  tab.click("Old")
+  expect tab.value("Author") == "" and bylines(tab) == ["Ada", "Ada", "Ada", "Ada"]
 }
 
 // What an editor may do with a problem, short of editing its author.

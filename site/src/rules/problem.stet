@@ -33,9 +33,11 @@ pub data Step {
 // With no `step`, the answer is the result of whichever step comes last.
 pub data Answer { key id: Id, step: Id? = none, printed: Text = "" }
 
+// A blank `author` stands for whoever is using the page.
 pub data Problem {
   number: Text = "",
   title: Text = "",
+  author: Text = "",
   statement: Text = "",
   givens: List<Given> = [],
   steps: List<Step> = [],
@@ -107,6 +109,14 @@ pub fn Problem.shown_title(self) -> Text {
 }
 
 pub fn Problem.heading(self) -> Text { "{@number} {@shown_title()}".trim() }
+
+pub fn Problem.author_or(self, name: Str) -> Text {
+  claim if not @author.is_blank() { result == @author }
+
+  if @author.is_blank() { name } else { @author }
+}
+
+pub fn Problem.without_author(self) -> Problem { Problem { ..self, author: "" } }
 
 // Sorts 3.9 before 3.14 and 14.6, and problems with no number last.
 pub fn Problem.book_order(self) -> (Bool, List<Text>) {

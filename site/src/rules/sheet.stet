@@ -41,7 +41,8 @@ pub fn Sheet.caption(self, at: Size) -> Text {
   @problem.steps.first_where(row => row.id == id)?.note else ""
 }
 
-pub fn Sheet.plain_text(self, author: Str) -> Text {
+pub fn Sheet.plain_text(self, own_name: Str) -> Text {
+  author = @problem.author_or(own_name)
   var lines: List<Text> = [@problem.heading()]
   if not author.is_blank() { lines.push("Solution by {author}") }
   lines.push("{@outcome.status.label.upper_ascii()}: {@outcome.detail}")

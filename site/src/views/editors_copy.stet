@@ -20,7 +20,7 @@ pub view EditorsCopy() {
   live sheets = @chosen.map(it => Sheet(it))
 
   fn download() {
-    text = @sheets.map(it => it.plain_text(library.author)).join("\n\n")
+    text = @sheets.map(it => it.plain_text(library.own_name)).join("\n\n")
     Files.download(File([text], "checked-solutions.txt"))
   }
 
@@ -30,8 +30,8 @@ pub view EditorsCopy() {
         aria-label="Your name"
         placeholder="Your name, for the byline"
         autocomplete="name"
-        value={library.author}
-        on.input={library.set_author(value)}
+        value={library.own_name}
+        on.input={library.set_own_name(value)}
       />
       <label>
         <input type="checkbox" role="switch" checked={edit @has_every_problem}/>"Every problem"
@@ -46,11 +46,13 @@ pub view EditorsCopy() {
 }
 
 view Proof(sheet: Sheet) {
+  author = sheet.problem.author_or(library.own_name)
+
   <article class="paper proof">
     <header>
       <div>
         <h2><span>{sheet.problem.number}</span>" {sheet.problem.shown_title()}"</h2>
-        if not library.author.is_blank() { <p class="muted">"Solution by {library.author}"</p> }
+        if not author.is_blank() { <p class="muted">"Solution by {author}"</p> }
       </div>
       <strong class="stamp {sheet.outcome.status.name}">{sheet.outcome.status.label}</strong>
     </header>

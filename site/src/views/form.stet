@@ -67,6 +67,15 @@ view Heading() {
       value={desk.current.title}
       on.input={desk.change(it => it.title = value)}
     />
+    <label>
+      "Author"
+      <input
+        class="prose"
+        placeholder="Leave blank for your own name"
+        value={desk.current.author}
+        on.input={desk.change(it => it.author = value)}
+      />
+    </label>
     <textarea
       class="prose"
       aria-label="Problem statement"
