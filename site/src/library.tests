@@ -1,6 +1,6 @@
-// These pass problems between browsers, and read back whose names they're under.
+// These save problems and pass them between browsers, and read back what became of them.
 import test_tabs { BrowserTab, becomes_true, css, open_tab, wait }
-import ./helpers { wait_until_loaded }
+import ./helpers { open_page, wait_until_loaded }
 
 with test_tabs
 
@@ -147,4 +147,27 @@ test "whatever an editor does, an imported problem never takes their name" {
   found = bylines(editor)
   expect found.size == if handling == :duplicate { 5 } else { 4 }
   for imported in found[..found.size - 3] { expect imported == credit }
+}
+
+fn notices(tab: BrowserTab) -> List<Text> {
+  go_to(tab, "All problems")
+  tab.texts(css(".problems .alert"))
+}
+
+fn count_exported(tab: BrowserTab) -> Int? { submission.parse(exported(tab))?.size }
+
+test "a damaged problem is reported for as long as it's there, and isn't erased" {
+  tab = open_page()
+  expect notices(tab).is_empty()
+  wait(1s)
+  tab.store_file("problems/sample-1", `{"number": "4.7", "tit`.bytes)
+  for _ in 0..2 {
+    reload(tab)
+    expect notices(tab)
+      == ["1 saved problem can't be read, and is left out of the list and the export."]
+    expect tab.texts(css("td .link")) == ["A long kick", "Boiling a kettle"]
+    expect count_exported(tab) == 2
+  }
+
+  expect tab.stored_file("problems/sample-1")?.text() == `{"number": "4.7", "tit`
 }
