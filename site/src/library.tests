@@ -171,3 +171,37 @@ test "a damaged problem is reported for as long as it's there, and isn't erased"
 
   expect tab.stored_file("problems/sample-1")?.text() == `{"number": "4.7", "tit`
 }
+
+// These are empty, cut short, not text, not a problem, and a problem with an id that's not allowed.
+const damages: List<List<u8>> = [
+  [],
+  concat([`{"title": "A`]),
+  [0xff, 0xfe],
+  concat(["[1]"]),
+  concat([`{"steps": [{"id": -1}]}`]),
+]
+
+test "every saved problem is either listed and exported, or counted as damaged and left alone" {
+  set_time_limit(120s)
+  count = each(2, 3)
+  first = each(0, 2)
+  has_lost_settings = each(false, true)
+  tab = open_page()
+  wait(1s)
+  for at in 0..count { tab.store_file("problems/sample-{at}", damages[first + at]) }
+  if has_lost_settings {
+    for key in tab.stored_keys(:local) { tab.store(:local, key, none) }
+  }
+
+  reload(tab)
+  expect notices(tab)
+    == ["{count} saved problems can't be read, and are left out of the list and the export."]
+  expect tab.count(css(".pill")) == 3 - count
+
+  start_problem(tab, "1.1")
+  expect count_exported(tab) == 4 - count
+  wait(1s)
+  for at in 0..count {
+    expect tab.stored_file("problems/sample-{at}")?.body == damages[first + at]
+  }
+}
