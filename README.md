@@ -14,13 +14,13 @@ In the first two, a wrong number can be stamped "Checked".
 1. **Should the page tell Hz from rad/s?** It passes ω = f = 60 rad/s for 60 Hz. And f′ and Δf aren't among the symbols that count revolutions, so f′ = 60 rpm gives a period of 0.16 s.
 2. **May 96 m be printed as 100 m?** With givens of two figures it passes, since it's right to its last digit, the tens. Counting figures from the true value would refuse it.
 3. **Are these sound formulas worth accepting?** They're refused: V^γ with a unit on V, and γ − 1 at a car's speed, which needs more than a float's digits.
-4. **Should a deleted problem be kept for longer?** It can be restored for ten seconds. A saved problem that has been damaged is left out of the list and the export, with no notice.
+4. **Should a deleted problem be kept for longer?** It can be restored for ten seconds.
 
 ## Using it
 
 - **Solution.** Fill in the givens, a formula and a displayed result for each step, and the answers at the back of the book. Each line is checked as you type. A wrong one gets a likely cause, such as early rounding, an outdated given or a calculator in radians, and usually a button that corrects it and its consequences. "How to write it" has the notation.
 - **Editor's copy** is the typeset solution with its verdicts and a stamp, to print or to download as text.
-- **All problems** lists your work, which is kept only in this browser. Export makes a file that an editor can import, and that's checked afresh there.
+- **All problems** lists your work, which is kept only in this browser. Export makes a file that an editor can import, and that's checked afresh there. A saved problem that can't be read is left out of both, but isn't erased, and a notice says how many there are.
 
 Each problem has an optional "Author", which is its byline on the screen, in print and in the text. Left blank, it means the name in "Your name", and that's the name that an export gives it, without changing what's saved. An imported problem has the file's author, or "Unknown" if the file has none. One that differs only in its author from a problem that's already here is skipped. A duplicate keeps the author.
 

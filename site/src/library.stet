@@ -15,13 +15,19 @@ live saved_name = storage.slot<Text>("author", "")
 
 pub live own_name = @saved_name.value
 pub live problems = @saved.all
+pub live damaged_count = @saved.unreadable.size
 pub live is_loading = @saved.is_loading
 
 task add_samples {
   run while not @saved.is_loading
 
   if @has_had_samples.value or @saved.all.size > 0 { return }
-  for index, sample in samples { @saved.set("{sample_prefix}{index}", sample) }
+  for index, sample in samples {
+    // A damaged problem may be an author's own work that began as this sample.
+    key = "{sample_prefix}{index}"
+    if not @saved.unreadable.has(key) { @saved.set(key, sample) }
+  }
+
   @has_had_samples.set(true)
 }
 

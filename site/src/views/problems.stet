@@ -55,6 +55,9 @@ pub view Problems() {
   live table = data_table.table(@listings, row => row.key, columns, default_sort: "rank")
 
   <uploads.DropZone class="paper stack problems" tabindex="-1" on.files={import_files(value)}>
+    if library.damaged_count > 0 {
+      <p class="alert warning" role="status">{damage_notice(library.damaged_count)}</p>
+    }
     <dl class="stats">
       for status in Status.all {
         <div class="{status.name}">
@@ -74,6 +77,12 @@ pub view Problems() {
       "Problems are kept in this browser only. Export them for a backup, or for an editor to import and check again."
     </small>
   </uploads.DropZone>
+}
+
+fn damage_notice(count: Int) -> Text {
+  problems = count.with_noun("saved problem", "saved problems")
+  verb = if count == 1 { "is" } else { "are" }
+  "{problems} can't be read, and {verb} left out of the list and the export."
 }
 
 fn import_files(files: [File]) {
