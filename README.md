@@ -7,15 +7,6 @@ A form for the authors of physics textbooks. It recomputes every step of a worke
     stet test           # runs the tests, a few of them in Chromium
     stet release        # writes the site to site/dist
 
-## Open questions for the owner
-
-In the first two, a wrong number can be stamped "Checked".
-
-1. **Should the page tell Hz from rad/s?** It passes ω = f = 60 rad/s for 60 Hz. And f′ and Δf aren't among the symbols that count revolutions, so f′ = 60 rpm gives a period of 0.16 s.
-2. **May 96 m be printed as 100 m?** With givens of two figures it passes, since it's right to its last digit, the tens. Counting figures from the true value would refuse it.
-3. **Are these sound formulas worth accepting?** They're refused: V^γ with a unit on V, and γ − 1 at a car's speed, which needs more than a float's digits.
-4. **Should a deleted problem be kept for longer?** It can be restored for ten seconds.
-
 ## Using it
 
 - **Solution.** Fill in the givens, a formula and a displayed result for each step, and the answers at the back of the book. Each line is checked as you type. A wrong one gets a likely cause, such as early rounding, an outdated given or a calculator in radians, and usually a button that corrects it and its consequences. "How to write it" has the notation.
@@ -75,6 +66,16 @@ A cause is found by redoing the solution with the usual slips, likeliest first, 
   No button puts a value into such a line, or into any line that it feeds, even a blank one. Its remark says that the page converts by itself, and how to write a difference. Its verdict is unchanged, and a real slip that large loses its button too.
 - **Size.** A symbol, a formula or a value may have 400 characters, and a formula may be 50 operations deep.
 - **Ambiguous notation** is refused, such as `a / 2 g`, `1,200`, `1½` or `³√`. But `1/2 m` is half of m, and in a unit all that follows a slash is below the line.
+
+## Limits
+
+In the first three, a wrong number can be stamped "Checked".
+
+- Hz isn't told from rad/s, and only f, ν, n and N count revolutions. So ω = f passes with no 2π, and N = 1/2 ω t comes out 2π too large.
+- A formula that wants the Celsius number, such as v = v0 + k T, gets kelvins.
+- 96 m may be printed as 100 m at two figures, since that's right to its last digit, the tens.
+- V^γ with a unit on V, and γ − 1 at a car's speed, are refused, and must be rearranged.
+- A deletion can be undone for ten seconds.
 
 ## The code
 
