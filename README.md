@@ -12,10 +12,21 @@ A form for the authors of physics textbooks. It recomputes every step of a worke
 - **Solution.** Fill in the givens, a formula and a displayed result for each step, and the answers at the back of the book. Each line is checked as you type. A wrong one gets a likely cause, such as early rounding, an outdated given or a calculator in radians, and usually a button that corrects it and its consequences. "How to write it" has the notation.
 - **Editor's copy** is the typeset solution with its verdicts and a stamp, to print or to download as text.
 - **All problems** lists your work, which is kept only in this browser. Export makes a file that an editor can import, and that's checked afresh there. A saved problem that can't be read is left out of both, but isn't erased, and a notice says how many there are.
+- **Book's values** lists the constants that the book prints, and every problem is held to them. It starts empty, and is kept only in this browser.
 
 Each problem has an optional "Author", which is its byline on the screen, in print and in the text. Left blank, it means the name in "Your name", and that's the name that an export gives it, without changing what's saved. An imported problem has the file's author, or "Unknown" if the file has none. One that differs only in its author from a problem that's already here is skipped. A duplicate keeps the author.
 
 A first visit has three samples, two of them with mistakes.
+
+## The book's values
+
+A row has a symbol, a value and a meaning, and is read as a given is. One that can't be read says why, and is ignored. "Add a constant" offers the rows first, in place of any built-in constant that they cover.
+
+- **Covered.** A row *covers* a given with the same symbol and dimension, and never a step. A covered given has to be the same quantity as one of the rows that cover it, in any unit and to any number of figures. It's then marked "Book's value" in the editor's copy and its text.
+- **Held.** One that differs is a mistake, "Not the book's value", and is *held to* the first row that covers it. Later lines are recomputed, and limited in their figures, as if that row's value were typed there. A wrong result that follows from the typed value is the given's consequence. The given's button puts in the row's value, keeps the typed one as an earlier value and corrects the consequences, as one step to undo.
+- **Own value.** A covered given whose box is ticked isn't held, and raises a query if it differs. The tick is saved, exported and duplicated with its problem.
+- **Changing the book.** A change to the list shows at once in every verdict, and changes no problem. Each row lists the problems that are held to it. "Update N problems" asks, and then does what the given's button would wherever the given is within 1% of the row's value.
+- **Sharing.** The screen has its own Export and Import. Import asks, and then replaces the whole list. Any other file is refused. A file of problems neither carries the list nor changes it.
 
 ## The rules, and what's proved
 
