@@ -1,3 +1,4 @@
+import ./book { BookRow, BookValue, read_book }
 import ./correction { corrections_from }
 import ./figure { Figure }
 import ./formula { Formula, Function, Operator }
@@ -25,6 +26,13 @@ pub fn problem_of(rows: [Str]) -> Problem {
   }
 
   built
+}
+
+// Builds the book's values from rows such as "g = 9.80 m/s^2".
+pub fn book_of(rows: [Str]) -> List<BookValue> {
+  read_book(
+    problem_of(rows).givens.map(it => BookRow { id: it.id, symbol: it.symbol, value: it.value })
+  )
 }
 
 // Checks givens and steps, with the last step's displayed result as the answer.
