@@ -93,7 +93,7 @@ pub fn readings(line: Line, at: Size) -> List<Attempt> {
   }
 
   shown = line.shown else return []
-  displayed = if line.role == :given {
+  displayed = if line.role == :given and not line.is_held() {
     Attempt { quantity: shown.quantity() }
   } else {
     slipped(:as_displayed, at, shown)
@@ -104,6 +104,9 @@ pub fn readings(line: Line, at: Size) -> List<Attempt> {
   // To misuse a wrong result is to copy it and then to slip again.
   compounded =
     misuses(shown, at).map(misuse => Attempt { ..misuse, slips: displayed.slips + misuse.slips })
+
+  // A given has no hidden digits, so it means just what it says.
+  if line.role == :given { return [displayed] + compounded }
   [displayed] + meanings(line, at, displayed) + compounded
 }
 

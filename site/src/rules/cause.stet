@@ -18,6 +18,7 @@ pub data Slip { kind: SlipKind, line: Size, used: Text }
 
 pub type Cause =
   | trouble(Trouble)
+  | not_the_books
   | dimension
   | slips(List<Slip>, is_compounded: Bool)
   | sign

@@ -1,7 +1,9 @@
 // Checks a whole problem.
 import ./blame { blame_is_handed_on, blames_fairly }
+import ./book { BookValue }
 import ./cause { Slip }
 import ./drafts { past_values }
+import ./excuses { excuses_for }
 import ./precision { have_their_figures }
 import ./problem { Problem }
 import ./recompute { recompute }
@@ -9,7 +11,7 @@ import ./report { Report }
 import ./trace { Tracer }
 import ./working { are_linked, is_working_of, keeps_the_laws }
 
-pub fn check(problem: Problem) -> Report {
+pub fn check(problem: Problem, book: [BookValue] = []) -> Report {
   // No row escapes a verdict.
   claim result.entries.size == problem.givens.size + problem.steps.size + problem.answers.size
 
@@ -31,8 +33,9 @@ pub fn check(problem: Problem) -> Report {
   // A consequence's origin feeds it, or misused a line that does.
   claim blames_fairly(result.entries, result.lines())
 
-  lines = recompute(problem)
+  lines = recompute(problem, book)
   past = past_values(lines)
+  excuses = excuses_for(problem, lines)
   var report = Report(), tracer = Tracer(lines)
   for at, line in lines {
     invariant identical(report.lines(), lines[..at])
@@ -46,7 +49,7 @@ pub fn check(problem: Problem) -> Report {
     }
 
     spec earlier = report.entries
-    report.add(line, tracer.follow(line, past[at]))
+    report.add(line, tracer.follow(line, past[at], excuses[at]))
     proof blame_is_handed_on(earlier, report.entries, lines)
   }
 

@@ -32,8 +32,8 @@ fn last_term(formula: Formula) -> Formula {
 }
 
 fn are_celsius_and_offset(a: Formula, b: Formula, above: [Line]) -> Bool {
-  (is_celsius(line_of(a, above)?.shown) and is_offset(b, above))
-    or (is_celsius(line_of(b, above)?.shown) and is_offset(a, above))
+  (is_celsius(line_of(a, above)?.taken_as()) and is_offset(b, above))
+    or (is_celsius(line_of(b, above)?.taken_as()) and is_offset(a, above))
 }
 
 // A difference in °C has no zero, so it doesn't count.
@@ -51,7 +51,7 @@ fn is_offset(term: Formula, above: [Line]) -> Bool {
 
 fn given_in_kelvins(term: Formula, above: [Line]) -> Figure? {
   line = try line_of(term, above)
-  (:given, some(symbol), some(shown)) = (line.role, line.symbol, line.shown) else return none
+  (:given, some(symbol), some(shown)) = (line.role, line.symbol, line.taken_as()) else return none
   is_kelvins = shown.label.replace("(", "").replace(")", "") == "K"
   if is_kelvins and not symbol.is_change() { shown.figure } else { none }
 }

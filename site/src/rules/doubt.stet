@@ -12,6 +12,7 @@ pub fn is_in_doubt(report: Report, at: Size) -> Bool {
   (some(symbol), some(shown), some(exact)) = (line.symbol, line.shown, line.exact) else return false
 
   report.entries[at].verdict is :mistake(_)
+    and line.role != :given
     and not symbol.is_change()
     and are_distant_temperatures(shown.quantity(), exact)
     and (line.is_on_a_scale()

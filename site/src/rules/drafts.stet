@@ -40,7 +40,7 @@ fn past_drafts(lines: [Line]) -> List<Draft> {
   for at, line in lines {
     invariant slips_in_place(previous) and every draft in drafts { slips_in_place(draft) }
 
-    values = line.earlier.map(value => slipped(:outdated, at, value))
+    values = as_typed(line, at) + line.earlier.map(value => slipped(:outdated, at, value))
     previous[at] = values.last() else continue
     mixtures = drafts.flat_map(draft => values.map(value => changed(draft, at, value)))
     prove every draft in mixtures { slips_in_place(draft) }
@@ -50,6 +50,11 @@ fn past_drafts(lines: [Line]) -> List<Draft> {
   }
 
   (drafts + [previous]).filter(draft => draft.size > 0)
+}
+
+// A past draft may well have had a given that isn't the book's value, just as it's typed today.
+fn as_typed(line: Line, at: Size) -> List<Attempt> {
+  if line.is_held() and line.shown is some(shown) { [slipped(:as_displayed, at, shown)] } else { [] }
 }
 
 fn changed(take draft: Draft, at: Size, value: Attempt) -> Draft {

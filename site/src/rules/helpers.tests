@@ -30,17 +30,16 @@ pub fn problem_of(rows: [Str]) -> Problem {
 
 // Builds the book's values from rows such as "g = 9.80 m/s^2".
 pub fn book_of(rows: [Str]) -> List<BookValue> {
-  read_book(
-    problem_of(rows).givens.map(it => BookRow { id: it.id, symbol: it.symbol, value: it.value })
-  )
+  read_book(problem_of(rows).givens
+    .map(it => BookRow { id: it.id, symbol: it.symbol, value: it.value }))
 }
 
 // Checks givens and steps, with the last step's displayed result as the answer.
-pub fn solved(rows: [Str], statement: Str = "") -> Sheet {
+pub fn solved(rows: [Str], statement: Str = "", book: [BookValue] = []) -> Sheet {
   var built = problem_of(rows)
   built.statement = statement
   built.answers.push(Answer { id: built.new_id(), printed: built.steps.last()?.shown else "" })
-  Sheet(built)
+  Sheet(built, book)
 }
 
 // Sums up what the author sees: the stamp, each line that isn't right, and each query.

@@ -1,4 +1,5 @@
 // One given, step or answer, after it has been read and worked out at full precision.
+import ./book { Standing }
 import ./evaluate { Fault }
 import ./formula { Formula }
 import ./measurement { Measurement, Quantity }
@@ -31,6 +32,7 @@ pub data Line {
   // This comes from the givens and formulas alone, and never from a displayed result.
   exact: Quantity? = none,
   shown: Measurement? = none,
+  standing: Standing = :uncovered,
   // A given's values in past drafts.
   earlier: List<Measurement> = [],
   // The significant figures of the least precise given behind it, or none if they're all exact.
@@ -40,7 +42,14 @@ pub data Line {
 
 pub fn Line.is_right(self) -> Bool {
   (none, some(shown), some(exact)) = (@trouble, @shown, @exact) else return false
-  @role == :given or shown.states(exact)
+  if @role == :given { not @is_held() } else { shown.states(exact) }
+}
+
+pub fn Line.is_held(self) -> Bool { @standing is :held(_) }
+
+// What the line displays, or the book's value if it's held to one.
+pub fn Line.taken_as(self) -> Measurement? {
+  if @standing is :held(first) { first.value } else { @shown }
 }
 
 // Whether it's a temperature written in °C or °F. A difference has no zero, so it doesn't count.

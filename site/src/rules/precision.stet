@@ -26,7 +26,7 @@ spec fn has_least_figures(lines: [Line], at: Int) -> Bool {
 
 // The figures of a given that's neither zero nor a whole number with no unit.
 spec fn measured_figures(line: Line) -> Int? {
-  (:given, some(shown)) = (line.role, line.shown) else return none
+  (:given, some(shown)) = (line.role, line.taken_as()) else return none
   is_count = shown.figure.notation == :whole_number and shown.label == ""
   if shown.figure.digits == 0 or is_count { none } else { shown.figure.count() }
 }

@@ -38,6 +38,9 @@ fn differs_from_statement(given: Line, stated: [Measurement], unused: [Measureme
 fn is_stated(line: Line, quantity: Measurement) -> Bool {
   line.shown?.text() == quantity.text()
     or (line.exact is some(exact) and quantity.under(line.symbol).states(exact))
+    or (line.is_held()
+      and line.shown is some(typed)
+      and quantity.under(line.symbol).states(typed.quantity()))
 }
 
 // Counting figures is only a rule of thumb, so an answer may have one more or one fewer.

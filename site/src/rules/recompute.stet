@@ -1,4 +1,5 @@
 // Reads a problem from top to bottom, and works out every line from the givens.
+import ./book { BookValue, standing_in }
 import ./conversion { converts_by_hand }
 import ./evaluate { Scope, evaluate }
 import ./formula { Formula }
@@ -13,7 +14,7 @@ import ./working {
 }
 
 // Returns the givens, then the steps, and then the answers.
-pub fn recompute(problem: Problem) -> List<Line> {
+pub fn recompute(problem: Problem, book: [BookValue] = []) -> List<Line> {
   claim result.size == problem.givens.size + problem.steps.size + problem.answers.size
   claim is_working_of(problem, result)
   claim are_linked(result)
@@ -30,7 +31,7 @@ pub fn recompute(problem: Problem) -> List<Line> {
   claim every line in result { has_changed_from_each(line) }
 
   var lines = List<Line>()
-  for given in problem.givens { lines.push(given_line(given, lines)) }
+  for given in problem.givens { lines.push(given_line(given, lines, book)) }
   for index, step in problem.steps { lines.push(step_line(step, index, lines)) }
   for index in 0..problem.answers.size { lines.push(answer_line(problem, index, lines)) }
 
@@ -40,9 +41,9 @@ pub fn recompute(problem: Problem) -> List<Line> {
 
 spec fn is_measured_to(line: Line, count: Int) -> Bool {
   line.role == :given
-    and line.shown is some(shown)
-    and shown.figure.digits != 0
-    and shown.figure.count() == count
+    and line.taken_as() is some(taken)
+    and taken.figure.digits != 0
+    and taken.figure.count() == count
 }
 
 spec fn has_changed_from_each(line: Line) -> Bool {
@@ -59,7 +60,7 @@ spec fn has_figures_from(line: Line, above: [Line]) -> Bool {
   }
 }
 
-fn given_line(given: Given, above: [Line]) -> Line {
+fn given_line(given: Given, above: [Line], book: [BookValue]) -> Line {
   claim is_given(given, result, above) and is_linked(result, above)
   claim inherits_figures(result, above) and has_changed_from_each(result)
   claim if result.figures is some(count) { is_measured_to(result, count) }
@@ -68,12 +69,14 @@ fn given_line(given: Given, above: [Line]) -> Line {
   read_symbol(edit line, given.symbol, above)
   read_shown(edit line, given.value)
   if line.symbol is some(symbol) { line.name = "given {symbol.text()}" }
-  if line.trouble is none and line.shown is some(shown) {
-    line.exact = shown.quantity()
+  if (line.trouble, line.symbol, line.shown) is (none, some(symbol), some(shown)) {
+    line.standing = standing_in(book, symbol, shown)
+    taken = line.taken_as() else panic("a given that was read has no value")
+    line.exact = taken.quantity()
     line.earlier = given.earlier
       .filter_map(text => Measurement.try_read(text, line.symbol))
-      .filter(earlier => not are_equal(earlier, shown))
-    line.figures = if is_exact(shown) { none } else { shown.figure.count() }
+      .filter(earlier => not are_equal(earlier, shown) and not are_equal(earlier, taken))
+    line.figures = if is_exact(taken) { none } else { taken.figure.count() }
   }
 
   line

@@ -1,4 +1,5 @@
 // The checked solution that goes to the editor.
+import ./book { BookValue }
 import ./check { check }
 import ./problem { Problem, Role }
 import ./queries { Query, queries_on }
@@ -20,8 +21,8 @@ pub type Sheet {
     every entry in @report.entries { entry.line.is_right() }
   }
 
-pub fn Sheet.new(problem: Problem) -> Sheet {
-  report = check(problem)
+pub fn Sheet.new(problem: Problem, book: [BookValue] = []) -> Sheet {
+  report = check(problem, book)
   Sheet {
     problem,
     report,

@@ -16,6 +16,7 @@ pub type Tracer {
   // For each line so far, the values that the author may have carried on from it.
   in_hand: List<List<Attempt>> = [],
   wrong_lines: Set<Size> = Set(),
+  held_givens: Set<Size> = Set(),
   // The line whose result each slip first changed.
   first_seen: Map<Slip, Size> = Map(),
 }
@@ -35,10 +36,12 @@ pub spec fn Tracer.may_blame(self, source: Size) -> Bool {
   }
 }
 
-// Call this for every line, in order. `past` has the line's values in past drafts.
-pub fn Tracer.follow(edit self, line: Line, past: [Attempt]) -> Finding {
+// Call this for every line, in order. `past` has the line's values in past drafts, and `excuses`
+// has the held givens that are known to account for it.
+pub fn Tracer.follow(edit self, line: Line, past: [Attempt], excuses: [Size]) -> Finding {
   proved require @position() < @lines.size and identical(line, @lines[@position()])
   proved require stem_from(past, @lines, @position())
+  proved require every source in excuses { feeds(@lines, source, @position()) }
   spec before = old self
   claim identical(@lines, before.lines) and @position() == before.position() + 1
   claim every source in result.inherited { before.may_blame(source) }
@@ -60,8 +63,17 @@ pub fn Tracer.follow(edit self, line: Line, past: [Attempt]) -> Finding {
   at = @in_hand.size
   attempts = attempts_at(line, @in_hand, slips => @doubt(slips))
   suspects = likeliest_first(attempts + past, slips => @doubt(slips))
-  finding = if line.is_right() { Finding { cause: :unexplained } } else { @explain(line, suspects) }
+  finding = if line.is_right() {
+    Finding { cause: :unexplained }
+  } else if line.is_held() {
+    Finding { cause: :not_the_books }
+  } else if not excuses.is_empty() {
+    Finding { cause: :unexplained, inherited: excuses }
+  } else {
+    @explain(line, suspects)
+  }
 
+  if line.is_held() { @held_givens.add(at) }
   if not line.is_right() { @wrong_lines.add(at) }
   if finding.cause is :slips(slips, _) {
     for slip in slips {
@@ -88,8 +100,15 @@ fn carried_from(line: Line, at: Size, attempts: [Attempt]) -> List<Attempt> {
   exact = line.exact else return []
   hidden = hidden_in(line, attempts)
   outdated = line.earlier.map(value => slipped(:outdated, at, value))
+  recomputed = Attempt { quantity: exact }
   readings(line, at)
-    + (if line.role == :given { outdated } else { hidden + [Attempt { quantity: exact }] })
+    + if line.is_held() {
+      outdated + [recomputed]
+    } else if line.role == :given {
+      outdated
+    } else {
+      hidden + [recomputed]
+    }
 }
 
 // Returns the first few attempts whose slips don't show in what the line displays.
@@ -118,6 +137,10 @@ fn Tracer.reported_at(self, slip: Slip) -> Size? {
 
 fn Tracer.copies_wrong_line(self, slip: Slip) -> Bool {
   slip.kind == :as_displayed and @wrong_lines.has(slip.line)
+}
+
+fn Tracer.copies_wrong_result(self, slip: Slip) -> Bool {
+  @copies_wrong_line(slip) and not @held_givens.has(slip.line)
 }
 
 // An explanation that needs no new slip beats any that does. After that, the author most likely
@@ -153,7 +176,7 @@ fn Tracer.explain(self, line: Line, attempts: [Attempt]) -> Finding {
 
   (some(shown), some(exact)) =
     (line.shown, line.exact) else panic("a line lacks a value for no reason")
-  found = find_match(attempts, shown, slip => @copies_wrong_line(slip))
+  found = find_match(attempts, shown, slip => @copies_wrong_result(slip))
     else return Finding { cause: compare(shown, exact) }
   new = found.slips.filter(slip => @reported_at(slip) is none)
   inherited = found.slips.filter_map(slip => @reported_at(slip))

@@ -44,6 +44,7 @@ fn mistake_note(cause: Cause, report: Report, at: Size) -> Note {
       note = trouble_note(line)
       return Note { ..note, detail: sentences([note.detail, advice]) }
     }
+    :not_the_books => ("Not the book's value", held_reason(line))
     :dimension => ("Wrong unit", mismatch(line))
     :slips(slips, is_compounded) => {
       also = if is_compounded { ", on top of an earlier mistake" } else { "" }
@@ -64,6 +65,11 @@ fn mistake_note(cause: Cause, report: Report, at: Size) -> Note {
   }
 
   Note { title, detail: sentences([reason, advice, recomputed(line)]) }
+}
+
+fn held_reason(line: Line) -> Text {
+  :held(first) = line.standing else panic("a given isn't held to anything")
+  "The book has {first.text()}, so that’s what later lines are checked with."
 }
 
 const conversion_advice = "The page converts between °C, °F and K itself, as in T = T_C."

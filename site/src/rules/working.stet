@@ -22,7 +22,7 @@ pub spec fn is_working_of(problem: Problem, lines: [Line]) -> Bool {
   }
 }
 
-// A given's value is just what's written.
+// A given's value is just what's written, or else the book's value that it's held to.
 pub spec fn is_given(given: Given, line: Line, above: [Line]) -> Bool {
   opaque
   line.role == :given
@@ -32,7 +32,11 @@ pub spec fn is_given(given: Given, line: Line, above: [Line]) -> Bool {
     and if line.exact is some(exact) {
       defines(line, given.symbol, above)
         and line.shown is some(shown)
-        and identical(exact, shown.quantity())
+        and if line.standing is :held(first) {
+          identical(exact, first.value.quantity())
+        } else {
+          identical(exact, shown.quantity())
+        }
     }
 }
 

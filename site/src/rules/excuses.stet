@@ -1,0 +1,37 @@
+// Finds the results that would be right if it weren't for the book. The search in trace.stet only
+// follows so many possibilities, so these aren't left to it.
+import ./line { Line }
+import ./problem { Problem }
+import ./recompute { recompute }
+
+// Returns, for each line that's right with the givens as they're typed, the held givens that feed
+// it. `lines` were worked out with the book.
+pub fn excuses_for(problem: Problem, lines: [Line]) -> List<List<Size>> {
+  behind = held_behind(lines)
+  if not lines.any(line => line.is_held()) { return behind }
+
+  typed = recompute(problem)
+  List.filled_by(lines.size, at => if typed[at].is_right() and is_excusable(lines[at]) {
+    behind[at]
+  } else {
+    []
+  })
+}
+
+// A conversion by hand is a mistake whatever it uses, and a blocked line waits on its inputs.
+fn is_excusable(line: Line) -> Bool { line.trouble is not some(:converted_by_hand | :blocked) }
+
+// Returns, for each line, the held givens that feed it.
+fn held_behind(lines: [Line]) -> List<List<Size>> {
+  var held = List<Size>(), behind = List<List<Size>>()
+  for at, line in lines {
+    if line.is_held() { held.push(at) }
+    behind.push(
+      held.filter(
+        source => source == at or line.inputs.any(input => behind[input.line].has(source))
+      )
+    )
+  }
+
+  behind
+}

@@ -1,0 +1,170 @@
+// These check whole solutions against a book, and read back the verdicts.
+import ./figure { Figure }
+import ./helpers { book_of, solved }
+import ./wording { note_on }
+
+const earth = "g = 9.80 m/s^2"
+
+// The stamp, each line that isn't right, and each query.
+fn judged(rows: [Str], book: [Str] = [earth], statement: Str = "") -> Text {
+  sheet = solved(rows, statement: statement, book: book_of(book))
+  var parts: List<Text> = [sheet.outcome.status.label]
+  for at, entry in sheet.report.entries {
+    if entry.verdict is :correct { continue }
+    parts.push("{entry.line.name}: {note_on(sheet.report, at).title}")
+  }
+
+  (parts + sheet.queries.map(query => query.text)).join(" | ")
+}
+
+const at_g = "Needs correction | given g: Not the book's value"
+
+fn climb(weight: Str, energy: Str) -> Text {
+  judged([
+    "m = 65.0 kg",
+    "h = 12.0 m",
+    "g = 9.81 m/s^2",
+    "W = m g = {weight}",
+    "U = W h = {energy}",
+  ])
+}
+
+test "a given that differs is one mistake, and what follows from it is its consequence" {
+  expect climb("638 N", "7.65 kJ")
+    == "{at_g} | step 1: Consequence of given g | step 2: Consequence of given g"
+      + " | the answer: Consequence of given g"
+}
+
+test "a result that's right anyway stays right" {
+  expect judged(["h = 20.0 m", "g = 9.81 m/s^2", "t = sqrt(2 h/g) = 2.02 s"]) == at_g
+  expect climb("637 N", "7.64 kJ") == at_g
+}
+
+test "a result that doesn't follow from the typed value is a mistake of its own" {
+  expect climb("638 N", "9.99 kJ")
+    == "{at_g} | step 1: Consequence of given g | step 2: Doesn’t follow"
+      + " | the answer: Consequence of step 2"
+}
+
+test "a given has no hidden digits to excuse a result with" {
+  expect judged(["m = 65.0 kg", "g = 10 m/s^2", "W = m g = {each(645, 660)} N"])
+    == "{at_g} | step 1: Doesn’t follow | the answer: Consequence of step 1"
+  expect judged(["g = 1.62 m/s^2", "a = 2 g = ", "x = a g = 20.0 m^2/s^4"])
+    == "{at_g} | step 1: Unfinished | step 2: Doesn’t follow | the answer: Consequence of step 2"
+}
+
+test "a step is never covered" {
+  expect judged(["F = 105 N", "m = 65.0 kg", "g = F/m = 1.62 m/s^2"]) == "Checked"
+}
+
+test "a given that agrees keeps its own figures" {
+  expect judged(["m = 65.0 kg", "g = {each("9.8 m/s^2", "980 cm/s^2")}", "W = m g = 640 N"])
+    == "Checked"
+}
+
+test "later lines are limited by the row's figures, and not by the typed value's" {
+  // At the two figures of 9.7, 630 N is right for 630.5 N. At three it's 7 N out.
+  expect judged(["m = 65.1 kg", "g = 9.7 m/s^2", "W = m g = 630 N"])
+    == "{at_g} | step 1: Consequence of given g | the answer: Consequence of given g"
+  expect judged(["m = 65.0 kg", "g = 9.807 m/s^2", "W = m g = 640 N"], book: ["g = 9.8 m/s^2"])
+    == at_g
+}
+
+test "the usual slips are still found, with the typed value or with the book's" {
+  for speed in ["19.62", "19.60"] {
+    expect judged([
+      "h = 20.0 m",
+      "g = 9.81 m/s^2",
+      "t = sqrt(2 h/g) = 2.0 s",
+      "v = g t = {speed} m/s",
+    ]) == "{at_g} | step 2: Early rounding | the answer: Consequence of step 2"
+  }
+
+  expect judged(["m = 65.0 kg", "g = 981 cm/s^2", "W = m g = 63765 N"])
+    == "{at_g} | step 1: Unit not converted | the answer: Consequence of step 1"
+}
+
+test "a result that's left from a draft with the typed value is traced to its outdated given" {
+  rows = ["m = 65.0 kg was 50.0 kg", "g = 9.18 m/s^2", "W = m g = 597 N", "F = 2 W = 918 N"]
+  expect judged(rows)
+    == "{at_g} | step 1: Consequence of given g | step 2: Outdated given"
+      + " | the answer: Consequence of step 2"
+}
+
+test "a result is the consequence of just the held givens that feed it" {
+  rows = ["a = 2.10 m", "b = 3.20 m", "x = 2 a = 4.20 m", "y = 2 b = 6.40 m", "A = x y = 26.9 m^2"]
+  expect judged(rows, book: ["a = 2.00 m", "b = 3.00 m"]).ends_with(
+    "step 1: Consequence of given a | step 2: Consequence of given b"
+      + " | step 3: Consequence of given a and given b"
+      + " | the answer: Consequence of given a and given b"
+  )
+}
+
+test "a step that only has no value with the book's waits on the given" {
+  rows = ["a = 5.00 m/s^2", "h = 2.00 m", "g = 1.62 m/s^2", "v = sqrt(2 (a - g) h) = 3.68 m/s"]
+  expect judged(rows) == "{at_g} | step 1: Waiting on given g | the answer: Waiting on given g"
+}
+
+test "a conversion by hand is refused as if the book's value were typed" {
+  expect judged(["T_C = 27 °C", "T0 = 274 K", "T = T_C + T0 = 574 K"], book: ["T0 = 273.15 K"])
+    .ends_with("step 1: Converted by hand | the answer: Waiting on step 1")
+}
+
+test "a held given still accounts for its value in the problem's wording" {
+  rows = ["a = 2.00 m/s^2", "g = 9.81 m/s^2", "x = 2 a = 4.00 m/s^2"]
+  expect judged(rows, statement: "Take gravity as 981 cm/s².") == at_g
+}
+
+// A step that adds one earlier line to a multiple of another.
+type Plan { first: u8, second: u8, factor: u8 }
+type Gap = Int where -40 <= it <= 40
+
+// This plays an author who makes no slip, and keeps plain floats beside the page's working.
+test "a result that's wrong only because of held givens is the consequence of those that feed it" (
+  plans: [Plan; 8],
+  gaps: [Gap; 4],
+) {
+  var rows = List<Text>(), book = List<Text>(), expected = List<Text>()
+  var typed = List<F64>(), by_book = List<F64>(), held = List<List<Int>>()
+  for at, gap in gaps {
+    rows.push("x{at} = {1371 + gap}e-3 m")
+    book.push("x{at} = 1.371 m")
+    typed.push(F64(1371 + gap) / 1000.0)
+    by_book.push(1.371)
+    held.push(if gap == 0 { [] } else { [at] })
+    expected.push(if gap == 0 { "right" } else { "mistake" })
+  }
+
+  for plan in plans {
+    at = rows.size
+    (a, b, factor) = (Int(plan.first) % at, Int(plan.second) % at, 1 + plan.factor % 9)
+    typed.push(typed[a] + F64(factor) / 7.0 * typed[b])
+    by_book.push(by_book[a] + F64(factor) / 7.0 * by_book[b])
+    held.push([0, 1, 2, 3].filter(given => held[a].has(given) or held[b].has(given)))
+    shown = Figure.nearest(typed[at], 4)
+    rows.push("x{at} = x{a} + {factor}/7 x{b} = {shown.text()} m")
+    origins = held[at].map(given => "{given}").join(" ")
+    expected.push(if shown.is_rounding_of(by_book[at]) { "right" } else { "from {origins}" })
+  }
+
+  sheet = solved(rows.map(row => row[..]), book: book_of(book.map(row => row[..])))
+  for at, wanted in expected {
+    found: Text = match sheet.report.entries[at].verdict {
+      :correct => "right"
+      :mistake(:not_the_books) => "mistake"
+      :consequence(origins) => "from {origins.map(given => "{given}").join(" ")}"
+      else => "something else"
+    }
+
+    expect found == wanted
+  }
+}
+
+test "a sum of more held givens than the search can mix is still their consequence" {
+  givens: List<Text> = List.filled_by(12, at => "x{at} = 2.01 m")
+  thirds: List<Text> = List.filled_by(12, at => "y{at} = x{at} / 3 = 0.7 m")
+  rows = givens + thirds + ["total = {List.filled_by(12, at => "y{at}").join(" + ")} = 8.04 m"]
+  book: List<Text> = List.filled_by(12, at => "x{at} = 2.00 m")
+  sheet = solved(rows.map(row => row[..]), book: book_of(book.map(row => row[..])))
+  expect sheet.report.entries[24].verdict is :consequence(origins) and origins.size == 12
+}
