@@ -1,7 +1,7 @@
 // Offers to put the recomputed value in place of a wrong or missing one.
 import ./doubt { rests_on_doubt, spread_of_doubt }
 import ./line { Line }
-import ./problem { Answer, Id, Problem, Step }
+import ./problem { Answer, Given, Id, Problem, Step }
 import ./report { Report }
 
 pub data Correction { id: Id, text: Text }
@@ -23,13 +23,18 @@ pub fn corrections_from(report: Report, at: Size) -> List<Correction> {
   [own] + consequences.filter_map(later => correction_of(report.entries[later].line))
 }
 
-// The line isn't right, and the correction is a right way to print its recomputed value.
+// The line isn't right, and the correction is the row that it's held to, or else a right way to
+// print its recomputed value.
 spec fn mends(correction: Correction, line: Line) -> Bool {
   correction.id == line.id
     and not line.is_right()
-    and line.exact is some(exact)
-    and line.read_value(correction.text) returns reread
-    and reread.states(exact)
+    and if line.standing is :held(first) {
+      correction.text == first.row.value
+    } else {
+      line.exact is some(exact)
+        and line.read_value(correction.text) returns reread
+        and reread.states(exact)
+    }
 }
 
 // If both the unit and the number are wrong, the formula is the likelier culprit, and copying its
@@ -39,6 +44,7 @@ fn correction_of(line: Line) -> Correction? {
 
   exact = try line.exact
   if line.is_right() { return none }
+  if line.standing is :held(first) { return Correction { id: line.id, text: first.row.value } }
   if line.shown is some(shown)
       and not shown.unit.dimension.matches(exact.dimension)
       and not shown.figure.is_rounding_of(exact.value) {
@@ -52,9 +58,18 @@ fn correction_of(line: Line) -> Correction? {
 }
 
 pub fn apply(edit problem: Problem, corrections: [Correction]) {
-  // Nothing changes but the displayed results and printed answers that the corrections name.
+  // Nothing changes but the givens' values, displayed results and printed answers that the
+  // corrections name, and the earlier values of those givens.
   spec before = old problem
-  claim problem == Problem { ..before, steps: problem.steps, answers: problem.answers }
+  claim problem
+    == Problem { ..before, givens: problem.givens, steps: problem.steps, answers: problem.answers }
+  claim problem.givens.size == before.givens.size and every at, given in problem.givens {
+    given == before.givens[at] or any correction in corrections {
+      correction.id == given.id
+        and given == Given { ..before.givens[at], value: correction.text, earlier: given.earlier }
+    }
+  }
+
   claim problem.steps.size == before.steps.size and every at, step in problem.steps {
     step == before.steps[at] or any correction in corrections {
       correction.id == step.id and step == Step { ..before.steps[at], shown: correction.text }
@@ -69,6 +84,12 @@ pub fn apply(edit problem: Problem, corrections: [Correction]) {
   }
 
   for correction in corrections {
+    for edit given in problem.givens {
+      if given.id != correction.id { continue }
+      given.remember_value()
+      given.value = correction.text
+    }
+
     for edit step in problem.steps {
       if step.id == correction.id { step.shown = correction.text }
     }

@@ -1,6 +1,6 @@
 import ./check { check }
 import ./doubt { spread_of_doubt }
-import ./helpers { problem_of }
+import ./helpers { book_of, climb, earth, problem_of }
 import ./unit_names { metric_units, other_units }
 
 fn offered(rows: [Str], at: Size) -> List<Text> {
@@ -74,4 +74,40 @@ test "an offered correction agrees, in any unit and under any symbol" (
       }
     }
   }
+}
+
+test "a held given's button puts in the row's value, keeps its own, and corrects what followed" {
+  (book, before) = (book_of([earth]), climb())
+  var draft = copy before
+  corrections = corrections_from(check(draft, book), 2)
+  expect corrections.map(it => it.text) == ["9.80 m/s^2", "637 N", "7.64 kJ", "7.64 kJ"]
+  apply(edit draft, corrections)
+  expect draft.givens[2]
+    == Given { id: 3, symbol: "g", value: "9.80 m/s^2", earlier: ["9.81 m/s^2"] }
+  expect draft.givens[..2] == before.givens[..2] and check(draft, book).is_ready()
+}
+
+test "a held given's button leaves a mistake that isn't its consequence" {
+  report = check(climb(energy: "9.99 kJ"), book_of([earth]))
+  expect corrections_from(report, 2).map(it => it.text) == ["9.80 m/s^2", "637 N"]
+}
+
+test "a held given is offered the first row that covers it, however far off a temperature is" {
+  book = book_of(["R = 8.314 J/(mol K)", "R = 0.0821 L atm/(mol K)", "T0 = 273.15 K"])
+  report = check(problem_of(["R = 0.08206 L atm/(mol K)", "T0 = 273.15 °C"]), book)
+  expect corrections_from(report, 0).map(it => it.text) == ["8.314 J/(mol K)"]
+  expect corrections_from(report, 1).map(it => it.text) == ["273.15 K"]
+}
+
+test "a held given's button leaves a sound solution checked, at any number of figures" (
+  digits: [u16; 2],
+  places: [u8; 2],
+) {
+  values: List<Text> = [0, 1].map(at => "{Int(digits[at]) + 1}e-{places[at] % 4} m/s^2")
+  book = book_of(["g = {values[0]}"])
+  var draft = problem_of(["m = 65.00 kg", "g = {values[1]}", "W = m g = ", "a = W / m + g = ", ""])
+  for at in [2, 3, 4] { apply(edit draft, corrections_from(check(draft), Size(at))) }
+  expect check(draft).is_ready()
+  apply(edit draft, corrections_from(check(draft, book), 1))
+  expect check(draft, book).is_ready()
 }

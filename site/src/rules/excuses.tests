@@ -1,9 +1,7 @@
 // These check whole solutions against a book, and read back the verdicts.
 import ./figure { Figure }
-import ./helpers { book_of, solved }
+import ./helpers { book_of, earth, solved }
 import ./wording { note_on }
-
-const earth = "g = 9.80 m/s^2"
 
 // The stamp, each line that isn't right, and each query.
 fn judged(rows: [Str], book: [Str] = [earth], statement: Str = "") -> Text {

@@ -34,6 +34,24 @@ pub fn book_of(rows: [Str]) -> List<BookValue> {
     .map(it => BookRow { id: it.id, symbol: it.symbol, value: it.value }))
 }
 
+pub const earth = "g = 9.80 m/s^2"
+
+// The recurring problems of the book's tests, of which only the Moon's g is meant.
+pub fn climb(energy: Str = "7.65 kJ") -> Problem {
+  rows = ["m = 65.0 kg", "h = 12.0 m", "g = 9.81 m/s^2", "W = m g = 638 N"]
+  Problem { ..problem_of(rows + ["U = W h = {energy}", energy]), title: "Climb" }
+}
+
+pub fn fall(gravity: Str = "9.81 m/s^2") -> Problem {
+  rows = ["h = 20.0 m", "g = {gravity}", "t = sqrt(2 h/g) = 2.02 s", "2.02 s"]
+  Problem { ..problem_of(rows), title: "Fall" }
+}
+
+pub fn moon() -> Problem {
+  rows = ["m = 65.0 kg", "g = 1.62 m/s^2", "W = m g = 105 N", "105 N"]
+  Problem { ..problem_of(rows), title: "Moon" }
+}
+
 // Checks givens and steps, with the last step's displayed result as the answer.
 pub fn solved(rows: [Str], statement: Str = "", book: [BookValue] = []) -> Sheet {
   var built = problem_of(rows)
