@@ -12,7 +12,7 @@ pub data BookRow { key id: Id = 0, symbol: Text, value: Text, meaning: Text = ""
 pub data BookValue { row: BookRow, symbol: Symbol, value: Measurement }
 
 // How a given compares with the book. One that differs has the first value that covers it.
-pub type Standing = uncovered | agrees | held(BookValue)
+pub type Standing = uncovered | agrees | own(BookValue) | held(BookValue)
 
 pub fn BookRow.as_given(self, id: Id) -> Given {
   Given { id, symbol: @symbol, value: @value, note: @meaning }
@@ -41,8 +41,13 @@ pub fn BookValue.is_same_as(self, value: Measurement) -> Bool {
   (ours.value - theirs.value).abs() <= ours.noise.size + theirs.noise.size
 }
 
-pub fn standing_in(book: [BookValue], symbol: Symbol, value: Measurement) -> Standing {
+pub fn standing_in(
+  book: [BookValue],
+  symbol: Symbol,
+  value: Measurement,
+  is_own: Bool,
+) -> Standing {
   first = book.first_where(it => it.covers(symbol, value)) else return :uncovered
   if book.any(it => it.covers(symbol, value) and it.is_same_as(value)) { return :agrees }
-  :held(first)
+  if is_own { :own(first) } else { :held(first) }
 }

@@ -2,9 +2,10 @@ import ./helpers { book_of }
 
 fn standing(rows: [Str], given: Str) -> Text {
   [typed] = book_of([given]) else panic("the given can't be read")
-  match standing_in(book_of(rows), typed.symbol, typed.value) {
+  match standing_in(book_of(rows), typed.symbol, typed.value, false) {
     :uncovered => "uncovered"
     :agrees => "agrees"
+    :own(_) => "own"
     :held(first) => "held to {first.row.value}"
   }
 }

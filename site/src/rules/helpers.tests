@@ -47,9 +47,10 @@ pub fn fall(gravity: Str = "9.81 m/s^2") -> Problem {
   Problem { ..problem_of(rows), title: "Fall" }
 }
 
-pub fn moon() -> Problem {
-  rows = ["m = 65.0 kg", "g = 1.62 m/s^2", "W = m g = 105 N", "105 N"]
-  Problem { ..problem_of(rows), title: "Moon" }
+pub fn moon(is_own: Bool = false) -> Problem {
+  var built = problem_of(["m = 65.0 kg", "g = 1.62 m/s^2", "W = m g = 105 N", "105 N"])
+  built.givens[1].is_own = is_own
+  Problem { ..built, title: "Moon" }
 }
 
 // Checks givens and steps, with the last step's displayed result as the answer.

@@ -13,13 +13,14 @@ const max_id = 1_000_000_000
 // An id tells a row from the others in its problem.
 pub type Id = Int where 0 <= it <= max_id
 
-// `earlier` has the values from past drafts.
+// `earlier` has the values from past drafts. A given that `is_own` needn't be the book's value.
 pub data Given {
   key id: Id,
   symbol: Text = "",
   value: Text = "",
   note: Text = "",
   earlier: List<Text> = [],
+  is_own: Bool = false,
 }
 
 pub data Step {
@@ -84,7 +85,7 @@ pub fn Problem.add_row(edit self, role: Role, id: Id) {
 
 // The given takes the place of any that are still empty.
 pub fn Problem.add_given(edit self, given: Given) {
-  @givens.retain(other => other != Given { id: other.id })
+  @givens.retain(other => other != Given { id: other.id, is_own: other.is_own })
   @givens.push(given)
 }
 

@@ -1,5 +1,6 @@
 // Things that a copy editor would ask about. They may be deliberate, so they don't fail the check.
 import unicode
+import ./book { BookValue }
 import ./line { Line }
 import ./measurement { Measurement }
 import ./report { Report }
@@ -14,6 +15,7 @@ pub fn queries_on(report: Report, statement: Str) -> List<Query> {
   var queries = List<Query>()
   for at, entry in report.entries {
     if entry.verdict is not :correct { continue }
+    if entry.line.standing is :own(first) { queries.push(Query { at, text: keeps_its_own(first) }) }
     text = match entry.line.role {
       :given => differs_from_statement(entry.line, stated, unused)
       :step => none
@@ -24,6 +26,10 @@ pub fn queries_on(report: Report, statement: Str) -> List<Query> {
   }
 
   queries
+}
+
+fn keeps_its_own(first: BookValue) -> Text {
+  "The book has {first.text()}. This problem keeps its own value."
 }
 
 // When a problem is revised and its solution isn't, the solution agrees with itself but not with

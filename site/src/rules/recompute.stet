@@ -70,7 +70,7 @@ fn given_line(given: Given, above: [Line], book: [BookValue]) -> Line {
   read_shown(edit line, given.value)
   if line.symbol is some(symbol) { line.name = "given {symbol.text()}" }
   if (line.trouble, line.symbol, line.shown) is (none, some(symbol), some(shown)) {
-    line.standing = standing_in(book, symbol, shown)
+    line.standing = standing_in(book, symbol, shown, given.is_own)
     taken = line.taken_as() else panic("a given that was read has no value")
     line.exact = taken.quantity()
     line.earlier = given.earlier

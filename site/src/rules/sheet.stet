@@ -5,7 +5,7 @@ import ./problem { Problem, Role }
 import ./queries { Query, queries_on }
 import ./report { Report }
 import ./summary { Summary, summarize }
-import ./wording { capitalized, note_on, sentences }
+import ./wording { book_mark, capitalized, note_on, sentences }
 import ./working { is_working_of }
 
 // A sheet can only be made from a problem, so its verdicts are never those of another draft.
@@ -66,6 +66,7 @@ fn Sheet.plain_entry(self, at: Size) -> List<Text> {
   })
 
   note = note_on(@report, at)
+  if entry.line.standing is :agrees { lines.push("    [{book_mark}.]") }
   if entry.needs_remark() { lines.push("    [{note.title}. {note.detail}]") }
   lines + @queries.filter(query => query.at == at).map(query => "    [Query. {query.text}]")
 }

@@ -1,5 +1,5 @@
 import ./correction { corrections_from }
-import ./helpers { problem_of }
+import ./helpers { book_of, earth, fall, moon, outline, problem_of }
 
 test "the plain text has every line with its verdict" {
   draft = problem_of(["r = 2.0 m", "d = 2 r = 5.0 m", "5.0 m"])
@@ -93,4 +93,38 @@ test "no jumble of typed scraps stops a sheet from being made" (jumbles: [Scraps
   made = Sheet(Problem { ..draft, statement: texts.join(" 1") })
   expect made.plain_text("").contains("The answer:")
   for at in made.report.positions() { _ = corrections_from(made.report, at) }
+}
+
+const own_query = "The book has g = 9.80 m/s². This problem keeps its own value."
+
+test "a given that's ticked as its own is checked as it's typed, and is queried" {
+  book = book_of([earth, "g = 32 ft/s^2"])
+  expect Sheet(moon(), book).outcome.status == :has_mistakes
+  ticked = Sheet(moon(is_own: true), book)
+  expect outline(ticked) == "Checked | {own_query}"
+  expect ticked.plain_text("").contains("    g = 1.62 m/s²\n    [Query. {own_query}]\n")
+  expect outline(Sheet(moon(is_own: true))) == "Checked"
+  expect outline(Sheet(moon(is_own: true), book_of(["g = 162 cm/s^2"]))) == "Checked"
+}
+
+test "an own value that differs from the problem's wording too has both queries" {
+  draft = Problem { ..moon(is_own: true), statement: "On Mars, g is 3.71 m/s²." }
+  expect Sheet(draft, book_of([earth])).queries.map(query => query.text)
+    == [own_query, "The problem says 3.71 m/s², but g is 1.62 m/s². Is one of them out of date?"]
+}
+
+test "the text marks the book's values, and says what a held given should be" {
+  book = book_of([earth, "h = 6.626e-34 J s"])
+  for (typed, shown) in [("980 cm/s^2", "980 cm/s²"), ("9.8 m/s^2", "9.8 m/s²")] {
+    expect Sheet(fall(gravity: typed), book)
+      .plain_text("")
+      .contains("    h = 20.0 m\n  Given g:\n    g = {shown}\n    [Book's value.]\n\n")
+  }
+
+  expect Sheet(fall(), book)
+    .plain_text("")
+    .contains(
+      "    g = 9.81 m/s²\n    [Not the book's value. "
+        + "The book has g = 9.80 m/s², so that’s what later lines are checked with.]\n"
+    )
 }

@@ -10,6 +10,8 @@ import ./report { Report }
 
 pub data Note { title: Text, detail: Text = "" }
 
+pub const book_mark = "Book's value"
+
 pub fn note_on(report: Report, at: Size) -> Note {
   line = report.entries[at].line
   match report.entries[at].verdict {
