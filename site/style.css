@@ -95,7 +95,7 @@ html, body { background: var(--desk) }
 
 .fields { display: grid; gap: 0.35rem 0.5rem; align-items: center }
 .fields > :is(input, select) { width: 100%; min-width: 0 }
-.givens .fields { grid-template-columns: 6rem auto 15rem minmax(0, 1fr) auto }
+:is(.givens, .book) .fields { grid-template-columns: 6rem auto 15rem minmax(0, 1fr) auto }
 .steps .fields { grid-template-columns: 6rem auto minmax(0, 1fr) auto 11.5rem }
 .answers .fields { grid-template-columns: minmax(0, 11rem) auto minmax(0, 14rem); justify-content: start }
 .equals { font-family: var(--font-book); color: var(--muted-foreground) }
@@ -103,6 +103,9 @@ html, body { background: var(--desk) }
 .earlier { display: grid; grid-template-columns: 7rem minmax(0, 15rem); gap: 0.5rem; align-items: center; margin-bottom: 0.25rem }
 .earlier > small { text-align: end; color: var(--muted-foreground) }
 .earlier .multi-select { border: 1px dashed var(--border); background: none; box-shadow: none }
+
+.own-value { margin-inline-start: 7.5rem; font-size: 0.875rem; font-weight: 400; color: var(--muted-foreground) }
+.line-body > .own-value { flex: 0 1 auto }
 
 .step-heading { display: grid; grid-template-columns: auto minmax(0, 1fr); gap: 0.25rem; align-items: baseline }
 .step-heading h3 { margin: 0; font-size: 1.06rem }
@@ -132,6 +135,11 @@ html, body { background: var(--desk) }
 .problems .stats dd { color: var(--tone) }
 .pill { white-space: nowrap; padding: 0.2rem 0.6rem; border-radius: 1rem; background: color-mix(in srgb, var(--tone) 11%, transparent); color: var(--tone); font-weight: 600 }
 
+/* The book's values */
+.book { max-width: 56rem; margin: 0 auto; outline: none }
+.book h2, .book p { margin: 0 }
+.book-row { display: grid; gap: 0.5rem; padding-top: 1rem; border-top: 1px solid var(--border) }
+
 @media (max-width: 62rem) {
   .workspace { grid-template-columns: minmax(0, 1fr); gap: 1rem }
   .workspace aside { display: contents }
@@ -144,10 +152,11 @@ html, body { background: var(--desk) }
   .paper { padding: 1rem 0.75rem }
   .toolbar { margin-top: -0.5rem }
   .line { gap: 0.4rem }
-  :is(.givens, .steps) .fields { grid-template-columns: 4.75rem auto minmax(0, 1fr) }
-  .givens .fields .prose { grid-area: 2 / 1 / 3 / -1; width: calc(100% - 2.25rem) }
-  .givens .fields > button { grid-area: 2 / 3; justify-self: end }
+  :is(.givens, .steps, .book) .fields { grid-template-columns: 4.75rem auto minmax(0, 1fr) }
+  :is(.givens, .book) .fields .prose { grid-area: 2 / 1 / 3 / -1; width: calc(100% - 2.25rem) }
+  :is(.givens, .book) .fields > button { grid-area: 2 / 3; justify-self: end }
   .earlier { grid-template-columns: 5.75rem minmax(0, 1fr) }
+  .own-value { margin-inline-start: 6.25rem }
   .steps .equals { grid-column: 2 }
   .masthead [role=tablist] { order: 1; width: 100% }
   .problem-heading { grid-template-columns: 5rem minmax(0, 1fr) }

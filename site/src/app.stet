@@ -4,6 +4,7 @@ import widgets/tabs
 import widgets/toasts
 import widgets/tooltips
 import ./desk
+import ./views/book_values { BookValues }
 import ./views/editors_copy { EditorsCopy }
 import ./library
 import ./rules/problem
@@ -53,6 +54,7 @@ view Masthead() {
 view CurrentScreen() {
   match (screens.showing, desk.open_key) {
     (:problems, _) => <Problems/>
+    (:book_values, _) => <BookValues/>
     (_, none) => <p class="empty">"There’s nothing to check yet. Start with “New problem”."</p>
     (:editors_copy, some(_)) => <EditorsCopy/>
     (:form, some(key)) => <Form key={key}/>

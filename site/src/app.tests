@@ -144,7 +144,7 @@ test "every screen fits a phone" {
   set_time_limit(120s)
   tab = open_page()
   tab.resize(360, 740)
-  for screen in ["Solution", "Editor’s copy", "All problems"] {
+  for screen in ["Solution", "Editor’s copy", "All problems", "Book's values"] {
     tab.click(css("[role=tab]", text: screen))
     expect not tab.overflows_horizontally(css("html"))
   }

@@ -1,6 +1,7 @@
 // The problem that's open in this tab, and the changes that can be made to it.
 import storage
 import extra/undo
+import ./book_list
 import ./library
 import ./rules/queries { queries_on }
 import ./rules/check { check }
@@ -16,7 +17,7 @@ pub live open_key: Text? = if library.problems.has(@chosen.value) {
 }
 
 pub live current: Problem = library.problems.get(@open_key else "") else Problem {}
-pub live report = check(@current)
+pub live report = check(@current, book_list.values)
 pub live queries = queries_on(@report, @current.statement)
 pub live outcome = summarize(@report)
 

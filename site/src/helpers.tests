@@ -1,4 +1,6 @@
-import test_tabs { BrowserTab, becomes_true, css, open_tab }
+import test_tabs { BrowserTab, becomes_true, css, open_blank_tab, open_tab, wait }
+import ./rules/problem { Problem }
+import ./rules/submission
 
 // Opens the page, and waits for the saved problems to load.
 pub fn open_page() -> BrowserTab {
@@ -15,3 +17,53 @@ pub fn wait_until_loaded(tab: BrowserTab) {
 pub fn remarks(tab: BrowserTab) -> Text { tab.texts(css(".remark strong")).join(" ") }
 
 pub fn headline(tab: BrowserTab) -> Text { tab.texts(css(".outcome h2")).join("") }
+
+pub fn go_to(tab: BrowserTab, screen: Str) { tab.click(css("[role=tab]", text: screen)) }
+
+pub fn exported(tab: BrowserTab) -> Text {
+  go_to(tab, "All problems")
+  tab.click("Export")
+  tab.downloads().last()?.text() else panic("nothing was downloaded")
+}
+
+pub fn bring_in(tab: BrowserTab, file: Str, notice: Str) {
+  go_to(tab, "All problems")
+  tab.add_file("sent.json", "application/json", file.bytes)
+  tab.type(css("input[type=file]"), "sent.json")
+  expect becomes_true(2s, () => tab.is_visible(notice))
+}
+
+pub fn reload(tab: BrowserTab) {
+  wait(1s)
+  tab.reload()
+  wait_until_loaded(tab)
+}
+
+// Opens a browser that has these problems and no samples, and rows such as "g = 9.80 m/s^2".
+pub fn open_with(problems: [Problem], book: [Str], browser: Str = "editor") -> BrowserTab {
+  tab = open_blank_tab(browser: browser)
+  tab.store(:local, "has_had_samples", "true")
+  tab.visit("/")
+  wait_until_loaded(tab)
+  if not problems.is_empty() {
+    added = problems.size.with_noun("problem", "problems")
+    bring_in(tab, submission.write(problems, "Ada"), "Added {added}.")
+  }
+
+  go_to(tab, "Book's values")
+  for index, row in book {
+    (symbol, value) = row.cut_text(" = ")
+    tab.click("Add a value")
+    tab.type("Symbol of row {index + 1}", symbol)
+    tab.type("Value of row {index + 1}", value else "")
+  }
+
+  tab
+}
+
+// Each problem's title and status in "All problems", by title.
+pub fn statuses(tab: BrowserTab) -> List<Text> {
+  go_to(tab, "All problems")
+  (titles, pills) = (tab.texts(css("td .link")), tab.texts(css(".pill")))
+  List.filled_by(titles.size, at => "{titles[at]}: {pills[at]}").sorted()
+}

@@ -1,10 +1,8 @@
 // These save problems and pass them between browsers, and read back what became of them.
-import test_tabs { BrowserTab, becomes_true, css, open_tab, wait }
-import ./helpers { open_page, wait_until_loaded }
+import test_tabs { BrowserTab, css, open_tab, wait }
+import ./helpers { bring_in, exported, go_to, open_page, reload, wait_until_loaded }
 
 with test_tabs
-
-fn go_to(tab: BrowserTab, screen: Str) { tab.click(css("[role=tab]", text: screen)) }
 
 fn open_as(name: Str, browser: Str) -> BrowserTab {
   tab = open_tab("/", browser: browser)
@@ -20,19 +18,6 @@ fn start_problem(tab: BrowserTab, number: Str) {
   tab.type("Title", "Problem {number}")
 }
 
-fn exported(tab: BrowserTab) -> Text {
-  go_to(tab, "All problems")
-  tab.click("Export")
-  tab.downloads().last()?.text() else panic("nothing was downloaded")
-}
-
-fn bring_in(tab: BrowserTab, file: Str, notice: Str) {
-  go_to(tab, "All problems")
-  tab.add_file("sent.json", "application/json", file.bytes)
-  tab.type(css("input[type=file]"), "sent.json")
-  expect becomes_true(2s, () => tab.is_visible(notice))
-}
-
 // The byline of every problem in the book's order, which has to be the same in the text download.
 fn bylines(tab: BrowserTab) -> List<Text> {
   go_to(tab, "Editor’s copy")
@@ -42,12 +27,6 @@ fn bylines(tab: BrowserTab) -> List<Text> {
   shown = tab.texts(css(".proof header p"))
   expect text.lines().filter(line => line.starts_with("Solution by")).join("|") == shown.join("|")
   shown.map(line => line.strip_prefix("Solution by ") else panic("that isn't a byline"))
-}
-
-fn reload(tab: BrowserTab) {
-  wait(1s)
-  tab.reload()
-  wait_until_loaded(tab)
 }
 
 test "an editor who imports a freelancer's problem sees the freelancer's name" {

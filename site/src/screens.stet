@@ -7,6 +7,7 @@ pub table Screen | label: Str {
   form           | "Solution"
   editors_copy   | "Editor’s copy"
   problems       | "All problems"
+  book_values    | "Book's values"
 }
 
 pub var showing = Screen.form

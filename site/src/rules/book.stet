@@ -1,4 +1,5 @@
 // The values that a book prints for its constants, and which givens have to use them.
+import json { Json }
 import ./line { Line }
 import ./measurement { Measurement }
 import ./problem { Given, Id, Problem }
@@ -8,11 +9,15 @@ import ./symbol { Symbol }
 // A row of the list, just as it was typed.
 pub data BookRow { key id: Id = 0, symbol: Text, value: Text, meaning: Text = "" }
 
+pub BookRow is Json
+
 // A row that could be read.
 pub data BookValue { row: BookRow, symbol: Symbol, value: Measurement }
 
 // How a given compares with the book. One that differs has the first value that covers it.
 pub type Standing = uncovered | agrees | own(BookValue) | held(BookValue)
+
+pub fn next_id(rows: [BookRow]) -> Id { (rows.map(row => row.id).max() else 0) + 1 }
 
 pub fn BookRow.as_given(self, id: Id) -> Given {
   Given { id, symbol: @symbol, value: @value, note: @meaning }

@@ -54,7 +54,11 @@ fn past_drafts(lines: [Line]) -> List<Draft> {
 
 // A past draft may well have had a given that isn't the book's value, just as it's typed today.
 fn as_typed(line: Line, at: Size) -> List<Attempt> {
-  if line.is_held() and line.shown is some(shown) { [slipped(:as_displayed, at, shown)] } else { [] }
+  if line.is_held() and line.shown is some(shown) {
+    [slipped(:as_displayed, at, shown)]
+  } else {
+    []
+  }
 }
 
 fn changed(take draft: Draft, at: Size, value: Attempt) -> Draft {

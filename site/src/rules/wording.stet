@@ -124,7 +124,7 @@ fn slip_phrase(slip: Slip, report: Report) -> Text {
   }
 }
 
-fn trouble_note(line: Line) -> Note {
+pub fn trouble_note(line: Line) -> Note {
   match line.trouble {
     some(:blank(field)) => Note { title: "Unfinished", detail: request(line.role, field) }
     some(:unreadable(field, why)) => Note { title: "Check the {field.name}", detail: why }

@@ -1,11 +1,12 @@
 // The screen that shows the checked solution as the editor will get it.
 import browser
 import icons { Icon }
+import ../book_list
 import ../desk
 import ../library
 import ../rules/problem { Problem, Role }
 import ../rules/sheet { Sheet }
-import ../rules/wording { capitalized }
+import ../rules/wording { book_mark, capitalized }
 import ./equation { Equation }
 import ./row { Mark, Queries, Remark, tone }
 
@@ -17,7 +18,7 @@ pub view EditorsCopy() {
     [desk.current]
   }
 
-  live sheets = @chosen.map(it => Sheet(it))
+  live sheets = @chosen.map(it => Sheet(it, book_list.values))
 
   fn download() {
     text = @sheets.map(it => it.plain_text(library.own_name)).join("\n\n")
@@ -90,6 +91,9 @@ view CheckedLine(sheet: Sheet, at: Size) {
     <Mark verdict={entry.verdict}/>
     <div class="margin">
       if entry.needs_remark() { <Remark report={sheet.report} at={at}/> }
+      if entry.line.standing is :agrees {
+        <div class="remark"><p><strong>{book_mark}</strong></p></div>
+      }
       <Queries all={sheet.queries} at={at}/>
     </div>
   </div>

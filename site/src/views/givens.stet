@@ -6,7 +6,7 @@ import ../desk
 import ../rules/constants { Constant }
 import ../rules/measurement { Measurement }
 import ../rules/wording { capitalized }
-import ../rules/problem { Role, Given }
+import ../rules/problem { Role, Given, Id }
 import ./row { AddButton, MathField, Row }
 
 pub view Givens() {
@@ -70,9 +70,26 @@ view GivenFields(given: Given, name: Str) {
       <Icon name={icons.history}/>
     </button>
   </div>
+  if is_covered(given.id) { <OwnValue given={given} name={name}/> }
   if @is_adding_earlier or not given.former_values().is_empty() {
     <EarlierValues given={given} name={name}/>
   }
+}
+
+fn is_covered(id: Id) -> Bool {
+  desk.report.entries.any(entry => entry.line.id == id and entry.line.standing is not :uncovered)
+}
+
+view OwnValue(given: Given, name: Str) {
+  <label class="own-value">
+    <input
+      type="checkbox"
+      aria-label="Own value of {name}"
+      checked={given.is_own}
+      on.change={desk.change_given(given.id, it => it.is_own = checked)}
+    />
+    "Own value"
+  </label>
 }
 
 view EarlierValues(given: Given, name: Str) {

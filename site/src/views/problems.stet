@@ -4,7 +4,9 @@ import icons { Icon }
 import uploads
 import extra/data_table { DataTable, FilterOption }
 import widgets/menus
+import ../book_list
 import ../library
+import ../rules/book { BookValue }
 import ../rules/check { check }
 import ../rules/problem { Problem }
 import ../rules/summary { Status, summarize }
@@ -33,8 +35,8 @@ const columns = [
   data_table.actions_column("Actions"),
 ]
 
-fn listing(key: Str, rank: Int, problem: Problem) -> Listing {
-  outcome = summarize(check(problem))
+fn listing(key: Str, rank: Int, problem: Problem, book: [BookValue]) -> Listing {
+  outcome = summarize(check(problem, book))
   finding = if outcome.status == :checked { "" } else { outcome.detail }
   Listing {
     key,
@@ -50,8 +52,10 @@ fn listing(key: Str, rank: Int, problem: Problem) -> Listing {
 pub view Problems() {
   live ordered =
     library.problems.map((key, problem) => (key, problem)).sorted_by(pair => pair.1.book_order())
-  live listings =
-    List.filled_by(@ordered.size, rank => listing(@ordered[rank].0, rank, @ordered[rank].1))
+  live listings = List.filled_by(
+    @ordered.size,
+    rank => listing(@ordered[rank].0, rank, @ordered[rank].1, book_list.values),
+  )
   live table = data_table.table(@listings, row => row.key, columns, default_sort: "rank")
 
   <uploads.DropZone class="paper stack problems" tabindex="-1" on.files={import_files(value)}>

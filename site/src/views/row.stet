@@ -4,6 +4,7 @@ import ./equation { Equation }
 import ../desk
 import ../rules/queries { Query }
 import ../rules/correction { Correction, corrections_from }
+import ../rules/line { Line }
 import ../rules/problem { Id, Role }
 import ../rules/report { Report, Verdict }
 import ../rules/wording { capitalized, note_on }
@@ -43,7 +44,7 @@ pub view Row(id: Id, children: view()) {
       }
       if entry.needs_remark() {
         <Remark report={desk.report} at={at}>
-          <CorrectButton corrections={corrections_from(desk.report, at)}/>
+          <CorrectButton line={entry.line} corrections={corrections_from(desk.report, at)}/>
         </Remark>
       }
       <Queries all={desk.queries} at={at}/>
@@ -75,8 +76,9 @@ pub view Queries(all: [Query], at: Size) {
   }
 }
 
-view CorrectButton(corrections: List<Correction>) {
+view CorrectButton(line: Line, corrections: List<Correction>) {
   own = corrections.first() else return
+  offer = if line.standing is :held(first) { first.value.text() } else { own.text }
   others = corrections.size - 1
   also = if others == 0 {
     ""
@@ -85,7 +87,7 @@ view CorrectButton(corrections: List<Correction>) {
   }
 
   <button class="small" on.click={desk.change(it => correction.apply(edit it, corrections))}>
-    "Use {own.text}{also}"
+    "Use {offer}{also}"
   </button>
 }
 
