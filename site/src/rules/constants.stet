@@ -1,4 +1,5 @@
 // Constants that can be added as givens, to the precision that textbooks usually print.
+import ./book { BookRow, BookValue }
 
 pub table Constant | meaning: Str             | symbol: Str | value: Str {
   free_fall        | "free-fall acceleration" | "g"         | "9.81 m/s^2"
@@ -14,4 +15,15 @@ pub table Constant | meaning: Str             | symbol: Str | value: Str {
   boltzmann        | "Boltzmann constant"     | "k_B"       | "1.381e-23 J/K"
   gas              | "gas constant"           | "R"         | "8.314 J/(mol K)"
   avogadro         | "Avogadro constant"      | "N_A"       | "6.022e23 mol^-1"
+}
+
+pub fn Constant.as_row(self) -> BookRow {
+  BookRow { symbol: @symbol, value: @value, meaning: @meaning }
+}
+
+pub fn not_covered_by(book: [BookValue]) -> List<Constant> {
+  Constant.all.filter(constant => {
+    ours = constant.as_row().read() else panic("a built-in constant can't be read")
+    not book.any(it => it.covers(ours.symbol, ours.value))
+  })
 }

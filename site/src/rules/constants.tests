@@ -1,5 +1,5 @@
 import ./check { check }
-import ./helpers { problem_of }
+import ./helpers { book_of, earth, problem_of }
 
 test "the constants give the values that the handbooks derive from them" {
   givens: List<Text> = Constant.all.map(constant => "{constant.symbol} = {constant.value}")
@@ -15,4 +15,10 @@ test "the constants give the values that the handbooks derive from them" {
   ]
   rows = givens + derived
   expect check(problem_of(rows.map(row => row[..]))).is_ready()
+}
+
+test "a constant gives way to a row with its symbol and its dimension" {
+  expect not_covered_by([]) == Constant.all
+  left = not_covered_by(book_of([earth, "ε_0 = 8.85e-12 F/m", "h = 12.0 m", "k = 9.0e9 blorp"]))
+  expect Constant.all.filter(it => not left.has(it)) == [Constant.free_fall, :electric]
 }

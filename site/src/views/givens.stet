@@ -2,8 +2,10 @@
 import icons { Icon }
 import widgets/combobox
 import widgets/menus
+import ../book_list
 import ../desk
-import ../rules/constants { Constant }
+import ../rules/book { BookRow }
+import ../rules/constants { not_covered_by }
 import ../rules/measurement { Measurement }
 import ../rules/wording { capitalized }
 import ../rules/problem { Role, Given, Id }
@@ -113,21 +115,23 @@ view EarlierValues(given: Given, name: Str) {
 }
 
 view ConstantMenu() {
-  fn add(constant: Constant) {
-    given = Given {
-      id: desk.current.new_id(),
-      symbol: constant.symbol,
-      value: constant.value,
-      note: constant.meaning,
-    }
-
+  fn add(constant: BookRow) {
+    given = constant.as_given(desk.current.new_id())
     desk.change(it => it.add_given(given))
   }
 
   <menus.Menu class="small ghost">
     view label() { "Add a constant"<Icon name={icons.chevron_down}/> }
-    for constant in Constant.all {
-      <menus.MenuItem on.click={add(constant)}>{capitalized(constant.meaning)}</menus.MenuItem>
+    for listed in book_list.values key listed.row.id {
+      <menus.MenuItem on.click={add(listed.row)}>
+        {listed.text()}
+        if not listed.row.meaning.is_blank() { ", {listed.row.meaning}" }
+      </menus.MenuItem>
+    }
+    for constant in not_covered_by(book_list.values) {
+      <menus.MenuItem on.click={add(constant.as_row())}>
+        {capitalized(constant.meaning)}
+      </menus.MenuItem>
     }
   </menus.Menu>
 }

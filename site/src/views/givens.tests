@@ -1,5 +1,5 @@
 import test_tabs { css }
-import ../helpers { open_page, remarks }
+import ../helpers { open_page, open_with, remarks }
 
 with test_tabs
 
@@ -38,4 +38,17 @@ test "a constant takes the place of an empty given" {
   tab.type("Formula of step 1", "h c")
   tab.type("Result of step 1", "1240 eV nm")
   expect remarks(tab) == "Agrees. Unfinished."
+}
+
+test "the book's values are offered first, in place of the constants that they cover" {
+  tab = open_with([], ["k = 9.0e9 blorp", "g = 9.80 m/s^2", "L = 2 m"])
+  tab.type("Meaning of row 2", "‘standard’ gravity")
+  tab.click("New problem")
+  tab.click("Add a constant")
+  offered = tab.texts(css("[role=menuitem]"))
+  expect offered[..3] == ["g = 9.80 m/s², ‘standard’ gravity", "L = 2 m", "Gravitational constant"]
+  expect offered.size == 14 and offered.has("Coulomb constant")
+  tab.click(offered[0])
+  expect tab.value("Symbol of given 1") == "g" and tab.value("Value of given 1") == "9.80 m/s^2"
+  expect tab.value("Meaning of given 1") == "‘standard’ gravity"
 }
