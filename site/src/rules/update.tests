@@ -1,0 +1,69 @@
+import ./helpers { book_of, climb, earth, fall, moon, problem_of }
+
+fn titles_held_to(row: Size, rows: [Str], problems: [Problem]) -> List<Text> {
+  (book, usages) = (book_of(rows), problems.flat_map(it => usages_in("", it)))
+  held_to(book[row], usages, book).map(it => "{it.heading}: {it.value.text()}")
+}
+
+test "a row has the problems that are held to it, and no later row does" {
+  rows = [earth, "g = 32 ft/s^2"]
+  problems = [climb(), moon(is_own: true), fall(gravity: "32.0 ft/s^2"), moon()]
+  expect titles_held_to(0, rows, problems) == ["Climb: 9.81 m/s²", "Moon: 1.62 m/s²"]
+  expect titles_held_to(1, rows, problems).is_empty()
+}
+
+const givens: List<Text> = [
+  earth,
+  "g = 9.81 m/s^2",
+  "g = 9.81 m",
+  "g = 1.62 m/s^2",
+  "g = 9.81 blorp",
+  "g = ",
+  "h = 9.80 m",
+]
+
+type Pick = Int where 0 <= it <= 6
+
+test "a row lists just the problems in which the check holds a given to it" (
+  typed: [Pick; 2],
+  listed: [Pick; 3],
+  is_own: Bool,
+) {
+  var draft = problem_of(typed.map(pick => givens[pick][..]))
+  draft.givens[0].is_own = is_own
+  book = book_of(listed.map(pick => givens[pick][..]))
+  for row in book {
+    expect held_to(row, usages_in("", draft), book).size
+      == check(draft, book).entries.count(it => it.line.standing is :held(first) and first == row)
+  }
+}
+
+test "an update counts the printed answers that it changes" {
+  book = book_of([earth])
+  for (draft, count) in [(climb(), 1), (fall(), 0)] {
+    update = update_for("", draft, 1, book) else panic("there's no update")
+    expect update.changed_answers() == count and check(update.after, book).is_ready()
+  }
+
+  expect update_for("", climb(energy: "9.99 kJ"), 1, book)?.changed_answers() == 0
+}
+
+test "only a given within 1% of the row's value is updated" {
+  book = book_of([earth])
+  for near in ["9.898 m/s^2", "9.702 m/s^2", "989.8 cm/s^2", "970.2 cm/s^2", "32.2 ft/s^2"] {
+    expect update_for("", fall(gravity: near), 1, book)?.after.givens[1].value == "9.80 m/s^2"
+  }
+
+  for far in ["9.89800000001", "9.70199999999", "9.18", "-9.80", "0", "9.8"] {
+    expect update_for("", fall(gravity: "{far} m/s^2"), 1, book) is none
+  }
+}
+
+test "an update leaves an own value, and a given that's held to another row" {
+  book = book_of([earth, "m = 65.1 kg"])
+  var ticked = climb()
+  ticked.givens[2].is_own = true
+  expect update_for("", ticked, 1, book) is none
+  expect update_for("", climb(), 2, book)?.after.givens.map(it => it.value)
+    == ["65.1 kg", "12.0 m", "9.81 m/s^2"]
+}
