@@ -139,6 +139,10 @@ html, body { background: var(--desk) }
 .book { max-width: 56rem; margin: 0 auto; outline: none }
 .book h2, .book p { margin: 0 }
 .book-row { display: grid; gap: 0.5rem; padding-top: 1rem; border-top: 1px solid var(--border) }
+.held ul { max-height: 16rem; margin: 0.25rem 0 0; padding: 0 0.75rem; overflow-y: auto; list-style: none }
+.held li { display: flex; align-items: baseline; justify-content: space-between; gap: 1rem; margin: 0; padding: 0.25rem 0; overflow-wrap: anywhere }
+.held li > button { height: auto; text-align: start; white-space: normal }
+.held li > span { flex: none; max-width: 50%; font-family: var(--font-book) }
 
 @media (max-width: 62rem) {
   .workspace { grid-template-columns: minmax(0, 1fr); gap: 1rem }

@@ -37,6 +37,10 @@ pub fn set_own_name(name: Str) { @saved_name.set(name) }
 
 pub fn in_book_order() -> List<Problem> { @problems.values().sorted_by(it => it.book_order()) }
 
+pub fn keyed_in_book_order() -> List<(Text, Problem)> {
+  @problems.map((key, problem) => (key, problem)).sorted_by(pair => pair.1.book_order())
+}
+
 pub fn put(key: Str, problem: Problem) { @saved.set(key, problem) }
 
 // Returns the new problem's key.

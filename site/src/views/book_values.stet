@@ -3,6 +3,7 @@ import icons { Icon }
 import ../book_list
 import ../rules/book { BookRow }
 import ../rules/wording { capitalized, trouble_note }
+import ./held_problems { HeldProblems }
 import ./row { MathField }
 
 pub view BookValues() {
@@ -45,6 +46,7 @@ view ValueRow(row: BookRow, name: Str) {
     if @line.trouble is not none {
       <div class="remark"><p><strong>"Ignored."</strong>" {trouble_note(@line).detail}"</p></div>
     }
+    if row.read() is some(known) { <HeldProblems row={known} name={name}/> }
   </section>
 }
 

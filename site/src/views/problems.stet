@@ -50,8 +50,7 @@ fn listing(key: Str, rank: Int, problem: Problem, book: [BookValue]) -> Listing 
 }
 
 pub view Problems() {
-  live ordered =
-    library.problems.map((key, problem) => (key, problem)).sorted_by(pair => pair.1.book_order())
+  live ordered = library.keyed_in_book_order()
   live listings = List.filled_by(
     @ordered.size,
     rank => listing(@ordered[rank].0, rank, @ordered[rank].1, book_list.values),

@@ -1,0 +1,67 @@
+import test_tabs { BrowserTab, css, open_tab, wait }
+import ../helpers { exported, go_to, open_with, reload, statuses, wait_until_loaded }
+import ../rules/helpers as rules { climb, earth, fall, moon }
+import ../rules/submission
+
+with test_tabs
+
+fn held(tab: BrowserTab) -> List<Text> {
+  go_to(tab, "Book's values")
+  (titles, values) = (tab.texts(css(".held .link")), tab.texts(css(".held li > span")))
+  List.filled_by(titles.size, at => "{titles[at]}: {values[at]}").sorted()
+}
+
+test "a row lists the problems that are held to it, and updates those that are near" {
+  tab = open_with([climb(), fall(), moon()], [earth])
+  before = exported(tab)
+  expect held(tab) == ["Climb: 9.81 m/s²", "Fall: 9.81 m/s²", "Moon: 1.62 m/s²"]
+  tab.click("Update 2 problems")
+  expect tab.has_text(css("dialog"), "Update 2 problems to g = 9.80 m/s²?")
+  expect tab.has_text(css("dialog"), "1 printed answer will change.")
+  tab.click("Cancel")
+  expect exported(tab) == before
+
+  go_to(tab, "Book's values")
+  tab.click("Update 2 problems")
+  tab.click("Update")
+  expect tab.is_visible("Updated 2 problems.")
+  expect held(tab) == ["Moon: 1.62 m/s²"] and tab.count(css(".held .remark button")) == 0
+  reload(tab)
+  expect statuses(tab) == ["Climb: Checked", "Fall: Checked", "Moon: Needs correction"]
+  expect submission.parse(exported(tab)) is some(found)
+    and found.any(it => it.without_author() == moon())
+}
+
+test "a listed problem opens on the form, and leaves the list once its value is its own" {
+  tab = open_with([climb(), moon()], [earth])
+  tab.click("Moon")
+  expect tab.value("Title") == "Moon"
+  tab.click("Own value of given 2")
+  expect held(tab) == ["Climb: 9.81 m/s²"] and tab.is_visible("Update 1 problem")
+  tab.type("Value of row 1", "9.81 m/s^2")
+  expect tab.count(css(".held")) == 0
+}
+
+test "an update doesn't overwrite what another tab did while it was asking" {
+  first = open_with([climb(), fall()], [earth])
+  wait(1s)
+  second = open_tab("/", browser: "editor")
+  wait_until_loaded(second)
+  go_to(second, "Book's values")
+  first.click("Update 2 problems")
+
+  if each(true, false) {
+    second.click("Fall")
+    second.type("Title", "Drop")
+    wait(2s)
+    first.click("Update")
+    expect first.is_visible("Updated 1 problem. 1 was left, after a change in another tab.")
+    expect statuses(first) == ["Climb: Checked", "Drop: Needs correction"]
+  } else {
+    second.type("Value of row 1", "9.81 m/s^2")
+    wait(2s)
+    first.click("Update")
+    expect first.is_visible("Updated 0 problems. 2 were left, after a change in another tab.")
+    expect statuses(first) == ["Climb: Checked", "Fall: Checked"]
+  }
+}
