@@ -138,3 +138,45 @@ test "a saved list that can't be read is reported" {
   expect listed(tab).is_empty()
   expect tab.is_visible("The saved list can’t be read, so no problem is being held to it.")
 }
+
+fn exported_list(tab: BrowserTab) -> Text {
+  go_to(tab, "Book's values")
+  tab.click("Export")
+  tab.downloads().last()?.text() else panic("nothing was downloaded")
+}
+
+fn choose_list(tab: BrowserTab, file: Str, reply: Str) {
+  go_to(tab, "Book's values")
+  tab.add_file("sent.json", "application/json", file.bytes)
+  tab.type(css("input[type=file]"), "sent.json")
+  expect becomes_true(2s, () => tab.is_visible(reply))
+}
+
+test "an imported list replaces the author's once they agree, and changes no problem" {
+  file = exported_list(open_with([], [earth]))
+  author = open_with([climb()], ["c = 3.00e8 m/s"], browser: "author")
+  before = exported(author)
+  choose_list(author, file, "Replace the whole list?")
+  author.click("Cancel")
+  expect listed(author) == ["c = 3.00e8 m/s"]
+
+  choose_list(author, file, "Replace the whole list?")
+  author.click("Replace")
+  expect listed(author) == [earth]
+  reload(author)
+  expect listed(author) == [earth]
+  expect statuses(author) == ["Climb: Needs correction"] and exported(author) == before
+}
+
+test "a file of problems is checked against the importer's list, and never changes it" {
+  author = open_with([climb()], each(List<Str>(), ["g = 9.81 m/s^2"]), browser: "author")
+  expect statuses(author) == ["Climb: Checked"]
+  file = exported(author)
+
+  editor = open_with([], [earth])
+  choose_list(editor, file, "sent.json isn’t a file of a book’s values.")
+  expect listed(editor) == [earth] and statuses(editor).is_empty()
+  bring_in(editor, exported_list(author), "sent.json isn’t a file of worked solutions.")
+  bring_in(editor, file, "Added 1 problem.")
+  expect listed(editor) == [earth] and statuses(editor) == ["Climb: Needs correction"]
+}

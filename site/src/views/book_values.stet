@@ -1,5 +1,6 @@
 // The screen that lists the book's values.
 import icons { Icon }
+import uploads
 import ../book_list
 import ../rules/book { BookRow }
 import ../rules/wording { capitalized, trouble_note }
@@ -15,6 +16,15 @@ pub view BookValues() {
   <div class="paper stack book" tabindex="-1">
     <header class="row">
       <h2>"Book's values"</h2>
+      <uploads.FileButton
+        class="end"
+        accept=".json"
+        multiple={false}
+        on.files={for file in value { book_list.import_file(file) }}
+      >
+        <Icon name={icons.upload}/>"Import"
+      </uploads.FileButton>
+      <button on.click={book_list.export_file()}><Icon name={icons.download}/>"Export"</button>
     </header>
     if book_list.is_damaged {
       <p class="alert warning" role="status">
@@ -23,7 +33,7 @@ pub view BookValues() {
     }
     <p class="muted">
       "A given with the symbol and the dimension of a row has to have that row’s value, in every "
-      "problem. The list is kept in this browser only."
+      "problem. The list is kept in this browser only, so export it for your authors."
     </p>
     if book_list.rows.is_empty() {
       <p class="empty">"There are no values yet. Add one, such as g = 9.80 m/s^2."</p>
