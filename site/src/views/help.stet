@@ -51,6 +51,12 @@ view Topics() {
       "When you change a given, its old value is kept, and results that still come from it are "
       "pointed out. You can also enter values from an earlier edition."
     </Topic>
+    <Topic title="Book's values" examples={["g = 9.80 m/s^2", "g = 980 cm/s^2"]}>
+      "List the book’s constants under “Book's values”, or import your editor’s list there. A "
+      "given with the same symbol and dimension has to be the same quantity, in any unit and to "
+      "any number of figures. If it isn’t, later lines are checked with the book’s value. Where a "
+      "problem needs another, as on the Moon, tick “Own value”, and the editor gets a query."
+    </Topic>
     <Topic title="Units">
       "With or without a prefix: {spell_out(metric_units)}. Also {spell_out(other_units)}."
     </Topic>
