@@ -162,7 +162,7 @@ html, body { background: var(--desk) }
   .earlier { grid-template-columns: 5.75rem minmax(0, 1fr) }
   .own-value { margin-inline-start: 6.25rem }
   .steps .equals { grid-column: 2 }
-  .masthead [role=tablist] { order: 1; width: 100% }
+  .masthead [role=tablist] { order: 1; width: 100%; column-gap: 0.875rem }
   .problem-heading { grid-template-columns: 5rem minmax(0, 1fr) }
   .problem-heading > input { font-size: 1.3rem }
 }

@@ -65,3 +65,12 @@ test "an update doesn't overwrite what another tab did while it was asking" {
     expect statuses(first) == ["Climb: Checked", "Fall: Checked"]
   }
 }
+
+test "a row and its problems fit a phone, and so does a held given" {
+  set_time_limit(120s)
+  tab = open_with([climb(), moon()], [earth, "k = 9.0e9 blorp"])
+  tab.resize(360, 740)
+  expect not tab.overflows_horizontally(css("html"))
+  tab.click("Climb")
+  expect not tab.overflows_horizontally(css("html"))
+}
