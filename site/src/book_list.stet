@@ -46,9 +46,7 @@ pub action import_file(file: File) {
     accept: "Replace",
     is_destructive: true,
   )
-  if is_agreed { replace_rows(found) }
+  if is_agreed { @saved.set(found) }
 }
-
-fn replace_rows(found: List<BookRow>) { @saved.set(found) }
 
 fn count_rows(all: [BookRow]) -> Text { all.size.with_noun("row", "rows") }

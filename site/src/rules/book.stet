@@ -1,5 +1,6 @@
 // The values that a book prints for its constants, and which givens have to use them.
 import json { Json }
+import ./holding { is_standing }
 import ./line { Line }
 import ./measurement { Measurement }
 import ./problem { Given, Id, Problem }
@@ -52,6 +53,8 @@ pub fn standing_in(
   value: Measurement,
   is_own: Bool,
 ) -> Standing {
+  claim is_standing(result, symbol, value, is_own, book)
+
   first = book.first_where(it => it.covers(symbol, value)) else return :uncovered
   if book.any(it => it.covers(symbol, value) and it.is_same_as(value)) { return :agrees }
   if is_own { :own(first) } else { :held(first) }

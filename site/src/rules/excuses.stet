@@ -3,10 +3,21 @@
 import ./line { Line }
 import ./problem { Problem }
 import ./recompute { recompute }
+import ./working { feeds }
 
 // Returns, for each line that's right with the givens as they're typed, the held givens that feed
 // it. `lines` were worked out with the book.
 pub fn excuses_for(problem: Problem, lines: [Line]) -> List<List<Size>> {
+  claim result.size == lines.size
+  claim every at, sources in result {
+    every source: Size {
+      sources.has(source)
+        == (is_held_behind(lines, source, at)
+          and recompute(problem)[at].is_right()
+          and is_excusable(lines[at]))
+    }
+  }
+
   behind = held_behind(lines)
   if not lines.any(line => line.is_held()) { return behind }
 
@@ -23,8 +34,21 @@ fn is_excusable(line: Line) -> Bool { line.trouble is not some(:converted_by_han
 
 // Returns, for each line, the held givens that feed it.
 fn held_behind(lines: [Line]) -> List<List<Size>> {
+  claim result.size == lines.size
+  claim every at, sources in result {
+    every source: Size { sources.has(source) == is_held_behind(lines, source, at) }
+  }
+
   var held = List<Size>(), behind = List<List<Size>>()
   for at, line in lines {
+    invariant behind.size == at and every source: Size {
+      held.has(source) == (source < at and lines[source].is_held())
+    }
+
+    invariant every done, sources in behind {
+      every source: Size { sources.has(source) == is_held_behind(lines, source, done) }
+    }
+
     if line.is_held() { held.push(at) }
     behind.push(
       held.filter(
@@ -34,4 +58,8 @@ fn held_behind(lines: [Line]) -> List<List<Size>> {
   }
 
   behind
+}
+
+spec fn is_held_behind(lines: [Line], source: Size, at: Int) -> Bool {
+  feeds(lines, source, at) and lines[source].is_held()
 }

@@ -8,6 +8,12 @@ import ./report { Report }
 pub data Query { at: Size, text: Text }
 
 pub fn queries_on(report: Report, statement: Str) -> List<Query> {
+  claim every at, entry in report.entries {
+    if entry.verdict is :correct and entry.line.standing is :own(first) {
+      result.has(Query { at, text: keeps_its_own(first) })
+    }
+  }
+
   stated = quantities_in(statement)
   unused =
     stated.filter(quantity => not report.entries.any(entry => is_stated(entry.line, quantity)))
@@ -28,7 +34,7 @@ pub fn queries_on(report: Report, statement: Str) -> List<Query> {
   queries
 }
 
-fn keeps_its_own(first: BookValue) -> Text {
+pub fn keeps_its_own(first: BookValue) -> Text {
   "The book has {first.text()}. This problem keeps its own value."
 }
 

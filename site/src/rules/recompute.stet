@@ -3,6 +3,7 @@ import ./book { BookValue, standing_in }
 import ./conversion { converts_by_hand }
 import ./evaluate { Scope, evaluate }
 import ./formula { Formula }
+import ./holding { are_held_to, has_its_standing }
 import ./line { Input, Line, Trouble }
 import ./measurement { Measurement }
 import ./precision { figures_come_from_givens, have_their_figures, inherits_figures }
@@ -17,6 +18,7 @@ import ./working {
 pub fn recompute(problem: Problem, book: [BookValue] = []) -> List<Line> {
   claim result.size == problem.givens.size + problem.steps.size + problem.answers.size
   claim is_working_of(problem, result)
+  claim are_held_to(book, problem, result)
   claim are_linked(result)
   claim have_their_figures(result)
 
@@ -64,6 +66,7 @@ fn given_line(given: Given, above: [Line], book: [BookValue]) -> Line {
   claim is_given(given, result, above) and is_linked(result, above)
   claim inherits_figures(result, above) and has_changed_from_each(result)
   claim if result.figures is some(count) { is_measured_to(result, count) }
+  claim has_its_standing(result, given.is_own, book)
 
   var line = Line { id: given.id, role: :given, name: "given {above.size + 1}" }
   read_symbol(edit line, given.symbol, above)
@@ -95,7 +98,7 @@ fn step_line(step: Step, index: Int, above: [Line]) -> Line {
   proved require are_linked(above)
   claim is_step(step, result, above) and is_linked(result, above)
   claim has_figures_from(result, above) and inherits_figures(result, above)
-  claim result.earlier.is_empty()
+  claim result.earlier.is_empty() and result.standing is :uncovered
 
   var line = Line { id: step.id, role: :step, name: "step {index + 1}" }
   read_symbol(edit line, step.symbol, above)
@@ -115,7 +118,7 @@ fn answer_line(problem: Problem, index: Size, above: [Line]) -> Line {
 
   claim is_answer(problem.answers[index], result, above) and is_linked(result, above)
   claim has_figures_from(result, above) and inherits_figures(result, above)
-  claim result.earlier.is_empty()
+  claim result.earlier.is_empty() and result.standing is :uncovered
 
   answer = problem.answers[index]
   name = if problem.answers.size == 1 { "the answer" } else { "answer {index + 1}" }

@@ -58,6 +58,13 @@ pub fn Report.add(edit self, take line: Line, finding: Finding) {
     any source in finding.inherited { (old self).leads_to(source, origin) }
   }
 
+  // A wrong result is the consequence of each mistake that the search sent it to.
+  claim every source in finding.inherited {
+    if line.trouble is none and not line.is_right() and (old self).is_mistake(source) {
+      @entries[before.size].verdict is :consequence(origins) and origins.has(source)
+    }
+  }
+
   claim if @entries[before.size].verdict is :mistake(cause) { identical(cause, finding.cause) }
   claim if finding.inherited.is_empty() and line.trouble is none and not line.is_right() {
     @entries[before.size].verdict is :mistake(_)
@@ -69,6 +76,10 @@ pub fn Report.add(edit self, take line: Line, finding: Finding) {
 
 spec fn Report.is_wrong(self, at: Size) -> Bool {
   at < @entries.size and @entries[at].verdict is :mistake(_) | :consequence(_)
+}
+
+spec fn Report.is_mistake(self, at: Size) -> Bool {
+  at < @entries.size and @entries[at].verdict is :mistake(_)
 }
 
 pub spec fn Report.leads_to(self, source: Size, origin: Size) -> Bool {
@@ -93,6 +104,10 @@ fn Report.origins_of(self, sources: [Size], is_unchecked: Bool) -> List<Size> {
 
   claim every source in sources {
     if @is_wrong(source) { result.size > 0 }
+  }
+
+  claim every source in sources {
+    if @is_mistake(source) { result.has(source) }
   }
 
   var origins = List<Size>()

@@ -1,8 +1,9 @@
 // The checked solution that goes to the editor.
 import ./book { BookValue }
 import ./check { check }
+import ./holding { are_held_to, is_covered, is_in_book }
 import ./problem { Problem, Role }
-import ./queries { Query, queries_on }
+import ./queries { Query, keeps_its_own, queries_on }
 import ./report { Report }
 import ./summary { Summary, summarize }
 import ./wording { book_mark, capitalized, note_on, sentences }
@@ -22,6 +23,24 @@ pub type Sheet {
   }
 
 pub fn Sheet.new(problem: Problem, book: [BookValue] = []) -> Sheet {
+  claim are_held_to(book, problem, result.report.lines())
+
+  // In a solution that's stamped "Checked", every covered given is one of the book's values, or is
+  // ticked as its own and queried.
+  claim if result.outcome.status == :checked {
+    every at, given in problem.givens {
+      line = result.report.entries[at].line
+      line.symbol is some(symbol)
+        and line.shown is some(typed)
+        and if is_covered(symbol, typed, book) {
+          is_in_book(symbol, typed, book)
+            or (given.is_own
+              and line.standing is :own(first)
+              and result.queries.has(Query { at, text: keeps_its_own(first) }))
+        }
+    }
+  }
+
   report = check(problem, book)
   Sheet {
     problem,

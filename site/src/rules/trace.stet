@@ -45,6 +45,14 @@ pub fn Tracer.follow(edit self, line: Line, past: [Attempt], excuses: [Size]) ->
   spec before = old self
   claim identical(@lines, before.lines) and @position() == before.position() + 1
   claim every source in result.inherited { before.may_blame(source) }
+  claim if line.is_held() and not line.is_right() {
+    result.cause is :not_the_books and result.inherited.is_empty()
+  }
+
+  claim if not line.is_held() and not line.is_right() {
+    every source in excuses { result.inherited.has(source) }
+  }
+
   claim if result.cause is :slips(slips, _) {
     are_behind(slips, @lines, before.position())
       and result.inherited.is_empty()

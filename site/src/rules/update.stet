@@ -43,6 +43,18 @@ pub data Update { key: Text, before: Problem, after: Problem }
 // Returns what the given's button would do, if the problem has a given that's held to the row and
 // is near it.
 pub fn update_for(key: Str, problem: Problem, row: Id, book: [BookValue]) -> Update? {
+  // A problem is only updated for a given that's held to this row, is near it and isn't ticked.
+  claim if result is some(update) {
+    update.before == problem and any at, entry in check(problem, book).entries {
+      at < problem.givens.size
+        and not problem.givens[at].is_own
+        and entry.line.standing is :held(first)
+        and first.row.id == row
+        and entry.line.shown is some(typed)
+        and is_near(first, typed)
+    }
+  }
+
   report = check(problem, book)
   at = try report.entries.find_where(
     entry => entry.line.standing is :held(first)
