@@ -28,24 +28,35 @@ A row has a symbol, a value and a meaning, and is read as a given is. One that c
 - **Changing the book.** A change to the list shows at once in every verdict, and changes no problem. Each row lists the problems that are held to it. "Update N problems" asks, and then does what the given's button would wherever the given is within 1% of the row's value.
 - **Sharing.** The screen has its own Export and Import. Import asks, and then replaces the whole list. Any other file is refused. A file of problems neither carries the list nor changes it.
 
+The ticket left these open.
+
+- Two values are the same if they differ by no more than the noise of converting them, which is a few parts in 10¹⁵. A ticked given that's the same as a row is marked "Book's value" too.
+- A result that follows from several held givens is the consequence of each. A step that has no value with the book's, such as the root of a negative number, waits on the given.
+- A gap of exactly 1% is updated. A temperature's gap is measured in kelvins, so 22 °C is within 1% of 20 °C.
+- An update can't be undone. It skips a problem if another tab changes it, or the list, while the question is open.
+- If the saved list can't be read, its screen says so, and problems are checked as with an empty one.
+
 ## The rules, and what's proved
 
 The proofs are about `check`, which every screen calls, and the functions below it. They start from whatever symbol, formula, number and unit were read from the text, and they cover the calls that return. A line *feeds* another if the other uses it, however indirectly.
 
 | Rule | Proved | Only tested |
 |-|-|-|
-| Every line is recomputed from the givens | There's a verdict for each row, in order, on what was typed there. A given's value is what's written. A step's is the evaluation of its formula with the recomputed values above it, and never with displayed ones. An answer's is its step's. A symbol never gets a second value | Reading text, the table of units, and the number that each operation or conversion gives. These are compared with the handbooks, and on drawn formulas with a calculator |
+| Every line is recomputed from the givens | There's a verdict for each row, in order, on what was typed there. A given's value is what's written, or the row's if it's held to one. A step's is the evaluation of its formula with the recomputed values above it, and never with displayed ones. An answer's is its step's. A symbol never gets a second value | Reading text, the table of units, and the number that each operation or conversion gives. These are compared with the handbooks, and on drawn formulas with a calculator |
 | Different dimensions are never added | In a solution that's stamped "Checked", no step adds or subtracts two different dimensions, at any depth, and each result has the dimension that the laws in `laws.stet` give its formula. A step is only told that it adds unlike dimensions if it does | That a sound formula isn't refused for some other reason |
 | Unit exponents are exact | Multiplying, dividing and raising dimensions gives exactly the right fractions, or is refused. Adding or multiplying two exponents whose terms are at most 10,000 is never refused. An exponent such as 0.5 becomes exactly its fraction | Building a unit such as J/(kg K) from its parts |
 | A result is right to its last digit | A number agrees with a value exactly when they differ by at most half of its last digit, plus one part in 10¹⁴ of the number. Zero agrees only with zero. A formula only comes to zero through a zero in it, a sum, or a function such as sin or ln | The value there is the shortest decimal for a float, which a test compares with the float's own bits. That the true value is within the float's noise, and that a zero is a true one, are tested on formulas whose terms cancel. Which tiny terms are negligible is tested on drawn ones of known size. Which final zeros count is compared with whole-number arithmetic |
 | Only a sound solution is stamped "Checked" | The status is "Checked" exactly when there's an answer and every line is passed. Every step and answer then has the dimension of its recomputed value. It agrees with that value at both ends of its noise, or at one end if the noise is within a hundredth of its last digit | That a right line is passed, and putting the value and its noise into the displayed unit |
 | A mistake is reported where it begins | Every consequence names at least one line. Each of those is an earlier mistake, which either feeds it or misused a line that feeds it. A slip is only ever laid to a line that feeds the wrong one. The first line that isn't right is never called a consequence. The search only traces a wrong result to earlier lines if it fits a reworking that has no new slip. A line that's traced to an earlier mistake isn't reported as a new one | That a reworking's value is what its slips would give, which slips count as new, and that the search finds the slip that the author made |
-| A result is held to its least precise given | A line that has a value is limited to the fewest figures among the givens that feed it and aren't exact. It has no limit only if they're all exact | How the limit is used for final zeros, queries and corrections |
+| A result is held to its least precise given | A line that has a value is limited to the fewest figures among the givens that feed it and aren't exact, where a held given counts as its row. It has no limit only if they're all exact | How the limit is used for final zeros, queries and corrections |
 | No button changes a line in doubt, or one that it feeds | No correction is offered for a line that the page finds to be in doubt, or for one that such a line feeds, whichever line's button it is | Which lines are in doubt, the advice in their remarks, and that other lines keep their buttons |
-| A correction changes only what it names | Using one changes nothing but the displayed result or printed answer of the rows that it names. None is offered for a line that's right | That one is offered, and that it's put in |
+| A correction changes only what it names | Using one changes nothing but the displayed result, the printed answer, or the given's value and earlier values, of the rows that it names. None is offered for a line that's right, and a held given is only offered its row's value | That one is offered, that it's put in, and that a given's typed value is kept |
+| Every problem is held to the book's values | In a solution that's stamped "Checked", every covered given is the same as a row that covers it, or is ticked as its own and queried. One that differs and isn't ticked is a mistake, and is held to the first row that covers it. No other line is held | Which two values are the same quantity, on drawn ones in several units. That each screen checks with the saved list, and shows the mark and the query |
+| What follows from a held given is its consequence | A result that's right with an empty list, and wrong with the book's, is the consequence of every held given that feeds it | That such a result always has a held given that feeds it, and the causes that are found for other wrong results |
+| An update leaves what may be meant | A problem's update is only worked out if it has a given that isn't ticked, is held to that row and is near it | That "near" is within 1%, that the update is that given's button, the problems and answers that are counted, and that it asks first |
 | An imported problem never takes the importer's name | Every problem that's read from a file has an author that isn't blank, and a problem with such an author is credited to them, whatever "Your name" is | That it's the author in the file, that only its field changes it afterwards, and that the byline shows it |
 
-That a correction agrees is checked each time one is offered. The size of a revolution, the refusal of conversions by hand, queries and the exported file are only tested, and so is everything that the page draws, saves or downloads. The page checks that a solution agrees with itself, and can't tell whether its formulas are the right physics.
+That a correction agrees is checked each time one is offered. The size of a revolution, the refusal of conversions by hand, other queries and the exported files are only tested. So is the rule that the list and the problems never change each other, and everything that the page draws, saves or downloads. The page checks that a solution agrees with itself, and can't tell whether its formulas are the right physics.
 
 A cause is found by redoing the solution with the usual slips, likeliest first, up to a limit. So it may fit by coincidence, and a consequence that rests on many wrong results at once, such as a sum of eight, is now and then reported as a mistake of its own. Neither changes which lines are wrong.
 
@@ -59,8 +70,8 @@ A cause is found by redoing the solution with the usual slips, likeliest first, 
 - **Final zeros.** In a result such as 1200, they're significant as far as its least precise given is, and to at least two figures.
 - **Exact givens** never limit a result's figures, for final zeros, queries or corrections. They're whole numbers with no unit, such as 12 000 or −2, and those whose written number is zero, such as 0 m/s, 0.0 m or 0 °C.
 - **Corrections** are read back as their line would read them. One that wouldn't agree, such as 10²¹⁵ fm, which is too large to read, isn't offered.
-- **Outdated givens** are those that were changed in the form, or entered as earlier values. One that equals the present value doesn't count.
-- **Queries** don't fail the check. They're raised for a given that differs from the problem's wording, and for an answer with at least two figures more or fewer than its least precise given. The wording is read by the symbol that it's compared with, both for revolutions and for differences in °C or °F. A number with a comma in it, such as 1,200 kg, isn't read there.
+- **Outdated givens** are those that were changed in the form, or entered as earlier values. One that equals the present value, or the row's that it's held to, doesn't count.
+- **Queries** don't fail the check. They're raised for an own value that differs from the book's, for a given that differs from the problem's wording, and for an answer with at least two figures more or fewer than its least precise given. The wording is read by the symbol that it's compared with, both for revolutions and for differences in °C or °F. A number with a comma in it, such as 1,200 kg, isn't read there.
 - **Angles** are pure numbers, so the page can't tell Hz from rad/s, or J from N·m.
 - **A revolution** goes by the symbol of the line on which it's written. If that's f, ν (nu), n or N, with or without a subscript, it counts as one: f = 60 rpm is 1 Hz, and N = 5 rev is 5. With any other symbol it's 2π, so ω = 60 rpm is 6.28 rad/s. An answer uses its step's symbol. Since the page still can't tell Hz from rad/s, it passes ω = f with no 2π.
 - **°C and °F** are temperatures, except inside a larger unit, or for a symbol that starts with Δ or is dT. A space after the sign, as in 20° C, makes no difference.
@@ -86,13 +97,14 @@ In the first three, a wrong number can be stamped "Checked".
 - A formula that wants the Celsius number, such as v = v0 + k T, gets kelvins.
 - 96 m may be printed as 100 m at two figures, since that's right to its last digit, the tens.
 - V^γ with a unit on V, and γ − 1 at a car's speed, are refused, and must be rearranged.
-- A deletion can be undone for ten seconds.
+- A problem's deletion can be undone for ten seconds. Removing one of the book's values can't be.
+- A correction uses the book's value for every held given. So tick a Moon problem's g before updating another of its constants, or the results that use both get the book's g too.
 
 ## The code
 
-- `site/src/rules/` has no vars or views. Start at `check.stet`, where `recompute` works out each line, `trace` proposes causes, and `report` decides the verdicts. `noise.stet` bounds the floats' rounding errors, and `negligible.stet` the parts that are too small for a float. `doubt.stet` finds the lines that no button may change.
-- `laws.stet`, `working.stet`, `precision.stet` and `blame.stet`, in that folder, never run. They define what the claims say.
-- `library.stet`, `desk.stet` and `screens.stet`, in `site/src/`, hold the state, and `views/` draws it.
+- `site/src/rules/` has no vars or views. Start at `check.stet`, where `recompute` works out each line, `trace` proposes causes, and `report` decides the verdicts. `noise.stet` bounds the floats' rounding errors, and `negligible.stet` the parts that are too small for a float. `doubt.stet` finds the lines that no button may change. `book.stet` compares a given with the book's values, `excuses.stet` finds the results that are only wrong on their account, and `update.stet` lists and updates the held problems.
+- `laws.stet`, `working.stet`, `precision.stet`, `holding.stet` and `blame.stet`, in that folder, never run. They define what the claims say.
+- `library.stet`, `book_list.stet`, `desk.stet` and `screens.stet`, in `site/src/`, hold the state, and `views/` draws it.
 - `saved/` records the layout of what's kept in the browser, and `proofs/found/` has the proofs that took a long search.
 
-It uses Stet's look, data table, sortable list, undo, tabs, menu, dialog, toasts, tooltips, MultiSelect, uploads and icons. Three parts that might have fitted are left out. The data table's grid isn't used for givens and steps, since each is a small form with a remark under it. Panes aren't used, since the form scrolls as one sheet of paper. Shortcuts aren't used, since the focus is nearly always in a field, where the browser keeps Ctrl+Z.
+It uses Stet's look, data table, sortable list, undo, tabs, menu, dialog, toasts, tooltips, MultiSelect, uploads and icons. Three parts that might have fitted are left out. The data table's grid isn't used for givens, steps and the book's values, since each is a small form with a remark or a list of links under it. Panes aren't used, since the form scrolls as one sheet of paper. Shortcuts aren't used, since the focus is nearly always in a field, where the browser keeps Ctrl+Z.
