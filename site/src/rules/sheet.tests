@@ -128,3 +128,16 @@ test "the text marks the book's values, and says what a held given should be" {
         + "The book has g = 9.80 m/s², so that’s what later lines are checked with.]\n"
     )
 }
+
+test "no mixture of odd entries and odd rows stops a sheet from being made" (picks: [u8; 8]) {
+  values = picks.map(pick => odd_values[Int(pick) % odd_values.size])
+  formulas = picks.map(pick => odd_formulas[Int(pick) % odd_formulas.size])
+  book = book_of(["a = {values[5]}", "a = 3{values[0]}", "b = 7{values[2]}"])
+  draft = problem_of([
+    "a = {values[0]} was {values[1]}", "b = {values[2]}", "x = {formulas[6]} = {values[3]}",
+    "y = {formulas[7]} = {values[4]}", values[4],
+  ])
+  made = Sheet(draft, book)
+  expect made.plain_text("").contains("The answer:")
+  for at in made.report.positions() { _ = corrections_from(made.report, at) }
+}
