@@ -18,6 +18,14 @@ Each problem has an optional "Author", which is its byline on the screen, in pri
 
 A first visit has three samples, two of them with mistakes.
 
+## A zero with no unit
+
+A *bare zero* is a number that's written as zero with no unit, such as 0 or 0.0. It's shown as it was typed, on the form, in the editor's copy and in the text. A zero with a unit is read like any other value.
+
+- **As a given or in a formula,** it's taken to have the unit that the solution needs, and it's still exact.
+- **As a displayed result or a printed answer,** it's right if the recomputed value is zero, whatever its unit. Otherwise the line is judged as if the zero had that value's unit.
+- **It never stands for a temperature,** since 0 K isn't 0 °C. That's a mistake, and its remark asks for the unit. A difference, such as ΔT, may be a bare zero.
+
 ## The book's values
 
 A row has a symbol, a value and a meaning, and is read as a given is. One that can't be read says why, and is ignored. "Add a constant" offers the rows first, in place of any built-in constant that they cover.
@@ -25,7 +33,7 @@ A row has a symbol, a value and a meaning, and is read as a given is. One that c
 - **Covered.** A row *covers* a given with the same symbol and dimension, and never a step. A covered given has to be the same quantity as one of the rows that cover it, in any unit and to any number of figures. It's then marked "Book's value" in the editor's copy and its text.
 - **Held.** One that differs is a mistake, "Not the book's value", and is *held to* the first row that covers it. Later lines are recomputed, and limited in their figures, as if that row's value were typed there. A wrong result that follows from the typed value is the given's consequence. The given's button puts in the row's value, keeps the typed one as an earlier value and corrects the consequences, as one step to undo.
 - **Own value.** A covered given whose box is ticked isn't held, and raises a query if it differs. The tick is saved, exported and duplicated with its problem.
-- **Changing the book.** A change to the list shows at once in every verdict, and changes no problem. Each row lists the problems that are held to it. "Update N problems" asks, and then does what the given's button would wherever the given is within 1% of the row's value.
+- **Changing the book.** A change to the list shows at once in every verdict, and changes no problem. Each row lists the problems that are held to it. "Update N problems" asks, and then does what the given's button would wherever the given is within 1% of the row's value. It leaves out any problem that has a held given more than 1% from its row, whichever row that is. Such a problem stays in the list, which says why it's left, and N doesn't count it.
 - **Sharing.** The screen has its own Export and Import. Import asks, and then replaces the whole list. Any other file is refused. A file of problems neither carries the list nor changes it.
 
 The ticket left these open.
@@ -98,7 +106,7 @@ In the first three, a wrong number can be stamped "Checked".
 - 96 m may be printed as 100 m at two figures, since that's right to its last digit, the tens.
 - V^γ with a unit on V, and γ − 1 at a car's speed, are refused, and must be rearranged.
 - A problem's deletion can be undone for ten seconds. Removing one of the book's values can't be.
-- A correction uses the book's value for every held given. So tick a Moon problem's g before updating another of its constants, or the results that use both get the book's g too.
+- A button on the form uses the book's value for every held given. So tick a Moon problem's g before using another given's button, or the results that use both get the book's g too.
 
 ## The code
 
