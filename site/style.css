@@ -140,9 +140,10 @@ html, body { background: var(--desk) }
 .book h2, .book p { margin: 0 }
 .book-row { display: grid; gap: 0.5rem; padding-top: 1rem; border-top: 1px solid var(--border) }
 .held ul { max-height: 16rem; margin: 0.25rem 0 0; padding: 0 0.75rem; overflow-y: auto; list-style: none }
-.held li { display: flex; align-items: baseline; justify-content: space-between; gap: 1rem; margin: 0; padding: 0.25rem 0; overflow-wrap: anywhere }
+.held li { display: grid; grid-template-columns: minmax(0, 1fr) fit-content(50%); align-items: baseline; justify-items: start; gap: 0 1rem; margin: 0; padding: 0.25rem 0; overflow-wrap: anywhere }
 .held li > button { height: auto; text-align: start; white-space: normal }
-.held li > span { flex: none; max-width: 50%; font-family: var(--font-book) }
+.held li > span { font-family: var(--font-book) }
+.held li > small { grid-column: 1 / -1 }
 
 @media (max-width: 62rem) {
   .workspace { grid-template-columns: minmax(0, 1fr); gap: 1rem }

@@ -53,6 +53,14 @@ pub fn moon(is_own: Bool = false) -> Problem {
   Problem { ..built, title: "Moon" }
 }
 
+pub const gravitation = "G = 6.67e-11 N m^2/kg^2"
+
+// Its G is near the book's, and its g isn't.
+pub fn moons_mass() -> Problem {
+  givens = ["g = 1.62 m/s^2", "G = 6.674e-11 N m^2/kg^2", "r = 1.74e6 m"]
+  Problem { ..problem_of(givens + ["M = g r^2/G = 7.35e22 kg", "7.35e22 kg"]), title: "Mass" }
+}
+
 // Checks givens and steps, with the last step's displayed result as the answer.
 pub fn solved(rows: [Str], statement: Str = "", book: [BookValue] = []) -> Sheet {
   var built = problem_of(rows)

@@ -1,5 +1,5 @@
 // Finds the problems that are held to a row of the book, and brings them into line with it.
-import ./book { BookValue, standing_in }
+import ./book { BookValue, Standing, standing_in }
 import ./check { check }
 import ./correction { apply, corrections_from }
 import ./measurement { Measurement }
@@ -32,16 +32,33 @@ pub fn held_to(row: BookValue, usages: [Usage], book: [BookValue]) -> List<Usage
 }
 
 // A larger gap may be meant. One of exactly 1% mustn't be tipped over by the floats' noise.
-pub fn is_near(row: BookValue, value: Measurement) -> Bool {
+fn is_near(row: BookValue, value: Measurement) -> Bool {
   (ours, theirs) = (row.value.quantity(), value.quantity())
   (ours.value - theirs.value).abs()
     <= ours.value.abs() / 100.0 + ours.noise.size + theirs.noise.size
 }
 
+// Returns, by their problems' keys, the held givens that aren't near their rows. An update would
+// work its results out with those rows' values too, so it leaves these problems out.
+pub fn far_givens(usages: [Usage], book: [BookValue]) -> Map<Text, List<Usage>> {
+  var far = Map<Text, List<Usage>>()
+  for usage in usages {
+    if is_far(standing_in(book, usage.symbol, usage.value, false), usage.value) {
+      far.get_or_insert(usage.key, []).push(usage)
+    }
+  }
+
+  far
+}
+
+fn is_far(standing: Standing, value: Measurement) -> Bool {
+  standing is :held(first) and not is_near(first, value)
+}
+
 pub data Update { key: Text, before: Problem, after: Problem }
 
-// Returns what the given's button would do, if the problem has a given that's held to the row and
-// is near it.
+// Returns what the given's button would do, if the problem has a given that's held to the row, and
+// all of its held givens are near their rows.
 pub fn update_for(key: Str, problem: Problem, row: Id, book: [BookValue]) -> Update? {
   // A problem is only updated for a given that's held to this row, is near it and isn't ticked.
   claim if result is some(update) {
@@ -55,13 +72,19 @@ pub fn update_for(key: Str, problem: Problem, row: Id, book: [BookValue]) -> Upd
     }
   }
 
+  // There's no update for a problem that has a held given far from its row, whichever row that is.
+  claim every entry in check(problem, book).entries {
+    if entry.line.standing is :held(first) and entry.line.shown is some(typed) {
+      is_near(first, typed) or result is none
+    }
+  }
+
   report = check(problem, book)
-  at = try report.entries.find_where(
-    entry => entry.line.standing is :held(first)
-      and first.row.id == row
-      and entry.line.shown is some(typed)
-      and is_near(first, typed)
-  )
+  if report.entries.any(it => it.line.shown is some(typed) and is_far(it.line.standing, typed)) {
+    return none
+  }
+
+  at = try report.entries.find_where(it => it.line.standing is :held(first) and first.row.id == row)
 
   var after = copy problem
   apply(edit after, corrections_from(report, at))

@@ -67,3 +67,18 @@ test "an update leaves an own value, and a given that's held to another row" {
   expect update_for("", climb(), 2, book)?.after.givens.map(it => it.value)
     == ["65.1 kg", "12.0 m", "9.81 m/s^2"]
 }
+
+// With both rows, each of these is the book's, near it or far from it, in that order.
+const masses: List<Text> = ["65.0 kg", "65.6 kg", "65.7 kg"]
+const temperatures: List<Text> = ["20 °C", "22 °C", "23 °C"]
+
+test "a problem is updated, and counted, only if none of its held givens is far from its row" {
+  (mass, temperature, is_own) = (each(0..3), each(0..3), each(false, true))
+  book = book_of([earth, "m = {masses[0]}", "T = {temperatures[0]}"])
+  var draft =
+    problem_of(["m = {masses[mass]}", "g = 9.81 m/s^2", "T = {temperatures[temperature]}"])
+  draft.givens[0].is_own = is_own
+  is_left = (mass == 2 and not is_own) or temperature == 2
+  expect (update_for("key", draft, 1, book) is none) == is_left
+  expect far_givens(usages_in("key", draft), book).has("key") == is_left
+}

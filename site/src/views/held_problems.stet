@@ -4,15 +4,18 @@ import widgets/toasts
 import ../book_list
 import ../library
 import ../rules/book { BookValue }
-import ../rules/update { Usage, held_to, is_near, update_for, usages_in }
+import ../rules/update { Usage, far_givens, held_to, update_for, usages_in }
+import ../rules/wording { in_a_list }
 import ../screens
 
 live usages: List<Usage> =
   library.keyed_in_book_order().flat_map(((key, problem)) => usages_in(key, problem))
 
+live far = far_givens(@usages, book_list.values)
+
 pub view HeldProblems(row: BookValue, name: Str) {
   live held = held_to(row, @usages, book_list.values)
-  live near_keys = @held.filter(it => is_near(row, it.value)).map(it => it.key)
+  live near_keys = @held.map(it => it.key).filter(key => not @far.has(key))
 
   if @held.is_empty() { return }
 
@@ -21,7 +24,7 @@ pub view HeldProblems(row: BookValue, name: Str) {
       <p>
         <strong>"{count_problems(@held.size)} with another value."</strong>
         if @near_keys.size < @held.size {
-          " A gap of over 1% may be meant, so it isn’t updated from here."
+          " A gap of over 1% may be meant, so a problem that has one isn’t updated from here."
         }
       </p>
       if not @near_keys.is_empty() {
@@ -35,10 +38,17 @@ pub view HeldProblems(row: BookValue, name: Str) {
         <li>
           <button class="link" on.click={screens.open_problem(usage.key)}>{usage.heading}</button>
           <span>{usage.value.text()}</span>
+          if @far.get(usage.key) is some(givens) { <small>{why_left(givens)}</small> }
         </li>
       }
     </ul>
   </div>
+}
+
+fn why_left(givens: [Usage]) -> Text {
+  symbols = in_a_list(givens.map(it => it.symbol.text()))
+  verb = if givens.size == 1 { "is" } else { "are" }
+  "Left out, since its {symbols} {verb} more than 1% from the book’s."
 }
 
 fn count_problems(count: Int) -> Text { count.with_noun("problem", "problems") }

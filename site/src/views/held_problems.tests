@@ -1,6 +1,6 @@
 import test_tabs { BrowserTab, css, open_tab, wait }
 import ../helpers { exported, go_to, open_with, reload, statuses, wait_until_loaded }
-import ../rules/helpers as rules { climb, earth, fall, moon }
+import ../rules/helpers as rules { climb, earth, fall, gravitation, moon, moons_mass }
 import ../rules/submission
 
 with test_tabs
@@ -40,6 +40,36 @@ test "a listed problem opens on the form, and leaves the list once its value is 
   expect held(tab) == ["Climb: 9.81 m/s²"] and tab.is_visible("Update 1 problem")
   tab.type("Value of row 1", "9.81 m/s^2")
   expect tab.count(css(".held")) == 0
+}
+
+test "a problem with a given that's far from any row is listed, but left out until it's ticked" {
+  tab = open_with([moons_mass()], [earth, gravitation])
+  expect held(tab) == ["Mass: 1.62 m/s²", "Mass: 6.674 × 10⁻¹¹ N·m²/kg²"]
+  why = "Left out, since its g is more than 1% from the book’s."
+  expect tab.texts(css(".held small")) == [why, why] and tab.count(css(".held .remark button")) == 0
+
+  go_to(tab, "Solution")
+  tab.click("Own value of given 1")
+  expect held(tab) == ["Mass: 6.674 × 10⁻¹¹ N·m²/kg²"] and tab.count(css(".held small")) == 0
+  tab.click("Update 1 problem")
+  expect tab.has_text(css("dialog"), "0 printed answers will change.")
+  tab.click("Update")
+  expect statuses(tab) == ["Mass: Checked"]
+  go_to(tab, "Solution")
+  expect tab.value("Value of given 2") == "6.67e-11 N m^2/kg^2"
+  expect tab.value("Result of step 1") == "7.35e22 kg"
+  expect tab.value("Printed answer 1") == "7.35e22 kg"
+}
+
+test "a row's button counts and updates only the problems that aren't left out" {
+  tab = open_with([climb(), fall()], [earth, "m = 80 kg", "h = 20 m"])
+  expect tab.texts(css(".held small"))[0]
+    == "Left out, since its m and h are more than 1% from the book’s."
+  tab.click("Update 1 problem")
+  tab.click("Update")
+  expect statuses(tab) == ["Climb: Needs correction", "Fall: Checked"]
+  expect submission.parse(exported(tab)) is some(found)
+    and found.any(it => it.without_author() == climb())
 }
 
 test "an update doesn't overwrite what another tab did while it was asking" {
