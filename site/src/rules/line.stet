@@ -60,7 +60,7 @@ pub fn Line.usual_figures(self) -> Int { max(@figures else 3, 2) }
 
 // Reads a value as it would be taken on this line.
 pub fn Line.read_value(self, text: Str) -> Measurement {
-  written = Measurement.read(text, @symbol)
+  written = Measurement.read(text, @symbol).standing_for(@exact?.dimension, @symbol)
   figures = if @role == :given { 2 } else { @usual_figures() }
   Measurement { ..written, figure: written.figure.read_to(figures) }
 }

@@ -1,7 +1,7 @@
 // A figure with its unit, as an author writes a given, a displayed result or a printed answer.
 import ./dimension { Dimension }
 import ./figure { Figure, Notation }
-import ./kinds { si_unit }
+import ./kinds { Kind, si_unit }
 import ./noise { Noise }
 import ./symbol { Symbol }
 import ./tokens { Token, Tokens, Unreadable, out_of_range, scientific }
@@ -50,6 +50,23 @@ pub fn Measurement.under(self, symbol: Symbol?) -> Measurement {
   }
 
   Measurement { ..self, unit }
+}
+
+pub fn Measurement.is_bare_zero(self) -> Bool { @figure.digits == 0 and @label.is_empty() }
+
+// A difference of temperature isn't one, since its zero is the same on every scale.
+pub fn is_temperature(dimension: Dimension, symbol: Symbol?) -> Bool {
+  dimension.matches(Kind.temperature.dimension) and not (symbol is some(name) and name.is_change())
+}
+
+// Gives a bare zero the dimension that's needed, though it's still printed with no unit. It never
+// stands for a temperature, since 0 K isn't 0 °C.
+pub fn Measurement.standing_for(self, needed: Dimension?, symbol: Symbol?) -> Measurement {
+  if @is_bare_zero() and needed is some(dimension) and not is_temperature(dimension, symbol) {
+    Measurement { ..self, unit: Unit { dimension } }
+  } else {
+    self
+  }
 }
 
 // Joins digits that are grouped in threes, as in "12 000" or "6.626 070 15".
@@ -170,6 +187,7 @@ pub fn Measurement.in_si(quantity: Quantity, figures: Int) -> Measurement {
 // Writes a quantity in this measurement's unit and style, or in SI if that unit doesn't suit it.
 pub fn Measurement.restate(self, quantity: Quantity, figures: Int) -> Measurement {
   if not @unit.dimension.matches(quantity.dimension) { return Measurement.in_si(quantity, figures) }
+  if @is_bare_zero() and quantity.value != 0.0 { return Measurement.in_si(quantity, figures) }
   (number, spread) = @number_for(quantity)
   notation = if @figure.notation == :scientific { Notation.scientific } else { Notation.either }
   Measurement { ..self, figure: Figure { ..sure_figure(number, spread, figures), notation } }

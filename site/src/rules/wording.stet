@@ -5,6 +5,7 @@ import ./evaluate { Fault }
 import ./figure { max_figures }
 import ./kinds { describe, superscript }
 import ./line { Field, Line, Trouble }
+import ./measurement { is_temperature }
 import ./problem { Role }
 import ./report { Report }
 
@@ -47,6 +48,7 @@ fn mistake_note(cause: Cause, report: Report, at: Size) -> Note {
       return Note { ..note, detail: sentences([note.detail, advice]) }
     }
     :not_the_books => ("Not the book's value", held_reason(line))
+    :dimension if shows_bare_temperature(line) => (unit_needed, unit_request(line))
     :dimension => ("Wrong unit", mismatch(line))
     :slips(slips, is_compounded) => {
       also = if is_compounded { ", on top of an earlier mistake" } else { "" }
@@ -76,6 +78,17 @@ fn held_reason(line: Line) -> Text {
 
 const conversion_advice = "The page converts between °C, °F and K itself, as in T = T_C."
 const difference_advice = "For a difference of temperature, start the symbol with Δ or Delta."
+
+const unit_needed = "Unit needed"
+
+fn shows_bare_temperature(line: Line) -> Bool {
+  (some(shown), some(exact)) = (line.shown, line.exact) else return false
+  shown.is_bare_zero() and is_temperature(exact.dimension, line.symbol)
+}
+
+fn unit_request(line: Line) -> Text {
+  "{line.symbol_text()} is a temperature, so write its unit: 0 K isn’t 0 °C. {difference_advice}"
+}
 
 fn degrees_advice(cause: Cause, report: Report, at: Size) -> Text {
   if is_in_doubt(report, at) { return "{conversion_advice} {difference_advice}" }
