@@ -122,7 +122,7 @@ fn combine(operator: Operator, a: Quantity, b: Quantity) -> Quantity {
 }
 
 // Returns an exponent such as 2, -0.5 or 3/2 as a fraction, without passing through a float.
-fn exact_value(exponent: Formula) -> Fraction? {
+pub fn exact_value(exponent: Formula) -> Fraction? {
   claim result == written_fraction(exponent)
 
   match exponent {

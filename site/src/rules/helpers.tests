@@ -61,6 +61,12 @@ pub fn moons_mass() -> Problem {
   Problem { ..problem_of(givens + ["M = g r^2/G = 7.35e22 kg", "7.35e22 kg"]), title: "Mass" }
 }
 
+pub fn from_rest(speed: Str = "0", distance: Str = "9.00 m") -> Problem {
+  givens: List<Text> = ["x0 = 0", "v0 = {speed}", "a = 2.00 m/s^2", "t = 3.00 s"]
+  steps: List<Text> = ["v = v0 + a t = 6.00 m/s", "x = x0 + v0 t + 1/2 a t^2 = {distance}"]
+  problem_of((givens + steps + [distance]).map(row => row[..]))
+}
+
 // Checks givens and steps, with the last step's displayed result as the answer.
 pub fn solved(rows: [Str], statement: Str = "", book: [BookValue] = []) -> Sheet {
   var built = problem_of(rows)

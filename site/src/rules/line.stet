@@ -1,5 +1,6 @@
 // One given, step or answer, after it has been read and worked out at full precision.
 import ./book { Standing }
+import ./dimension { Dimension }
 import ./evaluate { Fault }
 import ./formula { Formula }
 import ./measurement { Measurement, Quantity }
@@ -15,11 +16,16 @@ pub type Trouble =
   | unreadable(Field, Text)
   | fault(Fault)
   | converted_by_hand
+  | bare_temperature
   | too_fine
   | blocked
 
 // A symbol in a formula, and the position of the line that gives its value.
 pub data Input { symbol: Symbol, line: Size }
+
+// The dimensions that the solution needs for the bare zeros in a given's value or a step's formula,
+// from left to right. A line `is_open` if nothing in the solution decides its own dimension.
+pub data Need { zeros: List<Dimension> = [], is_open: Bool = false }
 
 pub data Line {
   key id: Id,
@@ -29,6 +35,7 @@ pub data Line {
   symbol: Symbol? = none,
   formula: Formula? = none,
   inputs: List<Input> = [],
+  need: Need = Need {},
   // This comes from the givens and formulas alone, and never from a displayed result.
   exact: Quantity? = none,
   shown: Measurement? = none,
@@ -60,7 +67,8 @@ pub fn Line.usual_figures(self) -> Int { max(@figures else 3, 2) }
 
 // Reads a value as it would be taken on this line.
 pub fn Line.read_value(self, text: Str) -> Measurement {
-  written = Measurement.read(text, @symbol).standing_for(@exact?.dimension, @symbol)
+  needed = if @role == :given { @need.zeros.first() } else { @exact?.dimension }
+  written = Measurement.read(text, @symbol).standing_for(needed, @symbol)
   figures = if @role == :given { 2 } else { @usual_figures() }
   Measurement { ..written, figure: written.figure.read_to(figures) }
 }
@@ -70,11 +78,14 @@ pub fn Line.symbol_text(self) -> Text { @symbol?.text() else "?" }
 // How many figures a corrected result gets: the author's own choice, unless that's too few.
 pub fn Line.fair_figures(self) -> Int { max(@shown?.figure.count() else 0, @usual_figures()) }
 
-// Returns the exact value, rounded to be printed in the author's unit.
+// Returns the exact value, rounded to be printed in the author's unit. A zero that could have any
+// unit is printed with none.
 pub fn Line.true_value(self, figures: Int) -> Measurement? {
   exact = try @exact
   if @shown is some(shown) {
     shown.restate(exact, figures)
+  } else if @need.is_open and exact.value == 0.0 {
+    Measurement.in_si(Quantity { ..exact, dimension: Dimension() }, figures)
   } else {
     Measurement.in_si(exact, figures)
   }

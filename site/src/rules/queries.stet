@@ -41,7 +41,7 @@ pub fn keeps_its_own(first: BookValue) -> Text {
 // When a problem is revised and its solution isn't, the solution agrees with itself but not with
 // the book.
 fn differs_from_statement(given: Line, stated: [Measurement], unused: [Measurement]) -> Text? {
-  if stated.any(quantity => is_stated(given, quantity)) { return none }
+  if given.need.is_open or stated.any(quantity => is_stated(given, quantity)) { return none }
   shown = try given.shown
   other = try unused.first_where(quantity => quantity.unit.dimension.matches(shown.unit.dimension))
   "The problem says {other.text()}, but {given.symbol_text()} is {shown.text()}. Is one of them out of date?"

@@ -4,8 +4,8 @@ import ./conversion { converts_by_hand }
 import ./evaluate { Scope, evaluate }
 import ./formula { Formula }
 import ./holding { are_held_to, has_its_standing }
-import ./line { Input, Line, Trouble }
-import ./measurement { Measurement }
+import ./line { Input, Line, Need, Trouble }
+import ./measurement { Measurement, is_temperature }
 import ./precision { figures_come_from_givens, have_their_figures, inherits_figures }
 import ./problem { Answer, Given, Problem, Step }
 import ./symbol { Symbol }
@@ -13,6 +13,7 @@ import ./working {
   are_linked, has_clash, has_formula, has_its_value, has_values_from, is_answer, is_given,
   is_linked, is_step, is_working_of,
 }
+import ./zeros { has_zero_to_settle, needs_of }
 
 // Returns the givens, then the steps, and then the answers.
 pub fn recompute(problem: Problem, book: [BookValue] = []) -> List<Line> {
@@ -32,10 +33,23 @@ pub fn recompute(problem: Problem, book: [BookValue] = []) -> List<Line> {
   // No given can be called outdated on account of the value that it has today.
   claim every line in result { has_changed_from_each(line) }
 
+  // A bare zero's unit may only show further down, so a problem that has one is read twice.
+  count = problem.givens.size + problem.steps.size + problem.answers.size
+  lines = work_through(problem, book, List.filled(count, Need {}))
+  if not lines.any(line => has_zero_to_settle(line)) { return lines }
+  work_through(problem, book, needs_of(lines))
+}
+
+fn work_through(problem: Problem, book: [BookValue], needs: [Need]) -> List<Line> {
   var lines = List<Line>()
-  for given in problem.givens { lines.push(given_line(given, lines, book)) }
-  for index, step in problem.steps { lines.push(step_line(step, index, lines)) }
-  for index in 0..problem.answers.size { lines.push(answer_line(problem, index, lines)) }
+  for given in problem.givens {
+    lines.push(given_line(given, needs[lines.size], lines, book))
+  }
+
+  for index, step in problem.steps { lines.push(step_line(step, index, needs[lines.size], lines)) }
+  for index in 0..problem.answers.size {
+    lines.push(answer_line(problem, index, needs[lines.size], lines))
+  }
 
   proof figures_come_from_givens(lines)
   lines
@@ -62,15 +76,19 @@ spec fn has_figures_from(line: Line, above: [Line]) -> Bool {
   }
 }
 
-fn given_line(given: Given, above: [Line], book: [BookValue]) -> Line {
+fn given_line(given: Given, need: Need, above: [Line], book: [BookValue]) -> Line {
   claim is_given(given, result, above) and is_linked(result, above)
   claim inherits_figures(result, above) and has_changed_from_each(result)
   claim if result.figures is some(count) { is_measured_to(result, count) }
   claim has_its_standing(result, given.is_own, book)
 
-  var line = Line { id: given.id, role: :given, name: "given {above.size + 1}" }
+  var line = Line { id: given.id, role: :given, name: "given {above.size + 1}", need }
   read_symbol(edit line, given.symbol, above)
   read_shown(edit line, given.value)
+  if need.zeros.any(zero => is_temperature(zero, line.symbol)) {
+    note(edit line, :bare_temperature)
+  }
+
   if line.symbol is some(symbol) { line.name = "given {symbol.text()}" }
   if (line.trouble, line.symbol, line.shown) is (none, some(symbol), some(shown)) {
     line.standing = standing_in(book, symbol, shown, given.is_own)
@@ -78,6 +96,7 @@ fn given_line(given: Given, above: [Line], book: [BookValue]) -> Line {
     line.exact = taken.quantity()
     line.earlier = given.earlier
       .filter_map(text => Measurement.try_read(text, line.symbol))
+      .map(earlier => earlier.standing_for(shown.unit.dimension, symbol))
       .filter(earlier => not are_equal(earlier, shown) and not are_equal(earlier, taken))
     line.figures = if is_exact(taken) { none } else { taken.figure.count() }
   }
@@ -94,13 +113,13 @@ fn is_exact(shown: Measurement) -> Bool {
   shown.figure.digits == 0 or (shown.figure.notation == :whole_number and shown.label.is_empty())
 }
 
-fn step_line(step: Step, index: Int, above: [Line]) -> Line {
+fn step_line(step: Step, index: Int, need: Need, above: [Line]) -> Line {
   proved require are_linked(above)
   claim is_step(step, result, above) and is_linked(result, above)
   claim has_figures_from(result, above) and inherits_figures(result, above)
   claim result.earlier.is_empty() and result.standing is :uncovered
 
-  var line = Line { id: step.id, role: :step, name: "step {index + 1}" }
+  var line = Line { id: step.id, role: :step, name: "step {index + 1}", need }
   read_symbol(edit line, step.symbol, above)
   read_formula(edit line, step.formula, above)
   if converts_by_hand(line, step.shown, above) { note(edit line, :converted_by_hand) }
@@ -110,7 +129,7 @@ fn step_line(step: Step, index: Int, above: [Line]) -> Line {
 }
 
 // An answer is checked as a step whose formula is just the symbol that it reports.
-fn answer_line(problem: Problem, index: Size, above: [Line]) -> Line {
+fn answer_line(problem: Problem, index: Size, need: Need, above: [Line]) -> Line {
   require index < problem.answers.size
   proved require every line in above {
     if line.exact is not none { line.symbol is not none }
@@ -122,7 +141,7 @@ fn answer_line(problem: Problem, index: Size, above: [Line]) -> Line {
 
   answer = problem.answers[index]
   name = if problem.answers.size == 1 { "the answer" } else { "answer {index + 1}" }
-  var line = Line { id: answer.id, role: :answer, name }
+  var line = Line { id: answer.id, role: :answer, name, need }
 
   if find_source(answer, above) is some(source) {
     symbol = above[source].symbol else Symbol("?")

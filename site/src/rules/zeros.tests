@@ -1,8 +1,9 @@
 import ./check { check }
 import ./correction { apply, corrections_from }
-import ./helpers { outline, problem_of, solved }
+import ./helpers { from_rest, outline, problem_of, solved }
 import ./sheet { Sheet }
 import ./wording { note_on }
+import ./problem { Problem }
 
 test "a displayed or printed zero needs no unit if the value is zero" {
   zero = each("0", "0.0", "-0", "0e3")
@@ -53,4 +54,102 @@ test "a difference of temperature may be displayed as a bare zero" {
     == "Checked"
   expect outline(solved(["T1 = 20.0 °C", "T2 = 25.0 °C", "DeltaT = T2 - T1 = 0"]))
     .starts_with("Needs correction | step 1: Doesn’t follow, use 5.00 K")
+}
+
+test "a given zero has the unit that the solution needs, and is printed as it was typed" {
+  speed = each("0", "0.0")
+  made = Sheet(Problem { ..from_rest(speed: speed), statement: "It starts at 0 m/s." })
+  expect outline(made) == "Checked"
+  expect made.plain_text("").contains("    x0 = 0\n  Given v0:\n    v0 = {speed}\n")
+  expect made.report.entries.last()?.line.figures == 3
+}
+
+test "a mistake after a bare zero is corrected, and the givens stay as they were typed" {
+  var draft = from_rest(distance: "18.0 m")
+  expect outline(Sheet(draft))
+    == "Needs correction | step 2: Doesn’t follow, use 9.00 m"
+      + " | the answer: Consequence of step 2, use 9.00 m"
+  apply(edit draft, corrections_from(check(draft), 5))
+  expect draft == from_rest()
+}
+
+fn pushed(start: Str) -> Sheet {
+  givens = ["m = 2.00 kg", "v0 = 0", "W = 36.0 J", "K0 = 1/2 m v0^2 = {start}"]
+  solved(givens + ["K = K0 + W = 36.0 J", "v = sqrt(2 K/m) = 6.00 m/s"])
+}
+
+test "a zero's unit may only show in a later step" {
+  expect outline(pushed(each("0", "0 J"))) == "Checked"
+  expect outline(pushed("0 N")) == "Needs correction | step 1: Wrong unit, use 0 J"
+  expect outline(pushed("")) == "Unfinished | step 1: Unfinished, use 0 J"
+}
+
+test "a zero whose unit nothing decides is never given one to print" {
+  givens = ["m = 2.00 kg", "v0 = 0"]
+  expect outline(solved(givens + ["K0 = 1/2 m v0^2 = 0"], statement: "It’s at 30°.")) == "Checked"
+  blank = solved(givens + ["K0 = 1/2 m v0^2 = "])
+  expect outline(blank) == "Unfinished | step 1: Unfinished, use 0 | the answer: Unfinished, use 0"
+  expect outline(solved(givens + ["K0 = 1/2 m v0^2 = 5.0 J"]))
+    .starts_with("Needs correction | step 1: Doesn’t follow, use 0 J")
+}
+
+// Returns what the author sees, and expects the same with v0's unit written.
+fn as_with_its_unit(steps: [Str]) -> Text {
+  seen = ["v0 = 0", "v0 = 0 m/s"].map(
+    given => outline(solved([given, "a = 2.00 m/s^2", "t = 3.00 s", "d = 6.00 m"] + steps))
+  )
+  expect seen[0] == seen[1]
+  seen[0]
+}
+
+test "a given zero has one unit throughout, so it can't be both a speed and a length" {
+  clash = "Needs correction | step #: Units clash | the answer: Waiting on step #"
+  expect as_with_its_unit(["v = v0 + a t = 6.00 m/s", "x = v0 + 1/2 a t^2 = 9.00 m"])
+    == clash.replace("#", "2")
+  expect as_with_its_unit(["x = {each("v0 + v0 t", "v0 + d + t", "d + v0 - a t")} = 6.00 m"])
+    == clash.replace("#", "1")
+  expect note_on(solved(["z = 0", "d = 2 m", "t = 3 s", "x = z + d + t = 5 m"]).report, 3).detail
+    == "You can’t add or subtract a length (m) and a time (s)."
+}
+
+test "a slip doesn't give a zero a unit that makes a sound step look wrong" {
+  expect as_with_its_unit(["v = v0 + a = 6.00 m/s", "x = v0 t + 1/2 a t^2 = 9.00 m"])
+    == "Needs correction | step 1: Units clash"
+  expect as_with_its_unit(["v = d / t = 2.00 m", "w = v0 + v = 2.00 m/s"])
+    == "Needs correction | step 1: Wrong unit, use 2.00 m/s"
+  expect as_with_its_unit(["v = d t = 2.00 m/s", "w = v0 + v = 2.00 m/s"])
+    == "Needs correction | step 1: Wrong unit | step 2: Waiting on step 1"
+      + " | the answer: Waiting on step 1"
+}
+
+test "a bare zero may be a given's present value or its earlier one" {
+  for (values, shown) in [("0 was 5.00 m/s", "11.0 m/s"), ("5.00 m/s was 0", "6.00 m/s")] {
+    expect outline(solved(["v0 = {values}", "u = 6.00 m/s", "v = v0 + u = {shown}"]))
+      .starts_with("Needs correction | step 1: Outdated given")
+  }
+}
+
+test "a given temperature needs its unit" {
+  rest = ["T2 = 20.0 °C", "DeltaT = T2 - T1 = 20.0 K"]
+  made = solved(["T1 = 0"] + rest)
+  expect outline(made)
+    == "Needs correction | given T1: Unit needed | step 1: Waiting on given T1"
+      + " | the answer: Waiting on given T1"
+  expect note_on(made.report, 0).detail.starts_with("T1 is a temperature, so write its unit")
+  expect outline(solved(["T1 = 0 °C"] + rest)) == "Checked"
+}
+
+test "a temperature is found wherever the solution shows it to be one" {
+  step = each("P = R T / V = 0 Pa", "P = R T / V = 2270 Pa", "T2 = T = 0 °C", "x = T1 / T = 1.07")
+  expect outline(solved(["T = 0", "T1 = 293 K", "R = 8.31 J/K", "V = 1.00 m^3", step]))
+    .starts_with("Needs correction | given T: Unit needed | step 1: Waiting on given T")
+}
+
+test "a given difference of temperature may be a bare zero" {
+  expect outline(solved(["T1 = 20.0 °C", "DeltaT = 0", "T2 = T1 + DeltaT = 20.0 °C"])) == "Checked"
+}
+
+test "a zero that needn't be a temperature isn't taken for one" {
+  zeros = each(["alpha = 0", "e0 = 0"], ["e0 = 0", "alpha = 0"])
+  expect outline(solved(zeros + ["DeltaT = 5.0 K", "e = e0 + alpha DeltaT = 0"])) == "Checked"
 }
