@@ -37,7 +37,7 @@ pub fn recompute(problem: Problem, book: [BookValue] = []) -> List<Line> {
   count = problem.givens.size + problem.steps.size + problem.answers.size
   lines = work_through(problem, book, List.filled(count, Need {}))
   if not lines.any(line => has_zero_to_settle(line)) { return lines }
-  work_through(problem, book, needs_of(lines))
+  work_through(problem, book, needs_of(lines, book))
 }
 
 fn work_through(problem: Problem, book: [BookValue], needs: [Need]) -> List<Line> {

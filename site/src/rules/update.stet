@@ -6,16 +6,21 @@ import ./measurement { Measurement }
 import ./problem { Id, Problem }
 import ./recompute { recompute }
 import ./symbol { Symbol }
+import ./zeros { has_zero_to_settle }
 
 // A given that the book may hold, with the key and the heading of its problem.
 pub data Usage { key key: Text, heading: Text, symbol: Symbol, value: Measurement }
 
 // This needs no book, so it isn't done again as the list is typed.
 pub fn usages_in(key: Str, problem: Problem) -> List<Usage> {
+  // Only a bare zero needs the steps, for its unit. If they leave that open, it's never held.
+  var lines = recompute(Problem { givens: problem.givens })
+  if lines.any(line => has_zero_to_settle(line)) { lines = recompute(problem) }
+
   var usages = List<Usage>()
-  for at, line in recompute(Problem { givens: problem.givens }) {
+  for at, line in lines[..problem.givens.size] {
     (none, some(symbol), some(value)) = (line.trouble, line.symbol, line.shown) else continue
-    if not problem.givens[at].is_own {
+    if not problem.givens[at].is_own and not line.need.is_open {
       usages.push(Usage { key, heading: problem.heading(), symbol, value })
     }
   }

@@ -1,4 +1,4 @@
-import ./helpers { book_of, climb, earth, fall, moon, problem_of }
+import ./helpers { book_of, climb, earth, fall, from_rest, moon, problem_of }
 
 fn titles_held_to(row: Size, rows: [Str], problems: [Problem]) -> List<Text> {
   (book, usages) = (book_of(rows), problems.flat_map(it => usages_in("", it)))
@@ -81,4 +81,15 @@ test "a problem is updated, and counted, only if none of its held givens is far 
   is_left = (mass == 2 and not is_own) or temperature == 2
   expect (update_for("key", draft, 1, book) is none) == is_left
   expect far_givens(usages_in("key", draft), book).has("key") == is_left
+}
+
+test "a bare zero is listed, and keeps its problem from an update, just where it's held" {
+  rows = ["a = 2.01 m/s^2", "v0 = 5", "v0 = 1.00 m/s"]
+  (needed, open) = (from_rest(), Problem { givens: from_rest().givens })
+  expect titles_held_to(1, rows, [needed, open]).is_empty()
+  expect titles_held_to(2, rows, [needed, open]) == ["Untitled: 0"]
+  for (draft, is_left) in [(needed, true), (open, false)] {
+    expect (update_for("", draft, 1, book_of(rows)) is none) == is_left
+    expect far_givens(usages_in("", draft), book_of(rows)).has("") == is_left
+  }
 }

@@ -1,5 +1,6 @@
 // Finds the unit that the solution needs for each bare zero. These are only proposals, since every
 // formula is then worked out with them just as if they had been written.
+import ./book { BookValue }
 import ./dimension { Dimension }
 import ./evaluate { exact_value }
 import ./formula { Formula }
@@ -21,7 +22,7 @@ pub fn has_zero_to_settle(line: Line) -> Bool {
 // Returns each line's need. Where lines disagree, formulas count for more than displayed units,
 // and a line that's at odds with itself or with those above counts least. So one slip doesn't give
 // a zero a unit that makes sound lines look wrong.
-pub fn needs_of(lines: [Line]) -> List<Need> {
+pub fn needs_of(lines: [Line], book: [BookValue]) -> List<Need> {
   var solver = Solver {}, workings = List<Working>()
   var displayed = List<Term>(), doubtful = List<Term>()
   for line in lines {
@@ -47,17 +48,23 @@ pub fn needs_of(lines: [Line]) -> List<Need> {
   for ratio in displayed + doubtful { solver.unknowns.impose(ratio) }
   are_open =
     workings.map(it => it.term is some(term) and solver.unknowns.dimension_of(term) is none)
-  solver.unknowns.settle(workings.flat_map(working => unwanted_in(working)))
+  var unwanted = List<Term>()
+  for at, line in lines { unwanted.extend(unwanted_in(workings[at], line, book)) }
+
+  solver.unknowns.settle(unwanted)
   List.filled_by(lines.size, at => Need {
     zeros: workings[at].zeros.map(zero => solver.unknowns.dimension_of(zero) else Dimension()),
     is_open: are_open[at],
   })
 }
 
-// A zero that could have any unit mustn't be refused on account of the one that it's given.
-fn unwanted_in(working: Working) -> List<Term> {
+// A zero that could have any unit mustn't be refused on account of the one that it's given. So it's
+// neither made a temperature, nor covered by a row of the book that has another value.
+fn unwanted_in(working: Working, line: Line, book: [BookValue]) -> List<Term> {
   temperature = Term(Kind.temperature.dimension)
+  rows = book.filter(row => row.symbol == line.symbol and row.value.quantity().value != 0.0)
   ratio_of(working.term, temperature)
+    + rows.flat_map(row => ratio_of(working.term, Term(row.value.unit.dimension)))
 }
 
 fn written_unit(line: Line) -> Term? {

@@ -1,6 +1,6 @@
 import ./check { check }
 import ./correction { apply, corrections_from }
-import ./helpers { from_rest, outline, problem_of, solved }
+import ./helpers { book_of, from_rest, outline, problem_of, solved }
 import ./sheet { Sheet }
 import ./wording { note_on }
 import ./problem { Problem }
@@ -152,4 +152,21 @@ test "a given difference of temperature may be a bare zero" {
 test "a zero that needn't be a temperature isn't taken for one" {
   zeros = each(["alpha = 0", "e0 = 0"], ["e0 = 0", "alpha = 0"])
   expect outline(solved(zeros + ["DeltaT = 5.0 K", "e = e0 + alpha DeltaT = 0"])) == "Checked"
+}
+
+test "a bare zero is covered by the book's row for the unit that it needs" {
+  made = Sheet(from_rest(), book_of(["x0 = 0 cm", "v0 = 1.00 m/s", "v0 = 0 kg"]))
+  expect made.plain_text("").contains("    x0 = 0\n    [Book's value.]\n")
+  expect outline(made)
+    == "Needs correction | given v0: Not the book's value, use 1.00 m/s"
+      + " | step 1: Consequence of given v0, use 7.00 m/s"
+      + " | step 2: Consequence of given v0, use 12.0 m"
+      + " | the answer: Consequence of given v0, use 12.0 m"
+}
+
+test "a zero that could have any unit isn't held to a row" {
+  book = book_of(["n = 1.33", "n = 2 m", "n = 0 mol"])
+  expect outline(solved([each("n = 0 mol", "n = 0"), "x = 2 n = 0"], book: book)) == "Checked"
+  expect outline(solved(["n = 0", "x = 2 + n = 2"], book: book))
+    .starts_with("Needs correction | given n: Not the book's value, use 1.33")
 }
