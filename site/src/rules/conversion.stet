@@ -18,7 +18,7 @@ pub fn converts_by_hand(step: Line, shown: Str, above: [Line]) -> Bool {
 
 fn adds_offset(formula: Formula, above: [Line]) -> Bool {
   match formula {
-    :number(_) | :degrees(_) | :pi | :symbol(_) => false
+    :number(_) | :zero(_, _) | :degrees(_) | :pi | :symbol(_) => false
     :negative(inner) | :call(_, inner) => adds_offset(inner, above)
     :binary(:plus, left, right) if are_celsius_and_offset(last_term(left), right, above) => true
     :binary(_, left, right) | :power(left, right) =>

@@ -55,6 +55,7 @@ fn evaluate_part(formula: Formula, scope: Scope) -> Part fails Fault {
       dimension: Dimension(),
     }
     :number(figure) => return written_part(figure, figure.value(), Noise {})
+    :zero(_, dimension) => Quantity { value: 0.0, dimension }
     :degrees(figure) => {
       angle = figure.value() * degree
       return written_part(figure, angle, Noise {}.with_rounding(angle, times: 3.0))

@@ -64,7 +64,7 @@ const numbers: List<(Text, F64)> = [("a", 0.37), ("b", -1.9), ("c", 3.0)]
 // where noise would decide the answer.
 fn calculated(formula: Formula) -> F64? {
   value = match formula {
-    :number(figure) => figure.value()
+    :number(figure) | :zero(figure, _) => figure.value()
     :degrees(figure) => figure.value().to_radians()
     :pi => 3.141592653589793
     :symbol(name) => (try numbers.first_where(number => number.0 == name.base)).1

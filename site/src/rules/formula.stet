@@ -1,4 +1,5 @@
 // Reads a formula the way that a physicist writes one, where a space multiplies.
+import ./dimension { Dimension }
 import ./figure { Figure }
 import ./symbol { Symbol }
 import ./tokens { Tokens, Unreadable, unexpected }
@@ -7,8 +8,10 @@ pub type Function = sqrt | cbrt | abs | sin | cos | tan | asin | acos | atan | e
 
 pub type Operator = plus | minus | times | over
 
+// A `zero` is never read from text. It's a bare zero that has been given the unit that it needs.
 pub type Formula =
   | number(Figure)
+  | zero(Figure, Dimension)
   | degrees(Figure)
   | pi
   | symbol(Symbol)
@@ -33,7 +36,7 @@ pub fn Formula.read(text: Str) -> Formula {
 
 fn Formula.levels(self) -> Int {
   match self {
-    :number(_) | :degrees(_) | :pi | :symbol(_) => 0
+    :number(_) | :zero(_, _) | :degrees(_) | :pi | :symbol(_) => 0
     :negative(inner) | :call(_, inner) => 1 + inner.levels()
     :binary(_, left, right) | :power(left, right) => 1 + max(left.levels(), right.levels())
   }
@@ -124,7 +127,7 @@ fn read_bracketed(edit input: Tokens) -> Formula fails Unreadable {
 
 pub spec fn Formula.mentions(self, symbol: Symbol) -> Bool {
   match self {
-    :number(_) | :degrees(_) | :pi => false
+    :number(_) | :zero(_, _) | :degrees(_) | :pi => false
     :symbol(name) => name == symbol
     :negative(inner) | :call(_, inner) => inner.mentions(symbol)
     :binary(_, left, right) | :power(left, right) => left.mentions(symbol) or right.mentions(symbol)
@@ -136,12 +139,44 @@ pub fn Formula.symbols(self) -> List<Symbol> {
   claim every name: Symbol { result.has(name) == @mentions(name) }
 
   match self {
-    :number(_) | :degrees(_) | :pi => []
+    :number(_) | :zero(_, _) | :degrees(_) | :pi => []
     :symbol(name) => [name]
     :negative(inner) | :call(_, inner) => inner.symbols()
     :binary(_, left, right) | :power(left, right) => {
       first = left.symbols()
       first + right.symbols().filter(name => not first.has(name))
     }
+  }
+}
+
+// Whether it has a bare zero of that dimension. One that hasn't been given any is a pure number.
+pub fn Formula.has_zero_of(self, sought: Dimension) -> Bool {
+  match self {
+    :number(figure) => figure.digits == 0 and sought.is_pure_number()
+    :zero(_, dimension) => dimension.matches(sought)
+    :degrees(_) | :pi | :symbol(_) => false
+    :negative(inner) | :call(_, inner) => inner.has_zero_of(sought)
+    :binary(_, left, right) | :power(left, right) =>
+      left.has_zero_of(sought) or right.has_zero_of(sought)
+  }
+}
+
+// Gives its bare zeros these dimensions, from left to right, and takes each from the queue. A pure
+// number stays as it was read, so that it's still an exact exponent.
+pub fn Formula.with_zeros(self, edit dimensions: Deque<Dimension>) -> Formula {
+  if dimensions.is_empty() { return self }
+
+  match self {
+    :number(figure) if figure.digits == 0 => {
+      dimension = dimensions.pop_front() else panic("the queue isn't empty")
+      if dimension.is_pure_number() { self } else { :zero(figure, dimension) }
+    }
+    :number(_) | :zero(_, _) | :degrees(_) | :pi | :symbol(_) => self
+    :negative(inner) => :negative(inner.with_zeros(edit dimensions))
+    :call(function, inner) => :call(function, inner.with_zeros(edit dimensions))
+    :binary(operator, left, right) =>
+      :binary(operator, left.with_zeros(edit dimensions), right.with_zeros(edit dimensions))
+    :power(base, exponent) =>
+      :power(base.with_zeros(edit dimensions), exponent.with_zeros(edit dimensions))
   }
 }

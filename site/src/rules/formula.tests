@@ -38,7 +38,7 @@ fn tightness(formula: Formula) -> Int {
 // Writes a formula with only the brackets that it needs.
 fn spelled(formula: Formula, needed: Int = 0) -> Text {
   text = match formula {
-    :number(figure) => figure.text()
+    :number(figure) | :zero(figure, _) => figure.text()
     :degrees(figure) => "{figure.text()}°"
     :pi => "pi"
     :symbol(name) => name.text()

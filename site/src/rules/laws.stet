@@ -7,7 +7,7 @@ import ./fraction { Fraction }
 // Whether two different dimensions are added or subtracted anywhere in the formula.
 pub spec fn adds_unlike(formula: Formula, scope: Scope) -> Bool {
   match formula {
-    :number(_) | :degrees(_) | :pi | :symbol(_) => false
+    :number(_) | :zero(_, _) | :degrees(_) | :pi | :symbol(_) => false
     :negative(inner) | :call(_, inner) => adds_unlike(inner, scope)
     :binary(:plus | :minus, left, right) if differ(left, right, scope) => true
     :binary(_, left, right) | :power(left, right) =>
@@ -25,6 +25,7 @@ spec fn differ(left: Formula, right: Formula, scope: Scope) -> Bool {
 pub spec fn lawful_dimension(formula: Formula, scope: Scope) -> Dimension? {
   match formula {
     :number(_) | :degrees(_) | :pi => Dimension()
+    :zero(_, dimension) => dimension
     :symbol(name) => scope.get(name)?.dimension
     :negative(inner) | :call(:abs, inner) => lawful_dimension(inner, scope)
     :call(:sqrt, inner) =>
@@ -57,6 +58,7 @@ pub spec fn lawful_dimension(formula: Formula, scope: Scope) -> Dimension? {
 pub spec fn may_be_zero(formula: Formula, scope: Scope) -> Bool {
   match formula {
     :number(figure) | :degrees(figure) => figure.digits == 0
+    :zero(_, _) => true
     :pi | :call(:exp, _) => false
     :symbol(name) => scope.get(name) is some(quantity) and quantity.value == 0.0
     :negative(inner) | :call(:sqrt | :cbrt | :abs, inner) => may_be_zero(inner, scope)

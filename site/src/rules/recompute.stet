@@ -1,9 +1,11 @@
 // Reads a problem from top to bottom, and works out every line from the givens.
 import ./book { BookValue, standing_in }
 import ./conversion { converts_by_hand }
+import ./dimension { Dimension }
 import ./evaluate { Scope, evaluate }
 import ./formula { Formula }
 import ./holding { are_held_to, has_its_standing }
+import ./kinds { Kind }
 import ./line { Input, Line, Need, Trouble }
 import ./measurement { Measurement, is_temperature }
 import ./precision { figures_come_from_givens, have_their_figures, inherits_figures }
@@ -123,9 +125,17 @@ fn step_line(step: Step, index: Int, need: Need, above: [Line]) -> Line {
   read_symbol(edit line, step.symbol, above)
   read_formula(edit line, step.formula, above)
   if converts_by_hand(line, step.shown, above) { note(edit line, :converted_by_hand) }
+  if has_bare_temperature(line) { note(edit line, :bare_temperature) }
   work_out(edit line, above)
   read_shown(edit line, step.shown)
   line
+}
+
+// A zero in a formula has no symbol to show that it's a difference, so all the others have to.
+fn has_bare_temperature(step: Line) -> Bool {
+  (some(symbol), some(formula)) = (step.symbol, step.formula) else return false
+  formula.has_zero_of(Kind.temperature.dimension)
+    and not (symbol.is_change() and formula.symbols().all(used => used.is_change()))
 }
 
 // An answer is checked as a step whose formula is just the symbol that it reports.
@@ -204,7 +214,11 @@ fn read_formula(edit line: Line, text: Str, above: [Line]) {
   }
 
   if text.is_blank() { return note(edit line, :blank(:formula)) }
-  formula = Formula.read(text) catch e { return note(edit line, :unreadable(:formula, e.why)) }
+  written = Formula.read(text) catch e { return note(edit line, :unreadable(:formula, e.why)) }
+  var dimensions = Deque<Dimension>()
+  for dimension in line.need.zeros { dimensions.push_back(dimension) }
+
+  formula = written.with_zeros(edit dimensions)
   line.formula = formula
   symbols = formula.symbols()
   for done, symbol in symbols {

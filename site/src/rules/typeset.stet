@@ -12,7 +12,7 @@ pub type Piece =
 
 pub fn typeset(formula: Formula) -> List<Piece> {
   match formula {
-    :number(figure) => [:plain(figure.text())]
+    :number(figure) | :zero(figure, _) => [:plain(figure.text())]
     :degrees(figure) => [:plain("{figure.text()}°")]
     :pi => [:symbol(symbol.pi)]
     :symbol(name) => [:symbol(name)]
@@ -41,7 +41,7 @@ fn product(left: Formula, right: Formula) -> List<Piece> {
 
 fn starts_with_number(formula: Formula) -> Bool {
   match formula {
-    :number(_) | :degrees(_) => true
+    :number(_) | :zero(_, _) | :degrees(_) => true
     :binary(:times | :over, first, _) | :power(first, _) => starts_with_number(first)
     else => false
   }
@@ -57,8 +57,8 @@ fn starts_with_minus(formula: Formula) -> Bool {
 }
 
 fn as_base(formula: Formula) -> List<Piece> {
-  is_simple =
-    formula is :pi | :symbol(_) or (formula is :number(figure) and not figure.text().has(' '))
+  is_simple = formula is :pi | :symbol(_) | :zero(_, _)
+    or (formula is :number(figure) and not figure.text().has(' '))
   if is_simple { typeset(formula) } else { [:bracketed(typeset(formula))] }
 }
 

@@ -146,6 +146,10 @@ pub fn trouble_note(line: Line) -> Note {
       title: "Converted by hand",
       detail: "The page converts between °C and K itself, so the 273 should be left out, as in T = T_C.",
     }
+    some(:bare_temperature) if line.role == :step => Note {
+      title: unit_needed,
+      detail: "A zero here is a temperature, so make it a given with its unit: 0 K isn’t 0 °C. {difference_advice}",
+    }
     some(:bare_temperature) => Note { title: unit_needed, detail: unit_request(line) }
     some(:too_fine) if line.shown?.figure.digits == 0 => fault_note(:lost_in_noise)
     some(:too_fine) => Note {

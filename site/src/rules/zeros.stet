@@ -13,9 +13,17 @@ import ./unknowns { Term, Unknowns }
 // A line's dimension, the ratios that its formula needs to be pure numbers, and its bare zeros.
 type Working { term: Term? = none, ratios: List<Term> = [], zeros: List<Term> = [] }
 
-type Solver { unknowns: Unknowns = Unknowns(), scope: Map<Symbol, Term> = Map() }
+// The `displayed` and `doubtful` ratios are put off until every formula has been seen.
+type Solver {
+  unknowns: Unknowns = Unknowns(),
+  scope: Map<Symbol, Term> = Map(),
+  displayed: List<Term> = [],
+  doubtful: List<Term> = [],
+}
 
+// Whether a line that was read with no need has a bare zero as its given value or in its formula.
 pub fn has_zero_to_settle(line: Line) -> Bool {
+  if line.formula is some(formula) { return formula.has_zero_of(Dimension()) }
   line.role == :given and line.shown is some(shown) and shown.is_bare_zero()
 }
 
@@ -23,38 +31,24 @@ pub fn has_zero_to_settle(line: Line) -> Bool {
 // and a line that's at odds with itself or with those above counts least. So one slip doesn't give
 // a zero a unit that makes sound lines look wrong.
 pub fn needs_of(lines: [Line], book: [BookValue]) -> List<Need> {
-  var solver = Solver {}, workings = List<Working>()
-  var displayed = List<Term>(), doubtful = List<Term>()
+  var solver = Solver {}, workings = List<Working>(), unwanted = List<Term>()
   for line in lines {
     working = solver.working_of(line)
-    var handed_on = copy working.term
-    if handed_on is none or not solver.accept(working, line) {
-      // Later lines may use what this one comes to, or what it displays.
-      handed_on = solver.unknowns.add()
-      doubtful.extend(working.ratios)
-      doubtful.extend(ratio_of(working.term, handed_on))
-      doubtful.extend(ratio_of(handed_on, written_unit(line)))
-    } else {
-      displayed.extend(ratio_of(handed_on, written_unit(line)))
-    }
-
-    if (line.role, line.symbol, handed_on) is (:given | :step, some(symbol), some(term)) {
-      solver.scope[symbol] = term
-    }
-
+    handed_on = solver.take_in(working, written_unit(line))
+    if line.role != :answer and line.symbol is some(symbol) { solver.scope[symbol] = handed_on }
+    unwanted.extend(unwanted_in(working, line, book))
     workings.push(working)
   }
 
-  for ratio in displayed + doubtful { solver.unknowns.impose(ratio) }
-  are_open =
-    workings.map(it => it.term is some(term) and solver.unknowns.dimension_of(term) is none)
-  var unwanted = List<Term>()
-  for at, line in lines { unwanted.extend(unwanted_in(workings[at], line, book)) }
+  Solver { unknowns, displayed, doubtful, .. } = take solver
+  var decided = unknowns
+  for ratio in displayed + doubtful { decided.impose(ratio) }
 
-  solver.unknowns.settle(unwanted)
-  List.filled_by(lines.size, at => Need {
-    zeros: workings[at].zeros.map(zero => solver.unknowns.dimension_of(zero) else Dimension()),
-    is_open: are_open[at],
+  var settled = copy decided
+  settled.settle(unwanted)
+  workings.map(working => Need {
+    zeros: working.zeros.map(zero => settled.dimension_of(zero) else Dimension()),
+    is_open: working.term is some(term) and decided.dimension_of(term) is none,
   })
 }
 
@@ -64,6 +58,7 @@ fn unwanted_in(working: Working, line: Line, book: [BookValue]) -> List<Term> {
   temperature = Term(Kind.temperature.dimension)
   rows = book.filter(row => row.symbol == line.symbol and row.value.quantity().value != 0.0)
   ratio_of(working.term, temperature)
+    + working.zeros.flat_map(zero => ratio_of(zero, temperature))
     + rows.flat_map(row => ratio_of(working.term, Term(row.value.unit.dimension)))
 }
 
@@ -73,28 +68,34 @@ fn written_unit(line: Line) -> Term? {
 }
 
 // There's no equation if either side is missing.
-fn ratio_of(top: Term?, bottom: Term?) -> List<Term> {
+fn ratio_of(top: read Term?, bottom: read Term?) -> List<Term> {
   if (top, bottom) is (some(a), some(b)) and a.over(b) is some(ratio) { [ratio] } else { [] }
 }
 
-// Imposes what the formula needs, unless the line would be wrong even so.
-fn Solver.accept(edit self, working: Working, line: Line) -> Bool {
+// Returns the dimension that later lines are to use for this one.
+fn Solver.take_in(edit self, working: Working, written: Term?) -> Term {
+  displayed = ratio_of(working.term, written)
   var trial = copy @unknowns
-  for ratio in working.ratios {
-    if not trial.impose(ratio) { return false }
+  if working.term is some(term)
+      and working.ratios.all(ratio => trial.impose(ratio))
+      and displayed.all(ratio => trial.allows(ratio)) {
+    @unknowns = trial
+    @displayed.extend(displayed)
+    return term
   }
 
-  if not ratio_of(working.term, written_unit(line)).all(it => trial.allows(it)) { return false }
-  @unknowns = trial
-  true
+  // Either its formula or its displayed unit may be at fault, so later lines get to say which.
+  meant = @unknowns.add()
+  @doubtful.extend(working.ratios + ratio_of(working.term, meant) + ratio_of(meant, written))
+  meant
 }
 
 fn Solver.working_of(edit self, line: Line) -> Working {
   var working = Working {}
-  term = if has_zero_to_settle(line) {
-    some(@add_zero(edit working))
-  } else if line.formula is some(formula) {
+  term = if line.formula is some(formula) {
     @term_of(formula, edit working)
+  } else if has_zero_to_settle(line) {
+    some(@add_zero(edit working))
   } else {
     written_unit(line)
   }
@@ -111,7 +112,9 @@ fn Solver.add_zero(edit self, edit working: Working) -> Term {
 // Returns none if an exponent can't be kept exactly.
 fn Solver.term_of(edit self, formula: Formula, edit working: Working) -> Term? {
   match formula {
+    :number(figure) if figure.digits == 0 => @add_zero(edit working)
     :number(_) | :degrees(_) | :pi => Term()
+    :zero(_, dimension) => Term(dimension)
     :symbol(name) => if @scope.has(name) { @scope[name] } else { @unknowns.add() }
     :negative(inner) | :call(:abs, inner) => @term_of(inner, edit working)
     :call(function, inner) => {

@@ -1,7 +1,9 @@
 import ./check { check }
 import ./correction { apply, corrections_from }
+import ./formula { Formula }
 import ./helpers { book_of, from_rest, outline, problem_of, solved }
 import ./sheet { Sheet }
+import ./typeset { typeset }
 import ./wording { note_on }
 import ./problem { Problem }
 
@@ -169,4 +171,45 @@ test "a zero that could have any unit isn't held to a row" {
   expect outline(solved([each("n = 0 mol", "n = 0"), "x = 2 n = 0"], book: book)) == "Checked"
   expect outline(solved(["n = 0", "x = 2 + n = 2"], book: book))
     .starts_with("Needs correction | given n: Not the book's value, use 1.33")
+}
+
+test "each zero in a formula has the unit that it needs there" {
+  givens = ["v = 12.0 m/s", "t = 3.00 s", "a = (0 - v)/t = -4.00 m/s^2"]
+  made = solved(givens + ["d = (0^2 - v^2)/(2 a) = 18.0 m"])
+  expect outline(made) == "Checked"
+  expect made.plain_text("").contains("d = (0^2 - v^2)/(2 a) = 18.0 m")
+  formula = each("0 + 0.0 t - 1/2 a t^2", "v t^0 t/2 - sqrt(0) cos(0)", "abs(0 - v) t/(2 + 0/t)")
+  expect outline(solved(givens + ["d = {formula} = 18.0 m"])) == "Checked"
+}
+
+test "a zero in a formula is typeset as it was before it had a unit" {
+  formula = "v - 0^2 + t * 0.0 - 0"
+  line = solved(["v = 2 m/s", "t = 3 s", "u = {formula} = 2 m/s"]).report.entries[2].line
+  expect line.is_right() and line.formula.map(it => typeset(it)) == typeset(Formula.read(formula))
+}
+
+test "a zero in a formula doesn't let unlike terms be added, and one with a unit keeps it" {
+  formula = each("d + 0 + t", "0 (d + t) + d", "(0 + d) - (0 + t)", "d + 0°", "d + sin(0)")
+  expect outline(solved(["d = 2.0 m", "t = 3.0 s", "x = {formula} = 2.0 m"]))
+    .starts_with("Needs correction | step 1: Units clash")
+}
+
+test "a zero in a formula never stands for a temperature" {
+  step = each(
+    "DeltaT = T2 - 0 = 293.15 K",
+    "DeltaT = T2 - 0 = 20.0 K",
+    "T = (T2 + 0)/2 = 10.0 °C",
+    "T = 0 + DeltaT1 = 5.0 K",
+    "T = 0 = 0 °C",
+  )
+  made = solved(["T2 = 20.0 °C", "DeltaT1 = 5.0 K", step])
+  expect outline(made) == "Needs correction | step 1: Unit needed | the answer: Waiting on step 1"
+  expect note_on(made.report, 2).detail.contains("make it a given with its unit")
+}
+
+test "a zero in a formula is a difference if every symbol in its step is one" {
+  givens = ["T1 = 20.0 °C", "DeltaT1 = 5.0 K"]
+  expect outline(solved(givens + ["DeltaT = 0 = 0", "T2 = T1 + DeltaT = 20.0 °C"])) == "Checked"
+  expect outline(solved(givens + ["DeltaT2 = 0 - DeltaT1 = -5.0 K"])) == "Checked"
+  expect outline(solved(givens + ["x = 0 T1 + 0 = 0"])) == "Checked"
 }
