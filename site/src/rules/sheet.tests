@@ -54,7 +54,7 @@ const odd_values: List<Text> = [
 
 const odd_formulas: List<Text> = [
   "", "a", "a + b", "a - x", "a b x", "a / b", "x^b", "x^-9", "a^(1/3)", "sqrt(x)", "tan(a)",
-  "ln(b)", "exp(x)", "0^0", "y", "(",
+  "ln(b)", "exp(x)", "0^0", "y", "(", "0 - a", "0 a + x^0", "(a^0.00001)^0.00001 + 0",
 ]
 
 test "no mixture of odd entries stops a sheet from being made" (picks: [u8; 8]) {
