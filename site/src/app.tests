@@ -129,6 +129,7 @@ test "the help opens and closes" {
   tab.click("How to write it")
   expect tab.is_visible("1/2 m v^2")
   expect tab.screen().contains("f, ν (nu), n or N, with or without a subscript")
+  expect tab.screen().contains("A zero needs no unit.")
   expect tab.screen().contains("tick “Own value”")
   tab.click("Close")
   expect not tab.is_visible("1/2 m v^2")

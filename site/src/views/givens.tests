@@ -1,5 +1,6 @@
 import test_tabs { css }
-import ../helpers { open_page, open_with, remarks }
+import ../helpers { go_to, open_page, open_with, remarks }
+import ../rules/helpers as rules { from_rest, problem_of }
 
 with test_tabs
 
@@ -51,4 +52,29 @@ test "the book's values are offered first, in place of the constants that they c
   tab.click(offered[0])
   expect tab.value("Symbol of given 1") == "g" and tab.value("Value of given 1") == "9.80 m/s^2"
   expect tab.value("Meaning of given 1") == "‘standard’ gravity"
+}
+
+test "a bare zero stays as it was typed, on the form, in the editor's copy and in the text" {
+  tab = open_with([from_rest(speed: "0.0", distance: "18.0 m")], [])
+  go_to(tab, "Solution")
+  expect remarks(tab) == "Agrees. Doesn’t follow. Consequence of step 2."
+  tab.click("Use 9.00 m, and correct 1 consequence")
+  expect tab.value("Value of given 1") == "0" and tab.value("Value of given 2") == "0.0"
+  go_to(tab, "Editor’s copy")
+  expect tab.texts(css(".stamp")) == ["Checked"] and tab.count(css(".query")) == 0
+  expect tab.texts(css(".part-given .result")) == ["= 0", "= 0.0", "= 2.00 m/s²", "= 3.00 s"]
+  tab.click("Download as text")
+  expect tab.downloads()[0].text().contains("    x0 = 0\n  Given v0:\n    v0 = 0.0\n")
+}
+
+test "the form asks for the unit of a temperature that's a bare zero" {
+  tab = open_with(
+    [problem_of(["T1 = 0", "T2 = 20.0 °C", "DeltaT = T2 - T1 = 20.0 K", "20.0 K"])],
+    [],
+  )
+  go_to(tab, "Solution")
+  expect remarks(tab) == "Unit needed." + " Waiting on given T1.".repeat(2)
+  expect tab.has_text(css("#row-1 .remark"), "T1 is a temperature, so write its unit")
+  tab.type("Value of given 1", "0 °C")
+  expect tab.is_visible("Ready for the editor")
 }

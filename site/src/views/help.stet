@@ -30,6 +30,11 @@ view Topics() {
       "Write each as it’s printed. A result has to be right to its last digit, in whichever unit "
       "you choose."
     </Topic>
+    <Topic title="Zero" examples={["v0 = 0", "(0 - v) / t", "DeltaT = 0", "T1 = 0 °C"]}>
+      "A zero needs no unit. As a given or in a formula, it’s exact, and takes the unit that the "
+      "solution needs. As a result or an answer, it’s right if the value is zero. A temperature "
+      "still needs its unit, since 0 K isn’t 0 °C, but a difference such as ΔT doesn’t."
+    </Topic>
     <Topic title="Symbols" examples={["v0", "F_net", "theta", "DeltaT"]}>
       "Digits and underscores make subscripts, and Greek letters can be spelled out."
     </Topic>
