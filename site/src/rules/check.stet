@@ -11,7 +11,7 @@ import ./problem { Problem }
 import ./recompute { recompute }
 import ./report { Report }
 import ./trace { Tracer }
-import ./working { are_linked, feeds, is_working_of, keeps_the_laws }
+import ./working { are_linked, feeds, has_no_bare_temperature, is_working_of, keeps_the_laws }
 
 pub fn check(problem: Problem, book: [BookValue] = []) -> Report {
   // No row escapes a verdict.
@@ -21,6 +21,9 @@ pub fn check(problem: Problem, book: [BookValue] = []) -> Report {
   claim is_working_of(problem, result.lines()) and are_linked(result.lines())
   claim have_their_figures(result.lines())
   claim are_held_to(book, problem, result.lines())
+
+  // A bare zero is never taken for a temperature.
+  claim every line in result.lines() { has_no_bare_temperature(line) }
 
   // A held given is a mistake of its own.
   claim every entry in result.entries {

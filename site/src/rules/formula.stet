@@ -164,6 +164,8 @@ pub fn Formula.has_zero_of(self, sought: Dimension) -> Bool {
 // Gives its bare zeros these dimensions, from left to right, and takes each from the queue. A pure
 // number stays as it was read, so that it's still an exact exponent.
 pub fn Formula.with_zeros(self, edit dimensions: Deque<Dimension>) -> Formula {
+  claim result.is_reading_of(self)
+
   if dimensions.is_empty() { return self }
 
   match self {
@@ -178,5 +180,17 @@ pub fn Formula.with_zeros(self, edit dimensions: Deque<Dimension>) -> Formula {
       :binary(operator, left.with_zeros(edit dimensions), right.with_zeros(edit dimensions))
     :power(base, exponent) =>
       :power(base.with_zeros(edit dimensions), exponent.with_zeros(edit dimensions))
+  }
+}
+
+// It's the written formula, except that some of its bare zeros may have been given units.
+pub spec fn Formula.is_reading_of(self, written: Formula) -> Bool {
+  identical(self, written) or match (self, written) {
+    (:zero(figure, _), :number(typed)) => typed.digits == 0 and identical(figure, typed)
+    (:negative(a), :negative(b)) => a.is_reading_of(b)
+    (:call(f, a), :call(g, b)) => f == g and a.is_reading_of(b)
+    (:binary(f, a, c), :binary(g, b, d)) => f == g and a.is_reading_of(b) and c.is_reading_of(d)
+    (:power(a, c), :power(b, d)) => a.is_reading_of(b) and c.is_reading_of(d)
+    else => false
   }
 }

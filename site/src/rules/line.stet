@@ -3,7 +3,7 @@ import ./book { Standing }
 import ./dimension { Dimension }
 import ./evaluate { Fault }
 import ./formula { Formula }
-import ./measurement { Measurement, Quantity }
+import ./measurement { Measurement, Quantity, is_temperature }
 import ./problem { Id, Role }
 import ./symbol { Symbol }
 
@@ -67,6 +67,8 @@ pub fn Line.usual_figures(self) -> Int { max(@figures else 3, 2) }
 
 // Reads a value as it would be taken on this line.
 pub fn Line.read_value(self, text: Str) -> Measurement {
+  claim if succeeds and result.is_bare_zero() { not is_temperature(result.unit.dimension, @symbol) }
+
   needed = if @role == :given { @need.zeros.first() } else { @exact?.dimension }
   written = Measurement.read(text, @symbol).standing_for(needed, @symbol)
   figures = if @role == :given { 2 } else { @usual_figures() }

@@ -62,11 +62,14 @@ pub fn is_temperature(dimension: Dimension, symbol: Symbol?) -> Bool {
 // Gives a bare zero the dimension that's needed, though it's still printed with no unit. It never
 // stands for a temperature, since 0 K isn't 0 °C.
 pub fn Measurement.standing_for(self, needed: Dimension?, symbol: Symbol?) -> Measurement {
-  if @is_bare_zero() and needed is some(dimension) and not is_temperature(dimension, symbol) {
-    Measurement { ..self, unit: Unit { dimension } }
-  } else {
-    self
-  }
+  // It's printed as it was typed, and nothing but a bare zero is changed at all.
+  claim identical(result, Measurement { ..self, unit: result.unit })
+  claim identical(result, self) or (@figure.digits == 0 and @label == "")
+
+  if not @is_bare_zero() { return self }
+  dimension = needed else Dimension()
+  unit = if is_temperature(dimension, symbol) { Unit {} } else { Unit { dimension } }
+  Measurement { ..self, unit }
 }
 
 // Joins digits that are grouped in threes, as in "12 000" or "6.626 070 15".

@@ -12,8 +12,8 @@ import ./precision { figures_come_from_givens, have_their_figures, inherits_figu
 import ./problem { Answer, Given, Problem, Step }
 import ./symbol { Symbol }
 import ./working {
-  are_linked, has_clash, has_formula, has_its_value, has_values_from, is_answer, is_given,
-  is_linked, is_step, is_working_of,
+  are_linked, has_clash, has_formula, has_its_value, has_no_bare_temperature, has_values_from,
+  is_answer, is_given, is_linked, is_step, is_working_of,
 }
 import ./zeros { has_zero_to_settle, needs_of }
 
@@ -24,6 +24,7 @@ pub fn recompute(problem: Problem, book: [BookValue] = []) -> List<Line> {
   claim are_held_to(book, problem, result)
   claim are_linked(result)
   claim have_their_figures(result)
+  claim every line in result { has_no_bare_temperature(line) }
 
   // Even on a line with no value, the figures are those of a given that isn't zero.
   claim every line in result {
@@ -43,6 +44,19 @@ pub fn recompute(problem: Problem, book: [BookValue] = []) -> List<Line> {
 }
 
 fn work_through(problem: Problem, book: [BookValue], needs: [Need]) -> List<Line> {
+  // All that `recompute` claims holds whichever units are proposed for the zeros.
+  claim is_working_of(problem, result) and are_held_to(book, problem, result)
+  claim are_linked(result) and have_their_figures(result)
+  claim every line in result {
+    has_no_bare_temperature(line) and has_changed_from_each(line)
+  }
+
+  claim every line in result {
+    if line.figures is some(count) {
+      any given in result { is_measured_to(given, count) }
+    }
+  }
+
   var lines = List<Line>()
   for given in problem.givens {
     lines.push(given_line(given, needs[lines.size], lines, book))
@@ -82,7 +96,7 @@ fn given_line(given: Given, need: Need, above: [Line], book: [BookValue]) -> Lin
   claim is_given(given, result, above) and is_linked(result, above)
   claim inherits_figures(result, above) and has_changed_from_each(result)
   claim if result.figures is some(count) { is_measured_to(result, count) }
-  claim has_its_standing(result, given.is_own, book)
+  claim has_its_standing(result, given.is_own, book) and has_no_bare_temperature(result)
 
   var line = Line { id: given.id, role: :given, name: "given {above.size + 1}", need }
   read_symbol(edit line, given.symbol, above)
@@ -120,6 +134,7 @@ fn step_line(step: Step, index: Int, need: Need, above: [Line]) -> Line {
   claim is_step(step, result, above) and is_linked(result, above)
   claim has_figures_from(result, above) and inherits_figures(result, above)
   claim result.earlier.is_empty() and result.standing is :uncovered
+  claim has_no_bare_temperature(result)
 
   var line = Line { id: step.id, role: :step, name: "step {index + 1}", need }
   read_symbol(edit line, step.symbol, above)
@@ -148,6 +163,7 @@ fn answer_line(problem: Problem, index: Size, need: Need, above: [Line]) -> Line
   claim is_answer(problem.answers[index], result, above) and is_linked(result, above)
   claim has_figures_from(result, above) and inherits_figures(result, above)
   claim result.earlier.is_empty() and result.standing is :uncovered
+  claim has_no_bare_temperature(result)
 
   answer = problem.answers[index]
   name = if problem.answers.size == 1 { "the answer" } else { "answer {index + 1}" }

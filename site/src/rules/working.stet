@@ -1,5 +1,6 @@
 // What it means for lines to be the working of a problem, which `recompute` and `check` are proved
 // to deliver. None of this ever runs.
+import ./dimension { Dimension }
 import ./evaluate { Scope, evaluate }
 import ./formula { Formula }
 import ./laws { adds_unlike, lawful_dimension }
@@ -55,7 +56,7 @@ pub spec fn is_step(step: Step, line: Line, above: [Line]) -> Bool {
 
 pub spec fn has_formula(line: Line, text: Str) -> Bool {
   if line.formula is some(formula) {
-    Formula.read(text) returns written and identical(written, formula)
+    Formula.read(text) returns written and formula.is_reading_of(written)
   }
 }
 
@@ -75,12 +76,30 @@ pub spec fn has_its_value(line: Line, above: [Line]) -> Bool {
 
 // The step's formula adds no unlike dimensions, and has the dimension of its displayed result.
 pub spec fn keeps_the_laws(step: Step, line: Line, above: [Line]) -> Bool {
-  Formula.read(step.formula) returns formula and line.shown is some(shown) and any scope: Scope {
-    has_values_from(scope, above)
-      and not adds_unlike(formula, scope)
-      and lawful_dimension(formula, scope) is some(dimension)
-      and shown.unit.dimension.matches(dimension)
-  }
+  has_formula(line, step.formula)
+    and line.formula is some(formula)
+    and line.shown is some(shown)
+    and any scope: Scope {
+      has_values_from(scope, above)
+        and not adds_unlike(formula, scope)
+        and lawful_dimension(formula, scope) is some(dimension)
+        and shown.unit.dimension.matches(dimension)
+    }
+}
+
+// A zero with no unit is only taken to be in kelvins where it's a difference: on a line whose
+// symbol is one, and in a formula only if all of its symbols are too.
+pub spec fn has_no_bare_temperature(line: Line) -> Bool {
+  kelvins = Dimension(kelvin: 1)
+  is_difference = line.symbol is some(symbol) and symbol.is_change()
+  (if line.shown is some(shown) and shown.figure.digits == 0 and shown.label == "" {
+    is_difference or not shown.unit.dimension.matches(kelvins)
+  })
+    and if line.exact is not none
+        and line.formula is some(formula)
+        and formula.has_zero_of(kelvins) {
+          is_difference and every used: Symbol { used.is_change() or not formula.mentions(used) }
+        }
 }
 
 // An answer has the symbol and the value of the step that it names, or else of the last step.
