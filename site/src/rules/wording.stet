@@ -148,7 +148,7 @@ pub fn trouble_note(line: Line) -> Note {
     }
     some(:bare_temperature) if line.role == :step => Note {
       title: unit_needed,
-      detail: "A zero here is a temperature, so make it a given with its unit: 0 K isn’t 0 °C. {difference_advice}",
+      detail: "A zero here is a temperature, so make it a given with its unit: 0 K isn’t 0 °C.",
     }
     some(:bare_temperature) => Note { title: unit_needed, detail: unit_request(line) }
     some(:too_fine) if line.shown?.figure.digits == 0 => fault_note(:lost_in_noise)
