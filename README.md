@@ -26,6 +26,14 @@ A *bare zero* is a number that's written as zero with no unit, such as 0 or 0.0.
 - **As a displayed result or a printed answer,** it's right if the recomputed value is zero, whatever its unit. Otherwise the line is judged as if the zero had that value's unit.
 - **It never stands for a temperature,** since 0 K isn't 0 °C. That's a mistake, and its remark asks for the unit. A difference, such as ΔT, may be a bare zero.
 
+The ticket left these open.
+
+- A given has one unit throughout, so v0 = 0 can't be added to a speed in one step and to a length in the next. Each zero in a formula has its own. An earlier value that's a bare zero has its given's.
+- The unit may come from any formula, or from a result or an answer that has one. Where they disagree, formulas count for more than displayed units, and earlier lines for more than later ones. A line that's wrong whatever the unit counts least.
+- If nothing decides a zero's unit, it's never taken for a temperature, held to the book or queried. A blank result that could have any unit is offered as 0.
+- A zero in a formula counts as a difference of temperature only if every symbol in its step is a difference, as in ΔT2 = 0 − ΔT1. So ΔT = T2 − 0 and T2 = T1 + 0 are refused.
+- The book covers a bare zero by the unit that it needs. A row that's a bare zero has no solution to go by, so it's a pure number.
+
 ## The book's values
 
 A row has a symbol, a value and a meaning, and is read as a given is. One that can't be read says why, and is ignored. "Add a constant" offers the rows first, in place of any built-in constant that they cover.
@@ -50,8 +58,9 @@ The proofs are about `check`, which every screen calls, and the functions below 
 
 | Rule | Proved | Only tested |
 |-|-|-|
-| Every line is recomputed from the givens | There's a verdict for each row, in order, on what was typed there. A given's value is what's written, or the row's if it's held to one. A step's is the evaluation of its formula with the recomputed values above it, and never with displayed ones. An answer's is its step's. A symbol never gets a second value | Reading text, the table of units, and the number that each operation or conversion gives. These are compared with the handbooks, and on drawn formulas with a calculator |
-| Different dimensions are never added | In a solution that's stamped "Checked", no step adds or subtracts two different dimensions, at any depth, and each result has the dimension that the laws in `laws.stet` give its formula. A step is only told that it adds unlike dimensions if it does | That a sound formula isn't refused for some other reason |
+| Every line is recomputed from the givens | There's a verdict for each row, in order, on what was typed there. A given's value is what's written, or the row's if it's held to one. A step's is the evaluation of its formula, with units for its bare zeros, on the recomputed values above it, and never on displayed ones. An answer's is its step's. A symbol never gets a second value | Reading text, the table of units, and the number that each operation or conversion gives. These are compared with the handbooks, and on drawn formulas with a calculator |
+| Different dimensions are never added | In a solution that's stamped "Checked", no step adds or subtracts two different dimensions, at any depth, and each result has the dimension that the laws in `laws.stet` give its formula. A bare zero counts there with the unit that it was given, which for a given is the same in every step. A step is only told that it adds unlike dimensions if it does | That a sound formula isn't refused for some other reason |
+| A bare zero has the unit that's needed | Nothing but a bare zero is given a unit, and it keeps its written number. It's never taken to be in kelvins, except as a difference | Finding the unit. That a "Checked" solution stays so when the units are left off its zeros is tested on drawn ones. So is the verdict on a displayed zero. That a temperature's remark asks for its unit is tested on examples |
 | Unit exponents are exact | Multiplying, dividing and raising dimensions gives exactly the right fractions, or is refused. Adding or multiplying two exponents whose terms are at most 10,000 is never refused. An exponent such as 0.5 becomes exactly its fraction | Building a unit such as J/(kg K) from its parts |
 | A result is right to its last digit | A number agrees with a value exactly when they differ by at most half of its last digit, plus one part in 10¹⁴ of the number. Zero agrees only with zero. A formula only comes to zero through a zero in it, a sum, or a function such as sin or ln | The value there is the shortest decimal for a float, which a test compares with the float's own bits. That the true value is within the float's noise, and that a zero is a true one, are tested on formulas whose terms cancel. Which tiny terms are negligible is tested on drawn ones of known size. Which final zeros count is compared with whole-number arithmetic |
 | Only a sound solution is stamped "Checked" | The status is "Checked" exactly when there's an answer and every line is passed. Every step and answer then has the dimension of its recomputed value. It agrees with that value at both ends of its noise, or at one end if the noise is within a hundredth of its last digit | That a right line is passed, and putting the value and its noise into the displayed unit |
@@ -61,7 +70,7 @@ The proofs are about `check`, which every screen calls, and the functions below 
 | A correction changes only what it names | Using one changes nothing but the displayed result, the printed answer, or the given's value and earlier values, of the rows that it names. None is offered for a line that's right, and a held given is only offered its row's value | That one is offered, that it's put in, and that a given's typed value is kept |
 | Every problem is held to the book's values | In a solution that's stamped "Checked", every covered given is the same as a row that covers it, or is ticked as its own and queried. One that differs and isn't ticked is a mistake, and is held to the first row that covers it. No other line is held | Which two values are the same quantity, on drawn ones in several units. That each screen checks with the saved list, and shows the mark and the query |
 | What follows from a held given is its consequence | A result that's right with an empty list, and wrong with the book's, is the consequence of every held given that feeds it | That such a result always has a held given that feeds it, and the causes that are found for other wrong results |
-| An update leaves what may be meant | A problem's update is only worked out if it has a given that isn't ticked, is held to that row and is near it | That "near" is within 1%, that the update is that given's button, the problems and answers that are counted, and that it asks first |
+| An update leaves what may be meant | A problem's update is only worked out if it has a given that isn't ticked, is held to that row and is near it, and if every other held given is near its own row | That "near" is within 1%, that the update is that given's button, the problems and answers that are counted, and that it asks first |
 | An imported problem never takes the importer's name | Every problem that's read from a file has an author that isn't blank, and a problem with such an author is credited to them, whatever "Your name" is | That it's the author in the file, that only its field changes it afterwards, and that the byline shows it |
 
 That a correction agrees is checked each time one is offered. The size of a revolution, the refusal of conversions by hand, other queries and the exported files are only tested. So is the rule that the list and the problems never change each other, and everything that the page draws, saves or downloads. The page checks that a solution agrees with itself, and can't tell whether its formulas are the right physics.
@@ -99,18 +108,19 @@ A cause is found by redoing the solution with the usual slips, likeliest first, 
 
 ## Limits
 
-In the first three, a wrong number can be stamped "Checked".
+In the first four, a wrong number can be stamped "Checked".
 
 - Hz isn't told from rad/s, and only f, ν, n and N count revolutions. So ω = f passes with no 2π, and N = 1/2 ω t comes out 2π too large.
 - A formula that wants the Celsius number, such as v = v0 + k T, gets kelvins.
 - 96 m may be printed as 100 m at two figures, since that's right to its last digit, the tens.
+- A bare zero takes whatever unit fits, so it can hide a slip in a term that it multiplies, such as v0 t² for v0 t, unless another line shows its unit. And with T = 0 and P = n R T/V = 0, nothing shows that T is a temperature.
 - V^γ with a unit on V, and γ − 1 at a car's speed, are refused, and must be rearranged.
 - A problem's deletion can be undone for ten seconds. Removing one of the book's values can't be.
 - A button on the form uses the book's value for every held given. So tick a Moon problem's g before using another given's button, or the results that use both get the book's g too.
 
 ## The code
 
-- `site/src/rules/` has no vars or views. Start at `check.stet`, where `recompute` works out each line, `trace` proposes causes, and `report` decides the verdicts. `noise.stet` bounds the floats' rounding errors, and `negligible.stet` the parts that are too small for a float. `doubt.stet` finds the lines that no button may change. `book.stet` compares a given with the book's values, `excuses.stet` finds the results that are only wrong on their account, and `update.stet` lists and updates the held problems.
+- `site/src/rules/` has no vars or views. Start at `check.stet`, where `recompute` works out each line, `trace` proposes causes, and `report` decides the verdicts. `noise.stet` bounds the floats' rounding errors, and `negligible.stet` the parts that are too small for a float. `zeros.stet` proposes the units of bare zeros, which `unknowns.stet` solves for. `doubt.stet` finds the lines that no button may change. `book.stet` compares a given with the book's values, `excuses.stet` finds the results that are only wrong on their account, and `update.stet` lists and updates the held problems.
 - `laws.stet`, `working.stet`, `precision.stet`, `holding.stet` and `blame.stet`, in that folder, never run. They define what the claims say.
 - `library.stet`, `book_list.stet`, `desk.stet` and `screens.stet`, in `site/src/`, hold the state, and `views/` draws it.
 - `saved/` records the layout of what's kept in the browser, and `proofs/found/` has the proofs that took a long search.
