@@ -54,28 +54,34 @@ The ticket left these open.
 
 ## The rules, and what's proved
 
-The proofs are about `check`, which every screen calls, and the functions below it. They start from whatever symbol, formula, number and unit were read from the text, and they cover the calls that return. A line *feeds* another if the other uses it, however indirectly.
+The page checks that a solution agrees with itself, and can't tell whether its formulas are the right physics. Three things are only tested, and every rule below rests on them:
+
+- **Reading what's typed,** including the table of units. The proofs start from the symbols, numbers and units that were read, so a value that's misread can be stamped "Checked". REVIEWS.md has a case.
+- **The arithmetic** of each operation and conversion, and its *noise*, which is the page's bound on the computer's own rounding. These are compared with handbooks and a calculator.
+- **The screens,** and everything that the page saves, exports or downloads.
+
+The proofs also don't say that a check always finishes. Below, a line *feeds* another if the other uses it, however indirectly.
 
 | Rule | Proved | Only tested |
 |-|-|-|
-| Every line is recomputed from the givens | There's a verdict for each row, in order, on what was typed there. A given's value is what's written, or the row's if it's held to one. A step's is the evaluation of its formula, with units for its bare zeros, on the recomputed values above it, and never on displayed ones. An answer's is its step's. A symbol never gets a second value | Reading text, the table of units, and the number that each operation or conversion gives. These are compared with the handbooks, and on drawn formulas with a calculator |
-| Different dimensions are never added | In a solution that's stamped "Checked", no step adds or subtracts two different dimensions, at any depth, and each result has the dimension that the laws in `laws.stet` give its formula. A bare zero counts there with the unit that it was given, which for a given is the same in every step. A step is only told that it adds unlike dimensions if it does | That a sound formula isn't refused for some other reason |
-| A bare zero has the unit that's needed | Nothing but a bare zero is given a unit, and it keeps its written number. It's never taken to be in kelvins, except as a difference | Finding the unit. That a "Checked" solution stays so when the units are left off its zeros is tested on drawn ones. So is the verdict on a displayed zero. That a temperature's remark asks for its unit is tested on examples |
-| Unit exponents are exact | Multiplying, dividing and raising dimensions gives exactly the right fractions, or is refused. Adding or multiplying two exponents whose terms are at most 10,000 is never refused. An exponent such as 0.5 becomes exactly its fraction | Building a unit such as J/(kg K) from its parts |
-| A result is right to its last digit | A number agrees with a value exactly when they differ by at most half of its last digit, plus one part in 10¹⁴ of the number. Zero agrees only with zero. A formula only comes to zero through a zero in it, a sum, or a function such as sin or ln | The value there is the shortest decimal for a float, which a test compares with the float's own bits. That the true value is within the float's noise, and that a zero is a true one, are tested on formulas whose terms cancel. Which tiny terms are negligible is tested on drawn ones of known size. Which final zeros count is compared with whole-number arithmetic |
-| Only a sound solution is stamped "Checked" | The status is "Checked" exactly when there's an answer and every line is passed. Every step and answer then has the dimension of its recomputed value. It agrees with that value at both ends of its noise, or at one end if the noise is within a hundredth of its last digit | That a right line is passed, and putting the value and its noise into the displayed unit |
-| A mistake is reported where it begins | Every consequence names at least one line. Each of those is an earlier mistake, which either feeds it or misused a line that feeds it. A slip is only ever laid to a line that feeds the wrong one. The first line that isn't right is never called a consequence. The search only traces a wrong result to earlier lines if it fits a reworking that has no new slip. A line that's traced to an earlier mistake isn't reported as a new one | That a reworking's value is what its slips would give, which slips count as new, and that the search finds the slip that the author made |
-| A result is held to its least precise given | A line that has a value is limited to the fewest figures among the givens that feed it and aren't exact, where a held given counts as its row. It has no limit only if they're all exact | How the limit is used for final zeros, queries and corrections |
-| No button changes a line in doubt, or one that it feeds | No correction is offered for a line that the page finds to be in doubt, or for one that such a line feeds, whichever line's button it is | Which lines are in doubt, the advice in their remarks, and that other lines keep their buttons |
-| A correction changes only what it names | Using one changes nothing but the displayed result, the printed answer, or the given's value and earlier values, of the rows that it names. None is offered for a line that's right, and a held given is only offered its row's value | That one is offered, that it's put in, and that a given's typed value is kept |
-| Every problem is held to the book's values | In a solution that's stamped "Checked", every covered given is the same as a row that covers it, or is ticked as its own and queried. One that differs and isn't ticked is a mistake, and is held to the first row that covers it. No other line is held | Which two values are the same quantity, on drawn ones in several units. That each screen checks with the saved list, and shows the mark and the query |
-| What follows from a held given is its consequence | A result that's right with an empty list, and wrong with the book's, is the consequence of every held given that feeds it | That such a result always has a held given that feeds it, and the causes that are found for other wrong results |
-| An update leaves what may be meant | A problem's update is only worked out if it has a given that isn't ticked, is held to that row and is near it, and if every other held given is near its own row | That "near" is within 1%, that the update is that given's button, the problems and answers that are counted, and that it asks first |
-| An imported problem never takes the importer's name | Every problem that's read from a file has an author that isn't blank, and a problem with such an author is credited to them, whatever "Your name" is | That it's the author in the file, that only its field changes it afterwards, and that the byline shows it |
+| Every line is recomputed from the givens | Every row gets a verdict. A given has its written value, or the book's if it's held to one. A step is worked out from the recomputed values above it, and never from displayed ones. An answer has its step's value. No symbol gets a second value | Only the three things above |
+| Different dimensions are never added | In a "Checked" solution, no step adds or subtracts two different dimensions, and each result has its formula's dimension. A step is only told that it adds unlike dimensions if it does. Both count a bare zero in the unit that the page chose for it | That a sound formula isn't refused for another reason |
+| A bare zero has the unit that's needed, and never stands for a temperature | The page chooses a unit for nothing but a bare zero, and a given has the same one in every step. It's only ever taken to be in kelvins as a difference, such as ΔT | Choosing the unit, and so noticing that a zero is a temperature. A slip can lead to the wrong choice, and then go unseen or be blamed on a sound step. Also the verdict on a displayed zero, and that a "Checked" solution stays so without the units on its zeros |
+| Unit exponents are exact | Multiplying, dividing and raising dimensions gives exactly the right fractions, or is refused. An exponent such as 0.5 becomes exactly its fraction. Adding or multiplying two exponents is never refused if their tops and bottoms are at most 10,000 | Building a unit such as J/(kg K) from its parts |
+| A result is right to its last digit | A number agrees with a value exactly when they differ by at most half of its last digit, plus one part in 10¹⁴. Zero agrees only with zero. A formula only comes to zero through a zero in it, a sum, or a function such as sin or ln | Which digit is the last in a number such as 1200. That what cancels to zero is truly zero, and which tiny terms can be ignored |
+| Only a sound solution is stamped "Checked" | It's "Checked" exactly when it has an answer and every line passes. Each step and answer then has the dimension of its recomputed value, and agrees with that value in spite of its noise. Noise within a hundredth of the last digit may count in the author's favor | That a right line passes |
+| A mistake is reported where it begins | A consequence names at least one earlier mistake, and each of those feeds it, or misused a line that does. A cause, such as early rounding, only names lines that feed the wrong one. The first wrong line is never called a consequence | That a consequence really follows from the mistakes that it names, that a new mistake is reported as new, and that the cause is the slip that the author made |
+| A result is held to its least precise given | The page finds the fewest figures among the givens that feed a line and aren't exact. A held given counts as the book's value | How that number is used for final zeros, queries and corrections. If all the givens are exact, the page uses three figures, so 1004 passes as 1000 |
+| No button changes a line in doubt, or one that it feeds | No button has a correction for a line that the page finds to be in doubt, or for one that such a line feeds | Which lines are in doubt, and that other lines keep their buttons |
+| A correction changes only what it names | A button only has corrections for lines that are wrong or blank. It changes nothing but their results, printed answers, or values and earlier values. A held given is only offered the book's value | That a button is offered, that it corrects just its own line and that line's consequences, and that a given's old value is kept |
+| Every problem is held to the book's values | In a "Checked" solution, every covered given is the same as a row that covers it, or is ticked as its own and queried. One that differs and isn't ticked is a mistake, and is held to the first row that covers it. No other line is held | Which two values are the same quantity, and which rows cover a bare zero |
+| What follows from a held given is its consequence | A result that's right with an empty list, and wrong with the book's, is the consequence of every held given that feeds it, unless it can no longer be checked | That there always is such a given |
+| An update leaves out a problem with a given that's far from the book's | A problem is only updated for a given that's held to that row and isn't ticked, and only if all its held givens are near their rows | That "near" is within 1%, what the update changes, the counts that it shows, and that it asks first |
+| An imported problem never takes the importer's name | Every problem that's read from a file has an author, and a problem that has one is credited to them, whatever "Your name" is | That it's the author in the file, and that only its field changes it afterwards |
 
-That a correction agrees is checked each time one is offered. The size of a revolution, the refusal of conversions by hand, other queries and the exported files are only tested. So is the rule that the list and the problems never change each other, and everything that the page draws, saves or downloads. The page checks that a solution agrees with itself, and can't tell whether its formulas are the right physics.
+That a corrected result agrees is checked each time one is offered. The size of a revolution, the refusal of conversions by hand and the other queries are only tested. So is the rule that the book's list and the problems never change each other.
 
-A cause is found by redoing the solution with the usual slips, likeliest first, up to a limit. So it may fit by coincidence, and a consequence that rests on many wrong results at once, such as a sum of eight, is now and then reported as a mistake of its own. Neither changes which lines are wrong.
+A cause is found by redoing the solution with the usual slips, likeliest first, up to a limit. So it may fit by coincidence. An earlier wrong result is taken to stand for anything within half of its last digit, so a coarse one, such as 0, can be blamed for a new mistake. And a consequence that rests on many wrong results at once, such as a sum of eight, is now and then reported as a mistake of its own. None of this changes which lines are wrong.
 
 ## What the brief left open
 
