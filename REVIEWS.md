@@ -53,3 +53,47 @@ README.md allows these, or they may be meant, but each could hurt an author.
 - E2 = 4E1 is read as 40, and called "Wrong unit", though m2 = 4m1 is a product.
 - On the form, G's button still turns the Moon's mass into 4.45 × 10²³ kg if its g isn't ticked. That can be undone.
 - Removing one of the book's values doesn't ask, and can't be undone.
+
+## 2027-01-09, at 9bf09be
+
+I looked where the review above didn't, and drove the built page in Chromium. I tried how formulas are drawn on the screen and with the print styles, earlier values entered by hand, answers whose steps are moved, removed and restored, the order of the list, a full disk, and 300 problems that each have 20 earlier values. I also checked about 70 more solutions: angles, conversions by hand, outdated givens, and values at the edges of the range. Nothing panicked, no claim was broken, and a failed save is reported. The slowest screen, the editor's copy of all 300, took 6 seconds. The code hasn't changed since the review above, and I didn't try its bugs again. In each example the printed answer is the same as the last step's result.
+
+### Bugs, worst first
+
+1. **An exponent with a fraction or a root in it can't be read in the editor's copy.**
+   - Input: N0 = 800., t = 12.0 h, T = 4.00 h, and N = `N0 (1/2)^(t/T)` = 100. Open "Editor's copy".
+   - Right: a legible t/T, as the 3/2 in `k^(3/2)` is. This copy is the checked solution that the editor gets.
+   - Seen: t, T and the bar are drawn on top of each other, so the exponent looks like one letter that's struck out. It's stamped "Checked", and is the same with the print styles and in the form's preview. So are the exponents of `(1 - v^2/c^2)^(-1/2)` and `T1 (p2/p1)^((k-1)/k)`. In `k^sqrt(k)` the root's sign is flattened into a dash, so the exponent looks like −k. It only shows in a picture of the page.
+2. **An earlier value with a comma is silently split into two other values.**
+   - Input: m = 1500 kg, a = 2.0 m/s^2, and F = m a = 2400 N. Press "Add an earlier value" beside m, type `1,200 kg`, and press Enter.
+   - Right: it's marked "can't be read", since README.md says that `1,200` is refused. With `1200 kg`, the step is an "Outdated given".
+   - Seen: m gets two earlier values, `1` and `200 kg`, and neither is marked. The step stays "Doesn't follow". If F is displayed as 400 N, it's blamed on "the earlier m = 200 kg", which no draft had. `1,5°` becomes `1` and `5°`.
+
+### For the owner to decide
+
+README.md allows these, or they may be meant, but each could hurt an author.
+
+**A gap of under 1% in a given can ruin an answer in an update.** The book has m_p = 1.67e-27 kg. A problem has m_p = 1.007276 u, m_n = 1.008665 u, m_d = 2.013553 u, c = 2.998e8 m/s, and E = (m_p + m_n - m_d) c^2 = 2.22 MeV, which is the deuteron's binding energy. "Update 1 problem" makes that 0.754 MeV, which is "Checked" with no query, and can't be undone. The question says that 1 printed answer will change, but not by how much.
+
+**A right result is called wrong, and its button ends in a wrong one that's "Checked".**
+
+| Written | The button puts in |
+|-|-|
+| θ = 30, and F = m g sin(θ) = 24.5 N. The remark sees that θ's degree sign is missing, but the button changes F. With sin(30) in the formula, degrees aren't mentioned | −48.4 N |
+| v = 72 km/h, and u = v/3.6 = 20 m/s. It's called "Unit not converted". Neither the help nor README.md warns against converting by hand, except for temperatures | 5.6 m/s |
+| t = 2.0 min, and t_s = 60 t = 120 s | 7.2 × 10³ s |
+| φ = atan(y/x) = 0.644, and θ = φ * 180/π = 36.9° | 2.11 × 10³° |
+| m = 2.00 kg, g = 9.81 m/s with its square left off, and W = m g = 19.6 N | 19.6 kg·m/s |
+| m = 2.00 kg, c = 4186 J/(kg K), deltaT = 20.0 °C with a small d, and Q = m c deltaT = 167 kJ. The remark does say to write Delta | 2.45 × 10³ kJ |
+| T = 0.500 s/rev, r = 1.00 m, and v = 2 π r/T = 12.6 m/s | 79.0 m/s |
+
+**A slip is "Checked" as it's typed.**
+
+- Figures are counted in a sum as they are in a product. With M = 1200.0 kg and m = 45 kg, M + m = 1200 kg passes. T = T_C = 300 K still passes after T_C is changed from 27 °C to 22 °C, and a blank T is offered 3.0 × 10² K.
+- T = −300 °C, which is below absolute zero, passes with the negative pressure that follows from it.
+
+**Others.**
+
+- A problem that's exported with no name is imported as by "Unknown". If its author sends it again with their name, it's skipped, and stays "Unknown".
+- `I0 10^(beta/10)` and `N0 2^(-t/T)` are refused, with a remark that the number "is out of place", though the help says that a space multiplies.
+- The list puts P10.1 before P2.1, Q10 before Q9, and 3–10 before 3–9 if that's an en dash.
