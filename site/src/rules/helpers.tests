@@ -61,6 +61,27 @@ pub fn moons_mass() -> Problem {
   Problem { ..problem_of(givens + ["M = g r^2/G = 7.35e22 kg", "7.35e22 kg"]), title: "Mass" }
 }
 
+pub const proton = "m_p = 1.67e-27 kg"
+
+// Its m_p is near the book's, but its answer is a small difference of large masses.
+pub fn deuteron() -> Problem {
+  givens = ["m_p = 1.007276 u", "m_n = 1.008665 u", "m_d = 2.013553 u", "c = 2.998e8 m/s"]
+  rows = givens[..] + ["E = (m_p + m_n - m_d) c^2 = 2.22 MeV", "2.22 MeV"]
+  Problem { ..problem_of(rows), title: "Deuteron" }
+}
+
+// Its results are right, but its first formula has lost a 2.
+pub fn landing() -> Problem {
+  givens = ["h = 20.0 m", "g = 9.81 m/s^2"]
+  rows = givens[..] + ["t = sqrt(h/g) = 2.02 s", "v = g t = 19.8 m/s", "19.8 m/s"]
+  Problem { ..problem_of(rows), title: "Landing" }
+}
+
+pub fn lift(force: Str, net: Str) -> Problem {
+  rows: List<Text> = ["m = 10.0 kg", "g = 9.81 m/s^2", "F = {force}", "N = F - m g = {net}", net]
+  Problem { ..problem_of(rows.map(row => row[..])), title: "Lift" }
+}
+
 pub fn from_rest(speed: Str = "0", distance: Str = "9.00 m") -> Problem {
   givens: List<Text> = ["x0 = 0", "v0 = {speed}", "a = 2.00 m/s^2", "t = 3.00 s"]
   steps: List<Text> = ["v = v0 + a t = 6.00 m/s", "x = x0 + v0 t + 1/2 a t^2 = {distance}"]

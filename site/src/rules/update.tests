@@ -1,4 +1,6 @@
-import ./helpers { book_of, climb, earth, fall, from_rest, moon, problem_of }
+import ./helpers {
+  book_of, climb, deuteron, earth, fall, from_rest, landing, lift, moon, problem_of, proton,
+}
 
 fn titles_held_to(row: Size, rows: [Str], problems: [Problem]) -> List<Text> {
   (book, usages) = (book_of(rows), problems.flat_map(it => usages_in("", it)))
@@ -91,5 +93,23 @@ test "a bare zero is listed, and keeps its problem from an update, just where it
   for (draft, is_left) in [(needed, true), (open, false)] {
     expect (update_for("", draft, 1, book_of(rows)) is none) == is_left
     expect far_givens(usages_in("", draft), book_of(rows)).has("") == is_left
+  }
+}
+
+test "a small gap that would ruin an answer isn't updated" {
+  expect update_for("", deuteron(), 1, book_of([proton])) is none
+}
+
+test "a problem with a mistake of its own isn't updated" {
+  expect update_for("", landing(), 1, book_of([earth])) is none
+}
+
+test "a step may move by 5% of its typed value, and no more" {
+  book = book_of([earth])
+  expect update_for("", lift("100.2 N", "2.10 N"), 1, book)?.after.steps[0].shown == "2.20 N"
+  expect update_for("", lift("100.1 N", "2.00 N"), 1, book)?.after.steps[0].shown == "2.10 N"
+  expect update_for("", lift("96.1 N", "-2.00 N"), 1, book)?.after.steps[0].shown == "−1.90 N"
+  for (force, net) in [("100.099999999 N", "2.00 N"), ("99.9 N", "1.80 N"), ("98.1 N", "0")] {
+    expect update_for("", lift(force, net), 1, book) is none
   }
 }
