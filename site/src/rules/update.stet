@@ -2,7 +2,7 @@
 import ./book { BookValue, Standing, standing_in }
 import ./check { check }
 import ./correction { apply, corrections_from }
-import ./measurement { Measurement }
+import ./measurement { Measurement, Quantity }
 import ./problem { Id, Problem }
 import ./recompute { recompute }
 import ./symbol { Symbol }
@@ -60,6 +60,14 @@ fn is_far(standing: Standing, value: Measurement) -> Bool {
   standing is :held(first) and not is_near(first, value)
 }
 
+// Whether a value moves by 5% at most, and isn't gained or lost. Noise mustn't tip exactly 5% over,
+// but where terms nearly cancel it mustn't excuse a larger move either.
+fn stays_close(typed: Quantity?, updated: Quantity?) -> Bool {
+  (some(before), some(after)) = (typed, updated) else return typed is none and updated is none
+  slack = min(before.noise.size + after.noise.size, before.value.abs() * 1e-9)
+  (after.value - before.value).abs() <= before.value.abs() / 20.0 + slack
+}
+
 pub data Update { key: Text, before: Problem, after: Problem }
 
 // Returns what the given's button would do, if the problem has a given that's held to the row, and
@@ -81,6 +89,22 @@ pub fn update_for(key: Str, problem: Problem, row: Id, book: [BookValue]) -> Upd
   claim every entry in check(problem, book).entries {
     if entry.line.standing is :held(first) and entry.line.shown is some(typed) {
       is_near(first, typed) or result is none
+    }
+  }
+
+  // A problem that has any other mistake is never changed.
+  claim every entry in check(problem, book).entries {
+    if entry.verdict is :mistake(_) and not entry.line.is_held() { result is none }
+  }
+
+  // No step moves far from what the typed givens make it, whether the other held givens are then
+  // brought into line or kept as they are.
+  claim if result is some(update) {
+    every at, typed in recompute(problem) {
+      if typed.role == :step {
+        stays_close(typed.exact, check(problem, book).entries[at].line.exact)
+          and stays_close(typed.exact, recompute(update.after)[at].exact)
+      }
     }
   }
 

@@ -113,3 +113,45 @@ test "a step may move by 5% of its typed value, and no more" {
     expect update_for("", lift(force, net), 1, book) is none
   }
 }
+
+type Gap = Int where -10 <= it <= 10
+type Offset = Int where -400 <= it <= 400
+
+// A step that adds a given to an earlier line, or takes one from it.
+type Plan { line: u8, given: u8, is_added: Bool }
+
+// Returns every line's value, in whole meters.
+fn worked(starts: [Int], plans: [Plan]) -> List<Int> {
+  var values: List<Int> = starts
+  for plan in plans {
+    term = starts[Int(plan.given) % starts.size]
+    values.push(values[Int(plan.line) % values.size] + if plan.is_added { term } else { -term })
+  }
+
+  values
+}
+
+// The book has 1000 m for x0 and x1, and the update is for x0.
+test "a problem is updated just when it has no other mistake, and no step moves by over 5%" (
+  gaps: [Gap; 2],
+  offset: Offset,
+  plans: [Plan; 3],
+) {
+  slip = each(none, some(3), some(5))
+  typed = worked([1000 + gaps[0], 1000 + gaps[1], 1000 + offset], plans)
+  var rows: List<Text> = List.filled_by(3, at => "x{at} = {typed[at]}.0 m")
+  for plan in plans {
+    at = rows.size
+    formula = "x{Int(plan.line) % at} {if plan.is_added { "+" } else { "-" }} x{plan.given % 3}"
+    rows.push("x{at} = {formula} = {typed[at] + if at == slip { 777 } else { 0 }}.0 m")
+  }
+
+  is_harmless = [1000, typed[1]].all(second => {
+    updated = worked([1000, second, typed[2]], plans)
+    [3, 4, 5].all(at => 20 * (updated[at] - typed[at]).abs() <= typed[at].abs())
+  })
+
+  book = book_of(["x0 = 1000.0 m", "x1 = 1000.0 m"])
+  update = update_for("", problem_of(rows.map(row => row[..])), 1, book)
+  expect (update is not none) == (gaps[0] != 0 and slip is none and is_harmless)
+}
