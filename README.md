@@ -41,7 +41,10 @@ A row has a symbol, a value and a meaning, and is read as a given is. One that c
 - **Covered.** A row *covers* a given with the same symbol and dimension, and never a step. A covered given has to be the same quantity as one of the rows that cover it, in any unit and to any number of figures. It's then marked "Book's value" in the editor's copy and its text.
 - **Held.** One that differs is a mistake, "Not the book's value", and is *held to* the first row that covers it. Later lines are recomputed, and limited in their figures, as if that row's value were typed there. A wrong result that follows from the typed value is the given's consequence. The given's button puts in the row's value, keeps the typed one as an earlier value and corrects the consequences, as one step to undo.
 - **Own value.** A covered given whose box is ticked isn't held, and raises a query if it differs. The tick is saved, exported and duplicated with its problem.
-- **Changing the book.** A change to the list shows at once in every verdict, and changes no problem. Each row lists the problems that are held to it. "Update N problems" asks, and then does what the given's button would wherever the given is within 1% of the row's value. It leaves out any problem that has a held given more than 1% from its row, whichever row that is. Such a problem stays in the list, which says why it's left, and N doesn't count it.
+- **Changing the book.** A change to the list shows at once in every verdict, and changes no problem. Each row lists the problems that are held to it. "Update N problems" asks, and then does what the given's button would wherever the given is within 1% of the row's value. A problem that it leaves out stays in the list, which says why, and N doesn't count it. It leaves out one:
+  - that has a held given more than 1% from its row, whichever row that is;
+  - that has any mistake besides its held givens; or
+  - in which a step's value at full precision would move by more than 5% of what the typed givens make it. Exactly 5% is updated, a temperature is measured in kelvins, and any move from zero is too large.
 - **Sharing.** The screen has its own Export and Import. Import asks, and then replaces the whole list. Any other file is refused. A file of problems neither carries the list nor changes it.
 
 The ticket left these open.
@@ -49,6 +52,8 @@ The ticket left these open.
 - Two values are the same if they differ by no more than the noise of converting them, which is a few parts in 10¹⁵. A ticked given that's the same as a row is marked "Book's value" too.
 - A result that follows from several held givens is the consequence of each. A step that has no value with the book's, such as the root of a negative number, waits on the given.
 - A gap of exactly 1% is updated. A temperature's gap is measured in kelvins, so 22 °C is within 1% of 20 °C.
+- A step that would gain or lose its value has moved too far. Where several givens are held, a step has to stay within 5% both with all of their rows and with just the one that's being updated.
+- Another mistake is one that the form shows. A line that's only unfinished doesn't keep a problem from an update.
 - An update can't be undone. It skips a problem if another tab changes it, or the list, while the question is open.
 - If the saved list can't be read, its screen says so, and problems are checked as with an empty one.
 
@@ -77,6 +82,7 @@ The proofs also don't say that a check always finishes. Below, a line *feeds* an
 | Every problem is held to the book's values | In a "Checked" solution, every covered given is the same as a row that covers it, or is ticked as its own and queried. One that differs and isn't ticked is a mistake, and is held to the first row that covers it. No other line is held | Which two values are the same quantity, and which rows cover a bare zero |
 | What follows from a held given is its consequence | A result that's right with an empty list, and wrong with the book's, is the consequence of every held given that feeds it, unless it can no longer be checked | That there always is such a given |
 | An update leaves out a problem with a given that's far from the book's | A problem is only updated for a given that's held to that row and isn't ticked, and only if all its held givens are near their rows | That "near" is within 1%, what the update changes, the counts that it shows, and that it asks first |
+| An update never moves a step by more than 5%, or changes a problem that has another mistake | No problem is updated if a line other than a held given is a mistake. In one that's updated, each step's value is close to what the typed givens made it, both with the book's values and with the givens as they're left | That "close" is within 5%, that every other problem is updated, and the reason that the list gives |
 | An imported problem never takes the importer's name | Every problem that's read from a file has an author, and a problem that has one is credited to them, whatever "Your name" is | That it's the author in the file, and that only its field changes it afterwards |
 
 That a corrected result agrees is checked each time one is offered. The size of a revolution, the refusal of conversions by hand and the other queries are only tested. So is the rule that the book's list and the problems never change each other.

@@ -1,10 +1,12 @@
 // Finds the problems that are held to a row of the book, and brings them into line with it.
-import ./book { BookValue, Standing, standing_in }
+import ./book { BookRow, BookValue, Standing, standing_in }
 import ./check { check }
 import ./correction { apply, corrections_from }
+import ./line { Line }
 import ./measurement { Measurement, Quantity }
 import ./problem { Id, Problem }
 import ./recompute { recompute }
+import ./report { Report }
 import ./symbol { Symbol }
 import ./zeros { has_zero_to_settle }
 
@@ -34,6 +36,13 @@ pub fn held_to(row: BookValue, usages: [Usage], book: [BookValue]) -> List<Usage
       and standing_in(book, it.symbol, it.value, false) is :held(first)
       and first.row.id == row.row.id
   )
+}
+
+// Returns all of the book that bears on these givens: the rows that cover one, without meanings.
+pub fn rows_in_use(book: [BookValue], usages: [Usage]) -> List<BookValue> {
+  book
+    .filter(known => usages.any(it => known.covers(it.symbol, it.value)))
+    .map(known => BookValue { ..known, row: BookRow { ..known.row, meaning: "" } })
 }
 
 // A larger gap may be meant. One of exactly 1% mustn't be tipped over by the floats' noise.
@@ -68,10 +77,48 @@ fn stays_close(typed: Quantity?, updated: Quantity?) -> Bool {
   (after.value - before.value).abs() <= before.value.abs() / 20.0 + slack
 }
 
+// Why a problem whose givens are all near is still left out. Each has the names of lines.
+pub type Risk = mistakes(List<Text>) | large_move(Text)
+
+pub fn risk_of_updating(problem: Problem, row: Id, book: [BookValue]) -> Risk? {
+  report = check(problem, book)
+  risk_in(report, problem, try brought_into_line(problem, report, row))
+}
+
+fn brought_into_line(take problem: Problem, report: Report, row: Id) -> Problem? {
+  at = try report.entries.find_where(it => it.line.standing is :held(first) and first.row.id == row)
+  apply(edit problem, corrections_from(report, at))
+  problem
+}
+
+fn risk_in(report: Report, before: Problem, after: Problem) -> Risk? {
+  mistakes = report.entries.filter(it => it.verdict is :mistake(_) and not it.line.is_held())
+  if not mistakes.is_empty() { return :mistakes(mistakes.map(it => it.line.name)) }
+
+  // The results are corrected with every held given's row, but only one given is replaced. The
+  // others may yet be ticked as their own, so a step has to stay close both ways.
+  typed = recompute(before)
+  moved = first_to_move(typed, report.entries.map(it => it.line.exact))
+    else try first_to_move(typed, recompute(after).map(line => line.exact))
+  :large_move(typed[moved].name)
+}
+
+fn first_to_move(typed: [Line], values: [Quantity?]) -> Size? {
+  claim if result is none {
+    every at, line in typed { line.role != :step or stays_close(line.exact, values[at]) }
+  }
+
+  for at, line in typed {
+    if line.role == :step and not stays_close(line.exact, values[at]) { return at }
+  }
+
+  none
+}
+
 pub data Update { key: Text, before: Problem, after: Problem }
 
-// Returns what the given's button would do, if the problem has a given that's held to the row, and
-// all of its held givens are near their rows.
+// Returns what the given's button would do, if the problem has a given that's held to the row, all
+// of its held givens are near their rows, and there's no other risk.
 pub fn update_for(key: Str, problem: Problem, row: Id, book: [BookValue]) -> Update? {
   // A problem is only updated for a given that's held to this row, is near it and isn't ticked.
   claim if result is some(update) {
@@ -113,11 +160,12 @@ pub fn update_for(key: Str, problem: Problem, row: Id, book: [BookValue]) -> Upd
     return none
   }
 
-  at = try report.entries.find_where(it => it.line.standing is :held(first) and first.row.id == row)
-
-  var after = copy problem
-  apply(edit after, corrections_from(report, at))
-  Update { key, before: problem, after }
+  after = try brought_into_line(problem, report, row)
+  if risk_in(report, problem, after) is none {
+    Update { key, before: problem, after }
+  } else {
+    none
+  }
 }
 
 pub fn Update.changed_answers(self) -> Int {

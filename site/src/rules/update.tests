@@ -1,6 +1,7 @@
 import ./helpers {
   book_of, climb, deuteron, earth, fall, from_rest, landing, lift, moon, problem_of, proton,
 }
+import ./problem { Given }
 
 fn titles_held_to(row: Size, rows: [Str], problems: [Problem]) -> List<Text> {
   (book, usages) = (book_of(rows), problems.flat_map(it => usages_in("", it)))
@@ -40,14 +41,21 @@ test "a row lists just the problems in which the check holds a given to it" (
   }
 }
 
+test "the rows that are in use give a problem the same verdicts as the whole book" (
+  typed: [Pick; 2],
+  listed: [Pick; 3],
+) {
+  draft = problem_of(typed.map(pick => givens[pick][..]) + ["x = 2 g = 19.62 m/s^2"])
+  book = book_of(listed.map(pick => givens[pick][..]))
+  expect check(draft, rows_in_use(book, usages_in("", draft))) == check(draft, book)
+}
+
 test "an update counts the printed answers that it changes" {
   book = book_of([earth])
   for (draft, count) in [(climb(), 1), (fall(), 0)] {
     update = update_for("", draft, 1, book) else panic("there's no update")
     expect update.changed_answers() == count and check(update.after, book).is_ready()
   }
-
-  expect update_for("", climb(energy: "9.99 kJ"), 1, book)?.changed_answers() == 0
 }
 
 test "only a given within 1% of the row's value is updated" {
@@ -101,7 +109,33 @@ test "a small gap that would ruin an answer isn't updated" {
 }
 
 test "a problem with a mistake of its own isn't updated" {
-  expect update_for("", landing(), 1, book_of([earth])) is none
+  book = book_of([earth])
+  expect update_for("", landing(), 1, book) is none
+  expect update_for("", climb(energy: "9.99 kJ"), 1, book) is none
+
+  var draft = climb()
+  draft.answers[0].printed = "7.56 kJ"
+  draft.givens.push(Given { id: 9, symbol: "k", value: "2 blorp" })
+  expect update_for("", draft, 1, book) is none
+  expect risk_of_updating(draft, 1, book) == :mistakes(["given k", "the answer"])
+}
+
+test "a problem that's only unfinished is updated, unless a blank result would move too far" {
+  book = book_of([earth])
+  draft = problem_of(["g = 9.81 m/s^2", "h = ", "a = 2 g = 19.62 m/s^2", "x = g h = ", "y =  = "])
+  expect update_for("", draft, 1, book)?.after.steps.map(it => it.shown) == ["19.60 m/s²", "", ""]
+  expect risk_of_updating(lift("99.9 N", ""), 1, book) == :large_move("step 1")
+}
+
+test "a step that would gain or lose its value has moved too far" {
+  step = each("x = sqrt((g - a)/g) = 0", "x = g/(g - a) = ", "x = g/(g - b) = 981")
+  draft = problem_of(["g = 9.81 m/s^2", "a = 9.81 m/s^2", "b = 9.80 m/s^2", step])
+  expect risk_of_updating(draft, 1, book_of([earth])) == :large_move("step 1")
+}
+
+test "a temperature's move is measured in kelvins" {
+  draft = problem_of(["T0 = 2.0 °C", "T = T0 = 2.0 °C"])
+  expect update_for("", draft, 1, book_of(["T0 = 0 °C"]))?.after.steps[0].shown == "0 °C"
 }
 
 test "a step may move by 5% of its typed value, and no more" {
@@ -152,6 +186,8 @@ test "a problem is updated just when it has no other mistake, and no step moves 
   })
 
   book = book_of(["x0 = 1000.0 m", "x1 = 1000.0 m"])
-  update = update_for("", problem_of(rows.map(row => row[..])), 1, book)
-  expect (update is not none) == (gaps[0] != 0 and slip is none and is_harmless)
+  draft = problem_of(rows.map(row => row[..]))
+  is_due = slip is none and is_harmless
+  expect (update_for("", draft, 1, book) is not none) == (gaps[0] != 0 and is_due)
+  expect (risk_of_updating(draft, 1, book) is not none) == (gaps[0] != 0 and not is_due)
 }

@@ -4,18 +4,26 @@ import widgets/toasts
 import ../book_list
 import ../library
 import ../rules/book { BookValue }
-import ../rules/update { Usage, far_givens, held_to, update_for, usages_in }
+import ../rules/problem { Id }
+import ../rules/update {
+  Usage, far_givens, held_to, risk_of_updating, rows_in_use, update_for, usages_in,
+}
 import ../rules/wording { in_a_list }
 import ../screens
 
 live usages: List<Usage> =
   library.keyed_in_book_order().flat_map(((key, problem)) => usages_in(key, problem))
 
-live far = far_givens(@usages, book_list.values)
+// Each near problem is checked in full, so that mustn't be done again at every key in the list.
+live in_use = rows_in_use(book_list.values, @usages)
+
+live far = far_givens(@usages, @in_use)
 
 pub view HeldProblems(row: BookValue, name: Str) {
   live held = held_to(row, @usages, book_list.values)
-  live near_keys = @held.map(it => it.key).filter(key => not @far.has(key))
+  live id = row.row.id
+  live reasons = Map.of(@held, it => (it.key, why_left(it.key, @id)))
+  live ready_keys = @held.map(it => it.key).filter(key => @reasons[key] is none)
 
   if @held.is_empty() { return }
 
@@ -23,13 +31,13 @@ pub view HeldProblems(row: BookValue, name: Str) {
     <div class="remark">
       <p>
         <strong>"{count_problems(@held.size)} with another value."</strong>
-        if @near_keys.size < @held.size {
+        if @held.any(it => @far.has(it.key)) {
           " A gap of over 1% may be meant, so a problem that has one isn’t updated from here."
         }
       </p>
-      if not @near_keys.is_empty() {
-        <button class="small" on.click={ask_to_update(row, @near_keys)}>
-          "Update {count_problems(@near_keys.size)}"
+      if not @ready_keys.is_empty() {
+        <button class="small" on.click={ask_to_update(row, @ready_keys)}>
+          "Update {count_problems(@ready_keys.size)}"
         </button>
       }
     </div>
@@ -38,17 +46,26 @@ pub view HeldProblems(row: BookValue, name: Str) {
         <li>
           <button class="link" on.click={screens.open_problem(usage.key)}>{usage.heading}</button>
           <span>{usage.value.text()}</span>
-          if @far.get(usage.key) is some(givens) { <small>{why_left(givens)}</small> }
+          if @reasons.get(usage.key) is some(some(reason)) {
+            <small>"Left out, since {reason}."</small>
+          }
         </li>
       }
     </ul>
   </div>
 }
 
-fn why_left(givens: [Usage]) -> Text {
-  symbols = in_a_list(givens.map(it => it.symbol.text()))
-  verb = if givens.size == 1 { "is" } else { "are" }
-  "Left out, since its {symbols} {verb} more than 1% from the book’s."
+fn why_left(key: Str, row: Id) -> Text? {
+  if @far.get(key) is some(givens) {
+    symbols = in_a_list(givens.map(it => it.symbol.text()))
+    return "its {symbols} {if givens.size == 1 { "is" } else { "are" }} more than 1% from the book’s"
+  }
+
+  match try risk_of_updating(try library.problems.get(key), row, @in_use) {
+    :mistakes([line]) => "it has another mistake, in {line}"
+    :mistakes(lines) => "it has other mistakes, in {in_a_list(lines)}"
+    :large_move(step) => "the value of {step} would move by more than 5%"
+  }
 }
 
 fn count_problems(count: Int) -> Text { count.with_noun("problem", "problems") }

@@ -1,6 +1,9 @@
 import test_tabs { BrowserTab, css, open_tab, wait }
 import ../helpers { exported, go_to, open_with, reload, statuses, wait_until_loaded }
-import ../rules/helpers as rules { climb, earth, fall, gravitation, moon, moons_mass }
+import ../rules/helpers as rules {
+  climb, deuteron, earth, fall, gravitation, landing, lift, moon, moons_mass, problem_of, proton,
+}
+import ../rules/problem { Problem }
 import ../rules/submission
 
 with test_tabs
@@ -70,6 +73,41 @@ test "a row's button counts and updates only the problems that aren't left out" 
   expect statuses(tab) == ["Climb: Needs correction", "Fall: Checked"]
   expect submission.parse(exported(tab)) is some(found)
     and found.any(it => it.without_author() == climb())
+}
+
+test "a problem that an update would harm is listed with the reason, and isn't counted or changed" {
+  weight = problem_of(["m = 65.0 kg", "g = 9.81 m/s^2", "W = m g = 638 N", "638 N"])
+  tab = open_with([deuteron(), landing(), Problem { ..weight, title: "Weight" }], [earth, proton])
+  expect held(tab) == ["Deuteron: 1.007276 u", "Landing: 9.81 m/s²", "Weight: 9.81 m/s²"]
+  expect tab.texts(css(".held small")) == [
+    "Left out, since it has another mistake, in step 1.",
+    "Left out, since the value of step 1 would move by more than 5%.",
+  ]
+  expect tab.texts(css(".held .remark button")) == ["Update 1 problem"]
+  tab.click("Update 1 problem")
+  tab.click("Update")
+  expect statuses(tab).has("Weight: Checked")
+  expect submission.parse(exported(tab)) is some(found)
+    and [deuteron(), landing()].all(left => found.any(it => it.without_author() == left))
+    and found.any(it => it.answers[0].printed == "637 N")
+
+  go_to(tab, "Book's values")
+  tab.click("Landing")
+  tab.type("Formula of step 1", "sqrt(2 h/g)")
+  go_to(tab, "Book's values")
+  tab.click("Update 1 problem")
+  tab.click("Update")
+  expect statuses(tab).has("Landing: Checked")
+  go_to(tab, "Solution")
+  expect [1, 2].map(step => tab.value("Result of step {step}")) == ["2.02 s", "19.8 m/s"]
+}
+
+test "a problem that's left out can still be corrected with its given's button" {
+  tab = open_with([lift("99.9 N", "1.80 N")], [earth])
+  expect tab.count(css(".held small")) == 1 and tab.count(css(".held .remark button")) == 0
+  tab.click("Lift")
+  tab.click("Use 9.80 m/s², and correct 2 consequences")
+  expect tab.value("Result of step 1") == "1.90 N" and statuses(tab) == ["Lift: Checked"]
 }
 
 test "an update doesn't overwrite what another tab did while it was asking" {
