@@ -1,5 +1,7 @@
 import ./figure { max_figures }
+import ./helpers { outline, solved }
 import ./kinds { Kind }
+import ./sheet { Sheet }
 
 fn is_same(shown: Str, exact: Str) -> Bool {
   Measurement.read(shown).states(Measurement.read(exact).quantity())
@@ -83,6 +85,23 @@ expect Measurement.read("-10^5 Pa").text() == "−1 × 10⁵ Pa"
 
 test "two numbers aren't joined unless they're groups of three" {
   expect Measurement.read(each("120 5 m", "100 25 m", "1.5 100 m")) fails Unreadable { .. }
+}
+
+fn decay(rate: Str, left: Str) -> Sheet {
+  solved(["k = {rate}", "t = 100.0 s", "N0 = 1.00e6", "N = N0 exp(-k t) = {left}"])
+}
+
+test "a value in 1/s is read as it's written, as a given or as a result" {
+  rate = each("0.050 1/s", "0.05 1/s", "5.0e-2 1/s", "0.050 1 / s")
+  expect outline(decay(rate, "6.74e3")).starts_with("Checked")
+  expect not decay(rate, "6.74e3").plain_text("").contains("0.0501")
+  expect outline(decay(rate, "6.67e3")).starts_with("Needs correction | step 1: ")
+  expect outline(solved(["T = 8.00 s", "f = 1/T = 0.125 1/s"])) == "Checked"
+}
+
+test "a 1 with no slash after it is still a digit, and a mixed number is still refused" {
+  expect Measurement.read("0.050 1 m").text() == "0.0501 m"
+  expect Measurement.read(each("1 1/2 m", "0.050 1/2 m")) fails Unreadable { .. }
 }
 
 type Width = Int where 1 <= it <= 4
