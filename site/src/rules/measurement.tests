@@ -118,6 +118,32 @@ test "digits are joined just when they're grouped in threes from the point" (wid
     == if is_grouped { some(text.replace(" ", "")) } else { none }
 }
 
+const numbers: List<Text> = [
+  "#", "-#", "#.", "0.#", "0.0#", "0.123 #", "# 000", "#e2", "1.5e-#", "#e-2", "# × 10^-2",
+  "# × 10⁻²",
+]
+
+// Each unit, and the same unit with no digit in front.
+const reciprocals: List<(Text, Text)> = [
+  ("1/s", "s^-1"), ("1 /s", "s^-1"), ("1/ min", "min^-1"), ("1  /  cm^3", "cm^-3"),
+  ("1\u{2009}/\u{2009}K", "K^-1"), ("1\u{a0}/s", "s^-1"), ("1\t/s", "s^-1"), ("1÷h", "h^-1"),
+  ("1/(m s)", "m^-1 s^-1"), ("1/m/s", "m^-1 s^-1"), ("/s", "s^-1"),
+]
+
+test "a value's number is the same whichever unit follows it, and is printed so" (
+  width: Width,
+  picks: [u8; 2],
+) {
+  number = numbers[Int(picks[0]) % numbers.size].replace("#", "1051"[..width])
+  (unit, plainly) = reciprocals[Int(picks[1]) % reciprocals.size]
+  found = Measurement.try_read(number + each(" ", "  ", "\u{2009}", "\u{202f}", "\u{a0}") + unit)
+  expect found?.figure == Measurement.try_read(number)?.figure
+  if found is some(value) {
+    expect is_same("{number} {plainly}", value.text())
+    expect Measurement.read(value.text()).figure.value() == value.figure.value()
+  }
+}
+
 type Zeros = Int where 0 <= it <= 5
 
 test "a value is printed with just the figures that it was written with" (

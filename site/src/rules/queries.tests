@@ -70,3 +70,12 @@ test "a stated quantity is queried just when its given differs, wherever it stan
   expect asked(statement, ["x = 7.0 {unit}"]) is [query]
     and query.starts_with("The problem says {stated}, but")
 }
+
+test "the 1 of a stated 1/s is neither a digit of its number nor a number of its own" {
+  unit = each("1/s", "1 / s")
+  for (number, stated) in [("0.050", "0.050"), ("0.05", "0.05"), ("5.0 × 10^-2", "5.0 × 10⁻²")] {
+    expect quantities_in("It is {number} {unit}.").map(it => it.text()) == ["{stated} 1/s"]
+  }
+
+  expect quantities_in("It is 1,200 {unit}.").is_empty()
+}
