@@ -61,7 +61,7 @@ The ticket left these open.
 
 The page checks that a solution agrees with itself, and can't tell whether its formulas are the right physics. Three things are only tested, and every rule below rests on them:
 
-- **Reading what's typed,** including the table of units. The proofs start from the symbols, numbers and units that were read, so a value that's misread can be stamped "Checked". REVIEWS.md has a case.
+- **Reading what's typed,** including the table of units. The proofs start from the symbols, numbers and units that were read, so a value that's misread can be stamped "Checked".
 - **The arithmetic** of each operation and conversion, and its *noise*, which is the page's bound on the computer's own rounding. These are compared with handbooks and a calculator.
 - **The screens,** and everything that the page saves, exports or downloads.
 
@@ -117,6 +117,7 @@ A cause is found by redoing the solution with the usual slips, likeliest first, 
   No button puts a value into such a line, or into any line that it feeds, even a blank one. Its remark says that the page converts by itself, and how to write a difference. Its verdict is unchanged, and a real slip that large loses its button too.
 - **Size.** A symbol, a formula or a value may have 400 characters, and a formula may be 50 operations deep.
 - **Ambiguous notation** is refused, such as `a / 2 g`, `1,200`, `1½` or `³√`. But `1/2 m` is half of m, and in a unit all that follows a slash is below the line.
+- **Digits may be grouped** in threes, so `0.050 1 m` is 0.0501 m. But a lone 1 between a number and a slash belongs to the unit, as in `0.050 1/s` or `0.050 1 / s`, and is printed with it.
 
 ## Limits
 

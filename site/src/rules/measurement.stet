@@ -1,10 +1,11 @@
 // A figure with its unit, as an author writes a given, a displayed result or a printed answer.
+import unicode
 import ./dimension { Dimension }
 import ./figure { Figure, Notation }
 import ./kinds { Kind, si_unit }
 import ./noise { Noise }
 import ./symbol { Symbol }
-import ./tokens { Token, Tokens, Unreadable, out_of_range, scientific }
+import ./tokens { Token, Tokens, Unreadable, out_of_range, scientific, unexpected }
 import ./unit { WrittenUnit, read_exponent, read_unit }
 import ./unit_names { Unit }
 
@@ -23,9 +24,18 @@ fn is_usable(unit: Unit) -> Bool { 1e-100 <= unit.size <= 1e100 }
 
 // `symbol` is that of the line on which the text is written.
 pub fn Measurement.read(text: Str, symbol: Symbol? = none) -> Measurement {
-  var input = Tokens(without_digit_gaps(text))
+  lone_one = find_lone_one(text)
+  digits_end = lone_one else text.size
+  var input = Tokens(without_digit_gaps(text[..digits_end]) + text[digits_end..])
   figure = read_figure(edit input)
-  written = if input.peek() is none { WrittenUnit {} } else { read_unit(edit input) }
+  written = if lone_one is not none and input.peek() == one {
+    read_reciprocal(edit input)
+  } else if input.peek() is none {
+    WrittenUnit {}
+  } else {
+    read_unit(edit input)
+  }
+
   input.finish()
 
   measurement = Measurement { figure, unit: written.unit, label: written.label }.under(symbol)
@@ -72,6 +82,21 @@ pub fn Measurement.standing_for(self, needed: Dimension?, symbol: Symbol?) -> Me
   Measurement { ..self, unit }
 }
 
+// Finds a 1 that stands by itself before the first slash. In "0.050 1/s" that's no group of digits.
+fn find_lone_one(text: Str) -> Size? {
+  (before, some(_)) = text.replace("÷", "/").cut('/') else return none
+  (number, some(gap)) = before.cut_last('1') else return none
+  is_alone = number.bytes.last() is not some('0'..='9') and unicode.trim(gap).is_empty()
+  if is_alone { number.size } else { none }
+}
+
+fn read_reciprocal(edit input: Tokens) -> WrittenUnit {
+  first = input.pop()
+  if input.peek() != :sign('/') { fail unexpected(first) }
+  below = read_unit(edit input)
+  WrittenUnit { ..below, label: "1{below.label}" }
+}
+
 // Joins digits that are grouped in threes, as in "12 000" or "6.626 070 15".
 fn without_digit_gaps(text: Str) -> Text {
   var joined = "", last = ""
@@ -89,6 +114,7 @@ fn without_digit_gaps(text: Str) -> Text {
   joined
 }
 
+const one = Token.number(Figure.read("1") else panic("1 is a figure"))
 const ten = Token.number(Figure.read("10") else panic("10 is a figure"))
 
 fn read_figure(edit input: Tokens) -> Figure {

@@ -104,6 +104,18 @@ test "a 1 with no slash after it is still a digit, and a mixed number is still r
   expect Measurement.read(each("1 1/2 m", "0.050 1/2 m")) fails Unreadable { .. }
 }
 
+test "a 1 before a slash is only the unit's if it stands alone after the number" {
+  for text in [
+    "1/s", "− 1 / s", "0.0501/s", "12 001/s", "0.050 01/s", "5e-1/s", "10^ 1/s", ".1/s",
+  ] {
+    expect Measurement.read(text).label == "/s"
+  }
+
+  for text in ["0.5 001/s", "5 1.0/s", "5 m 1/s", "5 1 m^1/s", "5 1 1/s", "5 1/"] {
+    expect Measurement.read(text) fails Unreadable { .. }
+  }
+}
+
 type Width = Int where 1 <= it <= 4
 
 test "digits are joined just when they're grouped in threes from the point" (widths: [Width; 4]) {

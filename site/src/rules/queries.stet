@@ -72,7 +72,7 @@ fn quantities_in(prose: Str) -> List<Measurement> {
   var found = List<Measurement>(), start = 0
   while start < words.size {
     (quantity, length) = leading_quantity(words[start..]) else {
-      start += 1
+      start += if is_before_reciprocal(words[start..]) { 2 } else { 1 }
       continue
     }
 
@@ -81,6 +81,12 @@ fn quantities_in(prose: Str) -> List<Measurement> {
   }
 
   found
+}
+
+// The 1 in "1,200 1/s" is the unit's, even though the number can't be read.
+fn is_before_reciprocal(words: [Text]) -> Bool {
+  words[0].bytes.last() is some('0'..='9')
+    and words[1..min(3, words.size)].join("").starts_with("1/")
 }
 
 // A hyphen before a unit is a gap too, as in "a 2.0-kg block".
