@@ -112,3 +112,27 @@ test "a sum is refused just when it converts by hand, and otherwise adds up in k
     expect line.exact is some(exact) and (exact.value - setting.factor * total).abs() < 1e-6
   }
 }
+
+test "a speed that's converted by hand is refused, and nothing is offered in its place" {
+  givens = ["v = 72 km/h", "t = 5.0 s"]
+  sheet = solved(givens[..] + ["u = v/3.6 = 20 m/s", "d = u t = 100 m"])
+  expect outline(sheet)
+    == "Needs correction | step 1: Converted by hand | step 2: Waiting on step 1"
+      + " | the answer: Waiting on step 1"
+  expect note_on(sheet.report, 2).detail.contains("The page converts units itself")
+    and note_on(sheet.report, 2).detail.contains("as in u = v")
+  expect outline(solved(givens[..] + ["u = v = 20 m/s", "d = u t = 100 m"])) == "Checked"
+}
+
+test "so is a time or an angle" {
+  expect outline(solved(["t = 2.0 min", "t_s = 60 t = 120 s"])) == refused
+  rows = ["x = 4.00 m", "y = 3.00 m", "φ = atan(y/x) = 0.644", "θ = φ * 180/π = 36.9°"]
+  expect outline(solved(rows)) == refused.replace("step 1", "step 2")
+}
+
+test "a step that scales for a reason of its own isn't refused" {
+  expect outline(solved(["d = 20.0 cm", "r = d/2 = 10.0 m"]))
+    .starts_with("Needs correction | step 1: Unit not converted, use 0.100 m")
+  expect outline(solved(["N = 5.00 rev", "θ = 2 π N = 31.4 rad"])) == "Checked"
+  expect outline(solved(["d = 2.0 cm", "L = 10 d = 200 mm"])) == "Checked"
+}
