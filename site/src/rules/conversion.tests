@@ -1,3 +1,4 @@
+import ./figure { Figure }
 import ./helpers { outline, solved }
 import ./wording { note_on }
 
@@ -135,4 +136,57 @@ test "a step that scales for a reason of its own isn't refused" {
     .starts_with("Needs correction | step 1: Unit not converted, use 0.100 m")
   expect outline(solved(["N = 5.00 rev", "θ = 2 π N = 31.4 rad"])) == "Checked"
   expect outline(solved(["d = 2.0 cm", "L = 10 d = 200 mm"])) == "Checked"
+}
+
+// One `from` is `factor` of `to`, as a handbook has it.
+table Pair   | from: Str | to: Str | factor: F64 {
+  speed      | "km/h"    | "m/s"   | 0.277778
+  road_speed | "m/s"     | "mph"   | 2.23694
+  time       | "h"       | "s"     | 3600.0
+  length     | "ft"      | "cm"    | 30.48
+  area       | "cm^2"    | "m^2"   | 0.0001
+  energy     | "eV"      | "J"     | 1.602177e-19
+  pressure   | "atm"     | "bar"   | 1.01325
+  angle      | "°"       | ""      | 0.0174533
+  share      | ""        | "%"     | 100.0
+  spin       | "rpm"     | "rad/s" | 0.10472
+}
+
+// Each multiplies a by k.
+const scalings: List<Text> = [
+  "k a", "a * k", "a/(1/k)", "(2 k a)/2", "a * k/10^3 * 1000", "-a * -k",
+]
+
+// The formula's factor is out by this many parts in a thousand.
+type Skew = Int where -20 <= it <= 20
+
+test "a result that was converted by hand is refused just when its factor is within 1%" (
+  pair: Pair,
+  number: u8,
+  pick: u8,
+  skew: Skew,
+) {
+  // The handbook's factors are rounded, so they can't settle a gap of exactly 1%.
+  if skew.abs() == 10 { return }
+
+  (value, factor) = (1.0 + F64(number), pair.factor * (1.0 + F64(skew) / 1000.0))
+  formula = scalings[Int(pick) % scalings.size].replace(
+    "k",
+    "({Figure.nearest(factor, 7).text().replace(" × 10", " * 10")})",
+  )
+  step = "b = {formula} = {Figure.nearest(value * factor, 4).text()} {pair.to}"
+  given = "{value.to_fixed(1)} {pair.from}"
+  rows: List<Text> = each(["a = {given}", step], ["c = {given}", "a = c = {given}", step])
+  found = outline(solved(rows.map(row => row[..])))
+  if skew.abs() < 10 {
+    expect found == refused.replace("step 1", "step {rows.size - 1}")
+  } else {
+    expect not found.contains("Converted by hand")
+  }
+}
+
+test "a step with such a factor is checked if its result is what its formula gives" (number: u8) {
+  (from, factor, to) = each(("cm", 10, "mm"), ("h", 60, "min"), ("", 100, "%"))
+  step = "b = {factor} a = {factor * factor * number}.0 {to}"
+  expect solved(["a = {number}.0 {from}", step]).report.is_ready()
 }
