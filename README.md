@@ -104,7 +104,10 @@ A cause is found by redoing the solution with the usual slips, likeliest first, 
 - **Angles** are pure numbers, so the page can't tell Hz from rad/s, or J from N·m.
 - **A revolution** goes by the symbol of the line on which it's written. If that's f, ν (nu), n or N, with or without a subscript, it counts as one: f = 60 rpm is 1 Hz, and N = 5 rev is 5. With any other symbol it's 2π, so ω = 60 rpm is 6.28 rad/s. An answer uses its step's symbol. Since the page still can't tell Hz from rad/s, it passes ω = f with no 2π.
 - **°C and °F** are temperatures, except inside a larger unit, or for a symbol that starts with Δ or is dT. A space after the sign, as in 20° C, makes no difference.
-- **Converting by hand** is refused, since the page converts between °C and K itself: write T = T_C. "The offset" is 273 or 273.15, as a bare number or as a given in K whose symbol isn't a difference. A step is refused if:
+- **Converting a unit by hand** is refused, since the page converts units itself: write u = v. A step is "Converted by hand" if its result is wrong, and its formula only scales one symbol by the factor from that symbol's unit to the result's, to within 1%, as u = v/3.6 does from km/h to m/s. It has no value and no button, and the lines that use it wait on it.
+  - The factor mustn't be 1, and there's none to or from a temperature in °C or °F. A held given's unit is the typed one or its row's. Both 1/60 and 2π/60 are factors from the rpm of f or n.
+  - A step that only carries on an earlier mistake stays its consequence, as L = 10 d = 300 mm does after a wrong or held d = 3.0 cm.
+- **Converting a temperature by hand** is refused, since the page converts between °C and K itself: write T = T_C. "The offset" is 273 or 273.15, as a bare number or as a given in K whose symbol isn't a difference. A step is refused if:
   - anywhere in its formula, the two sides of one plus sign are the offset and a symbol whose line is a temperature written in °C. In a longer sum, the sides are the two terms next to the sign; or
   - its whole formula is a symbol minus the offset, and its result is a temperature written in °C.
 
@@ -121,19 +124,21 @@ A cause is found by redoing the solution with the usual slips, likeliest first, 
 
 ## Limits
 
-In the first four, a wrong number can be stamped "Checked".
+In the first five, a wrong number can be stamped "Checked".
 
 - Hz isn't told from rad/s, and only f, ν, n and N count revolutions. So ω = f passes with no 2π, and N = 1/2 ω t comes out 2π too large.
 - A formula that wants the Celsius number, such as v = v0 + k T, gets kelvins.
 - 96 m may be printed as 100 m at two figures, since that's right to its last digit, the tens.
 - A bare zero takes whatever unit fits, so it can hide a slip in a term that it multiplies, such as v0 t² for v0 t, unless another line shows its unit. And with T = 0 and P = n R T/V = 0, nothing shows that T is a temperature.
+- Other conversions by hand, or one whose result is blank, aren't noticed. With v in km/h, d = v t/3.6 is called wrong, and its button puts in a distance that's 3.6 times too small.
+- A step such as L = 10 d, from cm to mm, is called "Converted by hand" when it has any mistake of its own, even early rounding or an outdated given.
 - V^γ with a unit on V, and γ − 1 at a car's speed, are refused, and must be rearranged.
 - A problem's deletion can be undone for ten seconds. Removing one of the book's values can't be.
 - A button on the form uses the book's value for every held given. So tick a Moon problem's g before using another given's button, or the results that use both get the book's g too.
 
 ## The code
 
-- `site/src/rules/` has no vars or views. Start at `check.stet`, where `recompute` works out each line, `trace` proposes causes, and `report` decides the verdicts. `noise.stet` bounds the floats' rounding errors, and `negligible.stet` the parts that are too small for a float. `zeros.stet` proposes the units of bare zeros, which `unknowns.stet` solves for. `doubt.stet` finds the lines that no button may change. `book.stet` compares a given with the book's values, `excuses.stet` finds the results that are only wrong on their account, and `update.stet` lists and updates the held problems.
+- `site/src/rules/` has no vars or views. Start at `check.stet`, where `recompute` works out each line, `trace` proposes causes, and `report` decides the verdicts. `noise.stet` bounds the floats' rounding errors, and `negligible.stet` the parts that are too small for a float. `zeros.stet` proposes the units of bare zeros, which `unknowns.stet` solves for. `conversion.stet` and `scaling.stet` recognize conversions by hand. `doubt.stet` finds the lines that no button may change. `book.stet` compares a given with the book's values, `excuses.stet` finds the results that are only wrong on their account, and `update.stet` lists and updates the held problems.
 - `laws.stet`, `working.stet`, `precision.stet`, `holding.stet` and `blame.stet`, in that folder, never run. They define what the claims say.
 - `library.stet`, `book_list.stet`, `desk.stet` and `screens.stet`, in `site/src/`, hold the state, and `views/` draws it.
 - `saved/` records the layout of what's kept in the browser, and `proofs/found/` has the proofs that took a long search.

@@ -1,5 +1,6 @@
 import test_tabs { css, wait }
-import ./helpers { headline, open_page, remarks, wait_until_loaded }
+import ./helpers { go_to, headline, open_page, open_with, remarks, wait_until_loaded }
+import ./rules/helpers as rules { problem_of }
 
 with test_tabs
 
@@ -124,6 +125,16 @@ test "a statement that's revised without its givens is queried" {
   expect tab.is_visible("There’s 1 query to consider.")
 }
 
+test "a step that's converted by hand has no button, and nor do the lines that wait on it" {
+  rows = ["v = 72 km/h", "t = 5.0 s", "u = v/3.6 = 20 m/s", "d = u t = 100 m", "100 m"]
+  tab = open_with([problem_of(rows)], [])
+  go_to(tab, "Solution")
+  expect remarks(tab) == "Converted by hand. Waiting on step 1. Waiting on step 1."
+  expect headline(tab) == "1 mistake" and tab.count(css(".remark button")) == 0
+  tab.type("Formula of step 1", "v")
+  expect headline(tab) == "Ready for the editor"
+}
+
 test "the help opens and closes" {
   tab = open_page()
   tab.click("How to write it")
@@ -131,6 +142,7 @@ test "the help opens and closes" {
   expect tab.screen().contains("f, ν (nu), n or N, with or without a subscript")
   expect tab.screen().contains("A zero needs no unit.")
   expect tab.screen().contains("tick “Own value”")
+  expect tab.screen().contains("The page converts units itself")
   tab.click("Close")
   expect not tab.is_visible("1/2 m v^2")
 }

@@ -1,5 +1,5 @@
 import ./figure { Figure }
-import ./helpers { outline, solved }
+import ./helpers { book_of, outline, solved }
 import ./wording { note_on }
 
 const refused = "Needs correction | step 1: Converted by hand | the answer: Waiting on step 1"
@@ -136,6 +136,57 @@ test "a step that scales for a reason of its own isn't refused" {
     .starts_with("Needs correction | step 1: Unit not converted, use 0.100 m")
   expect outline(solved(["N = 5.00 rev", "θ = 2 π N = 31.4 rad"])) == "Checked"
   expect outline(solved(["d = 2.0 cm", "L = 10 d = 200 mm"])) == "Checked"
+}
+
+test "a factor that's exactly 1% out is refused, and so is one with any wrong result" {
+  step = each("x = 60.6 t = 121 s", "x = 59.4 t = 119 s", "x = 60 t = 999 s", "x = 60 t = 0")
+  expect outline(solved(["t = 2.0 min", step])) == refused
+}
+
+test "revolutions and differences of temperature are converted by hand too" {
+  rows = each(
+    ["f = 120 rpm", "f2 = f/60 = 2.0 Hz"],
+    ["n = 120 rpm", "ω = 2 π n/60 = 12.6 rad/s"],
+    ["N = 5.00 rev", "θ = 360 N = 1800°"],
+    ["ΔT = 10.0 °C", "ΔT_F = 9/5 ΔT = 18.0 °F"],
+  )
+  expect outline(solved(rows)) == refused
+}
+
+test "no other wrong or blank result is put down to a factor" {
+  rows = each(
+    ["V = 2.0 L", "W = 1.005 V = 3.0 dm^3"],
+    ["N = 5.00 rev", "θ = 2 π N = 30.0 rad"],
+    ["f = 600 rpm", "x = f = 600 rpm"],
+    ["T = 10.0 °C", "T_F = 9/5 T = 18.0 °F"],
+    ["t = 2.0 min", "x = 60 t = 120 m"],
+    ["t = 2.0 min", "x = -60 t = -120 s"],
+    ["t = 2.0 min", "x = 60.61 t = 121 s"],
+    ["t = 2.0 min", "x = 30 t + 30 t = 120 s"],
+    ["t = 1.0 min", "x = 60 t t = 60 s"],
+    ["t = 1.0 min", "x = 60/t = 60 s"],
+    ["t = 2.0 min", "x = 60 t = "],
+  )
+  expect outline(solved(rows)).contains("step 1: ")
+    and not outline(solved(rows)).contains("by hand")
+}
+
+test "a conversion is refused below a wrong result or a held given, from either of its units" {
+  expect outline(solved(["w = 72 km/h", "v = w = 90 km/h", "u = v/3.6 = 25 m/s"]))
+    .ends_with("step 2: Converted by hand | the answer: Waiting on step 2")
+  (typed, row) = each(("72 km/h", "20.1 m/s"), ("20 m/s", "72.1 km/h"))
+  expect outline(solved(["v = {typed}", "u = v/3.6 = 20 m/s"], book: book_of(["v = {row}"])))
+    .ends_with("step 1: Converted by hand | the answer: Waiting on step 1")
+}
+
+test "a step that only carries on an earlier mistake is still its consequence" {
+  expect outline(solved(["a = 2.0 cm", "d = a = 3.0 cm", "L = 10 d = {each(301, 304)} mm"]))
+    .contains("step 2: Consequence of step 1, use 200 mm")
+  book = book_of(["a = 2.004 cm"])
+  expect outline(solved(["a = 2.002 cm", "L = 10 a = 200.2 mm"], book: book))
+    .contains("step 1: Consequence of given a, use 200.4 mm")
+  expect outline(solved(["a = 2.002 cm", "d = a = 2.0 cm", "L = 10 d = 200.2 mm"], book: book))
+    .contains("step 2: Consequence of given a, use 200.4 mm")
 }
 
 // One `from` is `factor` of `to`, as a handbook has it.

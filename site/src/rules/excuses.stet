@@ -29,7 +29,7 @@ pub fn excuses_for(problem: Problem, lines: [Line]) -> List<List<Size>> {
   })
 }
 
-// A conversion by hand is a mistake whatever it uses, and a blocked line waits on its inputs.
+// Adding the 273 by hand is a mistake whatever it uses, and a blocked line waits on its inputs.
 fn is_excusable(line: Line) -> Bool { line.trouble is not some(:converted_by_hand | :blocked) }
 
 // Returns, for each line, the held givens that feed it.

@@ -10,12 +10,14 @@ import ./symbol { Symbol }
 pub type Field = symbol | formula | value
 
 // What stops a line from being compared with its true value. A line is `blocked` if it uses one
-// that has no value, and `too_fine` if it displays figures that are lost in its value's noise.
+// that has no value, and `too_fine` if it displays figures that are lost in its value's noise. It's
+// `converted_by_hand` with the 273, and `scaled_by_hand` with the factor between two units.
 pub type Trouble =
   | blank(Field)
   | unreadable(Field, Text)
   | fault(Fault)
   | converted_by_hand
+  | scaled_by_hand
   | bare_temperature
   | too_fine
   | blocked

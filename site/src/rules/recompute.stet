@@ -10,6 +10,7 @@ import ./line { Input, Line, Need, Trouble }
 import ./measurement { Measurement, is_temperature }
 import ./precision { figures_come_from_givens, have_their_figures, inherits_figures }
 import ./problem { Answer, Given, Problem, Step }
+import ./scaling { scales_by_hand }
 import ./symbol { Symbol }
 import ./working {
   are_linked, has_clash, has_formula, has_its_value, has_no_bare_temperature, has_values_from,
@@ -143,6 +144,14 @@ fn step_line(step: Step, index: Int, need: Need, above: [Line]) -> Line {
   if has_bare_temperature(line) { note(edit line, :bare_temperature) }
   work_out(edit line, above)
   read_shown(edit line, step.shown)
+
+  // This only shows once the step has a value, which it then loses. How a result is read depends on
+  // that value, so it's read again.
+  if scales_by_hand(line, above) {
+    line = Line { ..line, exact: none, shown: none, figures: none, trouble: :scaled_by_hand }
+    read_shown(edit line, step.shown)
+  }
+
   line
 }
 

@@ -80,6 +80,7 @@ const conversion_advice = "The page converts between °C, °F and K itself, as i
 const difference_advice = "For a difference of temperature, start the symbol with Δ or Delta."
 
 const unit_needed = "Unit needed"
+const converted_by_hand = "Converted by hand"
 
 fn shows_bare_temperature(line: Line) -> Bool {
   (some(shown), some(exact)) = (line.shown, line.exact) else return false
@@ -143,8 +144,12 @@ pub fn trouble_note(line: Line) -> Note {
     some(:unreadable(field, why)) => Note { title: "Check the {field.name}", detail: why }
     some(:fault(fault)) => fault_note(fault)
     some(:converted_by_hand) => Note {
-      title: "Converted by hand",
+      title: converted_by_hand,
       detail: "The page converts between °C and K itself, so the 273 should be left out, as in T = T_C.",
+    }
+    some(:scaled_by_hand) => Note {
+      title: converted_by_hand,
+      detail: "The page converts units itself, so the factor should be left out, as in u = v.",
     }
     some(:bare_temperature) if line.role == :step => Note {
       title: unit_needed,

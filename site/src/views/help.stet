@@ -42,6 +42,10 @@ view Topics() {
       "A space multiplies. Use givens and earlier steps, and make a given of any number that has "
       "a unit. The functions are {Function.all.map(function => function.name).join(", ")}."
     </Topic>
+    <Topic title="Converting units" examples={["v = 72 km/h", "u = v = 20 m/s"]}>
+      "The page converts units itself, so leave out a factor such as 3.6, 60 or 180/π, as in "
+      "u = v. Just write the result in the unit that you want."
+    </Topic>
     <Topic title="Angles and temperatures" examples={["35°", "35 deg", "20 °C", "20 degC"]}>
       "An angle with no unit is in radians. For a difference in °C or °F, start the symbol with "
       "Δ or Delta. The page converts between °C and K itself, so leave out the 273, as in "
