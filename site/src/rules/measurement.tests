@@ -142,12 +142,13 @@ const reciprocals: List<(Text, Text)> = [
   ("1/(m s)", "m^-1 s^-1"), ("1/m/s", "m^-1 s^-1"), ("/s", "s^-1"),
 ]
 
-test "a value's number is the same whichever unit follows it, and is printed so" (
-  width: Width,
-  picks: [u8; 2],
-) {
-  number = numbers[Int(picks[0]) % numbers.size].replace("#", "1051"[..width])
-  (unit, plainly) = reciprocals[Int(picks[1]) % reciprocals.size]
+test "a value's number is the same whichever unit follows it, and is printed so" {
+  number = numbers[each(0..numbers.size)].replace("#", "1051"[..each(1..=4)])
+  (unit, plainly) = reciprocals[each(0..reciprocals.size)]
+
+  // These two would make "0.123 1 /s", in which the 1 is the unit's.
+  if number.ends_with(" 1") and unit == "/s" { return }
+
   found = Measurement.try_read(number + each(" ", "  ", "\u{2009}", "\u{202f}", "\u{a0}") + unit)
   expect found?.figure == Measurement.try_read(number)?.figure
   if found is some(value) {
