@@ -10,7 +10,7 @@ A form for the authors of physics textbooks. It recomputes every step of a worke
 ## Using it
 
 - **Solution.** Fill in the givens, a formula and a displayed result for each step, and the answers at the back of the book. Each line is checked as you type. A wrong one gets a likely cause, such as early rounding, an outdated given or a calculator in radians, and usually a button that corrects it and its consequences. "How to write it" has the notation.
-- **Editor's copy** is the typeset solution with its verdicts and a stamp, to print or to download as text.
+- **Editor's copy** is the typeset solution with its verdicts and a stamp, to print or to download as text. A fraction in an exponent is set on one line, as t/T, there and on the form.
 - **All problems** lists your work, which is kept only in this browser. Export makes a file that an editor can import, and that's checked afresh there. A saved problem that can't be read is left out of both, but isn't erased, and a notice says how many there are.
 - **Book's values** lists the constants that the book prints, and every problem is held to them. It starts empty, and is kept only in this browser.
 

@@ -26,7 +26,9 @@ view Pieces(pieces: [Piece]) {
     match piece {
       :plain(text) => "{text}"
       :symbol(symbol) => <Letter symbol={symbol}/>
-      :raised(inner) => <sup><Pieces pieces={inner}/></sup>
+      :power(base, exponent) => <span class="power">
+        <Pieces pieces={base}/><sup><Pieces pieces={exponent}/></sup>
+      </span>
       :bracketed(inner) if is_tall(inner) => <span class="tall-brackets">
         <Pieces pieces={inner}/>
       </span>

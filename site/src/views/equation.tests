@@ -99,6 +99,18 @@ fn expect_legible(tab: BrowserTab) {
   expect tab.bounding_boxes(css("sup svg")).all(sign => sign.height >= 11.0)
 }
 
+test "a line doesn't break inside an exponent, or part it from its base" {
+  set_time_limit(120s)
+  formulas: List<Text> = List.filled_by(12, count => "{"2 + ".repeat(count)}a^((b - 1)/c)")
+  tab = open_on(formulas.map(formula => formula[..]))
+  tab.resize(360, 800)
+  letters = tab.bounding_boxes(css(".display var"))
+  for step in letters.chunks(4) {
+    [_, base, top, bottom] = step else panic("a step has four letters")
+    expect base.x < top.x < bottom.x and top.y == bottom.y and base.y - 12.0 < top.y < base.y
+  }
+}
+
 test "every kind of exponent is legible, on the form, for the editor and in print, at any width" {
   set_time_limit(120s)
   formulas = settings.flat_map(setting => exponents.map(it => setting.replace("#", it)))
