@@ -213,3 +213,19 @@ test "a zero in a formula is a difference if every symbol in its step is one" {
   expect outline(solved(givens + ["DeltaT2 = 0 - DeltaT1 = -5.0 K"])) == "Checked"
   expect outline(solved(givens + ["x = 0 T1 + 0 = 0"])) == "Checked"
 }
+
+test "a wrong zero isn't blamed for a later result that it doesn't give" {
+  rows: List<Text> = [
+    "x1 = 5.0 mm",
+    "x2 = 3.0 mm",
+    "L = 20.0 mm",
+    "d = x1 - x2 = {each("0", "0 m", "0 mm")}",
+  ]
+  judged = ["220 mm", "20.0 mm"].map(y => solved((rows + ["y = L + d = {y}"]).map(row => row[..])))
+  expect judged[0].outcome.headline == "2 mistakes"
+  expect outline(judged[0])
+    .contains("step 2: Power of ten, use 22 mm | the answer: Consequence of step 2")
+  expect judged[1].outcome.headline == "1 mistake"
+  expect outline(judged[1])
+    .contains("step 2: Consequence of step 1, use 22.0 mm | the answer: Consequence of step 1")
+}
