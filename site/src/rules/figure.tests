@@ -93,3 +93,8 @@ test "no figure passes for zero, or for what isn't a number" {
   value = each(0.0, -0.0, F64.nan(), F64.infinity(), -F64.infinity())
   expect not Figure { digits: each(1, -1), place: each(-400, 0, 400) }.is_rounding_of(value)
 }
+
+test "a figure's bounds both round to it" (digits: i8, place: i8) {
+  figure = Figure { digits, place }
+  expect figure.is_rounding_of(figure.bounds().0) and figure.is_rounding_of(figure.bounds().1)
+}

@@ -1,5 +1,6 @@
 import ./check { check }
 import ./correction { apply, corrections_from }
+import ./figure { Figure }
 import ./formula { Formula }
 import ./helpers { book_of, from_rest, outline, problem_of, solved }
 import ./sheet { Sheet }
@@ -228,4 +229,28 @@ test "a wrong zero isn't blamed for a later result that it doesn't give" {
   expect judged[1].outcome.headline == "1 mistake"
   expect outline(judged[1])
     .contains("step 2: Consequence of step 1, use 22.0 mm | the answer: Consequence of step 1")
+}
+
+// Each zero, the unit of the lines around it, and what it comes to in that unit.
+const wrong_zeros: List<(Text, Text, Int)> = [
+  ("0", "mm", 0), ("0.0", "μC", 0), ("0 km", "m", 0), ("0 m", "mm", 0), ("-0.00 h", "s", 0),
+  ("0e3 J", "J", 0), ("0 K", "K", 0), ("0 °C", "K", 27315), ("0%", "", 0), ("0 kg", "mm", 0),
+]
+
+type Hundredths = Int where -60 <= it <= 60
+
+test "a result is only the consequence of a wrong zero if exactly zero gives it" (
+  pick: u8,
+  error: Hundredths,
+) {
+  (zero, unit, worth) = wrong_zeros[Int(pick) % wrong_zeros.size]
+  result = Figure { digits: 2000 + worth + error, place: -2 }
+  rows: List<Text> = [
+    "a = 7.00 {unit}",
+    "Δb = 20.00 {unit}",
+    "x = a = {zero}",
+    "y = Δb + x = {result.text()} {unit}",
+  ]
+  verdict = solved(rows.map(row => row[..])).report.entries[3].verdict
+  expect if error == 0 { verdict == :consequence([2]) } else { verdict is :mistake(_) }
 }
