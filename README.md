@@ -87,7 +87,7 @@ The proofs also don't say that a check always finishes. Below, a line *feeds* an
 
 That a corrected result agrees is checked each time one is offered. The size of a revolution, the refusal of conversions by hand and the other queries are only tested. So is the rule that the book's list and the problems never change each other.
 
-A cause is found by redoing the solution with the usual slips, likeliest first, up to a limit. So it may fit by coincidence. An earlier wrong result is taken to stand for anything within half of its last digit, so a coarse one, such as 0, can be blamed for a new mistake. And a consequence that rests on many wrong results at once, such as a sum of eight, is now and then reported as a mistake of its own. None of this changes which lines are wrong.
+A cause is found by redoing the solution with the usual slips, likeliest first, up to a limit. So it may fit by coincidence. An earlier wrong result is taken to stand for anything within half of its last digit, so a coarse one, such as 2 m, can be blamed for a new mistake. But one that's displayed as zero stands for exactly zero, in any unit. And a consequence that rests on many wrong results at once, such as a sum of eight, is now and then reported as a mistake of its own. None of this changes which lines are wrong.
 
 ## What the brief left open
 

@@ -118,8 +118,9 @@ pub fn Figure.as_fraction(self) -> Fraction? {
   Fraction.reduced(@digits, powers_of_ten[-@place])
 }
 
-// The least and the greatest values that round to this figure.
+// The least and the greatest values that round to this figure. Only zero rounds to zero.
 pub fn Figure.bounds(self) -> (F64, F64) {
+  if @digits == 0 { return (0.0, 0.0) }
   (F64.from_decimal(@digits * 10 - 5, @place - 1), F64.from_decimal(@digits * 10 + 5, @place - 1))
 }
 
