@@ -254,3 +254,14 @@ test "a result is only the consequence of a wrong zero if exactly zero gives it"
   verdict = solved(rows.map(row => row[..])).report.entries[3].verdict
   expect if error == 0 { verdict == :consequence([2]) } else { verdict is :mistake(_) }
 }
+
+test "a clash says which zero it comes from, and which line decided that zero's unit" {
+  givens = ["v0 = 0", "a = 2.00 m/s^2", "t = 3.00 s"]
+  made = solved(givens[..] + ["x = v0 + 1/2 a t^2 = 9.00 m", "v = v0 + a t = 6.00 m/s"])
+  expect outline(made) == "Needs correction | step 2: Units clash | the answer: Waiting on step 2"
+  expect note_on(made.report, 4).detail
+    == "You can’t add or subtract a length (m) and a speed (m/s)."
+      + " Having no unit, v0 was taken for a length (m) because of step 1."
+  expect outline(solved(givens[..] + ["x = v0 t + 1/2 a t^2 = 9.00 m", "v = v0 + a t = 6.00 m/s"]))
+    == "Checked"
+}
