@@ -265,3 +265,43 @@ test "a clash says which zero it comes from, and which line decided that zero's 
   expect outline(solved(givens[..] + ["x = v0 t + 1/2 a t^2 = 9.00 m", "v = v0 + a t = 6.00 m/s"]))
     == "Checked"
 }
+
+// Each of these makes z a length. The zero o has nothing to do with it.
+const deciding: List<Text> = [
+  "z + d = 2.0 m", "d - z + o t = 2.0 m", "z/t + u = 3.0 m/s", "sqrt(z^2 + d^2) = 2.0 m",
+  "cos(z/d) = 1.0", "2 z = 0 m",
+]
+
+// Each of these needs "#" to be something else.
+const clashing: List<Text> = [
+  "# + u = 3.0 m/s", "u - 2 # = 3.0 m/s", "(0 + #) t + d = 2.0 m", "abs(#)/d + t = 4.0 s",
+  "sin(#) = 0", "2^# = 1.0",
+]
+
+// Returns the sentences of a step's remark that are about zeros.
+fn on_zeros(steps: [Text], step: Size) -> List<Text> {
+  rows: List<Text> = ["o = 0", "z = 0", "d = 2.0 m", "u = 3.0 m/s", "t = 4.0 s"] + steps
+  made = solved(rows.map(row => row[..]))
+  expect made.report.entries[4 + step].verdict is :mistake(_)
+  note_on(made.report, 4 + step).detail
+    .split_text("Having no unit, ")
+    .list()[1..]
+    .map(it => it.trim())
+}
+
+test "any clash that a zero's unit causes is traced to it, however it reaches the step" {
+  // A displayed unit counts for less than a formula, so the last can only be met with another.
+  (first, second) = (each(0..deciding.size), each(0..=clashing.size))
+  if first == deciding.size - 1 and second < clashing.size { return }
+
+  before: List<Text> = each([], ["p = 2 d = 4.0 m"], ["p = o + u = 3.0 m/s"])
+  clash = (clashing.get(second) else "# = 0 kg").replace("#", each("z", "w"))
+  steps = before + ["w = 3 z = 0", "x = {deciding[first]}", "y = {clash}"]
+  expect on_zeros(steps, steps.size)
+    == ["z was taken for a length (m) because of step {before.size + 2}."]
+}
+
+test "a clash that no zero's unit causes doesn't mention one" {
+  clash = each("x + t", "d + t + z", "z + d + t", "z + z t", "d + 0 + t", "sin(x)", "x")
+  expect on_zeros(["x = z + d = 2.0 m", "y = {clash} = 2.0 s"], 2).is_empty()
+}
