@@ -25,11 +25,13 @@ A *bare zero* is a number that's written as zero with no unit, such as 0 or 0.0.
 - **As a given or in a formula,** it's taken to have the unit that the solution needs, and it's still exact.
 - **As a displayed result or a printed answer,** it's right if the recomputed value is zero, whatever its unit. Otherwise the line is judged as if the zero had that value's unit.
 - **It never stands for a temperature,** since 0 K isn't 0 °C. That's a mistake, and its remark asks for the unit. A difference, such as ΔT, may be a bare zero.
+- **A clash that comes from a zero's unit** may be the fault of either line. So its remark names the zero, the unit that it was taken to have and the line that decided that.
 
 The ticket left these open.
 
 - A given has one unit throughout, so v0 = 0 can't be added to a speed in one step and to a length in the next. Each zero in a formula has its own. An earlier value that's a bare zero has its given's.
 - The unit may come from any formula, or from a result or an answer that has one. Where they disagree, formulas count for more than displayed units, and earlier lines for more than later ones. A line that's wrong whatever the unit counts least.
+- "Wrong unit" and "Inexact unit" name a zero just as "Units clash" does. If it took several lines to decide its unit, the one that settled it is named. A zero isn't named where another term shows the unit anyway, as in x + t after x = x0 + d.
 - If nothing decides a zero's unit, it's never taken for a temperature, held to the book or queried. A blank result that could have any unit is offered as 0.
 - A zero in a formula counts as a difference of temperature only if every symbol in its step is a difference, as in ΔT2 = 0 − ΔT1. So ΔT = T2 − 0 and T2 = T1 + 0 are refused.
 - The book covers a bare zero by the unit that it needs. A row that's a bare zero has no solution to go by, so it's a pure number.
@@ -71,7 +73,7 @@ The proofs also don't say that a check always finishes. Below, a line *feeds* an
 |-|-|-|
 | Every line is recomputed from the givens | Every row gets a verdict. A given has its written value, or the book's if it's held to one. A step is worked out from the recomputed values above it, and never from displayed ones. An answer has its step's value. No symbol gets a second value | Only the three things above |
 | Different dimensions are never added | In a "Checked" solution, no step adds or subtracts two different dimensions, and each result has its formula's dimension. A step is only told that it adds unlike dimensions if it does. Both count a bare zero in the unit that the page chose for it | That a sound formula isn't refused for another reason |
-| A bare zero has the unit that's needed, and never stands for a temperature | The page chooses a unit for nothing but a bare zero, and a given has the same one in every step. It's only ever taken to be in kelvins as a difference, such as ΔT | Choosing the unit, and so noticing that a zero is a temperature. A slip can lead to the wrong choice, and then go unseen or be blamed on a sound step. Also the verdict on a displayed zero, and that a "Checked" solution stays so without the units on its zeros |
+| A bare zero has the unit that's needed, and never stands for a temperature | The page chooses a unit for nothing but a bare zero, and a given has the same one in every step. It's only ever taken to be in kelvins as a difference, such as ΔT | Choosing the unit, and so noticing that a zero is a temperature. A slip can lead to the wrong choice, and then go unseen or be blamed on a sound step. Also the verdict on a displayed zero, which zero and line a clash names, and that a "Checked" solution stays so without the units on its zeros |
 | Unit exponents are exact | Multiplying, dividing and raising dimensions gives exactly the right fractions, or is refused. An exponent such as 0.5 becomes exactly its fraction. Adding or multiplying two exponents is never refused if their tops and bottoms are at most 10,000 | Building a unit such as J/(kg K) from its parts |
 | A result is right to its last digit | A number agrees with a value exactly when they differ by at most half of its last digit, plus one part in 10¹⁴. Zero agrees only with zero. A formula only comes to zero through a zero in it, a sum, or a function such as sin or ln | Which digit is the last in a number such as 1200. That what cancels to zero is truly zero, and which tiny terms can be ignored |
 | Only a sound solution is stamped "Checked" | It's "Checked" exactly when it has an answer and every line passes. Each step and answer then has the dimension of its recomputed value, and agrees with that value in spite of its noise. Noise within a hundredth of the last digit may count in the author's favor | That a right line passes |

@@ -27,7 +27,15 @@ pub data Input { symbol: Symbol, line: Size }
 
 // The dimensions that the solution needs for the bare zeros in a given's value or a step's formula,
 // from left to right. A line `is_open` if nothing in the solution decides its own dimension.
-pub data Need { zeros: List<Dimension> = [], is_open: Bool = false }
+// If its units don't fit, `clashing` has the zeros whose units that comes from.
+pub data Need {
+  zeros: List<Dimension> = [],
+  is_open: Bool = false,
+  clashing: List<ChosenUnit> = [],
+}
+
+// The unit of a bare zero on the line at one position, which the line at another decided.
+pub data ChosenUnit { line: Size, dimension: Dimension, decider: Size }
 
 pub data Line {
   key id: Id,

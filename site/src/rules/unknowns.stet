@@ -31,11 +31,25 @@ pub fn Term.over(self, other: Term) -> Term? { @times(try other.raised(Fraction 
 
 fn Term.last_unknown(self) -> Size? { @powers.keys().max() }
 
+pub fn Term.shares_an_unknown(self, other: Term) -> Bool {
+  other.powers.any((unknown, _) => @powers.has(unknown))
+}
+
+// Returns the term whose unknowns were all added sooner, so one that has none comes first.
+pub fn Term.or_sooner(self, other: Term) -> Term {
+  if (other.last_unknown() else -1) < (@last_unknown() else -1) { other } else { self }
+}
+
 fn Term.is_pure_number(self) -> Bool { @powers.is_empty() and @known.is_pure_number() }
 
 // An equation is given as a ratio, which has to be a pure number. Each one is solved for its last
 // unknown, so a solution only ever has earlier unknowns in it.
-pub type Unknowns { count: Size = 0, solved: Map<Size, Term> = Map() }
+pub type Unknowns {
+  count: Size = 0,
+  solved: Map<Size, Term> = Map(),
+  // Each unknown that an equation was solved for, in order, and where that equation came from.
+  sources: List<(Size, Size)> = [],
+}
 
 pub fn Unknowns.new() -> Unknowns { Unknowns {} }
 
@@ -60,18 +74,31 @@ pub fn Unknowns.dimension_of(self, term: Term) -> Dimension? {
   if rest.powers.is_empty() { rest.known } else { none }
 }
 
+// Returns the source of the last equation that narrowed the term down, if any did.
+pub fn Unknowns.decider_of(self, term: Term) -> Size? {
+  var rest = copy term, decider: Size? = none
+  for (unknown, source) in @sources {
+    power = rest.powers.swap_remove(unknown) else continue
+    rest = try rest.times(try @solved[unknown].raised(power))
+    decider = source
+  }
+
+  decider
+}
+
 // Whether the equation agrees with those so far.
 pub fn Unknowns.allows(self, ratio: Term) -> Bool {
   @reduced(ratio) is some(rest) and (not rest.powers.is_empty() or rest.is_pure_number())
 }
 
 // Adds the equation and returns true, or else changes nothing, if it can't be made to hold.
-pub fn Unknowns.impose(edit self, ratio: Term) -> ignorable Bool {
+pub fn Unknowns.impose(edit self, ratio: Term, source: Size = 0) -> ignorable Bool {
   var rest = @reduced(ratio) else return false
   unknown = rest.last_unknown() else return rest.is_pure_number()
   power = rest.powers.swap_remove(unknown) else panic("a key has no value")
   root = Fraction { top: -1 }.over(power) else return false
   @solved[unknown] = rest.raised(root) else return false
+  @sources.push((unknown, source))
   true
 }
 

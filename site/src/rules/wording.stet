@@ -41,7 +41,7 @@ fn recomputed(line: Line) -> Text {
 
 fn mistake_note(cause: Cause, report: Report, at: Size) -> Note {
   line = report.entries[at].line
-  advice = degrees_advice(cause, report, at)
+  advice = sentences([zeros_behind(cause, report, at), degrees_advice(cause, report, at)])
   (title, reason): (Text, Text) = match cause {
     :trouble(_) => {
       note = trouble_note(line)
@@ -89,6 +89,27 @@ fn shows_bare_temperature(line: Line) -> Bool {
 
 fn unit_request(line: Line) -> Text {
   "{line.symbol_text()} is a temperature, so write its unit: 0 K isn’t 0 °C. {difference_advice}"
+}
+
+// The page can't know whether this line is wrong, or the one that decided a zero's unit.
+fn zeros_behind(cause: Cause, report: Report, at: Size) -> Text {
+  if not is_about_units(cause) { return "" }
+
+  var told = List<Text>()
+  for chosen in report.entries[at].line.need.clashing {
+    (line, decider) = (report.entries[chosen.line].line, report.entries[chosen.decider].line)
+    zero = if line.role == :given { line.symbol_text() } else { "a zero in {line.name}" }
+    unit = describe(chosen.dimension)
+    sentence = "Having no unit, {zero} was taken for {unit} because of {decider.name}."
+    if not told.has(sentence) { told.push(sentence) }
+  }
+
+  sentences(told)
+}
+
+fn is_about_units(cause: Cause) -> Bool {
+  :trouble(:fault(fault)) = cause else return cause is :dimension
+  fault is :unlike(_, _) | :argument_has_unit(_, _) | :exponent_has_unit(_) | :inexact_exponent
 }
 
 fn degrees_advice(cause: Cause, report: Report, at: Size) -> Text {

@@ -6,19 +6,21 @@ import ./evaluate { exact_value }
 import ./formula { Formula }
 import ./fraction { Fraction }
 import ./kinds { Kind }
-import ./line { Line, Need }
+import ./line { ChosenUnit, Line, Need }
 import ./symbol { Symbol }
 import ./unknowns { Term, Unknowns }
 
 // A line's dimension, the ratios that its formula needs to be pure numbers, and its bare zeros.
 type Working { term: Term? = none, ratios: List<Term> = [], zeros: List<Term> = [] }
 
-// The `displayed` and `doubtful` ratios are put off until every formula has been seen.
+// The `displayed` and `doubtful` ratios are put off until every formula has been seen, and each has
+// its line's position. A solver that `is_tracing` gives a sum the term that owes least to a zero.
 type Solver {
   unknowns: Unknowns = Unknowns(),
   scope: Map<Symbol, Term> = Map(),
-  displayed: List<Term> = [],
-  doubtful: List<Term> = [],
+  displayed: List<(Term, Size)> = [],
+  doubtful: List<(Term, Size)> = [],
+  is_tracing: Bool = false,
 }
 
 // Whether a line that was read with no need has a bare zero as its given value or in its formula.
@@ -32,24 +34,57 @@ pub fn has_zero_to_settle(line: Line) -> Bool {
 // a zero a unit that makes sound lines look wrong.
 pub fn needs_of(lines: [Line], book: [BookValue]) -> List<Need> {
   var solver = Solver {}, workings = List<Working>(), unwanted = List<Term>()
-  for line in lines {
+  for at, line in lines {
     working = solver.working_of(line)
-    handed_on = solver.take_in(working, written_unit(line))
+    handed_on = solver.take_in(working, written_unit(line), at)
     if line.role != :answer and line.symbol is some(symbol) { solver.scope[symbol] = handed_on }
     unwanted.extend(unwanted_in(working, line, book))
     workings.push(working)
   }
 
   Solver { unknowns, displayed, doubtful, .. } = take solver
-  var decided = unknowns
-  for ratio in displayed + doubtful { decided.impose(ratio) }
+  var decided = unknowns, has_clash = false
+  for (ratio, at) in displayed + doubtful {
+    if not decided.impose(ratio, source: at) { has_clash = true }
+  }
 
   var settled = copy decided
   settled.settle(unwanted)
-  workings.map(working => Need {
+  var needs = workings.map(working => Need {
     zeros: working.zeros.map(zero => settled.dimension_of(zero) else Dimension()),
     is_open: working.term is some(term) and decided.dimension_of(term) is none,
   })
+
+  if has_clash {
+    deciders = workings.map(working => working.zeros.map(zero => decided.decider_of(zero)))
+    trace_clashes(edit needs, lines, deciders)
+  }
+
+  needs
+}
+
+// Goes through the lines again with the units that were chosen. A line's first ratio that isn't a
+// pure number is its clash, and comes from the zeros that are left in it.
+fn trace_clashes(edit needs: List<Need>, lines: [Line], deciders: [List<Size?>]) {
+  var solver = Solver { is_tracing: true }, chosen = List<(Term, ChosenUnit)>()
+  for at, line in lines {
+    working = solver.working_of(line)
+    for index, zero in working.zeros {
+      dimension = needs[at].zeros[index]
+      for ratio in ratio_of(zero, Term(dimension)) { solver.unknowns.impose(ratio) }
+      chosen.push(
+        (zero, ChosenUnit { line: at, dimension, decider: deciders[at][index] else continue })
+      )
+    }
+
+    if line.role != :answer and line.symbol is some(symbol) {
+      solver.scope[symbol] = working.term else solver.unknowns.add()
+    }
+
+    ratios = working.ratios + ratio_of(working.term, written_unit(line))
+    clash = ratios.first_where(ratio => not solver.unknowns.allows(ratio)) else continue
+    needs[at].clashing = chosen.filter(it => clash.shares_an_unknown(it.0)).map(it => it.1)
+  }
 }
 
 // A zero that could have any unit mustn't be refused on account of the one that it's given. So it's
@@ -73,20 +108,21 @@ fn ratio_of(top: read Term?, bottom: read Term?) -> List<Term> {
 }
 
 // Returns the dimension that later lines are to use for this one.
-fn Solver.take_in(edit self, working: Working, written: Term?) -> Term {
+fn Solver.take_in(edit self, working: Working, written: Term?, at: Size) -> Term {
   displayed = ratio_of(working.term, written)
   var trial = copy @unknowns
   if working.term is some(term)
-      and working.ratios.all(ratio => trial.impose(ratio))
+      and working.ratios.all(ratio => trial.impose(ratio, source: at))
       and displayed.all(ratio => trial.allows(ratio)) {
     @unknowns = trial
-    @displayed.extend(displayed)
+    @displayed.extend(displayed.map(ratio => (ratio, at)))
     return term
   }
 
   // Either its formula or its displayed unit may be at fault, so later lines get to say which.
   meant = @unknowns.add()
-  @doubtful.extend(working.ratios + ratio_of(working.term, meant) + ratio_of(meant, written))
+  ratios = working.ratios + ratio_of(working.term, meant) + ratio_of(meant, written)
+  @doubtful.extend(ratios.map(ratio => (ratio, at)))
   meant
 }
 
@@ -129,7 +165,7 @@ fn Solver.term_of(edit self, formula: Formula, edit working: Working) -> Term? {
       if operator == :times { return a.times(b) }
       if operator == :over { return a.over(b) }
       working.ratios.push(try a.over(b))
-      a
+      if @is_tracing { a.or_sooner(b) } else { a }
     }
     :power(base, exponent) => {
       (a, b) = (try @term_of(base, edit working), try @term_of(exponent, edit working))

@@ -286,7 +286,7 @@ fn on_zeros(steps: [Text], step: Size) -> List<Text> {
   note_on(made.report, 4 + step).detail
     .split_text("Having no unit, ")
     .list()[1..]
-    .map(it => it.trim())
+    .map(it => it.cut('.').0 + ".")
 }
 
 test "any clash that a zero's unit causes is traced to it, however it reaches the step" {
@@ -304,4 +304,20 @@ test "any clash that a zero's unit causes is traced to it, however it reaches th
 test "a clash that no zero's unit causes doesn't mention one" {
   clash = each("x + t", "d + t + z", "z + d + t", "z + z t", "d + 0 + t", "sin(x)", "x")
   expect on_zeros(["x = z + d = 2.0 m", "y = {clash} = 2.0 s"], 2).is_empty()
+}
+
+test "a later line may have decided the unit, and each zero in a clash is named" {
+  expect on_zeros(["v = z + u = 3.0 m", "x = z + d = 2.0 m"], 1)
+    == ["z was taken for a length (m) because of step 2."]
+  expect on_zeros(["x = z + d = 2.0 m", "v = o + u = 3.0 m/s", "y = z + o = 0"], 3) == [
+    "o was taken for a speed (m/s) because of step 2.",
+    "z was taken for a length (m) because of step 1.",
+  ]
+}
+
+test "a zero in a formula is named by its step, and a unit may be decided through another zero" {
+  expect on_zeros(["w = 0 = 0", "x = w + d = 2.0 m", "y = w + u = 3.0 m/s"], 3)
+    == ["a zero in step 1 was taken for a length (m) because of step 2."]
+  expect on_zeros(["w = z + o t = 0", "v = o + u = 3.0 m/s", "y = z + t = 4.0 s"], 3)
+    == ["z was taken for a length (m) because of step 2."]
 }
