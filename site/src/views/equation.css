@@ -9,6 +9,9 @@ sup { line-height: 1.15 }
 /* A line only breaks inside a power that's too long for it. */
 .power, sup { display: inline-block }
 
+/* A raise of whole pixels keeps the base level with the letters beside it. */
+sup { vertical-align: round(0.55em, 1px) }
+
 .fraction { position: relative; display: inline-grid; margin: 0 0.1em; vertical-align: middle; text-align: center }
 .fraction > span { padding: 0.05em 0.2em }
 .fraction > span:first-child { padding-bottom: 0.15em; border-bottom: 1px solid }
