@@ -66,14 +66,16 @@ fn rests_on_a_mistake(at: Size, above: [Line]) -> Bool {
   reached[at]
 }
 
-// L = 10 d may be meant, from cm to mm. Its result then has the page's factor as well as its own.
+// L = 10 d may be meant, from cm to mm. Its result then has the units' factor as well as its own.
 fn is_carried_on(source: Line, scale: F64, shown: Measurement) -> Bool {
-  typed = source.shown else return false
-  number = typed.figure.value()
-  (low, high) = if source.role == :given { (number, number) } else { typed.figure.bounds() }
+  factor = (source.shown else return false).unit.size / shown.unit.size
+  is_multiple(shown, scale * factor, source) and not is_multiple(shown, scale, source)
+}
+
+// Whether the displayed number could be that many times the source's. A given has no hidden digits.
+fn is_multiple(shown: Measurement, times: F64, source: Line) -> Bool {
+  figure = (source.shown else return false).figure
+  (low, high) = if source.role == :given { (figure.value(), figure.value()) } else { figure.bounds() }
   (least, most) = shown.figure.bounds()
-  [as_written, by_hand] = [scale * typed.unit.size / shown.unit.size, scale].map(
-    gain => low * gain <= most and least <= high * gain
-  ) else panic("there are two gains")
-  as_written and not by_hand
+  low * times <= most and least <= high * times
 }
