@@ -87,7 +87,7 @@ The proofs also don't say that a check always finishes. Below, a line *feeds* an
 | An update never moves a step by more than 5%, or changes a problem that has another mistake | No problem is updated if a line other than a held given is a mistake. In one that's updated, each step's value is close to what the typed givens made it, both with the book's values and with the givens as they're left | That "close" is within 5%, that every other problem is updated, and the reason that the list gives |
 | An imported problem never takes the importer's name | Every problem that's read from a file has an author, and a problem that has one is credited to them, whatever "Your name" is | That it's the author in the file, and that only its field changes it afterwards |
 
-That a corrected result agrees is checked each time one is offered. The size of a revolution, the refusal of conversions by hand and the other queries are only tested. So is the rule that the book's list and the problems never change each other.
+That a corrected result agrees is checked each time one is offered, and so is how far an update moves each step. The size of a revolution, the refusal of conversions by hand and the other queries are only tested. So is the rule that the book's list and the problems never change each other.
 
 A cause is found by redoing the solution with the usual slips, likeliest first, up to a limit. So it may fit by coincidence. An earlier wrong result is taken to stand for anything within half of its last digit, so a coarse one, such as 2 m, can be blamed for a new mistake. But one that's displayed as zero stands for exactly zero, in any unit. And a consequence that rests on many wrong results at once, such as a sum of eight, is now and then reported as a mistake of its own. None of this changes which lines are wrong.
 
