@@ -75,7 +75,12 @@ fn is_carried_on(source: Line, scale: F64, shown: Measurement) -> Bool {
 // Whether the displayed number could be that many times the source's. A given has no hidden digits.
 fn is_multiple(shown: Measurement, times: F64, source: Line) -> Bool {
   figure = (source.shown else return false).figure
-  (low, high) = if source.role == :given { (figure.value(), figure.value()) } else { figure.bounds() }
+  (low, high) = if source.role == :given {
+    (figure.value(), figure.value())
+  } else {
+    figure.bounds()
+  }
+
   (least, most) = shown.figure.bounds()
   low * times <= most and least <= high * times
 }
