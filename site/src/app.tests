@@ -44,6 +44,38 @@ test "an author fills in a new problem, and it's still there after a reload" {
   expect tab.value("Formula of step 1") == "d / t" and headline(tab) == "Ready for the editor"
 }
 
+test "README.md's example works as it's shown" {
+  tab = open_page()
+  tab.click("New problem")
+  tab.click("Add a given")
+  tab.click("Add a step")
+  for (field, text) in [
+    ("Symbol of given 1", "h"),
+    ("Value of given 1", "20.0 m"),
+    ("Symbol of given 2", "g"),
+    ("Value of given 2", "9.81 m/s^2"),
+    ("Symbol of step 1", "t"),
+    ("Formula of step 1", "sqrt(2 h/g)"),
+    ("Result of step 1", "2.0 s"),
+    ("Symbol of step 2", "v"),
+    ("Formula of step 2", "g t"),
+    ("Result of step 2", "19.6 m/s"),
+    ("Printed answer 1", "19.6 m/s"),
+  ] {
+    tab.type(field, text)
+  }
+
+  expect remarks(tab) == "Agrees. Early rounding. Consequence of step 2."
+  expect tab.texts(css(".is-mistake .remark p")) == [
+    "Early rounding. This is what you get with t rounded to 2.0 s, as step 1 displays it. "
+      + "At full precision it’s 19.809 m/s.",
+  ]
+  tab.click("Use 19.8 m/s, and correct 1 consequence")
+  expect headline(tab) == "Ready for the editor"
+  go_to(tab, "Editor’s copy")
+  expect tab.texts(css(".stamp")) == ["Checked"]
+}
+
 test "a conversion by hand says what to write, and offers no number" {
   tab = open_page()
   tab.click("New problem")

@@ -131,6 +131,17 @@ test "so is a time or an angle" {
   expect outline(solved(rows)) == refused.replace("step 1", "step 2")
 }
 
+test "the 273 and a factor are two mistakes, each with a remark of its own" {
+  (givens, rate) = (["T_C = 27.0 °C", "t = 2.0 min"], "r = T/t_s = 2.5 K/s")
+  sheet = solved(givens[..] + ["T = T_C + 273 = 300 K", "t_s = 60 t = 120 s", rate])
+  expect outline(sheet)
+    == "Needs correction | step 1: Converted by hand | step 2: Converted by hand"
+      + " | step 3: Waiting on step 1 and step 2 | the answer: Waiting on step 1 and step 2"
+  expect note_on(sheet.report, 2).detail.contains("the 273 should be left out")
+  expect note_on(sheet.report, 3).detail.contains("the factor should be left out")
+  expect outline(solved(givens[..] + ["T = T_C = 300 K", "t_s = t = 120 s", rate])) == "Checked"
+}
+
 test "a step that scales for a reason of its own isn't refused" {
   expect outline(solved(["d = 20.0 cm", "r = d/2 = 10.0 m"]))
     .starts_with("Needs correction | step 1: Unit not converted, use 0.100 m")

@@ -1,5 +1,5 @@
 import ./figure { max_figures }
-import ./helpers { outline, solved }
+import ./helpers { book_of, outline, solved }
 import ./kinds { Kind }
 import ./sheet { Sheet }
 
@@ -97,6 +97,19 @@ test "a value in 1/s is read as it's written, as a given or as a result" {
   expect not decay(rate, "6.74e3").plain_text("").contains("0.0501")
   expect outline(decay(rate, "6.67e3")).starts_with("Needs correction | step 1: ")
   expect outline(solved(["T = 8.00 s", "f = 1/T = 0.125 1/s"])) == "Checked"
+}
+
+test "a value in 1/s may be the book's, or an earlier one" {
+  book = book_of(["k = 0.050 1/s"])
+  same = solved(["k = 3.0 1/min", "t = 10.0 s", "x = k t = 0.50"], book: book)
+  expect outline(same) == "Checked"
+  expect same.plain_text("").contains("k = 3.0 1/min\n    [Book's value.]")
+
+  givens = ["k = 0.050 1/s was 0.040 1/s", "t = 10.0 s", "N0 = 1.00e3"]
+  outdated = solved(givens[..] + ["N = N0 exp(-k t) = 670"], book: book)
+  expect outdated.plain_text("").contains(
+    "[Outdated given. This is what you get with the earlier k = 0.040 1/s, which is now 0.050 1/s."
+  )
 }
 
 test "a 1 with no slash after it is still a digit, and a mixed number is still refused" {

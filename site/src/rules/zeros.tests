@@ -266,6 +266,18 @@ test "a clash says which zero it comes from, and which line decided that zero's 
     == "Checked"
 }
 
+test "a wrong unit names its zero too, and keeps its button" {
+  givens = ["v0 = 0", "a = 2.00 m/s^2", "t = 3.00 s"]
+  made = solved(givens[..] + ["v = v0 + a t = 6.00 m/s", "x = v0 = 0 m"])
+  expect outline(made)
+    == "Needs correction | step 2: Wrong unit, use 0 m/s"
+      + " | the answer: Consequence of step 2, use 0 m/s"
+  expect note_on(made.report, 4).detail
+    == "This is written as a length (m), but the working gives a speed (m/s)."
+      + " Having no unit, v0 was taken for a speed (m/s) because of step 1."
+      + " At full precision it’s 0 m/s."
+}
+
 // Each of these makes z a length. The zero o has nothing to do with it.
 const deciding: List<Text> = [
   "z + d = 2.0 m", "d - z + o t = 2.0 m", "z/t + u = 3.0 m/s", "sqrt(z^2 + d^2) = 2.0 m",

@@ -1,5 +1,5 @@
 import test_tabs { css }
-import ../helpers { go_to, open_page, open_with, remarks }
+import ../helpers { go_to, headline, open_page, open_with, remarks }
 import ../rules/helpers as rules { from_rest, problem_of }
 
 with test_tabs
@@ -25,6 +25,16 @@ test "an earlier value can be entered by hand" {
   tab.type("Earlier values of given 2", "30°")
   tab.press("enter")
   expect remarks(tab).starts_with("Outdated given.")
+}
+
+test "an earlier value that can't be read is marked, and doesn't fail the check" {
+  tab = open_with([problem_of(["m = 2.0 kg", "a = 3.0 m/s^2", "F = m a = 6.0 N", "6.0 N"])], [])
+  go_to(tab, "Solution")
+  tab.click("Add an earlier value of given 1")
+  tab.type("Earlier values of given 1", "3 blorp")
+  tab.press("enter")
+  expect tab.has_text(css("#row-1 .chip"), "3 blorp (can’t be read)")
+  expect headline(tab) == "Ready for the editor"
 }
 
 test "a constant takes the place of an empty given" {

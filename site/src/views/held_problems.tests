@@ -102,6 +102,34 @@ test "a problem that an update would harm is listed with the reason, and isn't c
   expect [1, 2].map(step => tab.value("Result of step {step}")) == ["2.02 s", "19.8 m/s"]
 }
 
+test "only the first reason for leaving a problem out is given" {
+  givens = ["m = 10.0 kg", "g = 9.81 m/s^2", "F = 99.9 N"]
+  draft = problem_of(givens[..] + ["N = F - m g = 1.80 N", "P = 2 F = 250 N", "260 N"])
+  tab = open_with([draft], [earth])
+  expect tab.texts(css(".held small"))
+    == ["Left out, since it has other mistakes, in step 2 and the answer."]
+  expect tab.count(css(".held .remark button")) == 0
+
+  go_to(tab, "Solution")
+  for field in ["Result of step 2", "Printed answer 1"] { tab.type(field, "199.8 N") }
+  go_to(tab, "Book's values")
+  expect tab.texts(css(".held small"))
+    == ["Left out, since the value of step 1 would move by more than 5%."]
+  expect tab.texts(css(".held .remark")) == ["1 problem with another value."]
+
+  go_to(tab, "Solution")
+  tab.type("Result of step 2", "250 N")
+  go_to(tab, "Book's values")
+  tab.click("Add a value")
+  tab.type("Symbol of row 2", "m")
+  tab.type("Value of row 2", "12.0 kg")
+  why = "Left out, since its m is more than 1% from the book’s."
+  remark = "1 problem with another value. "
+    + "A gap of over 1% may be meant, so a problem that has one isn’t updated from here."
+  expect tab.texts(css(".held small")) == [why, why]
+  expect tab.texts(css(".held .remark")) == [remark, remark]
+}
+
 test "a problem that's left out can still be corrected with its given's button" {
   tab = open_with([lift("99.9 N", "1.80 N")], [earth])
   expect tab.count(css(".held small")) == 1 and tab.count(css(".held .remark button")) == 0
