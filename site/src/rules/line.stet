@@ -64,6 +64,8 @@ pub fn Line.is_right(self) -> Bool {
 
 pub fn Line.is_held(self) -> Bool { @standing is :held(_) }
 
+pub fn Line.is_held_to(self, row: Id) -> Bool { @standing is :held(first) and first.row.id == row }
+
 // What the line displays, or the book's value if it's held to one.
 pub fn Line.taken_as(self) -> Measurement? {
   if @standing is :held(first) { first.value } else { @shown }

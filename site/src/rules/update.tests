@@ -1,54 +1,7 @@
-import ./helpers {
-  book_of, climb, deuteron, earth, fall, from_rest, landing, lift, moon, problem_of, proton,
-}
+import ./helpers { book_of, climb, deuteron, earth, fall, landing, lift, problem_of, proton }
 import ./problem { Given }
 
-fn titles_held_to(row: Size, rows: [Str], problems: [Problem]) -> List<Text> {
-  (book, usages) = (book_of(rows), problems.flat_map(it => usages_in("", it)))
-  held_to(book[row], usages, book).map(it => "{it.heading}: {it.value.text()}")
-}
-
-test "a row has the problems that are held to it, and no later row does" {
-  rows = [earth, "g = 32 ft/s^2"]
-  problems = [climb(), moon(is_own: true), fall(gravity: "32.0 ft/s^2"), moon()]
-  expect titles_held_to(0, rows, problems) == ["Climb: 9.81 m/s²", "Moon: 1.62 m/s²"]
-  expect titles_held_to(1, rows, problems).is_empty()
-}
-
-const givens: List<Text> = [
-  earth,
-  "g = 9.81 m/s^2",
-  "g = 9.81 m",
-  "g = 1.62 m/s^2",
-  "g = 9.81 blorp",
-  "g = ",
-  "h = 9.80 m",
-]
-
-type Pick = Int where 0 <= it <= 6
-
-test "a row lists just the problems in which the check holds a given to it" (
-  typed: [Pick; 2],
-  listed: [Pick; 3],
-  is_own: Bool,
-) {
-  var draft = problem_of(typed.map(pick => givens[pick][..]))
-  draft.givens[0].is_own = is_own
-  book = book_of(listed.map(pick => givens[pick][..]))
-  for row in book {
-    expect held_to(row, usages_in("", draft), book).size
-      == check(draft, book).entries.count(it => it.line.standing is :held(first) and first == row)
-  }
-}
-
-test "the rows that are in use give a problem the same verdicts as the whole book" (
-  typed: [Pick; 2],
-  listed: [Pick; 3],
-) {
-  draft = problem_of(typed.map(pick => givens[pick][..]) + ["x = 2 g = 19.62 m/s^2"])
-  book = book_of(listed.map(pick => givens[pick][..]))
-  expect check(draft, rows_in_use(book, usages_in("", draft))) == check(draft, book)
-}
+fn reason_for(problem: Problem, book: [BookValue]) -> Reason? { decide(problem, 1, book)?.reason() }
 
 test "an update counts the printed answers that it changes" {
   book = book_of([earth])
@@ -78,32 +31,6 @@ test "an update leaves an own value, and a given that's held to another row" {
     == ["65.1 kg", "12.0 m", "9.81 m/s^2"]
 }
 
-// With both rows, each of these is the book's, near it or far from it, in that order.
-const masses: List<Text> = ["65.0 kg", "65.6 kg", "65.7 kg"]
-const temperatures: List<Text> = ["20 °C", "22 °C", "23 °C"]
-
-test "a problem is updated, and counted, only if none of its held givens is far from its row" {
-  (mass, temperature, is_own) = (each(0..3), each(0..3), each(false, true))
-  book = book_of([earth, "m = {masses[0]}", "T = {temperatures[0]}"])
-  var draft =
-    problem_of(["m = {masses[mass]}", "g = 9.81 m/s^2", "T = {temperatures[temperature]}"])
-  draft.givens[0].is_own = is_own
-  is_left = (mass == 2 and not is_own) or temperature == 2
-  expect (update_for("key", draft, 1, book) is none) == is_left
-  expect far_givens(usages_in("key", draft), book).has("key") == is_left
-}
-
-test "a bare zero is listed, and keeps its problem from an update, just where it's held" {
-  rows = ["a = 2.01 m/s^2", "v0 = 5", "v0 = 1.00 m/s"]
-  (needed, open) = (from_rest(), Problem { givens: from_rest().givens })
-  expect titles_held_to(1, rows, [needed, open]).is_empty()
-  expect titles_held_to(2, rows, [needed, open]) == ["Untitled: 0"]
-  for (draft, is_left) in [(needed, true), (open, false)] {
-    expect (update_for("", draft, 1, book_of(rows)) is none) == is_left
-    expect far_givens(usages_in("", draft), book_of(rows)).has("") == is_left
-  }
-}
-
 test "a small gap that would ruin an answer isn't updated" {
   expect update_for("", deuteron(), 1, book_of([proton])) is none
 }
@@ -117,20 +44,20 @@ test "a problem with a mistake of its own isn't updated" {
   draft.answers[0].printed = "7.56 kJ"
   draft.givens.push(Given { id: 9, symbol: "k", value: "2 blorp" })
   expect update_for("", draft, 1, book) is none
-  expect risk_of_updating(draft, 1, book) == :mistakes(["given k", "the answer"])
+  expect reason_for(draft, book) == :mistakes(["given k", "the answer"])
 }
 
 test "a problem that's only unfinished is updated, unless a blank result would move too far" {
   book = book_of([earth])
   draft = problem_of(["g = 9.81 m/s^2", "h = ", "a = 2 g = 19.62 m/s^2", "x = g h = ", "y =  = "])
   expect update_for("", draft, 1, book)?.after.steps.map(it => it.shown) == ["19.60 m/s²", "", ""]
-  expect risk_of_updating(lift("99.9 N", ""), 1, book) == :large_move("step 1")
+  expect reason_for(lift("99.9 N", ""), book) == :large_move("step 1")
 }
 
 test "a step that would gain or lose its value has moved too far" {
   step = each("x = sqrt((g - a)/g) = 0", "x = g/(g - a) = ", "x = g/(g - b) = 981")
   draft = problem_of(["g = 9.81 m/s^2", "a = 9.81 m/s^2", "b = 9.80 m/s^2", step])
-  expect risk_of_updating(draft, 1, book_of([earth])) == :large_move("step 1")
+  expect reason_for(draft, book_of([earth])) == :large_move("step 1")
 }
 
 test "a temperature's move is measured in kelvins" {
@@ -189,5 +116,5 @@ test "a problem is updated just when it has no other mistake, and no step moves 
   draft = problem_of(rows.map(row => row[..]))
   is_due = slip is none and is_harmless
   expect (update_for("", draft, 1, book) is not none) == (gaps[0] != 0 and is_due)
-  expect (risk_of_updating(draft, 1, book) is not none) == (gaps[0] != 0 and not is_due)
+  expect (reason_for(draft, book) is not none) == (gaps[0] != 0 and not is_due)
 }

@@ -4,26 +4,20 @@ import widgets/toasts
 import ../book_list
 import ../library
 import ../rules/book { BookValue }
-import ../rules/problem { Id }
-import ../rules/update {
-  Usage, far_givens, held_to, risk_of_updating, rows_in_use, update_for, usages_in,
-}
+import ../rules/held_list { Candidate, listed_under, rows_in_use }
+import ../rules/update { Reason, update_for }
 import ../rules/wording { in_a_list }
 import ../screens
 
-live usages: List<Usage> =
-  library.keyed_in_book_order().flat_map(((key, problem)) => usages_in(key, problem))
-
-// Each near problem is checked in full, so that mustn't be done again at every key in the list.
-live in_use = rows_in_use(book_list.values, @usages)
-
-live far = far_givens(@usages, @in_use)
+// These two, and a row's id, seldom change as the book is typed, so a row's list depends on no
+// more.
+live candidates = library.keyed_in_book_order().map(((key, problem)) => Candidate(key, problem))
+live in_use = rows_in_use(book_list.values, @candidates)
 
 pub view HeldProblems(row: BookValue, name: Str) {
-  live held = held_to(row, @usages, book_list.values)
   live id = row.row.id
-  live reasons = Map.of(@held, it => (it.key, why_left(it.key, @id)))
-  live ready_keys = @held.map(it => it.key).filter(key => @reasons[key] is none)
+  live held = listed_under(@id, @candidates, @in_use)
+  live ready_keys = @held.filter(it => it.reason is none).map(it => it.key)
 
   if @held.is_empty() { return }
 
@@ -31,7 +25,7 @@ pub view HeldProblems(row: BookValue, name: Str) {
     <div class="remark">
       <p>
         <strong>"{count_problems(@held.size)} with another value."</strong>
-        if @held.any(it => @far.has(it.key)) {
+        if @held.any(it => it.reason is some(:far_givens(_))) {
           " A gap of over 1% may be meant, so a problem that has one isn’t updated from here."
         }
       </p>
@@ -42,12 +36,14 @@ pub view HeldProblems(row: BookValue, name: Str) {
       }
     </div>
     <ul aria-label="Problems held to {name}">
-      for usage in @held {
+      for listing in @held {
         <li>
-          <button class="link" on.click={screens.open_problem(usage.key)}>{usage.heading}</button>
-          <span>{usage.value.text()}</span>
-          if @reasons.get(usage.key) is some(some(reason)) {
-            <small>"Left out, since {reason}."</small>
+          <button class="link" on.click={screens.open_problem(listing.key)}>
+            {listing.heading}
+          </button>
+          <span>{listing.value}</span>
+          if listing.reason is some(reason) {
+            <small>"Left out, since {in_words(reason)}."</small>
           }
         </li>
       }
@@ -55,13 +51,10 @@ pub view HeldProblems(row: BookValue, name: Str) {
   </div>
 }
 
-fn why_left(key: Str, row: Id) -> Text? {
-  if @far.get(key) is some(givens) {
-    symbols = in_a_list(givens.map(it => it.symbol.text()))
-    return "its {symbols} {if givens.size == 1 { "is" } else { "are" }} more than 1% from the book’s"
-  }
-
-  match try risk_of_updating(try library.problems.get(key), row, @in_use) {
+fn in_words(reason: Reason) -> Text {
+  match reason {
+    :far_givens([symbol]) => "its {symbol} is more than 1% from the book’s"
+    :far_givens(symbols) => "its {in_a_list(symbols)} are more than 1% from the book’s"
     :mistakes([line]) => "it has another mistake, in {line}"
     :mistakes(lines) => "it has other mistakes, in {in_a_list(lines)}"
     :large_move(step) => "the value of {step} would move by more than 5%"
