@@ -29,8 +29,19 @@ pub fn excuses_for(problem: Problem, lines: [Line]) -> List<List<Size>> {
   })
 }
 
-// Adding the 273 by hand is a mistake whatever it uses, and a blocked line waits on its inputs.
-fn is_excusable(line: Line) -> Bool { line.trouble is not some(:converted_by_hand | :blocked) }
+fn is_excusable(line: Line) -> Bool {
+  match line.trouble {
+    // The offset is a mistake whatever its step displays, and whichever values it uses.
+    some(:converted_by_hand(:offset)) => false
+
+    // A factor is only refused for a wrong result, and here it's the book that made it wrong.
+    some(:converted_by_hand(:factor)) => true
+
+    // A blocked line waits on its inputs.
+    some(:blocked) => false
+    else => true
+  }
+}
 
 // Returns, for each line, the held givens that feed it.
 fn held_behind(lines: [Line]) -> List<List<Size>> {

@@ -108,6 +108,13 @@ test "a conversion by hand is refused as if the book's value were typed" {
     .ends_with("step 1: Converted by hand | the answer: Waiting on step 1")
 }
 
+test "a factor that only looks like a conversion with the book's value waits on the given" {
+  rows = ["v = 20.0 m/s", "u = v/3.6 = 5.56 m/s"]
+  expect judged(rows, book: []) == "Checked"
+  expect judged(rows, book: ["v = 72.5 km/h"])
+    .ends_with("step 1: Waiting on given v | the answer: Waiting on given v")
+}
+
 test "a held given still accounts for its value in the problem's wording" {
   rows = ["a = 2.00 m/s^2", "g = 9.81 m/s^2", "x = 2 a = 4.00 m/s^2"]
   expect judged(rows, statement: "Take gravity as 981 cm/s².") == at_g

@@ -1,5 +1,6 @@
 // One given, step or answer, after it has been read and worked out at full precision.
 import ./book { Standing }
+import ./conversion { Conversion }
 import ./dimension { Dimension }
 import ./evaluate { Fault }
 import ./formula { Formula }
@@ -10,14 +11,12 @@ import ./symbol { Symbol }
 pub type Field = symbol | formula | value
 
 // What stops a line from being compared with its true value. A line is `blocked` if it uses one
-// that has no value, and `too_fine` if it displays figures that are lost in its value's noise. It's
-// `converted_by_hand` with the 273, and `scaled_by_hand` with the factor between two units.
+// that has no value, and `too_fine` if it displays figures that are lost in its value's noise.
 pub type Trouble =
   | blank(Field)
   | unreadable(Field, Text)
   | fault(Fault)
-  | converted_by_hand
-  | scaled_by_hand
+  | converted_by_hand(Conversion)
   | bare_temperature
   | too_fine
   | blocked

@@ -1,6 +1,6 @@
 // Reads a problem from top to bottom, and works out every line from the givens.
 import ./book { BookValue, standing_in }
-import ./conversion { converts_by_hand }
+import ./conversion { conversion_in }
 import ./dimension { Dimension }
 import ./evaluate { Scope, evaluate }
 import ./formula { Formula }
@@ -10,7 +10,6 @@ import ./line { Input, Line, Need, Trouble }
 import ./measurement { Measurement, is_temperature }
 import ./precision { figures_come_from_givens, have_their_figures, inherits_figures }
 import ./problem { Answer, Given, Problem, Step }
-import ./scaling { scales_by_hand }
 import ./symbol { Symbol }
 import ./working {
   are_linked, has_clash, has_formula, has_its_value, has_no_bare_temperature, has_values_from,
@@ -140,19 +139,22 @@ fn step_line(step: Step, index: Int, need: Need, above: [Line]) -> Line {
   var line = Line { id: step.id, role: :step, name: "step {index + 1}", need }
   read_symbol(edit line, step.symbol, above)
   read_formula(edit line, step.formula, above)
-  if converts_by_hand(line, step.shown, above) { note(edit line, :converted_by_hand) }
-  if has_bare_temperature(line) { note(edit line, :bare_temperature) }
-  work_out(edit line, above)
-  read_shown(edit line, step.shown)
 
-  // This only shows once the step has a value, which it then loses. How a result is read depends on
-  // that value, so it's read again.
-  if scales_by_hand(line, above) {
-    line = Line { ..line, exact: none, shown: none, figures: none, trouble: :scaled_by_hand }
-    read_shown(edit line, step.shown)
-  }
+  // A conversion shows in a trial of the step as it's written. It's then refused before it has a
+  // value, as a formula with any other trouble is.
+  trial = with_result(line, step.shown, above)
+  conversion = conversion_in(trial, above) else return trial
+  note(edit line, :converted_by_hand(conversion))
+  with_result(line, step.shown, above)
+}
 
-  line
+fn with_result(take step: Line, shown: Str, above: [Line]) -> Line {
+  proved require is_linked(step, above) and step.exact is none
+
+  if has_bare_temperature(step) { note(edit step, :bare_temperature) }
+  work_out(edit step, above)
+  read_shown(edit step, shown)
+  step
 }
 
 // A zero in a formula has no symbol to show that it's a difference, so all the others have to.

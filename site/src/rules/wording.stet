@@ -1,5 +1,6 @@
 // Puts verdicts into words for the author and the editor.
 import ./cause { Cause, Slip, SlipKind }
+import ./conversion { Conversion }
 import ./doubt { is_in_doubt }
 import ./evaluate { Fault }
 import ./figure { max_figures }
@@ -80,7 +81,6 @@ const conversion_advice = "The page converts between °C, °F and K itself, as i
 const difference_advice = "For a difference of temperature, start the symbol with Δ or Delta."
 
 const unit_needed = "Unit needed"
-const converted_by_hand = "Converted by hand"
 
 fn shows_bare_temperature(line: Line) -> Bool {
   (some(shown), some(exact)) = (line.shown, line.exact) else return false
@@ -164,13 +164,9 @@ pub fn trouble_note(line: Line) -> Note {
     some(:blank(field)) => Note { title: "Unfinished", detail: request(line.role, field) }
     some(:unreadable(field, why)) => Note { title: "Check the {field.name}", detail: why }
     some(:fault(fault)) => fault_note(fault)
-    some(:converted_by_hand) => Note {
-      title: converted_by_hand,
-      detail: "The page converts between °C and K itself, so the 273 should be left out, as in T = T_C.",
-    }
-    some(:scaled_by_hand) => Note {
-      title: converted_by_hand,
-      detail: "The page converts units itself, so the factor should be left out, as in u = v.",
+    some(:converted_by_hand(conversion)) => Note {
+      title: "Converted by hand",
+      detail: what_to_leave_out(conversion),
     }
     some(:bare_temperature) if line.role == :step => Note {
       title: unit_needed,
@@ -184,6 +180,11 @@ pub fn trouble_note(line: Line) -> Note {
     }
     some(:blocked) | none => Note { title: "Can’t be checked" }
   }
+}
+
+table what_to_leave_out(conversion: Conversion) -> Str {
+  :offset => "The page converts between °C and K itself, so the 273 should be left out, as in T = T_C."
+  :factor => "The page converts units itself, so the factor should be left out, as in u = v."
 }
 
 table request(role: Role, field: Field) -> Str {
