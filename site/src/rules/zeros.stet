@@ -70,11 +70,11 @@ fn trace_clashes(edit needs: List<Need>, lines: [Line], deciders: [List<Size?>])
   for at, line in lines {
     working = solver.working_of(line)
     for index, zero in working.zeros {
-      dimension = needs[at].zeros[index]
+      // The choice of units may have given up before this zero, which is then a pure number.
+      dimension = needs[at].zeros.get(index) else Dimension()
       for ratio in ratio_of(zero, Term(dimension)) { solver.unknowns.impose(ratio) }
-      chosen.push(
-        (zero, ChosenUnit { line: at, dimension, decider: deciders[at][index] else continue })
-      )
+      some(some(decider)) = deciders[at].get(index) else continue
+      chosen.push((zero, ChosenUnit { line: at, dimension, decider }))
     }
 
     if line.role != :answer and line.symbol is some(symbol) {

@@ -333,3 +333,9 @@ test "a zero in a formula is named by its step, and a unit may be decided throug
   expect on_zeros(["w = z + o t = 0", "v = o + u = 3.0 m/s", "y = z + t = 4.0 s"], 3)
     == ["z was taken for a length (m) because of step 2."]
 }
+
+test "a clash is still traced below a zero that the choice of units never reached" {
+  // The choice gives up at x's exponent, which is too fine to keep, and so never sees the 0.
+  steps: List<Text> = ["x = z + 2 = 2", "y = (x^0.00001)^0.00001 + 0 = 1.0", "w = z = 0 m"]
+  expect on_zeros(steps, 3) == ["z was taken for a pure number because of step 1."]
+}
