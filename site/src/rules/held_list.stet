@@ -2,11 +2,11 @@
 // follows every key that's typed in the book, for hundreds of problems, so it takes three
 // shortcuts. They're only for speed, and a test compares the list with one that takes none.
 import ./book { BookRow, BookValue, standing_in }
+import ./equations { has_zero_to_settle }
 import ./line { Line }
 import ./problem { Id, Problem }
 import ./recompute { recompute }
 import ./update { Reason, decide, far_givens }
-import ./zeros { has_zero_to_settle }
 
 // `value` is the held given's, as it's printed. A problem with no `reason` would be updated.
 pub data Listing { key key: Text, heading: Text, value: Text, reason: Reason? }

@@ -1,7 +1,9 @@
 // Reads a problem from top to bottom, and works out every line from the givens.
 import ./book { BookValue, standing_in }
+import ./clashes { needs_with_clashes }
 import ./conversion { conversion_in }
 import ./dimension { Dimension }
+import ./equations { has_zero_to_settle }
 import ./evaluate { Scope, evaluate }
 import ./formula { Formula }
 import ./holding { are_held_to, has_its_standing }
@@ -15,7 +17,7 @@ import ./working {
   are_linked, has_clash, has_formula, has_its_value, has_no_bare_temperature, has_values_from,
   is_answer, is_given, is_linked, is_step, is_working_of,
 }
-import ./zeros { has_zero_to_settle, needs_of }
+import ./zeros { choose_units }
 
 // Returns the givens, then the steps, and then the answers.
 pub fn recompute(problem: Problem, book: [BookValue] = []) -> List<Line> {
@@ -40,7 +42,7 @@ pub fn recompute(problem: Problem, book: [BookValue] = []) -> List<Line> {
   count = problem.givens.size + problem.steps.size + problem.answers.size
   lines = work_through(problem, book, List.filled(count, Need {}))
   if not lines.any(line => has_zero_to_settle(line)) { return lines }
-  work_through(problem, book, needs_of(lines, book))
+  work_through(problem, book, needs_with_clashes(choose_units(lines, book), lines))
 }
 
 fn work_through(problem: Problem, book: [BookValue], needs: [Need]) -> List<Line> {

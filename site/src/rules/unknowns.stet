@@ -92,7 +92,8 @@ pub fn Unknowns.allows(self, ratio: Term) -> Bool {
 }
 
 // Adds the equation and returns true, or else changes nothing, if it can't be made to hold.
-pub fn Unknowns.impose(edit self, ratio: Term, source: Size = 0) -> ignorable Bool {
+// `source` says where it came from, for `decider_of`.
+pub fn Unknowns.impose(edit self, ratio: Term, source: Size) -> ignorable Bool {
   var rest = @reduced(ratio) else return false
   unknown = rest.last_unknown() else return rest.is_pure_number()
   power = rest.powers.swap_remove(unknown) else panic("a key has no value")

@@ -18,10 +18,10 @@ const time = Term(Dimension(s: 1))
 test "two unknowns are open until there's an equation for each" {
   var unknowns = Unknowns()
   (x, v) = (unknowns.add(), unknowns.add())
-  expect unknowns.impose(product([v, time, power_of(x, -1)]))
+  expect unknowns.impose(product([v, time, power_of(x, -1)]), 0)
   expect unknowns.dimension_of(x) is none and unknowns.dimension_of(v) is none
   expect unknowns.dimension_of(product([x, power_of(v, -1)])) == Dimension(s: 1)
-  expect unknowns.impose(product([power_of(x, 1, 2), power_of(length, -1, 2)]))
+  expect unknowns.impose(product([power_of(x, 1, 2), power_of(length, -1, 2)]), 1)
   expect unknowns.dimension_of(v) == Dimension(m: 1, s: -1)
 }
 
@@ -29,10 +29,10 @@ test "an equation that can't hold is refused, and changes nothing" {
   var unknowns = Unknowns()
   x = unknowns.add()
   clash = product([x, time, power_of(x, -1)])
-  expect not unknowns.allows(clash) and not unknowns.impose(clash)
+  expect not unknowns.allows(clash) and not unknowns.impose(clash, 0)
   expect unknowns.dimension_of(x) is none and unknowns.dimension_of(power_of(x, 0)) == Dimension()
-  expect unknowns.allows(product([x, time])) and unknowns.impose(product([x, length]))
-  expect not unknowns.allows(product([x, time])) and not unknowns.impose(product([x, time]))
+  expect unknowns.allows(product([x, time])) and unknowns.impose(product([x, length]), 1)
+  expect not unknowns.allows(product([x, time])) and not unknowns.impose(product([x, time]), 2)
   expect unknowns.dimension_of(x) == Dimension(m: -1)
 }
 
@@ -58,7 +58,7 @@ test "equations that have a solution are all met, and nothing is found but that 
     power_of(terms[at], powers[at], 2),
     power_of(Term(truths[at]), -powers[at], 2),
   ]))))
-  for ratio in ratios { expect unknowns.allows(ratio) and unknowns.impose(ratio) }
+  for at, ratio in ratios { expect unknowns.allows(ratio) and unknowns.impose(ratio, at) }
   for at, term in terms {
     expect (unknowns.dimension_of(term) else truths[at]) == truths[at]
   }
