@@ -16,10 +16,13 @@ pub table SlipKind | doubt: Int {
 // The author used `used` for the line at this position.
 pub data Slip { kind: SlipKind, line: Size, used: Text }
 
+// A `bare_temperature` is a result that's displayed as a zero with no unit. Unlike one in a given
+// or a formula, it's no trouble, since its line still has a value to check and to hand on.
 pub type Cause =
   | trouble(Trouble)
   | not_the_books
   | dimension
+  | bare_temperature
   | slips(List<Slip>, is_compounded: Bool)
   | sign
   | left_in_si
@@ -29,7 +32,10 @@ pub type Cause =
 
 // Says what it can from a wrong result alone, for when no slip in its inputs explains it.
 pub fn compare(shown: Measurement, exact: Quantity) -> Cause {
-  if not shown.unit.dimension.matches(exact.dimension) { return :dimension }
+  // A bare zero has been read in its value's dimension, unless that's a temperature.
+  if not shown.unit.dimension.matches(exact.dimension) {
+    return if shown.is_bare_zero() { :bare_temperature } else { :dimension }
+  }
 
   (figure, number) = (shown.figure, shown.number_for(exact).0)
   if figure.digits == 0 or number == 0.0 { return :unexplained }

@@ -3,6 +3,7 @@ fn cause_of(shown: Str, exact: Str) -> Cause {
 }
 
 expect cause_of("14.4 m/s", "14.37 m") == :dimension
+expect cause_of("0", "20 °C") == :bare_temperature
 expect cause_of("-14.4 m", "14.37 m") == :sign
 expect cause_of("14.4 km", "14.37 m") == :left_in_si
 expect cause_of("0.144 m", "14.37 m") == :power_of_ten(-2)

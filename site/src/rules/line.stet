@@ -11,13 +11,14 @@ import ./symbol { Symbol }
 pub type Field = symbol | formula | value
 
 // What stops a line from being compared with its true value. A line is `blocked` if it uses one
-// that has no value, and `too_fine` if it displays figures that are lost in its value's noise.
+// that has no value, and `too_fine` if it displays figures that are lost in its value's noise. A
+// `bare_temperature` is a zero with no unit, in a given's value or a step's formula.
 pub type Trouble =
   | blank(Field)
   | unreadable(Field, Text)
   | fault(Fault)
   | converted_by_hand(Conversion)
-  | bare_temperature
+  | bare_temperature(Field)
   | too_fine
   | blocked
 

@@ -104,7 +104,7 @@ fn given_line(given: Given, need: Need, above: [Line], book: [BookValue]) -> Lin
   read_symbol(edit line, given.symbol, above)
   read_shown(edit line, given.value)
   if need.zeros.any(zero => is_temperature(zero, line.symbol)) {
-    note(edit line, :bare_temperature)
+    note(edit line, :bare_temperature(:value))
   }
 
   if line.symbol is some(symbol) { line.name = "given {symbol.text()}" }
@@ -153,7 +153,7 @@ fn step_line(step: Step, index: Int, need: Need, above: [Line]) -> Line {
 fn with_result(take step: Line, shown: Str, above: [Line]) -> Line {
   proved require is_linked(step, above) and step.exact is none
 
-  if has_bare_temperature(step) { note(edit step, :bare_temperature) }
+  if has_bare_temperature(step) { note(edit step, :bare_temperature(:formula)) }
   work_out(edit step, above)
   read_shown(edit step, shown)
   step

@@ -6,7 +6,6 @@ import ./evaluate { Fault }
 import ./figure { max_figures }
 import ./kinds { describe, superscript }
 import ./line { Field, Line, Trouble }
-import ./measurement { is_temperature }
 import ./problem { Role }
 import ./report { Report }
 
@@ -49,8 +48,8 @@ fn mistake_note(cause: Cause, report: Report, at: Size) -> Note {
       return Note { ..note, detail: sentences([note.detail, advice]) }
     }
     :not_the_books => ("Not the book's value", held_reason(line))
-    :dimension if shows_bare_temperature(line) => (unit_needed, unit_request(line))
     :dimension => ("Wrong unit", mismatch(line))
+    :bare_temperature => (unit_needed, unit_request(line, :value))
     :slips(slips, is_compounded) => {
       also = if is_compounded { ", on top of an earlier mistake" } else { "" }
       worst = slips.min_by(slip => slip.kind is :as_displayed | :shortened) else panic("no slips")
@@ -82,12 +81,11 @@ const difference_advice = "For a difference of temperature, start the symbol wit
 
 const unit_needed = "Unit needed"
 
-fn shows_bare_temperature(line: Line) -> Bool {
-  (some(shown), some(exact)) = (line.shown, line.exact) else return false
-  shown.is_bare_zero() and is_temperature(exact.dimension, line.symbol)
-}
+fn unit_request(line: Line, field: Field) -> Text {
+  if field == :formula {
+    return "A zero here is a temperature, so make it a given with its unit: 0 K isn’t 0 °C."
+  }
 
-fn unit_request(line: Line) -> Text {
   "{line.symbol_text()} is a temperature, so write its unit: 0 K isn’t 0 °C. {difference_advice}"
 }
 
@@ -108,7 +106,7 @@ fn zeros_behind(cause: Cause, report: Report, at: Size) -> Text {
 }
 
 fn is_about_units(cause: Cause) -> Bool {
-  :trouble(:fault(fault)) = cause else return cause is :dimension
+  :trouble(:fault(fault)) = cause else return cause is :dimension | :bare_temperature
   fault is :unlike(_, _) | :argument_has_unit(_, _) | :exponent_has_unit(_) | :inexact_exponent
 }
 
@@ -168,11 +166,7 @@ pub fn trouble_note(line: Line) -> Note {
       title: "Converted by hand",
       detail: what_to_leave_out(conversion),
     }
-    some(:bare_temperature) if line.role == :step => Note {
-      title: unit_needed,
-      detail: "A zero here is a temperature, so make it a given with its unit: 0 K isn’t 0 °C.",
-    }
-    some(:bare_temperature) => Note { title: unit_needed, detail: unit_request(line) }
+    some(:bare_temperature(field)) => Note { title: unit_needed, detail: unit_request(line, field) }
     some(:too_fine) if line.shown?.figure.digits == 0 => fault_note(:lost_in_noise)
     some(:too_fine) => Note {
       title: "Terms nearly cancel",
