@@ -9,10 +9,10 @@ import ./unit_names { Unit, degree }
 pub data Attempt { quantity: Quantity, slips: List<Slip> = [] }
 
 // How unlikely some slips are. The first number counts for more than the second.
-pub type Doubt = (Int, Int)
+pub type Penalty = (Int, Int)
 
-// Which attempt to use for each of a formula's inputs, and the sum of their doubts.
-type Choice { picks: List<Size> = [], doubt: Doubt = (0, 0) }
+// Which attempt to use for each of a formula's inputs, and the sum of their penalties.
+type Choice { picks: List<Size> = [], penalty: Penalty = (0, 0) }
 
 // The ways to choose multiply with each symbol, so only the likeliest are followed.
 const max_choices = 200
@@ -22,7 +22,7 @@ const max_choices = 200
 pub fn attempts_at(
   line: Line,
   in_hand: [List<Attempt>],
-  doubt: fn([Slip]) -> Doubt,
+  penalty: fn([Slip]) -> Penalty,
 ) -> List<Attempt> {
   claim every attempt in result {
     every slip in attempt.slips { comes_in(slip, line, in_hand) }
@@ -30,7 +30,7 @@ pub fn attempts_at(
 
   formula = line.formula else return []
   var attempts = List<Attempt>()
-  for choice in choices(line, in_hand, doubt) {
+  for choice in choices(line, in_hand, penalty) {
     var scope = Scope(), slips = List<Slip>()
     for index, input in line.inputs {
       picked = in_hand[input.line][choice.picks[index]]
@@ -42,7 +42,7 @@ pub fn attempts_at(
     attempts.push(Attempt { quantity, slips })
   }
 
-  likeliest_first(attempts, doubt)
+  likeliest_first(attempts, penalty)
 }
 
 // Whether the slip is in one of the values that the line could have used.
@@ -52,28 +52,28 @@ pub spec fn comes_in(slip: Slip, line: Line, in_hand: [List<Attempt>]) -> Bool {
   }
 }
 
-// This finds each doubt once, where a sort's key would be found at every comparison.
-pub fn likeliest_first(attempts: [Attempt], doubt: fn([Slip]) -> Doubt) -> List<Attempt> {
+// This finds each penalty once, where a sort's key would be found at every comparison.
+pub fn likeliest_first(attempts: [Attempt], penalty: fn([Slip]) -> Penalty) -> List<Attempt> {
   claim every ranked in result {
     any attempt in attempts { identical(ranked, attempt) }
   }
 
-  ranks = List.filled_by(attempts.size, at => (doubt(attempts[at].slips), at))
+  ranks = List.filled_by(attempts.size, at => (penalty(attempts[at].slips), at))
   ranks.sorted().map(((_, at)) => attempts[at])
 }
 
-fn choices(line: Line, in_hand: [List<Attempt>], doubt: fn([Slip]) -> Doubt) -> List<Choice> {
+fn choices(line: Line, in_hand: [List<Attempt>], penalty: fn([Slip]) -> Penalty) -> List<Choice> {
   var likeliest: List<Choice> = [Choice {}]
   for input in line.inputs {
-    doubts = in_hand[input.line].map(option => doubt(option.slips))
+    penalties = in_hand[input.line].map(option => penalty(option.slips))
     likeliest = likeliest.flat_map(
-      choice => List.filled_by(doubts.size, pick => choice.then(pick, doubts[pick]))
+      choice => List.filled_by(penalties.size, pick => choice.then(pick, penalties[pick]))
     )
 
     // The first choice copies every displayed result. That's a single habit, so it's kept however
     // many slips it takes.
     if likeliest.size > max_choices {
-      likeliest[1..].sort_by(choice => choice.doubt)
+      likeliest[1..].sort_by(choice => choice.penalty)
       likeliest.truncate(max_choices)
     }
   }
@@ -81,8 +81,8 @@ fn choices(line: Line, in_hand: [List<Attempt>], doubt: fn([Slip]) -> Doubt) -> 
   likeliest
 }
 
-fn Choice.then(self, pick: Size, doubt: Doubt) -> Choice {
-  Choice { picks: @picks + [pick], doubt: (@doubt.0 + doubt.0, @doubt.1 + doubt.1) }
+fn Choice.then(self, pick: Size, penalty: Penalty) -> Choice {
+  Choice { picks: @picks + [pick], penalty: (@penalty.0 + penalty.0, @penalty.1 + penalty.1) }
 }
 
 // Returns what could be read off the line at this position, rightly or wrongly. The first is

@@ -4,8 +4,8 @@ import ./line { Trouble }
 import ./measurement { Measurement, Quantity }
 
 // The ways to put something other than its true value into a formula. Where several would explain
-// a result, those with the least `doubt` are chosen.
-pub table SlipKind | doubt: Int {
+// a result, those with the least `penalty` are chosen.
+pub table SlipKind | penalty: Int {
   as_displayed     | 1
   outdated         | 3
   unconverted      | 4

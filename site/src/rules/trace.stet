@@ -1,5 +1,5 @@
 // Finds how an author came by a wrong result, by redoing the solution with the usual slips.
-import ./attempt { Attempt, Doubt, attempts_at, likeliest_first, readings, slipped }
+import ./attempt { Attempt, Penalty, attempts_at, likeliest_first, readings, slipped }
 import ./blame { are_behind, each_stems_from, stem_from }
 import ./cause { Slip, compare }
 import ./line { Line }
@@ -69,8 +69,8 @@ pub fn Tracer.follow(edit self, line: Line, past: [Attempt], excuses: [Size]) ->
   }
 
   at = @in_hand.size
-  attempts = attempts_at(line, @in_hand, slips => @doubt(slips))
-  suspects = likeliest_first(attempts + past, slips => @doubt(slips))
+  attempts = attempts_at(line, @in_hand, slips => @penalty(slips))
+  suspects = likeliest_first(attempts + past, slips => @penalty(slips))
   finding = if line.is_right() {
     Finding { cause: :unexplained }
   } else if line.is_held() {
@@ -153,9 +153,9 @@ fn Tracer.copies_wrong_result(self, slip: Slip) -> Bool {
 
 // An explanation that needs no new slip beats any that does. After that, the author most likely
 // copied what's on the page.
-fn Tracer.doubt(self, slips: [Slip]) -> Doubt {
-  new = slips.sum(slip => if @reported_at(slip) is none { slip.kind.doubt } else { 0 })
-  (new, slips.sum(slip => if slip.kind == :as_displayed { -1 } else { slip.kind.doubt }))
+fn Tracer.penalty(self, slips: [Slip]) -> Penalty {
+  new = slips.sum(slip => if @reported_at(slip) is none { slip.kind.penalty } else { 0 })
+  (new, slips.sum(slip => if slip.kind == :as_displayed { -1 } else { slip.kind.penalty }))
 }
 
 fn Tracer.explain(self, line: Line, attempts: [Attempt]) -> Finding {
