@@ -2,7 +2,8 @@
 import ./cause { Slip, SlipKind }
 import ./evaluate { Scope, evaluate }
 import ./line { Input, Line }
-import ./measurement { Measurement, Quantity }
+import ./measurement { Measurement }
+import ./quantity { Quantity }
 import ./unit_names { Unit, degree }
 
 // A value, and the slips that lead to it.

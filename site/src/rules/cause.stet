@@ -1,7 +1,8 @@
 // The reasons why a line can be wrong.
 import ./figure { Figure }
 import ./line { Trouble }
-import ./measurement { Measurement, Quantity }
+import ./measurement { Measurement }
+import ./quantity { Quantity }
 
 // The ways to put something other than its true value into a formula. Where several would explain
 // a result, those with the least `penalty` are chosen.

@@ -1,4 +1,5 @@
 // Offers to put the recomputed value in place of a wrong or missing one.
+import ./agreement { agrees }
 import ./doubt { rests_on_doubt, spread_of_doubt }
 import ./line { Line }
 import ./problem { Answer, Given, Id, Problem, Step }
@@ -33,7 +34,7 @@ spec fn mends(correction: Correction, line: Line) -> Bool {
     } else {
       line.exact is some(exact)
         and line.read_value(correction.text) returns reread
-        and reread.states(exact)
+        and agrees(reread, exact)
     }
 }
 
@@ -54,7 +55,7 @@ fn correction_of(line: Line) -> Correction? {
   // A value may not survive being printed, as when it's too large for the author's unit.
   text = (try line.true_value(line.fair_figures())).text()
   reread = line.read_value(text) catch _ { return none }
-  if reread.states(exact) { Correction { id: line.id, text } } else { none }
+  if agrees(reread, exact) { Correction { id: line.id, text } } else { none }
 }
 
 pub fn apply(edit problem: Problem, corrections: [Correction]) {

@@ -1,7 +1,7 @@
 // Finds the temperatures that the page may have misread. A difference with no Δ, or a conversion by
 // hand, comes out hundreds of kelvins from what the author meant, and looks like any other slip.
 import ./kinds { Kind }
-import ./measurement { Quantity }
+import ./quantity { Quantity }
 import ./report { Report }
 import ./working { feeds }
 

@@ -5,9 +5,9 @@ import ./figure { Figure }
 import ./formula { Formula, Function, Operator }
 import ./fraction { Fraction }
 import ./laws { adds_unlike, lawful_dimension, may_be_zero, written_fraction }
-import ./measurement { Quantity, is_in_range }
 import ./negligible { Part }
 import ./noise { Noise }
+import ./quantity { Quantity, is_in_range }
 import ./symbol { Symbol }
 import ./unit_names { degree }
 

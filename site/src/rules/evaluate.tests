@@ -1,5 +1,6 @@
 import ./helpers { Moves, formula_from }
 import ./measurement { Measurement }
+import ./restating { in_si }
 
 fn work_out(formula: Str) -> Text {
   var scope = Scope()
@@ -7,7 +8,7 @@ fn work_out(formula: Str) -> Text {
     scope[Symbol(name)] = Measurement.read(value).quantity()
   }
 
-  Measurement.in_si(evaluate(Formula.read(formula), scope), 4).text()
+  in_si(evaluate(Formula.read(formula), scope), 4).text()
 }
 
 expect work_out("d + h") == "8.500 m"

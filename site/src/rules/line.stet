@@ -1,11 +1,15 @@
 // One given, step or answer, after it has been read and worked out at full precision.
+import ./agreement { agrees }
 import ./book { Standing }
 import ./conversion { Conversion }
 import ./dimension { Dimension }
 import ./evaluate { Fault }
 import ./formula { Formula }
-import ./measurement { Measurement, Quantity, is_temperature }
+import ./measurement { Measurement }
 import ./problem { Id, Role }
+import ./quantity { Quantity }
+import ./restating { in_si, restate }
+import ./settling { is_temperature, settle_zero }
 import ./symbol { Symbol }
 
 pub type Field = symbol | formula | value
@@ -59,7 +63,7 @@ pub data Line {
 
 pub fn Line.is_right(self) -> Bool {
   (none, some(shown), some(exact)) = (@trouble, @shown, @exact) else return false
-  if @role == :given { not @is_held() } else { shown.states(exact) }
+  if @role == :given { not @is_held() } else { agrees(shown, exact) }
 }
 
 pub fn Line.is_held(self) -> Bool { @standing is :held(_) }
@@ -82,7 +86,7 @@ pub fn Line.read_value(self, text: Str) -> Measurement {
   claim if succeeds and result.is_bare_zero() { not is_temperature(result.unit.dimension, @symbol) }
 
   needed = if @role == :given { @need.zeros.first() } else { @exact?.dimension }
-  written = Measurement.read(text, @symbol).standing_for(needed, @symbol)
+  written = settle_zero(Measurement.read(text, @symbol), needed, @symbol)
   figures = if @role == :given { 2 } else { @usual_figures() }
   Measurement { ..written, figure: written.figure.read_to(figures) }
 }
@@ -97,10 +101,10 @@ pub fn Line.fair_figures(self) -> Int { max(@shown?.figure.count() else 0, @usua
 pub fn Line.true_value(self, figures: Int) -> Measurement? {
   exact = try @exact
   if @shown is some(shown) {
-    shown.restate(exact, figures)
+    restate(shown, exact, figures)
   } else if @need.is_open and exact.value == 0.0 {
-    Measurement.in_si(Quantity { ..exact, dimension: Dimension() }, figures)
+    in_si(Quantity { ..exact, dimension: Dimension() }, figures)
   } else {
-    Measurement.in_si(exact, figures)
+    in_si(exact, figures)
   }
 }

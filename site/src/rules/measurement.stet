@@ -1,24 +1,15 @@
 // A figure with its unit, as an author writes a given, a displayed result or a printed answer.
 import unicode
-import ./dimension { Dimension }
-import ./figure { Figure, Notation }
-import ./kinds { Kind, si_unit }
+import ./figure { Figure }
 import ./noise { Noise }
+import ./quantity { Quantity, is_in_range }
+import ./settling { under_symbol }
 import ./symbol { Symbol }
 import ./tokens { Token, Tokens, Unreadable, out_of_range, scientific, unexpected }
 import ./unit { WrittenUnit, read_exponent, read_unit }
 import ./unit_names { Unit }
 
-// A value in SI base units, at full precision.
-pub data Quantity { value: F64, dimension: Dimension, noise: Noise = Noise {} }
-
 pub data Measurement { figure: Figure, unit: Unit, label: Text }
-
-// Values and units are kept within these sizes, so that no conversion can overflow.
-// A float that's far too small becomes zero, so the caller says whether the true value may be zero.
-pub fn is_in_range(value: F64, allows_zero: Bool) -> Bool {
-  (value == 0.0 and allows_zero) or 1e-200 <= value.abs() <= 1e200
-}
 
 fn is_usable(unit: Unit) -> Bool { 1e-100 <= unit.size <= 1e100 }
 
@@ -38,7 +29,8 @@ pub fn Measurement.read(text: Str, symbol: Symbol? = none) -> Measurement {
 
   input.finish()
 
-  measurement = Measurement { figure, unit: written.unit, label: written.label }.under(symbol)
+  measurement =
+    under_symbol(Measurement { figure, unit: written.unit, label: written.label }, symbol)
   allows_zero = figure.digits == 0 or measurement.unit.zero != 0.0
   if not is_usable(measurement.unit) or not is_in_range(measurement.quantity().value, allows_zero) {
     fail out_of_range()
@@ -51,36 +43,7 @@ pub fn Measurement.try_read(text: Str, symbol: Symbol? = none) -> Measurement? {
   Measurement.read(text, symbol) catch _ { return none }
 }
 
-// Settles what the unit alone can't: whether °C or °F is a difference, and what a revolution is.
-pub fn Measurement.under(self, symbol: Symbol?) -> Measurement {
-  unit = match symbol {
-    some(name) if name.is_change() => Unit { ..@unit, zero: 0.0 }
-    some(name) if name.counts_revolutions() => @unit.counting_revolutions()
-    else => @unit
-  }
-
-  Measurement { ..self, unit }
-}
-
 pub fn Measurement.is_bare_zero(self) -> Bool { @figure.digits == 0 and @label.is_empty() }
-
-// A difference of temperature isn't one, since its zero is the same on every scale.
-pub fn is_temperature(dimension: Dimension, symbol: Symbol?) -> Bool {
-  dimension.matches(Kind.temperature.dimension) and not (symbol is some(name) and name.is_change())
-}
-
-// Gives a bare zero the dimension that's needed, though it's still printed with no unit. It never
-// stands for a temperature, since 0 K isn't 0 °C.
-pub fn Measurement.standing_for(self, needed: Dimension?, symbol: Symbol?) -> Measurement {
-  // It's printed as it was typed, and nothing but a bare zero is changed at all.
-  claim identical(result, Measurement { ..self, unit: result.unit })
-  claim identical(result, self) or (@figure.digits == 0 and @label == "")
-
-  if not @is_bare_zero() { return self }
-  dimension = needed else Dimension()
-  unit = if is_temperature(dimension, symbol) { Unit {} } else { Unit { dimension } }
-  Measurement { ..self, unit }
-}
 
 // Finds a 1 that stands by itself before the first slash. In "0.050 1/s" that's no group of digits.
 fn find_lone_one(text: Str) -> Size? {
@@ -180,52 +143,6 @@ pub fn Measurement.number_for(self, quantity: Quantity) -> (F64, F64) {
 
   // Taking off a scale's zero cancels terms as a sum does, so a hidden one may be all that's left.
   (0.0, if quantity.noise.may_hide_a_term { spread / @unit.size } else { 0.0 })
-}
-
-// Whether this is a correct way to print the quantity, wherever in its noise the true value lies.
-// If the noise is slight, a value that's within it of a half is taken for that half.
-pub fn Measurement.states(self, quantity: Quantity) -> Bool {
-  if not @unit.dimension.matches(quantity.dimension) { return false }
-
-  (number, spread) = @number_for(quantity)
-  if @figure.dwarfs(spread) {
-    @figure.is_rounding_of(number - spread) or @figure.is_rounding_of(number + spread)
-  } else {
-    @figure.is_rounding_of(number - spread) and @figure.is_rounding_of(number + spread)
-  }
-}
-
-// Whether the quantity's noise leaves it open if this is right or wrong.
-pub fn Measurement.is_too_fine_for(self, quantity: Quantity) -> Bool {
-  (number, spread) = @number_for(quantity)
-  (low, high) = @figure.bounds()
-  @unit.dimension.matches(quantity.dimension)
-    and (@figure.digits != 0 or number == 0.0)
-    and low - spread <= number <= high + spread
-    and not @states(quantity)
-}
-
-pub fn Measurement.in_si(quantity: Quantity, figures: Int) -> Measurement {
-  Measurement {
-    figure: sure_figure(quantity.value, quantity.noise.size, figures),
-    unit: Unit { dimension: quantity.dimension },
-    label: si_unit(quantity.dimension),
-  }
-}
-
-// Writes a quantity in this measurement's unit and style, or in SI if that unit doesn't suit it.
-pub fn Measurement.restate(self, quantity: Quantity, figures: Int) -> Measurement {
-  if not @unit.dimension.matches(quantity.dimension) { return Measurement.in_si(quantity, figures) }
-  if @is_bare_zero() and quantity.value != 0.0 { return Measurement.in_si(quantity, figures) }
-  (number, spread) = @number_for(quantity)
-  notation = if @figure.notation == :scientific { Notation.scientific } else { Notation.either }
-  Measurement { ..self, figure: Figure { ..sure_figure(number, spread, figures), notation } }
-}
-
-// Rounds to that many figures, or to fewer if the last would be near the noise.
-fn sure_figure(number: F64, spread: F64, figures: Int) -> Figure {
-  sure = number.abs().log10().floor() - spread.log10().ceil()
-  Figure.nearest(number, if spread == 0.0 { figures } else { sure.to_int_clamped(1, figures) })
 }
 
 pub fn Measurement.text(self) -> Text {

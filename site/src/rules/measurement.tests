@@ -1,10 +1,12 @@
+import ./agreement { agrees }
 import ./figure { max_figures }
 import ./helpers { book_of, outline, solved }
 import ./kinds { Kind }
+import ./restating { restate }
 import ./sheet { Sheet }
 
 fn is_same(shown: Str, exact: Str) -> Bool {
-  Measurement.read(shown).states(Measurement.read(exact).quantity())
+  agrees(Measurement.read(shown), Measurement.read(exact).quantity())
 }
 
 test "units convert as the handbooks say" {
@@ -55,7 +57,7 @@ expect Measurement.read("6.626 070 15").text() == "6.62607015"
 expect Measurement.read("4 nV/Hz^(1/2)").text() == "4 nV/Hz^(1/2)"
 expect Measurement.read("35.0 deg").text() == "35.0°"
 
-expect Measurement.read("1 km/h").restate(Measurement.read("10 m/s").quantity(), 3).text()
+expect restate(Measurement.read("1 km/h"), Measurement.read("10 m/s").quantity(), 3).text()
   == "36.0 km/h"
 
 test "what can't be read is refused" {

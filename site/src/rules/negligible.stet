@@ -5,8 +5,8 @@ import ./evaluate { Fault }
 import ./figure { Figure }
 import ./formula { Function, Operator }
 import ./fraction { Fraction }
-import ./measurement { Quantity }
 import ./noise { Noise }
+import ./quantity { Quantity }
 
 // The size is at most e to the power `log_size`, which may be far too small for a float.
 pub data Bound { log_size: F64, dimension: Dimension, may_be_negative: Bool }

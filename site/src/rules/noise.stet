@@ -1,7 +1,7 @@
 // How far a float may have strayed from the true value. That's usually a few parts in 10¹⁶, but
 // where terms nearly cancel it can be all that's left, as in γ − 1 at an everyday speed.
 import ./formula { Function }
-import ./measurement { Quantity }
+import ./quantity { Quantity }
 
 // The true value is within `size` of the float. If a far smaller term went into it, what's left
 // when the rest cancels may be that term's doing, and so can't be taken for zero.

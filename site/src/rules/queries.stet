@@ -1,9 +1,11 @@
 // Things that a copy editor would ask about. They may be deliberate, so they don't fail the check.
 import unicode
+import ./agreement { agrees }
 import ./book { BookValue }
 import ./line { Line }
 import ./measurement { Measurement }
 import ./report { Report }
+import ./settling { under_symbol }
 
 pub data Query { at: Size, text: Text }
 
@@ -49,10 +51,10 @@ fn differs_from_statement(given: Line, stated: [Measurement], unused: [Measureme
 
 fn is_stated(line: Line, quantity: Measurement) -> Bool {
   line.shown?.text() == quantity.text()
-    or (line.exact is some(exact) and quantity.under(line.symbol).states(exact))
+    or (line.exact is some(exact) and agrees(under_symbol(quantity, line.symbol), exact))
     or (line.is_held()
       and line.shown is some(typed)
-      and quantity.under(line.symbol).states(typed.quantity()))
+      and agrees(under_symbol(quantity, line.symbol), typed.quantity()))
 }
 
 // Counting figures is only a rule of thumb, so an answer may have one more or one fewer.

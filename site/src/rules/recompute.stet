@@ -1,4 +1,5 @@
 // Reads a problem from top to bottom, and works out every line from the givens.
+import ./agreement { is_too_fine }
 import ./book { BookValue, standing_in }
 import ./clashes { needs_with_clashes }
 import ./conversion { conversion_in }
@@ -9,9 +10,10 @@ import ./formula { Formula }
 import ./holding { are_held_to, has_its_standing }
 import ./kinds { Kind }
 import ./line { Input, Line, Need, Trouble }
-import ./measurement { Measurement, is_temperature }
+import ./measurement { Measurement }
 import ./precision { figures_come_from_givens, have_their_figures, inherits_figures }
 import ./problem { Answer, Given, Problem, Step }
+import ./settling { is_temperature, settle_zero }
 import ./symbol { Symbol }
 import ./working {
   are_linked, has_clash, has_formula, has_its_value, has_no_bare_temperature, has_values_from,
@@ -114,7 +116,7 @@ fn given_line(given: Given, need: Need, above: [Line], book: [BookValue]) -> Lin
     line.exact = taken.quantity()
     line.earlier = given.earlier
       .filter_map(text => Measurement.try_read(text, line.symbol))
-      .map(earlier => earlier.standing_for(shown.unit.dimension, symbol))
+      .map(earlier => settle_zero(earlier, shown.unit.dimension, symbol))
       .filter(earlier => not are_equal(earlier, shown) and not are_equal(earlier, taken))
     line.figures = if is_exact(taken) { none } else { taken.figure.count() }
   }
@@ -327,5 +329,5 @@ fn read_shown(edit line: Line, text: Str) {
   if text.is_blank() { return note(edit line, :blank(:value)) }
   shown = line.read_value(text) catch e { return note(edit line, :unreadable(:value, e.why)) }
   line.shown = shown
-  if line.exact is some(exact) and shown.is_too_fine_for(exact) { note(edit line, :too_fine) }
+  if line.exact is some(exact) and is_too_fine(shown, exact) { note(edit line, :too_fine) }
 }

@@ -1,4 +1,5 @@
 // Finds how an author came by a wrong result, by redoing the solution with the usual slips.
+import ./agreement { agrees }
 import ./attempt { Attempt, Penalty, attempts_at, likeliest_first, readings, slipped }
 import ./blame { are_behind, each_stems_from, stem_from }
 import ./cause { Slip, compare }
@@ -130,7 +131,8 @@ fn hidden_in(line: Line, attempts: [Attempt]) -> List<Attempt> {
   var hidden = List<Attempt>()
   for attempt in attempts {
     if hidden.size == max_hidden { break }
-    if not attempt.slips.is_empty() and (line.shown?.states(attempt.quantity) else true) {
+    if not attempt.slips.is_empty()
+        and (line.shown.map(shown => agrees(shown, attempt.quantity)) else true) {
       hidden.push(attempt)
     }
   }
@@ -195,7 +197,7 @@ fn Tracer.explain(self, line: Line, attempts: [Attempt]) -> Finding {
 // The attempt gives the displayed result, or it and another with the same slips lie on either side.
 spec fn fits(shown: Measurement, attempt: Attempt, attempts: [Attempt]) -> Bool {
   target = shown.quantity().value
-  shown.states(attempt.quantity) or any other in attempts {
+  agrees(shown, attempt.quantity) or any other in attempts {
     other.slips == attempt.slips
       and (other.quantity.value < target) != (attempt.quantity.value < target)
   }
@@ -223,7 +225,7 @@ fn find_match(attempts: [Attempt], shown: Measurement, is_wrong: fn(Slip) -> Boo
 
     // Most attempts aren't even close, and the exact comparison takes longer.
     is_close = (attempt.quantity.value - target.value).abs() <= last_digit
-    if is_close and shown.states(attempt.quantity) { return attempt }
+    if is_close and agrees(shown, attempt.quantity) { return attempt }
     if attempt.slips.any(is_wrong) and attempt.quantity.dimension.matches(target.dimension) {
       if attempt.quantity.value < target.value {
         below.add(attempt.slips)

@@ -1,7 +1,7 @@
 import ./dimension { Dimension }
 import ./evaluate { Scope, evaluate }
 import ./helpers { Moves, formula_from }
-import ./measurement { Quantity }
+import ./quantity { Quantity }
 
 // Angle brackets mark what's stacked, raised or under a root.
 fn outline(pieces: [Piece]) -> Text {

@@ -3,8 +3,9 @@ import ./book { BookValue }
 import ./check { check }
 import ./correction { apply, corrections_from }
 import ./line { Line }
-import ./measurement { Measurement, Quantity }
+import ./measurement { Measurement }
 import ./problem { Id, Problem }
+import ./quantity { Quantity }
 import ./recompute { recompute }
 import ./report { Report }
 
