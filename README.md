@@ -141,6 +141,7 @@ In the first five, a wrong number can be stamped "Checked".
 ## The code
 
 - `site/src/rules/` has no vars or views. Start at `check.stet`, where `recompute` works out each line, `trace` proposes causes, and `report` decides the verdicts. `noise.stet` bounds the floats' rounding errors, and `negligible.stet` the parts that are too small for a float. `zeros.stet` proposes the units of bare zeros, from the equations that `equations.stet` reads and `unknowns.stet` solves, and `clashes.stet` finds the zeros behind a clash. `conversion.stet` recognizes conversions by hand. `doubt.stet` finds the lines that no button may change. `book.stet` compares a given with the book's values, `excuses.stet` finds the results that are only wrong on their account, `held_list.stet` lists the held problems, and `update.stet` updates them.
+- `reading.stet` reads a typed value, `settling.stet` settles its temperatures and bare zeros, `agreement.stet` judges it, and `restating.stet` prints a recomputed one. `prose.stet` finds the quantities in a problem's wording.
 - `laws.stet`, `working.stet`, `precision.stet`, `holding.stet` and `blame.stet`, in that folder, never run. They define what the claims say.
 - `library.stet`, `book_list.stet`, `desk.stet` and `screens.stet`, in `site/src/`, hold the state, and `views/` draws it.
 - `saved/` records the layout of what's kept in the browser, and `proofs/found/` has the proofs that took a long search.

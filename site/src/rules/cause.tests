@@ -1,5 +1,7 @@
+import ./reading { read_measurement }
+
 fn cause_of(shown: Str, exact: Str) -> Cause {
-  compare(Measurement.read(shown), Measurement.read(exact).quantity())
+  compare(read_measurement(shown), read_measurement(exact).quantity())
 }
 
 expect cause_of("14.4 m/s", "14.37 m") == :dimension

@@ -5,6 +5,7 @@ import ./figure { Figure }
 import ./formula { Formula }
 import ./line { Line }
 import ./measurement { Measurement }
+import ./reading { try_measurement }
 import ./unit_names { ice_point }
 
 // The `offset` is the 273 between °C and K, as in T = T_C + 273. A `factor` takes one unit to
@@ -119,7 +120,7 @@ fn is_near(scale: F64, factor: F64) -> Bool { (scale / factor - 1.0).abs() <= 0.
 
 // An author takes rpm to rad/s with 2π/60, even on a line where a revolution counts as one.
 fn usual_size(value: Measurement) -> F64 {
-  Measurement.try_read("1 {value.label}")?.unit.size else value.unit.size
+  try_measurement("1 {value.label}")?.unit.size else value.unit.size
 }
 
 // Whether the line, or one that feeds it, displays a wrong result or is a held given.

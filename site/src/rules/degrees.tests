@@ -1,5 +1,5 @@
 import ./helpers { outline, solved }
-import ./measurement { Measurement }
+import ./reading { read_measurement, try_measurement }
 
 test "20° C is a temperature, and not an angle times a charge" {
   degrees = each("° C", " deg C")
@@ -39,7 +39,7 @@ test "degrees on a scale are a temperature or are refused, however they're space
   is_sign_first = each(true, false)
   name = if is_sign_first { "{sign}{gap}{scale.letter}" } else { "{scale.letter}{gap}{sign}" }
 
-  found = Measurement.try_read("{degrees} {setting.text.replace("#", name)}") else {
+  found = try_measurement("{degrees} {setting.text.replace("#", name)}") else {
     expect not (is_sign_first and sign is "°" | "deg" and scale != :kelvin)
     return
   }
@@ -47,7 +47,7 @@ test "degrees on a scale are a temperature or are refused, however they're space
   // With the letter first, as in 20 C°, it's a difference.
   zero = if setting == :alone and is_sign_first { scale.zero } else { 0.0 }
   kelvins = F64(degrees) * scale.size.pow(setting.power) + zero
-  expected = Measurement.read("1 K^{setting.power.to_fixed(0)} {setting.others}")
+  expected = read_measurement("1 K^{setting.power.to_fixed(0)} {setting.others}")
   expect found.unit.dimension == expected.unit.dimension
   expect (found.quantity().value / kelvins - 1.0).abs() < 1e-12
 }

@@ -1,11 +1,11 @@
 import ./helpers { Moves, formula_from }
-import ./measurement { Measurement }
+import ./reading { read_measurement }
 import ./restating { in_si }
 
 fn work_out(formula: Str) -> Text {
   var scope = Scope()
   for (name, value) in [("d", "8 m"), ("h", "50 cm"), ("t", "2 s"), ("m", "3 kg"), ("n", "2")] {
-    scope[Symbol(name)] = Measurement.read(value).quantity()
+    scope[Symbol(name)] = read_measurement(value).quantity()
   }
 
   in_si(evaluate(Formula.read(formula), scope), 4).text()

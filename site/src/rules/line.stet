@@ -8,6 +8,7 @@ import ./formula { Formula }
 import ./measurement { Measurement }
 import ./problem { Id, Role }
 import ./quantity { Quantity }
+import ./reading { read_measurement }
 import ./restating { in_si, restate }
 import ./settling { is_temperature, settle_zero }
 import ./symbol { Symbol }
@@ -86,7 +87,7 @@ pub fn Line.read_value(self, text: Str) -> Measurement {
   claim if succeeds and result.is_bare_zero() { not is_temperature(result.unit.dimension, @symbol) }
 
   needed = if @role == :given { @need.zeros.first() } else { @exact?.dimension }
-  written = settle_zero(Measurement.read(text, @symbol), needed, @symbol)
+  written = settle_zero(read_measurement(text, @symbol), needed, @symbol)
   figures = if @role == :given { 2 } else { @usual_figures() }
   Measurement { ..written, figure: written.figure.read_to(figures) }
 }

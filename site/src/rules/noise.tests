@@ -2,7 +2,7 @@
 import ./correction { corrections_from }
 import ./figure { Figure }
 import ./helpers { outline, solved }
-import ./measurement { Measurement }
+import ./reading { read_measurement }
 import ./unit_names { metric_units, other_units }
 
 fn kinetic_energy(speed: Str, shown: Str) -> Text {
@@ -124,7 +124,7 @@ test "however nearly terms cancel, no wrong digit is passed or offered, and no r
     }
 
     for correction in corrections_from(sheet.report, 1) {
-      offered = Measurement.read(correction.text).figure
+      offered = read_measurement(correction.text).figure
       expect offered.digits != 0 and digits_off(offered, truth) <= 0.52
     }
   }

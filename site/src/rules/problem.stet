@@ -1,6 +1,6 @@
 // A problem just as its author typed it. Everything else is worked out from this.
 import json { Json }
-import ./measurement { Measurement }
+import ./reading { try_measurement }
 
 pub table Role | heading: Str {
   given        | "Given"
@@ -98,7 +98,7 @@ pub fn Problem.remove_row(edit self, id: Id) {
 // Keeps the present value as an earlier one, before it's replaced.
 pub fn Given.remember_value(edit self) {
   value = copy @value
-  if Measurement.try_read(value) is none { return }
+  if try_measurement(value) is none { return }
   @earlier = @former_values() + [value]
 }
 

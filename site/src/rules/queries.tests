@@ -1,14 +1,10 @@
 import ./check { check }
 import ./helpers { problem_of }
+import ./reading { read_measurement }
 import ./samples { samples }
 
 fn asked(statement: Str, rows: [Str]) -> List<Text> {
   queries_on(check(problem_of(rows)), statement).map(query => query.text)
-}
-
-test "quantities are picked out of prose" {
-  found = quantities_in("In 1905, 2 rays at 3.00 × 10^8 m/s crossed 12 000 km at 35°.")
-  expect found.map(quantity => quantity.text()) == ["3.00 × 10⁸ m/s", "12000 km", "35°"]
 }
 
 test "a given that differs from the statement is queried" {
@@ -65,17 +61,8 @@ test "a stated quantity is queried just when its given differs, wherever it stan
   number = each("2.5", "−2.5", "12 500", "2.5 × 10^-3")
   statement = sentence.replace("#", number + each(" ", "\u{a0}", "-", "") + unit)
 
-  stated = Measurement.read("{number} {unit}").text()
+  stated = read_measurement("{number} {unit}").text()
   expect asked(statement, ["x = {number} {unit}"]).is_empty()
   expect asked(statement, ["x = 7.0 {unit}"]) is [query]
     and query.starts_with("The problem says {stated}, but")
-}
-
-test "the 1 of a stated 1/s is neither a digit of its number nor a number of its own" {
-  unit = each("1/s", "1 / s")
-  for (number, stated) in [("0.050", "0.050"), ("0.05", "0.05"), ("5.0 × 10^-2", "5.0 × 10⁻²")] {
-    expect quantities_in("It is {number} {unit}.").map(it => it.text()) == ["{stated} 1/s"]
-  }
-
-  expect quantities_in("It is 1,200 {unit}.").is_empty()
 }

@@ -13,6 +13,7 @@ import ./line { Input, Line, Need, Trouble }
 import ./measurement { Measurement }
 import ./precision { figures_come_from_givens, have_their_figures, inherits_figures }
 import ./problem { Answer, Given, Problem, Step }
+import ./reading { try_measurement }
 import ./settling { is_temperature, settle_zero }
 import ./symbol { Symbol }
 import ./working {
@@ -115,7 +116,7 @@ fn given_line(given: Given, need: Need, above: [Line], book: [BookValue]) -> Lin
     taken = line.taken_as() else panic("a given that was read has no value")
     line.exact = taken.quantity()
     line.earlier = given.earlier
-      .filter_map(text => Measurement.try_read(text, line.symbol))
+      .filter_map(text => try_measurement(text, line.symbol))
       .map(earlier => settle_zero(earlier, shown.unit.dimension, symbol))
       .filter(earlier => not are_equal(earlier, shown) and not are_equal(earlier, taken))
     line.figures = if is_exact(taken) { none } else { taken.figure.count() }

@@ -1,6 +1,7 @@
 // Splits what an author types into numbers, words and signs. Text that's pasted from a typeset
 // page, such as "½ m v²", gives the same tokens as its plain spelling.
 import unicode
+import ./digit_gaps { cut_before_lone_one, without_digit_gaps }
 import ./figure { Figure, max_figures }
 import ./kinds { raised_digits }
 
@@ -9,7 +10,7 @@ pub data Unreadable { why: Text }
 
 pub type Token = number(Figure) | word(Text) | sign(Char)
 
-pub type Tokens { all: List<Token>, next: Size = 0 }
+pub type Tokens { all: List<Token>, next: Size = 0, has_lone_one: Bool = false }
 
 // This is far more than fits on a printed line, and it bounds how deep the readers recurse.
 const max_chars = 400
@@ -23,6 +24,13 @@ pub fn Tokens.new(text: Str) -> Tokens {
   }
 
   Tokens { all }
+}
+
+// Unlike a formula, a value may have its digits in groups. A lone 1 is never one of those.
+pub fn Tokens.of_value(text: Str) -> Tokens {
+  plain = text.replace("÷", "/")
+  (grouped, rest) = cut_before_lone_one(plain)
+  Tokens { ..Tokens(without_digit_gaps(grouped) + rest), has_lone_one: not rest.is_empty() }
 }
 
 pub fn Tokens.peek(self) -> Token? { @all.get(@next) }
@@ -42,6 +50,13 @@ pub fn Tokens.eat_all(edit self, wanted: [Token]) -> Bool {
 }
 
 pub fn Tokens.eat(edit self, sign: Char) -> Bool { @eat_all([:sign(sign)]) }
+
+const one = Token.number(Figure.read("1") else panic("1 is a figure"))
+
+// Steps past a value's lone 1, if that's what comes next.
+pub fn Tokens.eat_lone_one(edit self) -> Bool {
+  @has_lone_one and @all.get(@next + 1) == :sign('/') and @eat_all([one])
+}
 
 pub fn Tokens.close_bracket(edit self) {
   if not @eat(')') {

@@ -1,4 +1,4 @@
-import ./measurement { Measurement }
+import ./reading { read_measurement }
 
 // Each unit in base units, from the SI Brochure and NIST SP 811, and not from the page's own table.
 const handbook: List<(Text, Text)> = [
@@ -60,13 +60,13 @@ const bases: List<(Text, Dimension)> = [
 ]
 
 fn is_close(text: Str, other: Str) -> Bool {
-  (a, b) = (Measurement.read(text).quantity(), Measurement.read(other).quantity())
+  (a, b) = (read_measurement(text).quantity(), read_measurement(other).quantity())
   a.dimension == b.dimension and (a.value / b.value - 1.0).abs() < 5e-12
 }
 
 test "each base unit is one of its own dimension, and of no other's" {
   for (name, dimension) in bases {
-    quantity = Measurement.read("1 {name}").quantity()
+    quantity = read_measurement("1 {name}").quantity()
     expect quantity.value == 1.0 and quantity.dimension == dimension
     expect bases.count(other => other.1.matches(dimension)) == 1
   }

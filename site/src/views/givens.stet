@@ -6,7 +6,7 @@ import ../book_list
 import ../desk
 import ../rules/book { BookRow }
 import ../rules/constants { not_covered_by }
-import ../rules/measurement { Measurement }
+import ../rules/reading { try_measurement }
 import ../rules/wording { capitalized }
 import ../rules/problem { Role, Given, Id }
 import ./row { AddButton, MathField, Row }
@@ -108,7 +108,7 @@ view EarlierValues(given: Given, name: Str) {
     >
       view chip(option) {
         {option.label}
-        if Measurement.try_read(option.value) is none { " (can’t be read)" }
+        if try_measurement(option.value) is none { " (can’t be read)" }
       }
     </combobox.MultiSelect>
   </div>

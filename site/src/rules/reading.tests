@@ -6,7 +6,7 @@ import ./restating { restate }
 import ./sheet { Sheet }
 
 fn is_same(shown: Str, exact: Str) -> Bool {
-  agrees(Measurement.read(shown), Measurement.read(exact).quantity())
+  agrees(read_measurement(shown), read_measurement(exact).quantity())
 }
 
 test "units convert as the handbooks say" {
@@ -34,7 +34,7 @@ test "the same number in another dimension isn't the same" {
 }
 
 test "every SI unit that the page prints reads back as itself" (kind: Kind) {
-  quantity = Measurement.read("1 {kind.unit}").quantity()
+  quantity = read_measurement("1 {kind.unit}").quantity()
   expect quantity.value == 1.0 and quantity.dimension == kind.dimension
 }
 
@@ -43,21 +43,21 @@ test "degrees are a temperature alone, and a difference in a larger unit or a ch
   expect is_same("0 °C", "32 °F")
   expect is_same("212.00 °F", "100 °C") and is_same("-40.000 °F", "-40 °C")
   expect is_same("4186 J/(kg K)", "4.186 J/g·°C")
-  expect Measurement.read("20 °C", symbol: Symbol("DeltaT")).quantity().value == 20.0
+  expect read_measurement("20 °C", symbol: Symbol("DeltaT")).quantity().value == 20.0
 }
 
 test "a power of ten can be written in any of the usual ways" {
   text = each("-3.00e8 m", "−3.00 × 10⁸ m", "-3.00x10^8 m", "-3.00 x 10^(8) m", "-3.00*10^8m")
-  expect Measurement.read(text).text() == "−3.00 × 10⁸ m"
+  expect read_measurement(text).text() == "−3.00 × 10⁸ m"
 }
 
-expect Measurement.read("3.00E+8 m").text() == "3.00 × 10⁸ m"
-expect Measurement.read("12 000 kg m^2/s").text() == "12000 kg·m²/s"
-expect Measurement.read("6.626 070 15").text() == "6.62607015"
-expect Measurement.read("4 nV/Hz^(1/2)").text() == "4 nV/Hz^(1/2)"
-expect Measurement.read("35.0 deg").text() == "35.0°"
+expect read_measurement("3.00E+8 m").text() == "3.00 × 10⁸ m"
+expect read_measurement("12 000 kg m^2/s").text() == "12000 kg·m²/s"
+expect read_measurement("6.626 070 15").text() == "6.62607015"
+expect read_measurement("4 nV/Hz^(1/2)").text() == "4 nV/Hz^(1/2)"
+expect read_measurement("35.0 deg").text() == "35.0°"
 
-expect restate(Measurement.read("1 km/h"), Measurement.read("10 m/s").quantity(), 3).text()
+expect restate(read_measurement("1 km/h"), read_measurement("10 m/s").quantity(), 3).text()
   == "36.0 km/h"
 
 test "what can't be read is refused" {
@@ -74,19 +74,19 @@ test "what can't be read is refused" {
     "5 Tm^99",
     "5 m + 2 s",
   )
-  expect Measurement.read(text) fails Unreadable { .. }
+  expect read_measurement(text) fails Unreadable { .. }
 }
 
 test "a number that's too small for a float isn't read as zero" {
-  expect Measurement.read("0.{"0".repeat(330)}1 m") fails Unreadable { .. }
-  expect Measurement.read("0.{"0".repeat(50)}1e-200 fm^6") fails Unreadable { .. }
-  expect Measurement.read("-273.15 °C").quantity().value == 0.0
+  expect read_measurement("0.{"0".repeat(330)}1 m") fails Unreadable { .. }
+  expect read_measurement("0.{"0".repeat(50)}1e-200 fm^6") fails Unreadable { .. }
+  expect read_measurement("-273.15 °C").quantity().value == 0.0
 }
 
-expect Measurement.read("-10^5 Pa").text() == "−1 × 10⁵ Pa"
+expect read_measurement("-10^5 Pa").text() == "−1 × 10⁵ Pa"
 
 test "two numbers aren't joined unless they're groups of three" {
-  expect Measurement.read(each("120 5 m", "100 25 m", "1.5 100 m")) fails Unreadable { .. }
+  expect read_measurement(each("120 5 m", "100 25 m", "1.5 100 m")) fails Unreadable { .. }
 }
 
 fn decay(rate: Str, left: Str) -> Sheet {
@@ -115,19 +115,19 @@ test "a value in 1/s may be the book's, or an earlier one" {
 }
 
 test "a 1 with no slash after it is still a digit, and a mixed number is still refused" {
-  expect Measurement.read("0.050 1 m").text() == "0.0501 m"
-  expect Measurement.read(each("1 1/2 m", "0.050 1/2 m")) fails Unreadable { .. }
+  expect read_measurement("0.050 1 m").text() == "0.0501 m"
+  expect read_measurement(each("1 1/2 m", "0.050 1/2 m")) fails Unreadable { .. }
 }
 
 test "a 1 before a slash is only the unit's if it stands alone after the number" {
   for text in [
     "1/s", "− 1 / s", "0.0501/s", "12 001/s", "0.050 01/s", "5e-1/s", "10^ 1/s", ".1/s",
   ] {
-    expect Measurement.read(text).label == "/s"
+    expect read_measurement(text).label == "/s"
   }
 
   for text in ["0.5 001/s", "5 1.0/s", "5 m 1/s", "5 1 m^1/s", "5 1 1/s", "5 1/"] {
-    expect Measurement.read(text) fails Unreadable { .. }
+    expect read_measurement(text) fails Unreadable { .. }
   }
 }
 
@@ -141,7 +141,7 @@ test "digits are joined just when they're grouped in threes from the point" (wid
     ("0.{c} {d}", c.size == 3 and d.size <= 3),
     ("{a} {b}.{c} {d}", a.size <= 3 and b.size == 3 and c.size == 3 and d.size <= 3),
   )
-  expect Measurement.try_read("{text.replace(" ", gap)} m")?.figure.text()
+  expect try_measurement("{text.replace(" ", gap)} m")?.figure.text()
     == if is_grouped { some(text.replace(" ", "")) } else { none }
 }
 
@@ -164,11 +164,11 @@ test "a value's number is the same whichever unit follows it, and is printed so"
   // These two would make "0.123 1 /s", in which the 1 is the unit's.
   if number.ends_with(" 1") and unit == "/s" { return }
 
-  found = Measurement.try_read(number + each(" ", "  ", "\u{2009}", "\u{202f}", "\u{a0}") + unit)
-  expect found?.figure == Measurement.try_read(number)?.figure
+  found = try_measurement(number + each(" ", "  ", "\u{2009}", "\u{202f}", "\u{a0}") + unit)
+  expect found?.figure == try_measurement(number)?.figure
   if found is some(value) {
     expect is_same("{number} {plainly}", value.text())
-    expect Measurement.read(value.text()).figure.value() == value.figure.value()
+    expect read_measurement(value.text()).figure.value() == value.figure.value()
   }
 }
 
@@ -180,8 +180,8 @@ test "a value is printed with just the figures that it was written with" (
 ) {
   whole = "{1 + Int(digits)}{"0".repeat(zeros)}"
   number = each("#", "#.", "#.0", "0.#", ".000000#", "#e0", "#e-1", "#.e3", "# × 10^-{zeros}")
-  written = Measurement.read("{each("", "-")}{number.replace("#", whole)} {each("", "m", "°")}")
-  printed = Measurement.read(written.text())
+  written = read_measurement("{each("", "-")}{number.replace("#", whole)} {each("", "m", "°")}")
+  printed = read_measurement(written.text())
 
   // However many of its loose zeros a line counts, the two have to mean the same.
   for figures in 2..=max_figures {
