@@ -115,6 +115,8 @@ fn takes_subscript(char: Char) -> Bool {
 const lowered_digits: List<Char> = ['₀', '₁', '₂', '₃', '₄', '₅', '₆', '₇', '₈', '₉']
 
 fn plain_char(char: Char) -> Text {
+  // These are most of what's typed, and needn't be looked up.
+  if char is ' ' | '.' | '0'..='9' | 'a'..='z' | 'A'..='Z' { return "{char}" }
   if raised_digits.find(char) is some(digit) { return "{digit}" }
   if lowered_digits.find(char) is some(digit) { return "{digit}" }
 
