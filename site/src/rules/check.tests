@@ -4,7 +4,7 @@ import ./helpers { problem_of }
 import ./report { Verdict }
 
 // Returns the verdicts on the steps and the answers.
-fn verdicts(rows: [Str]) -> List<Verdict> {
+fn verdicts<Row: Shown>(rows: [Row]) -> List<Verdict> {
   check(problem_of(rows)).entries
     .filter(entry => entry.line.role != :given)
     .map(entry => entry.verdict)
@@ -129,13 +129,13 @@ test "one planted mistake is reported once, where it was planted" (
   }
 
   expected[planted - 1] = :mistake(:unexplained)
-  expect verdicts(rows.map(row => row[..])) == expected
+  expect verdicts(rows) == expected
 }
 
 test "copying a dozen rounded results is found, though there are too many mixtures to try" {
   parts: List<Text> = List.filled_by(12, part => "x{part} = 10 / 3 = 3.3")
   rows = parts + ["total = {List.filled_by(12, part => "x{part}").join(" + ")} = 39.60"]
-  expect verdicts(rows.map(row => row[..]))[12] is :mistake(:slips(slips, _)) and slips.size == 12
+  expect verdicts(rows)[12] is :mistake(:slips(slips, _)) and slips.size == 12
 }
 
 // Writes the planned steps below `givens`, which are x0 and x1. The author works from `in_hand`,
@@ -168,7 +168,7 @@ test "an outdated given is one mistake, at the first step that uses it" (plans: 
   rows = planned_rows(["x0 = 1.37 m was 2.91 m", "x1 = 0.853 m"], [2.91, 0.853], plans, it => it)
   uses = rests_on(0, plans)
   first = uses.find(true) else plans.size
-  for at, verdict in verdicts(rows.map(row => row[..])) {
+  for at, verdict in verdicts(rows) {
     expect verdict
       == if at == first {
         slip(:outdated, 0, "2.91 m")
@@ -189,7 +189,7 @@ test "an author who copies each displayed result is only ever told of early roun
     plans,
     it => Figure.nearest(it, 4).value(),
   )
-  for verdict in verdicts(rows.map(row => row[..])) {
+  for verdict in verdicts(rows) {
     expect verdict is not :mistake(_)
       or (verdict is :mistake(:slips(slips, _)) and slips.all(it => it.kind == :as_displayed))
   }
@@ -203,7 +203,7 @@ test "a step with no value is one mistake, and just the steps that rest on it wa
   var rows = planned_rows(["x0 = 1.37 m", "x1 = 0.853 m"], [1.37, 0.853], plans, it => it)
   rows[planted] = "x{planted} = {each("x0 + x1^2", "x0 / 0", "2 q", "x0 +")} = 1.0 m"
   uses = rests_on(planted, plans)
-  for at, verdict in verdicts(rows.map(row => row[..])) {
+  for at, verdict in verdicts(rows) {
     if at + 2 == planted {
       expect verdict is :mistake(:trouble(_))
     } else {
@@ -289,7 +289,7 @@ test "a misused result is a mistake where it's first misused, whether it was rig
     "y = 3 x = {Figure.nearest(3.0 * used, 6).text()} {display.si_unit}",
     "z = 7 x = {Figure.nearest(7.0 * used, 6).text()} {display.si_unit}",
   ]
-  [_, first, second] = verdicts(rows.map(row => row[..])) else panic("there are three steps")
+  [_, first, second] = verdicts(rows) else panic("there are three steps")
 
   if kind is none {
     expect first == second and first == if is_wrong { :consequence([1]) } else { :correct }

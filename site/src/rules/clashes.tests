@@ -39,7 +39,7 @@ const clashing: List<Text> = [
 // Returns the sentences of a step's remark that are about zeros.
 fn on_zeros(steps: [Text], step: Size) -> List<Text> {
   rows: List<Text> = ["o = 0", "z = 0", "d = 2.0 m", "u = 3.0 m/s", "t = 4.0 s"] + steps
-  made = solved(rows.map(row => row[..]))
+  made = solved(rows)
   expect made.report.entries[4 + step].verdict is :mistake(_)
   note_on(made.report, 4 + step).detail
     .split_text("Having no unit, ")

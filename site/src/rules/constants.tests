@@ -14,7 +14,7 @@ test "the constants give the values that the handbooks derive from them" {
     "1.00",
   ]
   rows = givens + derived
-  expect check(problem_of(rows.map(row => row[..]))).is_ready()
+  expect check(problem_of(rows)).is_ready()
 }
 
 test "a constant gives way to a row with its symbol and its dimension" {

@@ -20,8 +20,8 @@ test "adding 273 to a temperature in °C is refused, whatever is displayed" {
 
 test "taking 273 off to get °C is refused, unless the result is a difference" {
   givens = ["T = 300.0 K", "T0 = 273 K"]
-  expect outline(solved(givens + ["T_C = T - T0 = 27.0 °C"])) == refused
-  expect outline(solved(givens + ["DeltaT = T - T0 = 27.0 °C"])) == "Checked"
+  expect outline(solved(givens[..] + ["T_C = T - T0 = 27.0 °C"])) == refused
+  expect outline(solved(givens[..] + ["DeltaT = T - T0 = 27.0 °C"])) == "Checked"
 }
 
 expect outline(solved(["T_C = 27.0 °C", "T0 = 273.15 K", "T = T_C = 300 K"])) == "Checked"
@@ -103,7 +103,7 @@ test "a sum is refused just when it converts by hand, and otherwise adds up in k
   }
 
   step = "{symbol} = {setting.text.replace("#", sum)} = {shown}"
-  sheet = solved((rows_above + [step]).map(row => row[..]))
+  sheet = solved(rows_above + [step])
   line = sheet.report.entries[rows_above.size].line
   expect outline(sheet).contains("Converted by hand") == is_conversion
   if is_conversion {
@@ -239,7 +239,7 @@ test "a result that was converted by hand is refused just when its factor is wit
   step = "b = {formula} = {Figure.nearest(value * factor, 4).text()} {pair.to}"
   given = "{value.to_fixed(1)} {pair.from}"
   rows: List<Text> = each(["a = {given}", step], ["c = {given}", "a = c = {given}", step])
-  found = outline(solved(rows.map(row => row[..])))
+  found = outline(solved(rows))
   if skew.abs() < 10 {
     expect found == refused.replace("step 1", "step {rows.size - 1}")
   } else {

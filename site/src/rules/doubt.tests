@@ -97,7 +97,7 @@ test "a wrong temperature has advice for a button just when it's over 100 K out,
     "T1 = T0 = {right}",
     if is_in_answer { wrong } else { "T2 = T1 = {wrong}" },
   ]
-  sheet = Sheet(problem_of(rows.map(row => row[..])))
+  sheet = Sheet(problem_of(rows))
   expect sheet.report.entries[2].verdict is :mistake(_)
 
   is_in_doubt = gap.abs() > 2000 and (scales[1] != :kelvin or scales[2] != :kelvin)
@@ -139,7 +139,7 @@ test "buttons mend every wrong line but those in doubt and those that they feed"
     rows.push("T{rows.size} = (T{first} + T{second}) / 2 = {shown_as(mean.display)}")
   }
 
-  sheet = Sheet(problem_of(rows.map(row => row[..])))
+  sheet = Sheet(problem_of(rows))
   var is_spared: List<Bool> = [false]
   for index, (first, second) in inputs {
     is_in_doubt =

@@ -152,7 +152,7 @@ test "a result that's wrong only because of held givens is the consequence of th
     expected.push(if shown.is_rounding_of(by_book[at]) { "right" } else { "from {origins}" })
   }
 
-  sheet = solved(rows.map(row => row[..]), book: book_of(book.map(row => row[..])))
+  sheet = solved(rows, book: book_of(book))
   for at, wanted in expected {
     found: Text = match sheet.report.entries[at].verdict {
       :correct => "right"
@@ -170,6 +170,6 @@ test "a sum of more held givens than the search can mix is still their consequen
   thirds: List<Text> = List.filled_by(12, at => "y{at} = x{at} / 3 = 0.7 m")
   rows = givens + thirds + ["total = {List.filled_by(12, at => "y{at}").join(" + ")} = 8.04 m"]
   book: List<Text> = List.filled_by(12, at => "x{at} = 2.00 m")
-  sheet = solved(rows.map(row => row[..]), book: book_of(book.map(row => row[..])))
+  sheet = solved(rows, book: book_of(book))
   expect sheet.report.entries[24].verdict is :consequence(origins) and origins.size == 12
 }

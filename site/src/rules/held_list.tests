@@ -37,9 +37,9 @@ test "a row lists just the problems in which the check holds a given to it" (
   listed: [Pick; 3],
   is_own: Bool,
 ) {
-  var draft = problem_of(typed.map(pick => givens[pick][..]))
+  var draft = problem_of(typed.map(pick => givens[pick]))
   draft.givens[0].is_own = is_own
-  book = book_of(listed.map(pick => givens[pick][..]))
+  book = book_of(listed.map(pick => givens[pick]))
   for row in book {
     expect listed_under(row.row.id, [Candidate("", draft)], book).size
       == check(draft, book).entries.count(it => it.line.standing is :held(first) and first == row)
@@ -50,8 +50,8 @@ test "the rows that are in use give a problem the same verdicts as the whole boo
   typed: [Pick; 2],
   listed: [Pick; 3],
 ) {
-  draft = problem_of(typed.map(pick => givens[pick][..]) + ["x = 2 g = 19.62 m/s^2"])
-  book = book_of(listed.map(pick => givens[pick][..]))
+  draft = problem_of(typed.map(pick => givens[pick]) + ["x = 2 g = 19.62 m/s^2"])
+  book = book_of(listed.map(pick => givens[pick]))
   expect check(draft, rows_in_use(book, [Candidate("", draft)])) == check(draft, book)
 }
 

@@ -8,12 +8,12 @@ import ./symbol { Symbol }
 import ./wording { note_on }
 
 // Builds a problem from rows such as "d = 5 m was 4 m", "v = d / t = 2.5 m/s" and "2.5 m/s", which
-// are a given, a step and an answer.
-pub fn problem_of(rows: [Str]) -> Problem {
+// are a given, a step and an answer. A row may be a Str or a Text.
+pub fn problem_of<Row: Shown>(rows: [Row]) -> Problem {
   var built = Problem {}
   for row in rows {
     id = built.new_id()
-    match row.split('=').list().map(part => part.trim()) {
+    match "{row}".split('=').list().map(part => part.trim()) {
       [printed] => built.answers.push(Answer { id, printed })
       [symbol, values] => {
         (value, before) = values.cut_text(" was ")
@@ -29,7 +29,7 @@ pub fn problem_of(rows: [Str]) -> Problem {
 }
 
 // Builds the book's values from rows such as "g = 9.80 m/s^2".
-pub fn book_of(rows: [Str]) -> List<BookValue> {
+pub fn book_of<Row: Shown>(rows: [Row]) -> List<BookValue> {
   read_book(problem_of(rows).givens
     .map(it => BookRow { id: it.id, symbol: it.symbol, value: it.value }))
 }
@@ -39,7 +39,7 @@ pub const earth = "g = 9.80 m/s^2"
 // The recurring problems of the book's tests, of which only the Moon's g is meant.
 pub fn climb(energy: Str = "7.65 kJ") -> Problem {
   rows = ["m = 65.0 kg", "h = 12.0 m", "g = 9.81 m/s^2", "W = m g = 638 N"]
-  Problem { ..problem_of(rows + ["U = W h = {energy}", energy]), title: "Climb" }
+  Problem { ..problem_of(rows[..] + ["U = W h = {energy}", energy]), title: "Climb" }
 }
 
 pub fn fall(gravity: Str = "9.81 m/s^2") -> Problem {
@@ -58,7 +58,7 @@ pub const gravitation = "G = 6.67e-11 N m^2/kg^2"
 // Its G is near the book's, and its g isn't.
 pub fn moons_mass() -> Problem {
   givens = ["g = 1.62 m/s^2", "G = 6.674e-11 N m^2/kg^2", "r = 1.74e6 m"]
-  Problem { ..problem_of(givens + ["M = g r^2/G = 7.35e22 kg", "7.35e22 kg"]), title: "Mass" }
+  Problem { ..problem_of(givens[..] + ["M = g r^2/G = 7.35e22 kg", "7.35e22 kg"]), title: "Mass" }
 }
 
 pub const proton = "m_p = 1.67e-27 kg"
@@ -79,17 +79,17 @@ pub fn landing() -> Problem {
 
 pub fn lift(force: Str, net: Str) -> Problem {
   rows: List<Text> = ["m = 10.0 kg", "g = 9.81 m/s^2", "F = {force}", "N = F - m g = {net}", net]
-  Problem { ..problem_of(rows.map(row => row[..])), title: "Lift" }
+  Problem { ..problem_of(rows), title: "Lift" }
 }
 
 pub fn from_rest(speed: Str = "0", distance: Str = "9.00 m") -> Problem {
   givens: List<Text> = ["x0 = 0", "v0 = {speed}", "a = 2.00 m/s^2", "t = 3.00 s"]
   steps: List<Text> = ["v = v0 + a t = 6.00 m/s", "x = x0 + v0 t + 1/2 a t^2 = {distance}"]
-  problem_of((givens + steps + [distance]).map(row => row[..]))
+  problem_of(givens + steps + [distance])
 }
 
 // Checks givens and steps, with the last step's displayed result as the answer.
-pub fn solved(rows: [Str], statement: Str = "", book: [BookValue] = []) -> Sheet {
+pub fn solved<Row: Shown>(rows: [Row], statement: Str = "", book: [BookValue] = []) -> Sheet {
   var built = problem_of(rows)
   built.statement = statement
   built.answers.push(Answer { id: built.new_id(), printed: built.steps.last()?.shown else "" })

@@ -16,7 +16,7 @@ fn written(count: Int, power: Int, unit: Length) -> Text {
   "{count}e{power - unit.power} {unit.label}"
 }
 
-fn is_checked(rows: [Text]) -> Bool { solved(rows.map(row => row[..])).outcome.status == :checked }
+fn is_checked(rows: [Text]) -> Bool { solved(rows).outcome.status == :checked }
 
 // Whether `printed`, whose last digit is worth `last_digit`, is a right way to print `exact`.
 fn should_pass(printed: Int, last_digit: Int, exact: Int) -> Bool {

@@ -60,7 +60,7 @@ fn rows_with(tiny: Tiny, smallness: Smallness, growths: [Growth; 2], power: Powe
   ]
 }
 
-fn outline_of(rows: [Text]) -> Text { outline(solved(rows.map(row => row[..]))) }
+fn outline_of(rows: [Text]) -> Text { outline(solved(rows)) }
 
 test "a tiny term of any shape is passed over if it's negligible, and never if it isn't" (
   tiny: Tiny,

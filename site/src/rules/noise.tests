@@ -112,7 +112,7 @@ test "however nearly terms cancel, no wrong digit is passed or offered, and no r
       "x = {digits}e-{smallness}",
       "y = {difference.formula} = {printed}e{nearest.place}",
     ]
-    sheet = solved(rows.map(row => row[..]))
+    sheet = solved(rows)
     is_checked = sheet.outcome.status == :checked
 
     off = digits_off(Figure { digits: printed, place: nearest.place }, truth)
@@ -146,7 +146,7 @@ test "a close difference may be rounded either way just when it's an exact half,
       "b = {first}e-2 {unit}",
       "Deltax = a - b = {printed}e-1 {unit}",
     ]
-    expect (solved(rows.map(row => row[..])).outcome.status == :checked)
+    expect (solved(rows).outcome.status == :checked)
       == (printed == gap or (printed == gap + 1 and last == 5))
   }
 }
@@ -170,5 +170,5 @@ test "what's truly zero is passed as zero" (first: Digits, second: Digits) {
     "a = {first}e-2", "b = {second}e-1", "c = {36 * second}e-2", "d = {36 * first}e-1 km/h",
     "e = {first} m/s", "x = {formula} = 0",
   ]
-  expect outline(solved(rows.map(row => row[..]))) == "Checked"
+  expect outline(solved(rows)) == "Checked"
 }

@@ -25,15 +25,15 @@ test "final zeros count to three figures when every given is exact" {
 
 test "starting from rest doesn't limit the figures" {
   givens = [each("v0 = 0 m/s", "v0 = 0.0 m/s"), "a = 2.00 m/s^2", "t = 62.0 s"]
-  expect outline(solved(givens + ["v = v0 + a t = 124 m/s"])) == "Checked"
-  expect outline(solved(givens + ["v = v0 + a t = 120 m/s"]))
+  expect outline(solved(givens[..] + ["v = v0 + a t = 124 m/s"])) == "Checked"
+  expect outline(solved(givens[..] + ["v = v0 + a t = 120 m/s"]))
     == "Needs correction | step 1: Doesn’t follow, use 124 m/s"
       + " | the answer: Consequence of step 1, use 124 m/s"
 }
 
 test "starting from 0 °C doesn't limit the figures" {
   givens = ["T1 = 0 °C", "T2 = 62.4 °C", "m = 2.00 kg", "c = 4186 J/(kg K)"]
-  expect outline(solved(givens + ["Q = m c (T2 - T1) = 522 kJ"])) == "Checked"
+  expect outline(solved(givens[..] + ["Q = m c (T2 - T1) = 522 kJ"])) == "Checked"
 }
 
 test "adding a given of zero changes no verdict, query or correction" (tenths: u16) {

@@ -80,7 +80,7 @@ fn written(lines: [Known], is_stripped: Bool) -> Problem {
     it => [it.symbol, it.formula, typed(it, is_stripped)].filter(part => part != "").join(" = ")
   )
   answer = lines.last() else panic("there are no lines")
-  problem_of((rows + [typed(answer, is_stripped)]).map(row => row[..]))
+  problem_of(rows + [typed(answer, is_stripped)])
 }
 
 test "a checked solution stays so when the units are left off its zeros" (
@@ -97,7 +97,7 @@ test "a checked solution stays so when the units are left off its zeros" (
       .filter(kind => has_book and kind.dimension != line.dimension)
       .map(kind => "{line.symbol} = 7 {kind.unit}")
   )
-  book = book_of(rows.map(row => row[..]))
+  book = book_of(rows)
   expect outline(Sheet(written(lines, false), book)) == "Checked"
   expect outline(Sheet(written(lines, true), book)) == "Checked"
 }

@@ -113,7 +113,7 @@ test "a problem is updated just when it has no other mistake, and no step moves 
   })
 
   book = book_of(["x0 = 1000.0 m", "x1 = 1000.0 m"])
-  draft = problem_of(rows.map(row => row[..]))
+  draft = problem_of(rows)
   is_due = slip is none and is_harmless
   expect (update_for("", draft, 1, book) is not none) == (gaps[0] != 0 and is_due)
   expect (reason_for(draft, book) is not none) == (gaps[0] != 0 and not is_due)

@@ -1,5 +1,6 @@
 import ./check { check }
 import ./helpers { outline, problem_of, solved }
+import ./problem { Problem }
 import ./summary { summarize }
 
 fn last_note(rows: [Str]) -> Text {
@@ -68,7 +69,7 @@ test "a summary counts mistakes apart from their consequences" {
   expect found.detail == "Look at step 1. As a consequence, 2 later results are wrong too."
 }
 
-expect summarize(check(problem_of([]))).detail == "Add a step."
+expect summarize(check(Problem {})).detail == "Add a step."
 expect summarize(check(problem_of(["x = 2 = 2"]))).detail == "Add the printed answer."
 expect summarize(check(problem_of(["x = 2 = ", ""]))).detail == "Finish step 1 and the answer."
 

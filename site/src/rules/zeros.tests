@@ -78,7 +78,7 @@ test "a mistake after a bare zero is corrected, and the givens stay as they were
 
 fn pushed(start: Str) -> Sheet {
   givens = ["m = 2.00 kg", "v0 = 0", "W = 36.0 J", "K0 = 1/2 m v0^2 = {start}"]
-  solved(givens + ["K = K0 + W = 36.0 J", "v = sqrt(2 K/m) = 6.00 m/s"])
+  solved(givens[..] + ["K = K0 + W = 36.0 J", "v = sqrt(2 K/m) = 6.00 m/s"])
 }
 
 test "a zero's unit may only show in a later step" {
@@ -89,10 +89,11 @@ test "a zero's unit may only show in a later step" {
 
 test "a zero whose unit nothing decides is never given one to print" {
   givens = ["m = 2.00 kg", "v0 = 0"]
-  expect outline(solved(givens + ["K0 = 1/2 m v0^2 = 0"], statement: "It’s at 30°.")) == "Checked"
-  blank = solved(givens + ["K0 = 1/2 m v0^2 = "])
+  expect outline(solved(givens[..] + ["K0 = 1/2 m v0^2 = 0"], statement: "It’s at 30°."))
+    == "Checked"
+  blank = solved(givens[..] + ["K0 = 1/2 m v0^2 = "])
   expect outline(blank) == "Unfinished | step 1: Unfinished, use 0 | the answer: Unfinished, use 0"
-  expect outline(solved(givens + ["K0 = 1/2 m v0^2 = 5.0 J"]))
+  expect outline(solved(givens[..] + ["K0 = 1/2 m v0^2 = 5.0 J"]))
     .starts_with("Needs correction | step 1: Doesn’t follow, use 0 J")
 }
 
@@ -134,12 +135,12 @@ test "a bare zero may be a given's present value or its earlier one" {
 
 test "a given temperature needs its unit" {
   rest = ["T2 = 20.0 °C", "DeltaT = T2 - T1 = 20.0 K"]
-  made = solved(["T1 = 0"] + rest)
+  made = solved(["T1 = 0"] + rest[..])
   expect outline(made)
     == "Needs correction | given T1: Unit needed | step 1: Waiting on given T1"
       + " | the answer: Waiting on given T1"
   expect note_on(made.report, 0).detail.starts_with("T1 is a temperature, so write its unit")
-  expect outline(solved(["T1 = 0 °C"] + rest)) == "Checked"
+  expect outline(solved(["T1 = 0 °C"] + rest[..])) == "Checked"
 }
 
 test "a temperature is found wherever the solution shows it to be one" {
@@ -154,7 +155,7 @@ test "a given difference of temperature may be a bare zero" {
 
 test "a zero that needn't be a temperature isn't taken for one" {
   zeros = each(["alpha = 0", "e0 = 0"], ["e0 = 0", "alpha = 0"])
-  expect outline(solved(zeros + ["DeltaT = 5.0 K", "e = e0 + alpha DeltaT = 0"])) == "Checked"
+  expect outline(solved(zeros[..] + ["DeltaT = 5.0 K", "e = e0 + alpha DeltaT = 0"])) == "Checked"
 }
 
 test "a bare zero is covered by the book's row for the unit that it needs" {
@@ -176,11 +177,11 @@ test "a zero that could have any unit isn't held to a row" {
 
 test "each zero in a formula has the unit that it needs there" {
   givens = ["v = 12.0 m/s", "t = 3.00 s", "a = (0 - v)/t = -4.00 m/s^2"]
-  made = solved(givens + ["d = (0^2 - v^2)/(2 a) = 18.0 m"])
+  made = solved(givens[..] + ["d = (0^2 - v^2)/(2 a) = 18.0 m"])
   expect outline(made) == "Checked"
   expect made.plain_text("").contains("d = (0^2 - v^2)/(2 a) = 18.0 m")
   formula = each("0 + 0.0 t - 1/2 a t^2", "v t^0 t/2 - sqrt(0) cos(0)", "abs(0 - v) t/(2 + 0/t)")
-  expect outline(solved(givens + ["d = {formula} = 18.0 m"])) == "Checked"
+  expect outline(solved(givens[..] + ["d = {formula} = 18.0 m"])) == "Checked"
 }
 
 test "a zero in a formula is typeset as it was before it had a unit" {
@@ -210,9 +211,9 @@ test "a zero in a formula never stands for a temperature" {
 
 test "a zero in a formula is a difference if every symbol in its step is one" {
   givens = ["T1 = 20.0 °C", "DeltaT1 = 5.0 K"]
-  expect outline(solved(givens + ["DeltaT = 0 = 0", "T2 = T1 + DeltaT = 20.0 °C"])) == "Checked"
-  expect outline(solved(givens + ["DeltaT2 = 0 - DeltaT1 = -5.0 K"])) == "Checked"
-  expect outline(solved(givens + ["x = 0 T1 + 0 = 0"])) == "Checked"
+  expect outline(solved(givens[..] + ["DeltaT = 0 = 0", "T2 = T1 + DeltaT = 20.0 °C"])) == "Checked"
+  expect outline(solved(givens[..] + ["DeltaT2 = 0 - DeltaT1 = -5.0 K"])) == "Checked"
+  expect outline(solved(givens[..] + ["x = 0 T1 + 0 = 0"])) == "Checked"
 }
 
 test "a wrong zero isn't blamed for a later result that it doesn't give" {
@@ -222,7 +223,7 @@ test "a wrong zero isn't blamed for a later result that it doesn't give" {
     "L = 20.0 mm",
     "d = x1 - x2 = {each("0", "0 m", "0 mm")}",
   ]
-  judged = ["220 mm", "20.0 mm"].map(y => solved((rows + ["y = L + d = {y}"]).map(row => row[..])))
+  judged = ["220 mm", "20.0 mm"].map(y => solved(rows + ["y = L + d = {y}"]))
   expect judged[0].outcome.headline == "2 mistakes"
   expect outline(judged[0])
     .contains("step 2: Power of ten, use 22 mm | the answer: Consequence of step 2")
@@ -251,6 +252,6 @@ test "a result is only the consequence of a wrong zero if exactly zero gives it"
     "x = a = {zero}",
     "y = Δb + x = {result.text()} {unit}",
   ]
-  verdict = solved(rows.map(row => row[..])).report.entries[3].verdict
+  verdict = solved(rows).report.entries[3].verdict
   expect if error == 0 { verdict == :consequence([2]) } else { verdict is :mistake(_) }
 }

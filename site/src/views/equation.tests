@@ -44,7 +44,7 @@ fn open_on(formulas: [Str]) -> BrowserTab {
   var rows: List<Text> = ["a = 2.0", "b = 3.0", "c = 4.0"]
   for at, formula in formulas { rows.push("x{at} = {formula} = 1.0") }
 
-  tab = open_with([problem_of(rows.map(row => row[..]))], [])
+  tab = open_with([problem_of(rows)], [])
   go_to(tab, "Editor’s copy")
   tab
 }
