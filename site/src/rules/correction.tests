@@ -1,20 +1,17 @@
 import ./check { check }
 import ./doubt { spread_of_doubt }
-import ./helpers { book_of, climb, earth, problem_of }
+import ./helpers { book_of, climb, earth, offered, problem_of }
 import ./unit_names { metric_units, other_units }
-
-fn offered(rows: [Str], at: Size) -> List<Text> {
-  corrections_from(check(problem_of(rows)), at).map(correction => correction.text)
-}
 
 test "a correction keeps the author's units and figures, and covers the consequences" {
   rows = ["d = 2.00 m", "x = 3 d = 700.0 cm", "y = 2 x = 14 m", "z = 5 d = 11 m"]
-  expect offered(rows, 1) == ["600.0 cm", "12.0 m"]
+  expect offered(check(problem_of(rows)), 1) == ["600.0 cm", "12.0 m"]
 }
 
 test "a wrong unit is corrected only if the number suits the formula" {
-  expect offered(["d = 8.0 m", "t = 2.0 s", "v = d / t = 4.0 m"], 2) == ["4.0 m/s"]
-  expect offered(["d = 8.0 m", "t = 2.0 s", "v = d t = 4.0 m/s"], 2).is_empty()
+  expect offered(check(problem_of(["d = 8.0 m", "t = 2.0 s", "v = d / t = 4.0 m"])), 2)
+    == ["4.0 m/s"]
+  expect offered(check(problem_of(["d = 8.0 m", "t = 2.0 s", "v = d t = 4.0 m/s"])), 2).is_empty()
 }
 
 test "a corrected line always agrees" (digits: i16, power: i8) {
@@ -26,15 +23,16 @@ test "a corrected line always agrees" (digits: i16, power: i8) {
 
 test "a correction that wouldn't agree isn't offered" {
   // These would need a power of ten that can't be read back.
-  expect offered(["d = 1e200 m", "x = d = 1 fm"], 1).is_empty()
-  expect offered(["d = 1e-200 m", "x = d = 1 km"], 1).is_empty()
+  expect offered(check(problem_of(["d = 1e200 m", "x = d = 1 fm"])), 1).is_empty()
+  expect offered(check(problem_of(["d = 1e-200 m", "x = d = 1 km"])), 1).is_empty()
 
   // This is too near a half to be rounded safely, and too far from it to go either way.
-  expect offered(["a = 1.3 m", "b = 0.050 m", "c = 4.0e-14 m", "x = a - b - c = 7 m"], 3).is_empty()
+  rows = ["a = 1.3 m", "b = 0.050 m", "c = 4.0e-14 m", "x = a - b - c = 7 m"]
+  expect offered(check(problem_of(rows)), 3).is_empty()
 }
 
 test "a unit to the first power is corrected as the unit that it's printed as" {
-  expect offered(["T = 300.0 K", "x = T = 1 °C^1"], 1) == ["26.85 °C"]
+  expect offered(check(problem_of(["T = 300.0 K", "x = T = 1 °C^1"])), 1) == ["26.85 °C"]
 }
 
 const spellings: List<Text> =
@@ -89,14 +87,14 @@ test "a held given's button puts in the row's value, keeps its own, and corrects
 
 test "a held given's button leaves a mistake that isn't its consequence" {
   report = check(climb(energy: "9.99 kJ"), book_of([earth]))
-  expect corrections_from(report, 2).map(it => it.text) == ["9.80 m/s^2", "637 N"]
+  expect offered(report, 2) == ["9.80 m/s^2", "637 N"]
 }
 
 test "a held given is offered the first row that covers it, however far off a temperature is" {
   book = book_of(["R = 8.314 J/(mol K)", "R = 0.0821 L atm/(mol K)", "T0 = 273.15 K"])
   report = check(problem_of(["R = 0.08206 L atm/(mol K)", "T0 = 273.15 °C"]), book)
-  expect corrections_from(report, 0).map(it => it.text) == ["8.314 J/(mol K)"]
-  expect corrections_from(report, 1).map(it => it.text) == ["273.15 K"]
+  expect offered(report, 0) == ["8.314 J/(mol K)"]
+  expect offered(report, 1) == ["273.15 K"]
 }
 
 test "a held given's button leaves a sound solution checked, at any number of figures" (

@@ -1,5 +1,5 @@
 import ./correction { apply, corrections_from }
-import ./helpers { outline, problem_of, solved }
+import ./helpers { offered, outline, problem_of, solved }
 import ./sheet { Sheet }
 import ./wording { note_on }
 
@@ -12,10 +12,6 @@ const advice: List<Text> = [
 fn advice_at(sheet: Sheet, at: Size) -> List<Int> {
   detail = note_on(sheet.report, at).detail
   advice.map(sentence => detail.split_text(sentence).list().size - 1)
-}
-
-fn offered(sheet: Sheet, at: Size) -> List<Text> {
-  corrections_from(sheet.report, at).map(correction => correction.text)
 }
 
 test "a difference of temperatures with no Δ gets advice, and no button" {
@@ -33,17 +29,17 @@ test "a conversion by hand that isn't refused gets advice, and no button" {
   )
   step = sheet.positions_of(:step)[0]
   expect sheet.report.entries[step].verdict is :mistake(_) and advice_at(sheet, step) == [1, 1]
-  expect sheet.report.positions().all(at => offered(sheet, at).is_empty())
+  expect sheet.report.positions().all(at => offered(sheet.report, at).is_empty())
 }
 
 test "a temperature that's only a little out keeps its button" {
   sheet = solved(["T1 = 20.0 °C", "DeltaT = 10.0 °C", "T2 = T1 + DeltaT = 31.0 °C"])
-  expect offered(sheet, 2) == ["30.0 °C", "30.0 °C"] and advice_at(sheet, 2) == [0, 0]
+  expect offered(sheet.report, 2) == ["30.0 °C", "30.0 °C"] and advice_at(sheet, 2) == [0, 0]
 }
 
 test "a temperature with no °C or °F in sight keeps its button" {
   sheet = solved(["T1 = 315 K", "T2 = 2 T1 = 945 K"])
-  expect offered(sheet, 1) == ["630 K", "630 K"] and advice_at(sheet, 1) == [0, 0]
+  expect offered(sheet.report, 1) == ["630 K", "630 K"] and advice_at(sheet, 1) == [0, 0]
 }
 
 test "an earlier mistake's button leaves out a consequence that a line in doubt feeds" {
@@ -58,14 +54,14 @@ test "an earlier mistake's button leaves out a consequence that a line in doubt 
     "Q = C rise = 372 kJ",
   ])
   expect sheet.report.entries[7].verdict == :consequence([4, 6])
-  expect offered(sheet, 4) == ["1.0 × 10³ J/K", "2.0 × 10³ J/K"]
+  expect offered(sheet.report, 4) == ["1.0 × 10³ J/K", "2.0 × 10³ J/K"]
 }
 
 test "a line in doubt gets the advice even if its terms nearly cancel" {
   sheet =
     solved(["a = 1.00000000015e19 °C", "b = 1e19 °C", "c = 5e4 K", "T = a - b + c = 1.5000e9 K"])
   expect note_on(sheet.report, 3).title == "Terms nearly cancel"
-  expect advice_at(sheet, 3) == [1, 1] and offered(sheet, 3).is_empty()
+  expect advice_at(sheet, 3) == [1, 1] and offered(sheet.report, 3).is_empty()
 }
 
 // A twentieth of a kelvin is `step` hundredths of a degree, and 0 °C is `ice` hundredths.
@@ -101,7 +97,7 @@ test "a wrong temperature has advice for a button just when it's over 100 K out,
   expect sheet.report.entries[2].verdict is :mistake(_)
 
   is_in_doubt = gap.abs() > 2000 and (scales[1] != :kelvin or scales[2] != :kelvin)
-  expect offered(sheet, 2).is_empty() == is_in_doubt
+  expect offered(sheet.report, 2).is_empty() == is_in_doubt
   expect (advice_at(sheet, 2) == [1, 1]) == is_in_doubt
 }
 
@@ -115,7 +111,7 @@ test "a line that's far out keeps its button if it's a difference, or isn't a te
     "T3 = T_K + DeltaT1 = 650 K",
   )
   sheet = solved(["T1 = 20 °C", "T2 = 85 °C", "C = 2.0 J/K", "T_K = 310 K", "DeltaT1 = 10 °C", row])
-  expect offered(sheet, 5).size > 0 and advice_at(sheet, 5)[0] == 0
+  expect offered(sheet.report, 5).size > 0 and advice_at(sheet, 5)[0] == 0
 }
 
 type Display = right | blank | a_little_out | far_out

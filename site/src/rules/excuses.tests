@@ -1,45 +1,31 @@
 // These check whole solutions against a book, and read back the verdicts.
 import ./figure { Figure }
-import ./helpers { book_of, earth, solved }
-import ./wording { note_on }
+import ./helpers { book_of, climb, earth, outline, solved }
+import ./sheet { Sheet }
 
-// The stamp, each line that isn't right, and each query.
 fn judged(rows: [Str], book: [Str] = [earth], statement: Str = "") -> Text {
-  sheet = solved(rows, statement: statement, book: book_of(book))
-  var parts: List<Text> = [sheet.outcome.status.label]
-  for at, entry in sheet.report.entries {
-    if entry.verdict is :correct { continue }
-    parts.push("{entry.line.name}: {note_on(sheet.report, at).title}")
-  }
+  outline(solved(rows, statement: statement, book: book_of(book)), has_buttons: false)
+}
 
-  (parts + sheet.queries.map(query => query.text)).join(" | ")
+fn judged_climb(weight: Str, energy: Str) -> Text {
+  outline(Sheet(climb(weight: weight, energy: energy), book_of([earth])), has_buttons: false)
 }
 
 const at_g = "Needs correction | given g: Not the book's value"
 
-fn climb(weight: Str, energy: Str) -> Text {
-  judged([
-    "m = 65.0 kg",
-    "h = 12.0 m",
-    "g = 9.81 m/s^2",
-    "W = m g = {weight}",
-    "U = W h = {energy}",
-  ])
-}
-
 test "a given that differs is one mistake, and what follows from it is its consequence" {
-  expect climb("638 N", "7.65 kJ")
+  expect judged_climb("638 N", "7.65 kJ")
     == "{at_g} | step 1: Consequence of given g | step 2: Consequence of given g"
       + " | the answer: Consequence of given g"
 }
 
 test "a result that's right anyway stays right" {
   expect judged(["h = 20.0 m", "g = 9.81 m/s^2", "t = sqrt(2 h/g) = 2.02 s"]) == at_g
-  expect climb("637 N", "7.64 kJ") == at_g
+  expect judged_climb("637 N", "7.64 kJ") == at_g
 }
 
 test "a result that doesn't follow from the typed value is a mistake of its own" {
-  expect climb("638 N", "9.99 kJ")
+  expect judged_climb("638 N", "9.99 kJ")
     == "{at_g} | step 1: Consequence of given g | step 2: Doesn’t follow"
       + " | the answer: Consequence of step 2"
 }

@@ -3,6 +3,7 @@ import ./correction { corrections_from }
 import ./figure { Figure }
 import ./formula { Formula, Function, Operator }
 import ./problem { Answer, Given, Problem, Step }
+import ./report { Report }
 import ./sheet { Sheet }
 import ./symbol { Symbol }
 import ./wording { note_on }
@@ -37,9 +38,10 @@ pub fn book_of<Row: Shown>(rows: [Row]) -> List<BookValue> {
 pub const earth = "g = 9.80 m/s^2"
 
 // The recurring problems of the book's tests, of which only the Moon's g is meant.
-pub fn climb(energy: Str = "7.65 kJ") -> Problem {
-  rows = ["m = 65.0 kg", "h = 12.0 m", "g = 9.81 m/s^2", "W = m g = 638 N"]
-  Problem { ..problem_of(rows[..] + ["U = W h = {energy}", energy]), title: "Climb" }
+pub fn climb(weight: Str = "638 N", energy: Str = "7.65 kJ") -> Problem {
+  givens: List<Text> = ["m = 65.0 kg", "h = 12.0 m", "g = 9.81 m/s^2"]
+  rows = givens + ["W = m g = {weight}", "U = W h = {energy}", energy]
+  Problem { ..problem_of(rows), title: "Climb" }
 }
 
 pub fn fall(gravity: Str = "9.81 m/s^2") -> Problem {
@@ -96,12 +98,17 @@ pub fn solved<Row: Shown>(rows: [Row], statement: Str = "", book: [BookValue] = 
   Sheet(built, book)
 }
 
+// What the line's button would put in it, and then in its consequences.
+pub fn offered(report: Report, at: Size) -> List<Text> {
+  corrections_from(report, at).map(correction => correction.text)
+}
+
 // Sums up what the author sees: the stamp, each line that isn't right, and each query.
-pub fn outline(sheet: Sheet) -> Text {
+pub fn outline(sheet: Sheet, has_buttons: Bool = true) -> Text {
   var parts: List<Text> = [sheet.outcome.status.label]
   for at, entry in sheet.report.entries {
     if entry.verdict is :correct { continue }
-    offer = corrections_from(sheet.report, at).first().map(own => ", use {own.text}") else ""
+    offer = if has_buttons and offered(sheet.report, at) is [own, ..] { ", use {own}" } else { "" }
     parts.push("{entry.line.name}: {note_on(sheet.report, at).title}{offer}")
   }
 

@@ -4,20 +4,20 @@ import ./helpers { Moves, formula_from }
 import ./quantity { Quantity }
 
 // Angle brackets mark what's stacked, raised or under a root.
-fn outline(pieces: [Piece]) -> Text {
+fn sketch(pieces: [Piece]) -> Text {
   parts: List<Text> = pieces.map(piece => match piece {
     :plain(text) => text
     :symbol(name) => name.text()
-    :power(base, exponent) => "{outline(base)}^<{outline(exponent)}>"
-    :bracketed(inner) => "({outline(inner)})"
-    :fraction(top, bottom) => "<{outline(top)} over {outline(bottom)}>"
-    :root(index, inner) => "{index}√<{outline(inner)}>"
+    :power(base, exponent) => "{sketch(base)}^<{sketch(exponent)}>"
+    :bracketed(inner) => "({sketch(inner)})"
+    :fraction(top, bottom) => "<{sketch(top)} over {sketch(bottom)}>"
+    :root(index, inner) => "{index}√<{sketch(inner)}>"
   })
 
   parts.join("")
 }
 
-fn printed(text: Str) -> Text { outline(typeset(Formula.read(text))) }
+fn printed(text: Str) -> Text { sketch(typeset(Formula.read(text))) }
 
 expect printed("2*pi*sqrt(L/g)") == "2 π √<<L over g>>"
 expect printed("(v^2 - u^2) / (2 a)") == "<v^<2> − u^<2> over 2 a>"
