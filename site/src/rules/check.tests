@@ -1,3 +1,4 @@
+import ./author { Plan, displayed, planned_rows, rests_on, worked, worked_with }
 import ./cause { Slip, SlipKind }
 import ./figure { Figure }
 import ./helpers { problem_of }
@@ -101,35 +102,27 @@ test "nothing that rests on a length plus a time is passed" {
   expect found is [:mistake(:trouble(:fault(:unlike(_, _)))), :waiting([2]), :waiting([2])]
 }
 
-// A step that adds one earlier line to a multiple of another.
-type Plan { first: u8, second: u8, factor: u8 }
-
-// This plays an author who makes one mistake, and keeps plain floats beside the page's working.
 test "one planted mistake is reported once, where it was planted" (
   plans: [Plan; 7],
   pick: u8,
   copies_display: Bool,
 ) {
   planted = 1 + Int(pick) % plans.size
-  var rows: List<Text> = ["x0 = 1.37 m"]
-  var authors: List<F64> = [1.37]
-  var true_values: List<F64> = [1.37]
-  var expected = List<Verdict>()
-  for plan in plans {
-    at = rows.size
-    (a, b, factor) = (Int(plan.first) % at, Int(plan.second) % at, 1 + plan.factor % 9)
-    true_value = true_values[a] + F64(factor) / 7.0 * true_values[b]
-    worked =
-      (authors[a] + F64(factor) / 7.0 * authors[b]) * (if at == planted { 1.43 } else { 1.0 })
-    shown = Figure.nearest(worked, 4)
-    rows.push("x{at} = x{a} + {factor}/7 x{b} = {shown.text()} m")
-    true_values.push(true_value)
-    authors.push(if copies_display and at == planted { shown.value() } else { worked })
-    expected.push(if shown.is_rounding_of(true_value) { :correct } else { :consequence([planted]) })
-  }
+  values = worked_with([1.37], plans, (at, value) => {
+    if at != planted { return value }
+    if copies_display { displayed(value * 1.43).value() } else { value * 1.43 }
+  })
 
-  expected[planted - 1] = :mistake(:unexplained)
-  expect verdicts(rows) == expected
+  true_values = worked([1.37], plans)
+  expected: List<Verdict> = List.filled_by(plans.size, step => if step + 1 == planted {
+    :mistake(:unexplained)
+  } else if displayed(values[step + 1]).is_rounding_of(true_values[step + 1]) {
+    :correct
+  } else {
+    :consequence([planted])
+  })
+
+  expect verdicts(planned_rows(["x0 = 1.37 m"], plans, values)) == expected
 }
 
 test "copying a dozen rounded results is found, though there are too many mixtures to try" {
@@ -138,35 +131,10 @@ test "copying a dozen rounded results is found, though there are too many mixtur
   expect verdicts(rows)[12] is :mistake(:slips(slips, _)) and slips.size == 12
 }
 
-// Writes the planned steps below `givens`, which are x0 and x1. The author works from `in_hand`,
-// and carries on whatever `kept` makes of each result.
-fn planned_rows(givens: [Text], in_hand: [F64], plans: [Plan], kept: fn(F64) -> F64) -> List<Text> {
-  var rows: List<Text> = givens, values: List<F64> = in_hand
-  for plan in plans {
-    at = rows.size
-    (a, b, factor) = (Int(plan.first) % at, Int(plan.second) % at, 1 + plan.factor % 9)
-    worked = values[a] + F64(factor) / 7.0 * values[b]
-    rows.push("x{at} = x{a} + {factor}/7 x{b} = {Figure.nearest(worked, 4).text()} m")
-    values.push(kept(worked))
-  }
-
-  rows
-}
-
-// For each planned step, whether it is the line at `source` or uses it, however indirectly.
-fn rests_on(source: Int, plans: [Plan]) -> List<Bool> {
-  var found: List<Bool> = [source == 0, source == 1]
-  for plan in plans {
-    at = found.size
-    found.push(at == source or found[Int(plan.first) % at] or found[Int(plan.second) % at])
-  }
-
-  found[2..]
-}
-
 test "an outdated given is one mistake, at the first step that uses it" (plans: [Plan; 6]) {
-  rows = planned_rows(["x0 = 1.37 m was 2.91 m", "x1 = 0.853 m"], [2.91, 0.853], plans, it => it)
-  uses = rests_on(0, plans)
+  rows =
+    planned_rows(["x0 = 1.37 m was 2.91 m", "x1 = 0.853 m"], plans, worked([2.91, 0.853], plans))
+  uses = rests_on(0, 2, plans)
   first = uses.find(true) else plans.size
   for at, verdict in verdicts(rows) {
     expect verdict
@@ -183,13 +151,8 @@ test "an outdated given is one mistake, at the first step that uses it" (plans: 
 test "an author who copies each displayed result is only ever told of early rounding" (
   plans: [Plan; 6],
 ) {
-  rows = planned_rows(
-    ["x0 = 1.37 m", "x1 = 0.853 m"],
-    [1.37, 0.853],
-    plans,
-    it => Figure.nearest(it, 4).value(),
-  )
-  for verdict in verdicts(rows) {
+  values = worked_with([1.37, 0.853], plans, (_, value) => displayed(value).value())
+  for verdict in verdicts(planned_rows(["x0 = 1.37 m", "x1 = 0.853 m"], plans, values)) {
     expect verdict is not :mistake(_)
       or (verdict is :mistake(:slips(slips, _)) and slips.all(it => it.kind == :as_displayed))
   }
@@ -200,9 +163,9 @@ test "a step with no value is one mistake, and just the steps that rest on it wa
   pick: u8,
 ) {
   planted = 2 + Int(pick) % plans.size
-  var rows = planned_rows(["x0 = 1.37 m", "x1 = 0.853 m"], [1.37, 0.853], plans, it => it)
+  var rows = planned_rows(["x0 = 1.37 m", "x1 = 0.853 m"], plans, worked([1.37, 0.853], plans))
   rows[planted] = "x{planted} = {each("x0 + x1^2", "x0 / 0", "2 q", "x0 +")} = 1.0 m"
-  uses = rests_on(planted, plans)
+  uses = rests_on(planted, 2, plans)
   for at, verdict in verdicts(rows) {
     if at + 2 == planted {
       expect verdict is :mistake(:trouble(_))

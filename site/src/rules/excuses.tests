@@ -1,5 +1,5 @@
 // These check whole solutions against a book, and read back the verdicts.
-import ./figure { Figure }
+import ./author { Plan, displayed, planned_rows, rests_on, worked }
 import ./helpers { book_of, climb, earth, outline, solved }
 import ./sheet { Sheet }
 
@@ -106,39 +106,26 @@ test "a held given still accounts for its value in the problem's wording" {
   expect judged(rows, statement: "Take gravity as 981 cm/s².") == at_g
 }
 
-// A step that adds one earlier line to a multiple of another.
-type Plan { first: u8, second: u8, factor: u8 }
 type Gap = Int where -40 <= it <= 40
 
-// This plays an author who makes no slip, and keeps plain floats beside the page's working.
 test "a result that's wrong only because of held givens is the consequence of those that feed it" (
   plans: [Plan; 8],
   gaps: [Gap; 4],
 ) {
-  var rows = List<Text>(), book = List<Text>(), expected = List<Text>()
-  var typed = List<F64>(), by_book = List<F64>(), held = List<List<Int>>()
-  for at, gap in gaps {
-    rows.push("x{at} = {1371 + gap}e-3 m")
-    book.push("x{at} = 1.371 m")
-    typed.push(F64(1371 + gap) / 1000.0)
-    by_book.push(1.371)
-    held.push(if gap == 0 { [] } else { [at] })
-    expected.push(if gap == 0 { "right" } else { "mistake" })
+  givens: List<Text> = List.filled_by(4, at => "x{at} = {1371 + gaps[at]}e-3 m")
+  book: List<Text> = List.filled_by(4, at => "x{at} = 1.371 m")
+  typed = worked(gaps.map(gap => F64(1371 + gap) / 1000.0), plans)
+  by_book = worked([1.371; 4], plans)
+
+  var expected: List<Text> = gaps.map(gap => if gap == 0 { "right" } else { "mistake" })
+  for step in 0..plans.size {
+    held = [0, 1, 2, 3].filter(given => gaps[given] != 0 and rests_on(given, 4, plans)[step])
+    origins = held.map(given => "{given}").join(" ")
+    is_right = displayed(typed[4 + step]).is_rounding_of(by_book[4 + step])
+    expected.push(if is_right { "right" } else { "from {origins}" })
   }
 
-  for plan in plans {
-    at = rows.size
-    (a, b, factor) = (Int(plan.first) % at, Int(plan.second) % at, 1 + plan.factor % 9)
-    typed.push(typed[a] + F64(factor) / 7.0 * typed[b])
-    by_book.push(by_book[a] + F64(factor) / 7.0 * by_book[b])
-    held.push([0, 1, 2, 3].filter(given => held[a].has(given) or held[b].has(given)))
-    shown = Figure.nearest(typed[at], 4)
-    rows.push("x{at} = x{a} + {factor}/7 x{b} = {shown.text()} m")
-    origins = held[at].map(given => "{given}").join(" ")
-    expected.push(if shown.is_rounding_of(by_book[at]) { "right" } else { "from {origins}" })
-  }
-
-  sheet = solved(rows, book: book_of(book))
+  sheet = solved(planned_rows(givens, plans, typed), book: book_of(book))
   for at, wanted in expected {
     found: Text = match sheet.report.entries[at].verdict {
       :correct => "right"

@@ -19,7 +19,7 @@ table Shape | formula: Str {
   product   | "a b k"
 }
 
-type Plan { shape: Shape, first: u8, second: u8, seed: Seed }
+type Recipe { shape: Shape, first: u8, second: u8, seed: Seed }
 
 // The test's own working, in plain floats.
 type Known { symbol: Text, value: F64, dimension: Dimension, formula: Text = "", is_bare: Bool }
@@ -39,14 +39,20 @@ fn given(at: Int, dimension: Dimension, seed: Seed) -> Known {
   known(at, if seed.is_zero { 0.0 } else { 0.5 }, dimension, seed)
 }
 
-fn worked(seeds: [Seed], plans: [Plan]) -> List<Known>? {
+fn sound_lines(seeds: [Seed], recipes: [Recipe]) -> List<Known>? {
   var lines = List.filled_by(seeds.size, at => given(at, seeds[at].kind.dimension, seeds[at]))
-  for plan in plans {
-    (a, b) = (copy lines[Int(plan.first) % lines.size], copy lines[Int(plan.second) % lines.size])
-    top = if plan.shape == :wave { Dimension() } else { a.dimension }
-    unit = if plan.shape == :product { plan.seed.kind.dimension } else { try top.over(b.dimension) }
-    k = given(lines.size, unit, plan.seed)
-    (value, dimension) = match plan.shape {
+  for recipe in recipes {
+    (a, b) =
+      (copy lines[Int(recipe.first) % lines.size], copy lines[Int(recipe.second) % lines.size])
+    top = if recipe.shape == :wave { Dimension() } else { a.dimension }
+    unit = if recipe.shape == :product {
+      recipe.seed.kind.dimension
+    } else {
+      try top.over(b.dimension)
+    }
+
+    k = given(lines.size, unit, recipe.seed)
+    (value, dimension) = match recipe.shape {
       :sum => (a.value + k.value * b.value, a.dimension)
       :balance => (k.value * b.value, a.dimension)
 
@@ -60,8 +66,8 @@ fn worked(seeds: [Seed], plans: [Plan]) -> List<Known>? {
     }
 
     formula =
-      plan.shape.formula.replace("a", a.symbol).replace("b", b.symbol).replace("k", k.symbol)
-    lines.extend([k, known(lines.size + 1, value, dimension, plan.seed, formula: formula)])
+      recipe.shape.formula.replace("a", a.symbol).replace("b", b.symbol).replace("k", k.symbol)
+    lines.extend([k, known(lines.size + 1, value, dimension, recipe.seed, formula: formula)])
   }
 
   lines
@@ -85,10 +91,10 @@ fn written(lines: [Known], is_stripped: Bool) -> Problem {
 
 test "a checked solution stays so when the units are left off its zeros" (
   seeds: [Seed; 3],
-  plans: [Plan; 5],
+  recipes: [Recipe; 5],
   has_book: Bool,
 ) {
-  lines = worked(seeds, plans) else panic("an exponent is too large")
+  lines = sound_lines(seeds, recipes) else panic("an exponent is too large")
   if lines.size == seeds.size { return }
 
   // Each row has a given's symbol, but not the dimension that it's written with.
@@ -104,10 +110,10 @@ test "a checked solution stays so when the units are left off its zeros" (
 
 test "a wrong number is judged the same with the units on the zeros and off them" (
   seeds: [Seed; 3],
-  plans: [Plan; 5],
+  recipes: [Recipe; 5],
   pick: u8,
 ) {
-  var lines = worked(seeds, plans) else panic("an exponent is too large")
+  var lines = sound_lines(seeds, recipes) else panic("an exponent is too large")
   if lines.size == seeds.size { return }
 
   edit wrong = lines[seeds.size + 1 + 2 * (Int(pick) % ((lines.size - seeds.size) / 2))]

@@ -79,14 +79,14 @@ type Gap = Int where -10 <= it <= 10
 type Offset = Int where -400 <= it <= 400
 
 // A step that adds a given to an earlier line, or takes one from it.
-type Plan { line: u8, given: u8, is_added: Bool }
+type Sum { line: u8, given: u8, is_added: Bool }
 
 // Returns every line's value, in whole meters.
-fn worked(starts: [Int], plans: [Plan]) -> List<Int> {
+fn added_up(starts: [Int], sums: [Sum]) -> List<Int> {
   var values: List<Int> = starts
-  for plan in plans {
-    term = starts[Int(plan.given) % starts.size]
-    values.push(values[Int(plan.line) % values.size] + if plan.is_added { term } else { -term })
+  for sum in sums {
+    term = starts[Int(sum.given) % starts.size]
+    values.push(values[Int(sum.line) % values.size] + if sum.is_added { term } else { -term })
   }
 
   values
@@ -96,19 +96,19 @@ fn worked(starts: [Int], plans: [Plan]) -> List<Int> {
 test "a problem is updated just when it has no other mistake, and no step moves by over 5%" (
   gaps: [Gap; 2],
   offset: Offset,
-  plans: [Plan; 3],
+  sums: [Sum; 3],
 ) {
   slip = each(none, some(3), some(5))
-  typed = worked([1000 + gaps[0], 1000 + gaps[1], 1000 + offset], plans)
+  typed = added_up([1000 + gaps[0], 1000 + gaps[1], 1000 + offset], sums)
   var rows: List<Text> = List.filled_by(3, at => "x{at} = {typed[at]}.0 m")
-  for plan in plans {
+  for sum in sums {
     at = rows.size
-    formula = "x{Int(plan.line) % at} {if plan.is_added { "+" } else { "-" }} x{plan.given % 3}"
+    formula = "x{Int(sum.line) % at} {if sum.is_added { "+" } else { "-" }} x{sum.given % 3}"
     rows.push("x{at} = {formula} = {typed[at] + if at == slip { 777 } else { 0 }}.0 m")
   }
 
   is_harmless = [1000, typed[1]].all(second => {
-    updated = worked([1000, second, typed[2]], plans)
+    updated = added_up([1000, second, typed[2]], sums)
     [3, 4, 5].all(at => 20 * (updated[at] - typed[at]).abs() <= typed[at].abs())
   })
 
