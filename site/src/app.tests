@@ -1,5 +1,5 @@
-import test_tabs { css, wait }
-import ./helpers { go_to, headline, open_page, open_with, remarks, wait_until_loaded }
+import test_tabs { css }
+import ./helpers { go_to, headline, open_page, open_with, reload, remarks }
 import ./rules/helpers as rules { problem_of }
 
 with test_tabs
@@ -38,9 +38,7 @@ test "an author fills in a new problem, and it's still there after a reload" {
   tab.type("Formula of step 1", "d / t")
   expect headline(tab) == "Ready for the editor"
 
-  wait(1s)
-  tab.reload()
-  wait_until_loaded(tab)
+  reload(tab)
   expect tab.value("Formula of step 1") == "d / t" and headline(tab) == "Ready for the editor"
 }
 
@@ -191,7 +189,7 @@ test "every screen fits a phone" {
   tab = open_page()
   tab.resize(360, 740)
   for screen in ["Solution", "Editor’s copy", "All problems", "Book's values"] {
-    tab.click(css("[role=tab]", text: screen))
+    go_to(tab, screen)
     expect not tab.overflows_horizontally(css("html"))
   }
 }

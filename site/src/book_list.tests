@@ -1,25 +1,22 @@
 // These keep a list of the book's values, and read back what it does to the problems.
 import test_tabs { BrowserTab, becomes_true, css, open_tab, wait }
 import ./helpers {
-  bring_in, exported, go_to, headline, open_with, reload, remarks, statuses, wait_until_loaded,
+  bring_in, downloaded_text, exported, go_to, headline, open_with, reload, remarks, statuses,
+  wait_until_loaded,
 }
 import ./rules/helpers as rules { climb, earth, fall, moon }
 
 with test_tabs
 
+const list_screen = "Book's values"
+
 // The symbol and value of each row.
 fn listed(tab: BrowserTab) -> List<Text> {
-  go_to(tab, "Book's values")
+  go_to(tab, list_screen)
   List.filled_by(
     tab.count(css(".book-row")),
     at => "{tab.value("Symbol of row {at + 1}")} = {tab.value("Value of row {at + 1}")}",
   )
-}
-
-fn downloaded_text(tab: BrowserTab) -> Text {
-  go_to(tab, "Editor’s copy")
-  tab.click("Download as text")
-  tab.downloads().last()?.text() else panic("nothing was downloaded")
 }
 
 test "the list starts empty, says why a row is ignored, and is kept" {
@@ -102,14 +99,14 @@ test "a change to the list shows at once, and changes no problem" {
   tab = open_with([climb()], [earth])
   before = exported(tab)
   for (value, status) in [("9.81 m/s^2", "Checked"), ("9.80 m/s^2", "Needs correction")] {
-    go_to(tab, "Book's values")
+    go_to(tab, list_screen)
     tab.type("Value of row 1", value)
     expect statuses(tab) == ["Climb: {status}"] and exported(tab) == before
     go_to(tab, "Editor’s copy")
     expect tab.texts(css(".stamp")) == [status]
   }
 
-  go_to(tab, "Book's values")
+  go_to(tab, list_screen)
   tab.click("Remove row 1")
   expect statuses(tab) == ["Climb: Checked"] and exported(tab) == before
 }
@@ -123,7 +120,7 @@ test "two tabs share the list, and keep each other's rows" {
   first.type("Value of row 1", "9.81 m/s^2")
   expect becomes_true(5s, () => headline(second) == "Ready for the editor")
 
-  go_to(second, "Book's values")
+  go_to(second, list_screen)
   first.type("Value of row 1", "9.8 m/s^2")
   second.type("Value of row 2", "2.998e8 m/s")
   wait(1s)
@@ -139,28 +136,15 @@ test "a saved list that can't be read is reported" {
   expect tab.is_visible("The saved list can’t be read, so no problem is being held to it.")
 }
 
-fn exported_list(tab: BrowserTab) -> Text {
-  go_to(tab, "Book's values")
-  tab.click("Export")
-  tab.downloads().last()?.text() else panic("nothing was downloaded")
-}
-
-fn choose_list(tab: BrowserTab, file: Str, reply: Str) {
-  go_to(tab, "Book's values")
-  tab.add_file("sent.json", "application/json", file.bytes)
-  tab.type(css("input[type=file]"), "sent.json")
-  expect becomes_true(2s, () => tab.is_visible(reply))
-}
-
 test "an imported list replaces the author's once they agree, and changes no problem" {
-  file = exported_list(open_with([], [earth]))
+  file = exported(open_with([], [earth]), screen: list_screen)
   author = open_with([climb()], ["c = 3.00e8 m/s"], browser: "author")
   before = exported(author)
-  choose_list(author, file, "Replace the whole list?")
+  bring_in(author, file, "Replace the whole list?", screen: list_screen)
   author.click("Cancel")
   expect listed(author) == ["c = 3.00e8 m/s"]
 
-  choose_list(author, file, "Replace the whole list?")
+  bring_in(author, file, "Replace the whole list?", screen: list_screen)
   author.click("Replace")
   expect listed(author) == [earth]
   reload(author)
@@ -174,9 +158,10 @@ test "a file of problems is checked against the importer's list, and never chang
   file = exported(author)
 
   editor = open_with([], [earth])
-  choose_list(editor, file, "sent.json isn’t a file of a book’s values.")
+  bring_in(editor, file, "sent.json isn’t a file of a book’s values.", screen: list_screen)
   expect listed(editor) == [earth] and statuses(editor).is_empty()
-  bring_in(editor, exported_list(author), "sent.json isn’t a file of worked solutions.")
+  list = exported(author, screen: list_screen)
+  bring_in(editor, list, "sent.json isn’t a file of worked solutions.")
   bring_in(editor, file, "Added 1 problem.")
   expect listed(editor) == [earth] and statuses(editor) == ["Climb: Needs correction"]
 }

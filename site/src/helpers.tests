@@ -20,14 +20,23 @@ pub fn headline(tab: BrowserTab) -> Text { tab.texts(css(".outcome h2")).join(""
 
 pub fn go_to(tab: BrowserTab, screen: Str) { tab.click(css("[role=tab]", text: screen)) }
 
-pub fn exported(tab: BrowserTab) -> Text {
-  go_to(tab, "All problems")
-  tab.click("Export")
+fn download(tab: BrowserTab, screen: Str, button: Str) -> Text {
+  go_to(tab, screen)
+  tab.click(button)
   tab.downloads().last()?.text() else panic("nothing was downloaded")
 }
 
-pub fn bring_in(tab: BrowserTab, file: Str, notice: Str) {
-  go_to(tab, "All problems")
+pub fn downloaded_text(tab: BrowserTab) -> Text {
+  download(tab, "Editor’s copy", "Download as text")
+}
+
+// "Book's values" has an Export and an Import too.
+pub fn exported(tab: BrowserTab, screen: Str = "All problems") -> Text {
+  download(tab, screen, "Export")
+}
+
+pub fn bring_in(tab: BrowserTab, file: Str, notice: Str, screen: Str = "All problems") {
+  go_to(tab, screen)
   tab.add_file("sent.json", "application/json", file.bytes)
   tab.type(css("input[type=file]"), "sent.json")
   expect becomes_true(2s, () => tab.is_visible(notice))

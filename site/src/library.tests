@@ -1,6 +1,8 @@
 // These save problems and pass them between browsers, and read back what became of them.
 import test_tabs { BrowserTab, css, open_tab, wait }
-import ./helpers { bring_in, exported, go_to, open_page, reload, wait_until_loaded }
+import ./helpers {
+  bring_in, downloaded_text, exported, go_to, open_page, reload, wait_until_loaded,
+}
 
 with test_tabs
 
@@ -22,8 +24,7 @@ fn start_problem(tab: BrowserTab, number: Str) {
 fn bylines(tab: BrowserTab) -> List<Text> {
   go_to(tab, "Editor’s copy")
   if not tab.is_checked("Every problem") { tab.click("Every problem") }
-  tab.click("Download as text")
-  text = tab.downloads().last()?.text() else panic("nothing was downloaded")
+  text = downloaded_text(tab)
   shown = tab.texts(css(".proof header p"))
   expect text.lines().filter(line => line.starts_with("Solution by")).join("|") == shown.join("|")
   shown.map(line => line.strip_prefix("Solution by ") else panic("that isn't a byline"))

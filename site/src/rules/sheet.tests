@@ -57,15 +57,24 @@ const odd_formulas: List<Text> = [
   "ln(b)", "exp(x)", "0^0", "y", "(", "0 - a", "0 a + x^0", "(a^0.00001)^0.00001 + 0",
 ]
 
-test "no mixture of odd entries stops a sheet from being made" (picks: [u8; 8]) {
-  values = picks.map(pick => odd_values[Int(pick) % odd_values.size])
-  formulas = picks.map(pick => odd_formulas[Int(pick) % odd_formulas.size])
-  made = Sheet(problem_of([
-    "a = {values[0]} was {values[1]}", "b = {values[2]}", "x = {formulas[6]} = {values[3]}",
-    "y = {formulas[7]} = {values[4]}", values[5],
-  ]))
+// Making a sheet's text and its buttons mustn't panic.
+fn expect_usable(made: Sheet) {
   expect made.plain_text("").contains("The answer:")
   for at in made.report.positions() { _ = corrections_from(made.report, at) }
+}
+
+test "no mixture of odd entries and odd rows stops a sheet from being made" (picks: [u8; 8]) {
+  values = picks.map(pick => odd_values[Int(pick) % odd_values.size])
+  formulas = picks.map(pick => odd_formulas[Int(pick) % odd_formulas.size])
+  odd_book = book_of(["a = {values[5]}", "a = 3{values[0]}", "b = 7{values[2]}"])
+  for answer in [values[4], values[5]] {
+    draft = problem_of([
+      "a = {values[0]} was {values[1]}", "b = {values[2]}", "x = {formulas[6]} = {values[3]}",
+      "y = {formulas[7]} = {values[4]}", answer,
+    ])
+    expect_usable(Sheet(draft))
+    expect_usable(Sheet(draft, odd_book))
+  }
 }
 
 test "the editor sees the point that makes final zeros significant" {
@@ -90,9 +99,7 @@ test "no jumble of typed scraps stops a sheet from being made" (jumbles: [Scraps
     "{texts[3]} = x = 5",
     "4",
   ])
-  made = Sheet(Problem { ..draft, statement: texts.join(" 1") })
-  expect made.plain_text("").contains("The answer:")
-  for at in made.report.positions() { _ = corrections_from(made.report, at) }
+  expect_usable(Sheet(Problem { ..draft, statement: texts.join(" 1") }))
 }
 
 const own_query = "The book has g = 9.80 m/s². This problem keeps its own value."
@@ -127,17 +134,4 @@ test "the text marks the book's values, and says what a held given should be" {
       "    g = 9.81 m/s²\n    [Not the book's value. "
         + "The book has g = 9.80 m/s², so that’s what later lines are checked with.]\n"
     )
-}
-
-test "no mixture of odd entries and odd rows stops a sheet from being made" (picks: [u8; 8]) {
-  values = picks.map(pick => odd_values[Int(pick) % odd_values.size])
-  formulas = picks.map(pick => odd_formulas[Int(pick) % odd_formulas.size])
-  book = book_of(["a = {values[5]}", "a = 3{values[0]}", "b = 7{values[2]}"])
-  draft = problem_of([
-    "a = {values[0]} was {values[1]}", "b = {values[2]}", "x = {formulas[6]} = {values[3]}",
-    "y = {formulas[7]} = {values[4]}", values[4],
-  ])
-  made = Sheet(draft, book)
-  expect made.plain_text("").contains("The answer:")
-  for at in made.report.positions() { _ = corrections_from(made.report, at) }
 }

@@ -1,5 +1,5 @@
 import test_tabs { css }
-import ../helpers { open_page }
+import ../helpers { downloaded_text, go_to, open_page }
 
 with test_tabs
 
@@ -9,7 +9,7 @@ test "a copy is stamped as checked only once its mistakes are mended" {
   expect tab.texts(css(".stamp")) == ["Needs correction"]
   expect tab.texts(css(".is-mistake .remark strong")) == ["Early rounding.", "Outdated given."]
 
-  tab.click(css("[role=tab]", text: "Solution"))
+  go_to(tab, "Solution")
   tab.click("Use 59.9 m, and correct 1 consequence")
   tab.click("Use 10.5 m")
   tab.click("Editor’s copy")
@@ -25,8 +25,7 @@ test "every problem can be shown and downloaded under the author's name" {
   tab.type("Your name", "Ada")
   tab.click("Every problem")
   expect tab.texts(css(".stamp")) == ["Needs correction", "Needs correction", "Checked"]
-  tab.click("Download as text")
-  text = tab.downloads()[0].text()
+  text = downloaded_text(tab)
   expect text.starts_with("3.14 A long kick\nSolution by Ada\nNEEDS CORRECTION")
   expect text.contains("14.6 Boiling a kettle\nSolution by Ada\nCHECKED")
 }

@@ -1,5 +1,5 @@
 import test_tabs { css }
-import ../helpers { go_to, headline, open_page, open_with, remarks }
+import ../helpers { downloaded_text, go_to, headline, open_page, open_with, remarks }
 import ../rules/helpers as rules { from_rest, problem_of }
 
 with test_tabs
@@ -73,8 +73,7 @@ test "a bare zero stays as it was typed, on the form, in the editor's copy and i
   go_to(tab, "Editor’s copy")
   expect tab.texts(css(".stamp")) == ["Checked"] and tab.count(css(".query")) == 0
   expect tab.texts(css(".part-given .result")) == ["= 0", "= 0.0", "= 2.00 m/s²", "= 3.00 s"]
-  tab.click("Download as text")
-  expect tab.downloads()[0].text().contains("    x0 = 0\n  Given v0:\n    v0 = 0.0\n")
+  expect downloaded_text(tab).contains("    x0 = 0\n  Given v0:\n    v0 = 0.0\n")
 }
 
 test "the form asks for the unit of a temperature that's a bare zero" {

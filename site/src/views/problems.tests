@@ -1,5 +1,5 @@
-import test_tabs { becomes_true, css, wait }
-import ../helpers { headline, open_page, wait_until_loaded }
+import test_tabs { becomes_true, css }
+import ../helpers { exported, headline, open_page, reload }
 
 with test_tabs
 
@@ -42,17 +42,13 @@ test "the samples don't come back once they've been deleted" {
     tab.click("Delete")
   }
 
-  wait(1s)
-  tab.reload()
-  wait_until_loaded(tab)
+  reload(tab)
   expect tab.is_visible("There’s nothing to check yet. Start with “New problem”.")
 }
 
 test "an exported file brings back what's missing, and doubles nothing" {
   tab = open_page()
-  tab.click("All problems")
-  tab.click("Export")
-  tab.add_file("sent.json", "application/json", tab.downloads()[0].text().bytes)
+  tab.add_file("sent.json", "application/json", exported(tab).bytes)
   tab.click("Actions for 14.6 Boiling a kettle")
   tab.click("Delete")
   tab.drop_files(css(".drop-zone"), ["sent.json"])
