@@ -1,4 +1,4 @@
-// Lists the problems that are held to a row of the book, with what `decide` says of each. The list
+// Lists the problems that are held to the book's rows, with what `decide` says of each. The list
 // follows every key that's typed in the book, for hundreds of problems, so it takes three
 // shortcuts. They're only for speed, and a test compares the list with one that takes none.
 import ./book { BookRow, BookValue, standing_in }
@@ -10,11 +10,6 @@ import ./update { Reason, decide, far_givens }
 
 // `value` is the held given's, as it's printed. A problem with no `reason` would be updated.
 pub data Listing { key key: Text, heading: Text, value: Text, reason: Reason? }
-
-pub fn listed_under(id: Id, candidates: [Candidate], book: [BookValue]) -> List<Listing> {
-  row = book.first_where(it => it.row.id == id) else return []
-  candidates.filter_map(candidate => candidate.listing(row, book))
-}
 
 // A problem, and those of its givens that a book could hold.
 pub type Candidate { key: Text, problem: Problem, givens: List<Line> }
@@ -50,14 +45,32 @@ fn Candidate.has_given_covered_by(self, row: BookValue) -> Bool {
   )
 }
 
-fn Candidate.listing(self, row: BookValue, book: [BookValue]) -> Listing? {
-  if not @has_given_covered_by(row) { return none }
-  held = @givens.filter_map(given => held_in(book, given))
-  given = try held.first_where(it => it.is_held_to(row.row.id))
+// Returns the problems that are held to each row, by its id.
+pub fn listings_of(candidates: [Candidate], book: [BookValue]) -> Map<Id, List<Listing>> {
+  var listings = Map<Id, List<Listing>>()
+  for candidate in candidates {
+    held = candidate.givens.filter_map(given => held_in(book, given))
 
-  // The third is to try the first of `decide`'s reasons here, since that one needs no full check.
-  reason = far_givens(held) else (try decide(@problem, row.row.id, book)).reason()
-  Listing { key: @key, heading: @problem.heading(), value: (try given.shown).text(), reason }
+    // The third is to try the first of `decide`'s reasons here, since that one needs no full check.
+    far = far_givens(held)
+    for given in held {
+      (:held(first), some(typed)) = (given.standing, given.shown) else panic("it isn't held")
+      reason = if far is none {
+        decide(candidate.problem, first.row.id, book)?.reason()
+      } else {
+        far
+      }
+
+      listings.get_or_insert(first.row.id, []).push(Listing {
+        key: candidate.key,
+        heading: candidate.problem.heading(),
+        value: typed.text(),
+        reason,
+      })
+    }
+  }
+
+  listings
 }
 
 // Returns the given with its standing, if the book holds it.

@@ -2,6 +2,10 @@ import ./check { check }
 import ./helpers { book_of, climb, earth, fall, from_rest, moon, problem_of }
 import ./update { update_for }
 
+fn listed_under(row: Id, candidates: [Candidate], book: [BookValue]) -> List<Listing> {
+  listings_of(candidates, book).get(row) else []
+}
+
 fn titles_held_to(row: Size, rows: [Str], problems: [Problem]) -> List<Text> {
   book = book_of(rows)
   listed_under(book[row].row.id, problems.map(it => Candidate("", it)), book)

@@ -4,19 +4,19 @@ import widgets/toasts
 import ../book_list
 import ../library
 import ../rules/book { BookValue }
-import ../rules/held_list { Candidate, listed_under, rows_in_use }
+import ../rules/held_list { Candidate, listings_of, rows_in_use }
 import ../rules/update { Reason, update_for }
 import ../rules/wording { in_a_list }
 import ../screens
 
-// These two, and a row's id, seldom change as the book is typed, so a row's list depends on no
-// more.
+// Each is a live value of its own, so that it's only worked out again when what it reads changes.
 live candidates = library.keyed_in_book_order().map(((key, problem)) => Candidate(key, problem))
 live in_use = rows_in_use(book_list.values, @candidates)
+live listings = listings_of(@candidates, @in_use)
 
 pub view HeldProblems(row: BookValue, name: Str) {
   live id = row.row.id
-  live held = listed_under(@id, @candidates, @in_use)
+  live held = @listings.get(@id) else []
   live ready_keys = @held.filter(it => it.reason is none).map(it => it.key)
 
   if @held.is_empty() { return }
